@@ -1,0 +1,14 @@
+# Notes
+
+## Open questions about the spec
+- **What is the line count where a word is wider than the box?** The spec doesn't say. There is none, and the box doesn't fit, since a count would let a word that sticks out go to print.
+- **What is the "best" split of a row?** It's taken to be the one that makes the row lowest, across all its products and languages. Width that's left over is shared evenly.
+- **What if a hyphen is wider than the rest of its word,** so that "Kaka-" doesn't fit and "Kakao" does? The line takes "Kakao": it always ends at the last permitted break that fits. An editor that draws the text has to wrap by the same rule.
+
+## Rules that must always hold
+1. A line count is what filling lines word by word gives at that width, at every integer width.
+2. A box is said to fit exactly when its German, French and Italian texts all fit.
+3. The language that's named is one that sets the limit.
+4. The narrowest box for a height holds all three texts, and a box one unit narrower doesn't.
+5. A split uses exactly the row's width, each product fits its box, and no other split makes the row lower.
+6. Saved steps give the same answers when they're loaded, and bytes that are cut short or malformed are refused without a crash.
