@@ -1,0 +1,99 @@
+// A text's steps, packed into bytes and read in place.
+//
+// The bytes are a series of LEB128 numbers:
+//
+//   how many steps follow the first, which is the widest
+//   the first step's lines, and then its width
+//   for each later step, which is narrower by `gap` and has `gain` more lines than the one before:
+//     (gap - 1) * 2, if the gain is 1
+//     (gap - 1) * 2 + 1 and then gain - 2, if it's more
+//
+// The gaps shrink quickly as the lines grow, so most steps take one byte. The widest comes first
+// because most boxes have only a few lines, and a lookup stops as soon as it has its answer.
+
+import leb128
+import ./critical { Step, find_steps }
+import ./words { Word, max_words }
+
+// A text's line count at every width.
+pub type Steps { pub readonly bytes: List<u8> }
+
+// A step, and the offset of the bytes that follow it.
+type Place { step: Step, next: Int }
+
+pub fn Steps.of(words: [Word]) -> Steps {
+  require words.size <= max_words
+
+  pack(find_steps(words))
+}
+
+// Returns the number of lines at this width, or none if something would stick out of the box.
+pub fn Steps.lines_at(self, width: Int) -> Int? {
+  var place = @first()
+  while place.step.width > width { place = try @after(place) }
+  place.step.lines
+}
+
+// Returns the least width at which the text takes at most this many lines, or none if it takes more
+// at any width.
+pub fn Steps.narrowest_for(self, lines: Int) -> Int? {
+  var place = @first()
+  if place.step.lines > lines { return none }
+  while @after(place) is some(next) and next.step.lines <= lines { place = next }
+  place.step.width
+}
+
+// Returns every step, widest first.
+pub fn Steps.list(self) -> List<Step> {
+  var place = @first()
+  var steps: List<Step> = [place.step]
+  while @after(place) is some(next) {
+    steps.push(next.step)
+    place = next
+  }
+
+  steps
+}
+
+fn pack(steps: [Step]) -> Steps {
+  require not steps.is_empty()
+
+  var bytes = List<u8>()
+  leb128.put(edit bytes, u64(steps.size - 1))
+  leb128.put(edit bytes, u64(steps[0].lines))
+  leb128.put(edit bytes, u64(steps[0].width))
+  for i in 1..steps.size {
+    gap = u64(steps[i - 1].width - steps[i].width)
+    gain = u64(steps[i].lines - steps[i - 1].lines)
+    if gain == 1 {
+      leb128.put(edit bytes, (gap - 1) * 2)
+    } else {
+      leb128.put(edit bytes, (gap - 1) * 2 + 1)
+      leb128.put(edit bytes, gain - 2)
+    }
+  }
+
+  Steps { bytes }
+}
+
+inline fn Steps.first(self) -> Place {
+  var at = 0
+  _ = @number(edit at)
+  lines = Int(@number(edit at))
+  width = Int(@number(edit at))
+  Place { step: Step { width, lines }, next: at }
+}
+
+inline fn Steps.after(self, place: Place) -> Place? {
+  if place.next == @bytes.size { return none }
+
+  var at = place.next
+  code = @number(edit at)
+  gap = Int(code / 2) + 1
+  gain = if code % 2 == 0 { 1 } else { Int(@number(edit at)) + 2 }
+  Place { step: Step { width: place.step.width - gap, lines: place.step.lines + gain }, next: at }
+}
+
+inline fn Steps.number(self, edit at: Int) -> u64 {
+  leb128.read(@bytes, edit at) else panic("only `pack` writes the bytes of a Steps")
+}
