@@ -12,3 +12,4 @@ pub type Word = words.Word
 pub type Break = words.Break
 pub type Step = critical.Step
 pub type Steps = steps.Steps
+pub type Damaged = steps.Damaged

@@ -13,10 +13,23 @@
 
 import leb128
 import ./critical { Step, find_steps }
-import ./words { Word, max_words }
+import ./words { Word, max_width, max_words }
 
 // A text's line count at every width.
 pub type Steps { pub readonly bytes: List<u8> }
+
+// Why bytes couldn't be loaded. An offset is where the fault begins.
+pub type Damaged = truncated | out_of_range(Int) | trailing_bytes(Int)
+
+Damaged is Shown {
+  fn text(self) -> Text {
+    match self {
+      :truncated => "the packed steps are cut short"
+      :out_of_range(offset) => "the number at byte {offset} of the packed steps is out of range"
+      :trailing_bytes(offset) => "there's more data after the last step, at byte {offset}"
+    }
+  }
+}
 
 // A step, and the offset of the bytes that follow it.
 type Place { step: Step, next: Int }
@@ -26,6 +39,9 @@ pub fn Steps.of(words: [Word]) -> Steps {
 
   pack(find_steps(words))
 }
+
+// Loads the `bytes` of a Steps. There's no checksum, so a flipped bit can give other steps.
+pub fn Steps.from_bytes(bytes: [u8]) -> Steps fails Damaged { pack(unpack(bytes)) }
 
 // Returns the number of lines at this width, or none if something would stick out of the box.
 pub fn Steps.lines_at(self, width: Int) -> Int? {
@@ -74,6 +90,42 @@ fn pack(steps: [Step]) -> Steps {
   }
 
   Steps { bytes }
+}
+
+// Reads bytes from outside, and checks each number so that lookups don't have to.
+fn unpack(bytes: [u8]) -> List<Step> fails Damaged {
+  claim never panics
+  claim terminates
+
+  var at = 0
+  later_steps = read_up_to(max_words, bytes, edit at)
+  var lines = read_up_to(max_words, bytes, edit at)
+  var width = read_up_to(max_width, bytes, edit at)
+  var steps: List<Step> = [Step { width, lines }]
+  for _ in 0..later_steps {
+    start = at
+    code = read_up_to(2 * width - 1, bytes, edit at)
+    width -= code / 2 + 1
+    lines += if code % 2 == 0 { 1 } else { read_up_to(max_words, bytes, edit at) + 2 }
+    if lines > max_words { fail :out_of_range(start) }
+    steps.push(Step { width, lines })
+  }
+
+  if at < bytes.size { fail :trailing_bytes(at) }
+  steps
+}
+
+fn read_up_to(most: Int, bytes: [u8], edit at: Int) -> Int fails Damaged {
+  require 0 <= at <= bytes.size
+  claim if succeeds { 0 <= result <= most and old at < at <= bytes.size }
+
+  start = at
+  number = leb128.read(bytes, edit at) else {
+    fail if bytes.size - start < leb128.max_size { :truncated } else { :out_of_range(start) }
+  }
+
+  if i128(number) > i128(most) { fail :out_of_range(start) }
+  Int(number)
 }
 
 inline fn Steps.first(self) -> Place {

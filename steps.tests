@@ -38,3 +38,53 @@ test "the largest words and the most extreme questions" {
   expect steps.narrowest_for(Int.min_value()) is none
   expect steps.lines_at(Int.max_value()) == 1 and steps.lines_at(Int.min_value()) is none
 }
+
+fn encoded(numbers: [Int]) -> List<u8> {
+  var bytes = List<u8>()
+  for number in numbers { leb128.put(edit bytes, u64(number)) }
+  bytes
+}
+
+test "loading undoes saving" (words: List<Word>) {
+  for steps in [Steps.of(words), Steps.of(plain.shrunk(words))] {
+    expect Steps.from_bytes(steps.bytes) == steps
+  }
+}
+
+test "bytes that are cut short anywhere, or go on too long, are refused" (words: List<Word>) {
+  bytes = Steps.of(words).bytes
+  for size in 0..bytes.size { expect Steps.from_bytes(bytes[..size]) fails :truncated }
+  expect Steps.from_bytes(bytes + [0]) fails :trailing_bytes(at) and at == bytes.size
+}
+
+test "a width can fall to zero, but not below it" {
+  expect Steps.from_bytes([1, 1, 5, 8]).lines_at(0) == 2
+  expect Steps.from_bytes([1, 1, 5, 10]) fails :out_of_range(3)
+  expect Steps.from_bytes([1, 1, 0, 0]) fails :out_of_range(3)
+}
+
+test "numbers load up to what the largest text could have" {
+  largest = Steps.from_bytes(encoded([1, 1, max_width, 2 * max_width - 1, max_words - 3]))
+  expect largest.lines_at(0) == max_words and largest.narrowest_for(1) == max_width
+
+  expect Steps.from_bytes(encoded([0, max_words + 1, 5])) fails :out_of_range(1)
+  expect Steps.from_bytes(encoded([0, 1, max_width + 1])) fails :out_of_range(2)
+  expect Steps.from_bytes(encoded([1, 1, 5, 1, max_words - 2])) fails :out_of_range(3)
+  expect Steps.from_bytes(List.filled(11, u8(0xff))) fails :out_of_range(0)
+}
+
+test "whatever loads has falling steps, and answers by them" (first: Step, rest: List<u8>) {
+  // Random bytes would seldom have the right count, so each count is tried.
+  for count in 0..=rest.size {
+    header = encoded([count, first.lines.floor_mod(9), first.width.floor_mod(99_999)])
+    loaded = Steps.from_bytes(header + rest) catch _ { continue }
+    steps = loaded.list()
+    expect steps.size == count + 1
+    for i, step in steps {
+      expect step.width >= 0
+      expect i == 0 or (step.width < steps[i - 1].width and step.lines > steps[i - 1].lines)
+      expect loaded.lines_at(step.width) == step.lines
+      expect loaded.narrowest_for(step.lines) == step.width
+    }
+  }
+}

@@ -3,6 +3,9 @@
 // The most words that a text can have. It keeps every sum of their widths within 64 bits.
 pub const max_words = 1 << 29
 
+// No text is wider than this, even if each word and each space is as wide as a u32 allows.
+pub const max_width = max_words * 2 * Int(u32.max_value())
+
 // A word, or the part of one between two places where it may be hyphenated. Its width is in any
 // unit that the caller likes. What comes after a text's last word is ignored.
 pub data Word { width: u32, after: Break }
