@@ -3,6 +3,7 @@
 pub module
 
 import ./critical
+import ./product
 import ./steps
 import ./words
 
@@ -13,3 +14,11 @@ pub type Break = words.Break
 pub type Step = critical.Step
 pub type Steps = steps.Steps
 pub type Damaged = steps.Damaged
+
+pub type Language = product.Language
+pub type LineHeight = product.LineHeight
+pub type Product = product.Product
+pub type Limit = product.Limit
+pub type Fit = product.Fit
+pub type TooNarrow = product.TooNarrow
+pub type TooLow = product.TooLow

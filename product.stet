@@ -1,0 +1,110 @@
+// A product's three texts, which share one box.
+//
+// Widths and heights are those of the text alone, so the caller subtracts padding and pictures.
+
+import ./steps { Steps }
+
+// If several languages set a limit together, the first of them in this order is named.
+pub table Language | title: Str {
+  german           | "German"
+  french           | "French"
+  italian          | "Italian"
+}
+
+pub type LineHeight = u32 where it >= 1
+
+// With the default line height, a height is a number of lines.
+pub data Product { german: Steps, french: Steps, italian: Steps, line_height: LineHeight = 1 }
+
+// The language that needs the most width or height, and how much that is.
+pub data Limit { language: Language, size: Int }
+
+pub type Fit =
+  // All three texts fit. This has the tallest, and its height.
+  | fits(Limit)
+  // A text has too many lines. This has the tallest, and its height.
+  | too_low(Limit)
+  // A word sticks out. This has the text that needs the widest box however high it is, and that
+  // width.
+  | too_narrow(Limit)
+
+// No box of that width is high enough. The language needs at least this width.
+pub data TooNarrow { language: Language, width: Int }
+
+// No box of that height is wide enough. The language needs at least this height.
+pub data TooLow { language: Language, height: Int }
+
+TooNarrow is Shown {
+  fn text(self) -> Text {
+    "the {@language.title} text needs a width of at least {@width}"
+  }
+}
+
+TooLow is Shown {
+  fn text(self) -> Text {
+    "the {@language.title} text needs a height of at least {@height}"
+  }
+}
+
+pub fn Product.steps(self, language: Language) -> read Steps {
+  match language {
+    :german => @german
+    :french => @french
+    :italian => @italian
+  }
+}
+
+// Says whether a box holds all three texts, and which one sets the limit.
+pub fn Product.fit(self, width: Int, height: Int) -> Fit {
+  tallest = @tallest_at(width) else return :too_narrow(@least_width())
+  if tallest.size <= height { :fits(tallest) } else { :too_low(tallest) }
+}
+
+// Returns the least height that holds all three texts at this width.
+pub fn Product.lowest_box(self, width: Int) -> Limit fails TooNarrow {
+  @tallest_at(width) else {
+    least = @least_width()
+    fail TooNarrow { language: least.language, width: least.size }
+  }
+}
+
+// Returns the least width that holds all three texts at this height.
+pub fn Product.narrowest_box(self, height: Int) -> Limit fails TooLow {
+  @widest_at(height) else {
+    least = @least_height()
+    fail TooLow { language: least.language, height: least.size }
+  }
+}
+
+// Returns the width below which no box holds all three texts.
+pub fn Product.least_width(self) -> Limit {
+  @widest_at(Int.max_value()) else panic("every text fits some box that's high enough")
+}
+
+// Returns the height below which no box holds all three texts.
+pub fn Product.least_height(self) -> Limit {
+  @tallest_at(Int.max_value()) else panic("every text fits a box that's wide enough")
+}
+
+fn Product.tallest_at(self, width: Int) -> Limit? {
+  most =
+    largest(try @german.lines_at(width), try @french.lines_at(width), try @italian.lines_at(width))
+
+  Limit { ..most, size: most.size * @line_height }
+}
+
+fn Product.widest_at(self, height: Int) -> Limit? {
+  lines = height.floor_div(@line_height)
+  largest(
+    try @german.narrowest_for(lines),
+    try @french.narrowest_for(lines),
+    try @italian.narrowest_for(lines),
+  )
+}
+
+fn largest(german: Int, french: Int, italian: Int) -> Limit {
+  var limit = Limit { language: :german, size: german }
+  if french > limit.size { limit = Limit { language: :french, size: french } }
+  if italian > limit.size { limit = Limit { language: :italian, size: italian } }
+  limit
+}
