@@ -56,12 +56,25 @@ pub fn Product.steps(self, language: Language) -> read Steps {
 
 // Says whether a box holds all three texts, and which one sets the limit.
 pub fn Product.fit(self, width: Int, height: Int) -> Fit {
+  claim (result is :fits(_)) == @holds_all(width, height)
+  claim if result is :fits(limit) | :too_low(limit) { @is_tallest(limit, width) }
+  claim if result is :too_narrow(limit) {
+    @is_widest(limit, Int.max_value())
+      and any language: Language { @steps(language).lines_at(width) is none }
+  }
+
+  // Whatever is said to be too low does overflow, in the language that's named.
+  claim if result is :too_low(limit) { not @holds(limit.language, width, height) }
+
   tallest = @tallest_at(width) else return :too_narrow(@least_width())
   if tallest.size <= height { :fits(tallest) } else { :too_low(tallest) }
 }
 
 // Returns the least height that holds all three texts at this width.
 pub fn Product.lowest_box(self, width: Int) -> Limit fails TooNarrow {
+  claim fails == any language: Language { @steps(language).lines_at(width) is none }
+  claim if succeeds { @is_tallest(result, width) }
+
   @tallest_at(width) else {
     least = @least_width()
     fail TooNarrow { language: least.language, width: least.size }
@@ -70,6 +83,9 @@ pub fn Product.lowest_box(self, width: Int) -> Limit fails TooNarrow {
 
 // Returns the least width that holds all three texts at this height.
 pub fn Product.narrowest_box(self, height: Int) -> Limit fails TooLow {
+  claim fails == any language: Language { @width_needed(language, height) is none }
+  claim if succeeds { @is_widest(result, height) }
+
   @widest_at(height) else {
     least = @least_height()
     fail TooLow { language: least.language, height: least.size }
@@ -107,4 +123,31 @@ fn largest(german: Int, french: Int, italian: Int) -> Limit {
   if french > limit.size { limit = Limit { language: :french, size: french } }
   if italian > limit.size { limit = Limit { language: :italian, size: italian } }
   limit
+}
+
+// Whether a box holds one language's text, going by that text's steps.
+pub spec fn Product.holds(self, language: Language, width: Int, height: Int) -> Bool {
+  @steps(language).lines_at(width) is some(lines) and lines * @line_height <= height
+}
+
+pub spec fn Product.holds_all(self, width: Int, height: Int) -> Bool {
+  @holds(:german, width, height)
+    and @holds(:french, width, height)
+    and @holds(:italian, width, height)
+}
+
+spec fn Product.width_needed(self, language: Language, height: Int) -> Int? {
+  @steps(language).narrowest_for(height.floor_div(@line_height))
+}
+
+// Whether the limit's height is enough for all three texts, and just enough for its own.
+pub spec fn Product.is_tallest(self, limit: Limit, width: Int) -> Bool {
+  @holds_all(width, limit.size) and not @holds(limit.language, width, limit.size - 1)
+}
+
+// Whether the limit's width is what its own text needs, and no text needs more.
+spec fn Product.is_widest(self, limit: Limit, height: Int) -> Bool {
+  @width_needed(limit.language, height) == limit.size and every language: Language {
+    @width_needed(language, height) is some(width) and width <= limit.size
+  }
 }
