@@ -4,6 +4,7 @@ pub module
 
 import ./critical
 import ./product
+import ./row
 import ./steps
 import ./words
 
@@ -22,3 +23,7 @@ pub type Limit = product.Limit
 pub type Fit = product.Fit
 pub type TooNarrow = product.TooNarrow
 pub type TooLow = product.TooLow
+
+pub type Split = row.Split
+pub type Share = row.Share
+pub type NoSplit = row.NoSplit

@@ -1,0 +1,93 @@
+import ./product { Language }
+import ./samples { Sample }
+import ./steps { Steps }
+
+type Row = List<Sample> where 1 <= it.size <= 3
+
+// French sets the limit for the first of these, and Italian for the second.
+fn long_and_short() -> List<Product> {
+  [samples.of_widths([4, 4], [4, 4, 4, 4], [4]), samples.of_widths([2], [2], [3, 3])]
+}
+
+fn widths(split: Split) -> List<Int> { split.shares.map(share => share.width) }
+
+// Tries every way to split the width, and returns the height of the lowest.
+fn height_by_trying(heights: [List<Int?>], width: Int) -> Int? {
+  if width < 0 { return none }
+  if heights.size == 1 { return heights[0][width] }
+
+  var found = List<Int>()
+  for share in 0..=width {
+    first = heights[0][share] else continue
+    rest = height_by_trying(heights[1..], width - share) else continue
+    found.push(max(first, rest))
+  }
+
+  found.min()
+}
+
+fn plain_height(sample: Sample, width: Int) -> Int? {
+  var tallest = 0
+  for language in Language.all { tallest = max(tallest, try sample.height(language, width)) }
+  tallest
+}
+
+test "the longer product gets the wider box" {
+  split = Split.best(long_and_short(), 12)
+  expect split.height == 2 and widths(split) == [9, 3]
+  expect split.limiting == 0 and split.shares[0].tallest.language == :french
+  expect Split.best(long_and_short(), 11).height == 4
+}
+
+test "what's left over is shared evenly, and the first product gets the odd unit" {
+  expect widths(Split.best(long_and_short(), 17)) == [12, 5]
+}
+
+test "a product in larger type can set the height with fewer lines" {
+  var products = long_and_short()
+  products[1].line_height = 5
+  split = Split.best(products, 12)
+  expect split.height == 5 and widths(split) == [5, 7]
+  expect split.limiting == 1
+}
+
+test "a row that's too narrow names each product's widest language" {
+  expect Split.best(long_and_short(), 6) fails e
+    and "{e}" == "the row's products need widths of at least 4 (German), 3 (Italian)"
+  expect Split.best(long_and_short(), Int.min_value()) fails :too_narrow(_)
+}
+
+test "a row needs a product" { expect Split.best([], 100) fails :no_products }
+
+test "the widest and highest products that can be loaded overflow nothing" {
+  // This is one line at the greatest width, and the greatest number of lines at width 0.
+  bytes: List<u8> = [1, 1, 0x80, 0x80, 0x80, 0x80, 0xfc, 0xff, 0xff, 0xff, 0x3f]
+    + [0xff, 0xff, 0xff, 0xff, 0xf7, 0xff, 0xff, 0xff, 0x7f, 0xfd, 0xff, 0xff, 0xff, 0x01]
+  steps = Steps.from_bytes(bytes)
+  huge = Product { german: steps, french: steps, italian: steps, line_height: u32.max_value() }
+  split = Split.best(List.filled(3, huge), Int.max_value())
+  expect split.height == (1 << 29) * Int(u32.max_value())
+  expect widths(split).sum() == Int.max_value()
+}
+
+test "no other split is lower, and each product fits its share" (row: Row) {
+  products = row.map(sample => sample.product())
+  heights = row.map(sample => List.filled_by(61, width => plain_height(sample, width)))
+  for width in -1..=60 {
+    split = Split.best(products, width) catch e {
+      expect height_by_trying(heights, width) is none
+      expect e is :too_narrow(limits) and limits.sum(limit => limit.size) > width
+      continue
+    }
+
+    expect split.height == height_by_trying(heights, width)
+    expect split.shares.size == row.size and widths(split).sum() == width
+    for i, share in split.shares {
+      expect row[i].holds_all(share.width, split.height)
+      expect row[i].height(share.tallest.language, share.width) == share.tallest.size
+      expect i >= split.limiting or share.tallest.size < split.height
+    }
+
+    expect split.shares[split.limiting].tallest.size == split.height
+  }
+}
