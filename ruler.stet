@@ -54,8 +54,8 @@ pub fn Ruler.new(words: [Word]) -> Ruler {
     }
   }
 
-  // There are about as many cells as stops, so a cell usually has one stop or none.
-  cell_bits = u64(position / stops.size).bit_width()
+  // There are two to four cells for each stop, so a cell seldom has more than one.
+  cell_bits = u64(position / (4 * stops.size)).bit_width()
   var stops_before = List.filled((position >> cell_bits) + 2, u32(0))
   for stop in stops { stops_before[(stop.end >> cell_bits) + 1] += 1 }
   for cell in 1..stops_before.size { stops_before[cell] += stops_before[cell - 1] }
@@ -91,9 +91,16 @@ pub fn Ruler.fill(self, width: Int) -> Filling {
   Filling { lines, from, to }
 }
 
+// There has to be a stop beyond the position.
 inline fn Ruler.last_stop_up_to(self, position: Int) -> Int {
   cell = position >> @cell_bits
-  first = Int(@stops_before[cell])
-  in_cell = @stops[first..@stops_before[cell + 1]]
-  first + in_cell.partition_point(stop => stop.end <= position) - 1
+  var beyond = Int(@stops_before[cell])
+
+  // Whether the cell's first stop is passed is a coin toss, so it's counted without a branch.
+  beyond += Int(@stops[beyond].end <= position)
+  if @stops[beyond].end <= position {
+    beyond += @stops[beyond..@stops_before[cell + 1]].partition_point(stop => stop.end <= position)
+  }
+
+  beyond - 1
 }
