@@ -15,8 +15,16 @@ import leb128
 import ./critical { Step, find_steps }
 import ./words { Word, max_width, max_words }
 
-// A text's line count at every width.
-pub type Steps { pub readonly bytes: List<u8> }
+// A lookup never reads more steps than this, however long the text is.
+const steps_per_mark = 32
+
+// A text's line count at every width. Only `bytes` has to be saved, since the rest follows from it.
+pub type Steps {
+  pub readonly bytes: List<u8>,
+  // Places for a lookup to start from, widest first. A short text has none.
+  marks: List<Place>,
+  narrowest: Step,
+}
 
 // Why bytes couldn't be loaded. An offset is where the fault begins.
 pub type Damaged = truncated | out_of_range(Int) | trailing_bytes(Int)
@@ -45,15 +53,22 @@ pub fn Steps.from_bytes(bytes: [u8]) -> Steps fails Damaged { pack(unpack(bytes)
 
 // Returns the number of lines at this width, or none if something would stick out of the box.
 pub fn Steps.lines_at(self, width: Int) -> Int? {
-  var place = @first()
-  while place.step.width > width { place = try @after(place) }
+  if width < @narrowest.width { return none }
+
+  var place = @last_mark_where(step => step.width > width)
+  while place.step.width > width {
+    place = @after(place) else panic("the narrowest step isn't wider than this")
+  }
+
   place.step.lines
 }
 
 // Returns the least width at which the text takes at most this many lines, or none if it takes more
 // at any width.
 pub fn Steps.narrowest_for(self, lines: Int) -> Int? {
-  var place = @first()
+  if lines >= @narrowest.lines { return @narrowest.width }
+
+  var place = @last_mark_where(step => step.lines <= lines)
   if place.step.lines > lines { return none }
   while @after(place) is some(next) and next.step.lines <= lines { place = next }
   place.step.width
@@ -74,7 +89,7 @@ pub fn Steps.list(self) -> List<Step> {
 fn pack(steps: [Step]) -> Steps {
   require not steps.is_empty()
 
-  var bytes = List<u8>()
+  var bytes = List<u8>(), marks = List<Place>()
   leb128.put(edit bytes, u64(steps.size - 1))
   leb128.put(edit bytes, u64(steps[0].lines))
   leb128.put(edit bytes, u64(steps[0].width))
@@ -87,9 +102,11 @@ fn pack(steps: [Step]) -> Steps {
       leb128.put(edit bytes, (gap - 1) * 2 + 1)
       leb128.put(edit bytes, gain - 2)
     }
+
+    if i % steps_per_mark == 0 { marks.push(Place { step: steps[i], next: bytes.size }) }
   }
 
-  Steps { bytes }
+  Steps { bytes, marks, narrowest: steps[steps.size - 1] }
 }
 
 // Reads bytes from outside, and checks each number so that lookups don't have to.
@@ -126,6 +143,13 @@ fn read_up_to(most: Int, bytes: [u8], edit at: Int) -> Int fails Damaged {
 
   if i128(number) > i128(most) { fail :out_of_range(start) }
   Int(number)
+}
+
+// Returns the last mark that passes the test, or the first step if none does. The marks that pass
+// have to come before the others.
+inline fn Steps.last_mark_where(self, passes: fn(Step) -> Bool) -> Place {
+  passed = @marks.partition_point(mark => passes(mark.step))
+  if passed == 0 { @first() } else { @marks[passed - 1] }
 }
 
 inline fn Steps.first(self) -> Place {

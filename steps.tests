@@ -1,4 +1,6 @@
+import random
 import ./plain
+import ./words { Break }
 
 test "the format, worked by hand" {
   // The steps are at 17, 8, 5 and 2, with 1, 2, 3 and 6 lines.
@@ -27,6 +29,41 @@ test "the narrowest width is the first at which the plain count is low enough" (
   counts = List.filled_by(plain.ample_width(words), width => plain.count_lines(words, width))
   for lines in -1..=words.size + 1 {
     expect steps.narrowest_for(lines) == counts.find_where(count => count is some(n) and n <= lines)
+  }
+}
+
+// Generated texts are too short to have marks.
+test "lookups are right on each side of every mark" {
+  for size in [1, 32, 33, 34, 64, 65, 66, 200] {
+    listed =
+      List.filled_by(size, i => Step { width: (size - i) * (size - i), lines: 1 + i + i / 3 })
+    steps = pack(listed)
+    expect steps.marks.size == (size - 1) / steps_per_mark
+    for i, step in listed {
+      expect steps.lines_at(step.width) == step.lines
+      expect steps.lines_at(step.width - 1) == listed.get(i + 1)?.lines
+      expect steps.narrowest_for(step.lines) == step.width
+      expect steps.narrowest_for(step.lines - 1) == listed.get(i - 1)?.width
+    }
+  }
+}
+
+test "a long text has the plain version's count at every width" {
+  var rng = random.new(each(0..4))
+  words = List.filled_by(300, i => {
+    after: Break = match rng.below(10) {
+      0 => :no_break(3)
+      1..=4 => :hyphen(u32(rng.below(9)))
+      else => if i % 100 == 99 { :newline } else { :space(3) }
+    }
+
+    Word { width: u32(rng.below(20)), after }
+  })
+
+  steps = Steps.of(words)
+  expect not steps.marks.is_empty()
+  for width in 0..=300 * 22 {
+    expect steps.lines_at(width) == plain.count_lines(words, width)
   }
 }
 
