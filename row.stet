@@ -60,19 +60,44 @@ fn share_of(product: Product, height: Int, extra: Int) -> Share {
 fn least_height(products: [Product], width: Int) -> Int? {
   _ = try spare_width(products, width, Int.max_value())
 
-  // Most rows are only a few lines high, so the upper bound is found by doubling.
-  var too_low = -1, enough = 0
-  while spare_width(products, width, enough) is none {
-    too_low = enough
-    enough = 2 * enough + 1
+  // No height below `low` has room. Most rows are only a few lines high, so one that does is found
+  // by doubling.
+  var low = 0, high = 0
+  while spare_width(products, width, high) is none {
+    low = next_line_above(products, high)
+    high = max(low, 2 * high)
   }
 
-  while too_low + 1 < enough {
-    middle = too_low + (enough - too_low) / 2
-    if spare_width(products, width, middle) is none { too_low = middle } else { enough = middle }
+  while low < high {
+    middle = low + (high - low) / 2
+    if spare_width(products, width, middle) is none {
+      low = next_line_above(products, middle)
+    } else {
+      high = last_line_up_to(products, middle)
+    }
   }
 
-  enough
+  high
+}
+
+// Nothing changes between the heights at which some product gains a line, so the search uses these
+// two to skip them.
+fn next_line_above(products: [Product], height: Int) -> Int {
+  var next = Int.max_value()
+  for product in products {
+    next = min(next, (height / product.line_height + 1) * product.line_height)
+  }
+
+  next
+}
+
+fn last_line_up_to(products: [Product], height: Int) -> Int {
+  var last = 0
+  for product in products {
+    last = max(last, height / product.line_height * product.line_height)
+  }
+
+  last
 }
 
 // Returns the width that's left beside the narrowest boxes of this height, if they all fit.
