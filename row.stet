@@ -29,16 +29,35 @@ NoSplit is Shown {
 // Returns the split that makes the row lowest. Each product gets the narrowest box for that height
 // and an equal part of what's left, with any odd units going to the first ones.
 pub fn Split.best(products: [Product], width: Int) -> Split fails NoSplit {
+  // The shares add up to the row, and none runs over its height in any language.
+  claim if succeeds { result.shares.size == products.size }
+  claim if succeeds { result.shares.sum(share => share.width) == width }
+  claim if succeeds {
+    every i, share in result.shares { is_within(products[i], share, result.height) }
+  }
+
+  claim if succeeds {
+    0 <= result.limiting < products.size
+      and result.shares[result.limiting].tallest.size == result.height
+  }
+
   if products.is_empty() { fail :no_products }
   height = least_height(products, width)
     else fail :too_narrow(products.map(product => product.least_width()))
 
-  var spare = spare_width(products, width, height) else panic("the search found room")
-  var shares = List<Share>()
+  needs = products.map(product => {
+    narrowest = product.narrowest_box(height) catch _ { panic("the search found room") }
+    narrowest.size
+  })
+
+  var spare = width - needs.sum(), shares = List<Share>()
   for i, product in products {
+    invariant shares.sum(share => share.width) + spare + needs[i..].sum() == width
+    invariant i < products.size or spare == 0
+
     extra = spare.ceil_div(products.size - i)
     spare -= extra
-    shares.push(share_of(product, height, extra))
+    shares.push(share_of(product, needs[i] + extra, height))
   }
 
   limiting = shares.find_where(share => share.tallest.size == height) else {
@@ -48,10 +67,10 @@ pub fn Split.best(products: [Product], width: Int) -> Split fails NoSplit {
   Split { height, shares, limiting }
 }
 
-fn share_of(product: Product, height: Int, extra: Int) -> Share {
-  narrowest = product.narrowest_box(height) catch _ { panic("the search found room") }
-  width = narrowest.size + extra
-  tallest = product.lowest_box(width) catch _ { panic("a wider box holds the texts too") }
+fn share_of(product: Product, width: Int, height: Int) -> Share {
+  claim is_within(product, result, height)
+
+  :fits(tallest) = product.fit(width, height) else panic("a wider box holds the texts too")
   Share { width, tallest }
 }
 
@@ -110,4 +129,8 @@ fn spare_width(products: [Product], width: Int, height: Int) -> Int? {
   }
 
   spare
+}
+
+spec fn is_within(product: Product, share: Share, height: Int) -> Bool {
+  product.holds_all(share.width, height) and product.is_tallest(share.tallest, share.width)
 }
