@@ -12,3 +12,10 @@
 4. The narrowest box for a height holds all three texts, and a box one unit narrower doesn't.
 5. A split uses exactly the row's width, each product fits its box, and no other split makes the row lower.
 6. Saved steps give the same answers when they're loaded, and bytes that are cut short or malformed are refused without a crash.
+
+## Other rules
+- If several languages set a limit together, German is named before French, and French before Italian. If several products set a row's height, the first is named.
+- A split gives each product its narrowest box for the row's height, and an equal part of what's left. Odd units go to the first products. A row with no products is refused.
+- A height is the number of lines times the product's line height, which is 1 unless it's given.
+- A text with no words has no lines. A blank line is a word of width 0 before a newline. The break after a text's last word is ignored.
+- Nothing fits a negative width or height, not even an empty text.

@@ -1,4 +1,7 @@
 // Line counts at every width, for a leaflet that's printed in German, French and Italian.
+//
+// Make each text's `Steps` once, from its measured `Word`s. Put three of them in a `Product` to ask
+// what fits a box, and give several products to `Split.best` to share out a row.
 
 pub module
 

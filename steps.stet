@@ -42,6 +42,8 @@ Damaged is Shown {
 // A step, and the offset of the bytes that follow it.
 type Place { step: Step, next: Int }
 
+// Finds and packs a text's steps. This is the slow call, so make it only when the text or its font
+// changes.
 pub fn Steps.of(words: [Word]) -> Steps {
   require words.size <= max_words
 
