@@ -1,4 +1,4 @@
-// A text's steps, packed into bytes and read in place.
+// A text's steps, packed into bytes, with tables to look them up in.
 //
 // The bytes are a series of LEB128 numbers:
 //
@@ -8,23 +8,38 @@
 //     (gap - 1) * 2, if the gain is 1
 //     (gap - 1) * 2 + 1 and then gain - 2, if it's more
 //
-// The gaps shrink quickly as the lines grow, so most steps take one byte. The widest comes first
-// because most boxes have only a few lines, and a lookup stops as soon as it has its answer.
+// The gaps shrink quickly as the lines grow, so most steps take one or two bytes.
+//
+// Lookups don't read those bytes if they can help it. Most boxes have few lines and a width that
+// fits 16 bits, and for those a text keeps a small table that's searched with one vector compare.
 
+import hint
 import leb128
+import masks
 import ./critical { Step, find_steps }
 import ./words { Word, max_width, max_words }
 
-// A lookup never reads more steps than this, however long the text is.
-const steps_per_mark = 32
+// The small table has a width for each line count below this.
+pub const small_lines = 32
+
+// The small table has this in place of a width that isn't less, and where no width will do.
+pub const not_small = 65_535
 
 // A text's line count at every width. Only `bytes` has to be saved, since the rest follows from it.
 pub type Steps {
   pub readonly bytes: List<u8>,
-  // Places for a lookup to start from, widest first. A short text has none.
-  marks: List<Place>,
-  narrowest: Step,
+  // The least width for at most 0 lines, for at most 1, and so on.
+  internal small: [u16; small_lines],
+  // This is none if the small table has the narrowest step. The few steps that are too wide for
+  // that table are then read from the first bytes.
+  large: Box<LargeTable>?,
 }
+
+type LargeTable =
+  // The least width for `fewest` lines, for one more, and so on up to the narrowest step.
+  | by_lines(Int, List<u32>)
+  // This is for steps that are too wide for that, or would leave it mostly repeats.
+  | by_steps(List<Step>)
 
 // Why bytes couldn't be loaded. An offset is where the fault begins.
 pub type Damaged = truncated | out_of_range(Int) | trailing_bytes(Int)
@@ -54,26 +69,68 @@ pub fn Steps.of(words: [Word]) -> Steps {
 pub fn Steps.from_bytes(bytes: [u8]) -> Steps fails Damaged { pack(unpack(bytes)) }
 
 // Returns the number of lines at this width, or none if something would stick out of the box.
-pub fn Steps.lines_at(self, width: Int) -> Int? {
-  if width < @narrowest.width { return none }
-
-  var place = @last_mark_where(step => step.width > width)
-  while place.step.width > width {
-    place = @after(place) else panic("the narrowest step isn't wider than this")
+pub inline fn Steps.lines_at(self, width: Int) -> Int? {
+  if 0 <= width < not_small {
+    enough = masks.bitmask_x16(lines => @small[lines] <= u16(width))
+    if enough != 0 { return enough.trailing_zeros() }
   }
 
-  place.step.lines
+  @lines_at_any(width)
+}
+
+fn Steps.lines_at_any(self, width: Int) -> Int? {
+  hint.no_inline()
+
+  if 0 <= width < not_small {
+    enough = masks.bitmask_x32(lines => @small[lines] <= u16(width))
+    if enough != 0 { return enough.trailing_zeros() }
+  }
+
+  large = @large else {
+    if width < not_small { return none }
+
+    var place = @first()
+    while place.step.width > width {
+      place = @after(place) else panic("the narrowest step is in the small table")
+    }
+
+    return place.step.lines
+  }
+
+  match large.value {
+    :by_lines(fewest, widths) => {
+      too_wide = widths.partition_point(needed => needed > width)
+      if too_wide < widths.size { fewest + too_wide } else { none }
+    }
+    :by_steps(steps) => steps.get(steps.partition_point(step => step.width > width))?.lines
+  }
 }
 
 // Returns the least width at which the text takes at most this many lines, or none if it takes more
 // at any width.
-pub fn Steps.narrowest_for(self, lines: Int) -> Int? {
-  if lines >= @narrowest.lines { return @narrowest.width }
+pub inline fn Steps.narrowest_for(self, lines: Int) -> Int? {
+  if 0 <= lines < small_lines and @small[lines] != not_small { return Int(@small[lines]) }
+  @narrowest_for_any(lines)
+}
 
-  var place = @last_mark_where(step => step.lines <= lines)
-  if place.step.lines > lines { return none }
-  while @after(place) is some(next) and next.step.lines <= lines { place = next }
-  place.step.width
+fn Steps.narrowest_for_any(self, lines: Int) -> Int? {
+  hint.no_inline()
+
+  large = @large else {
+    if lines >= small_lines { return Int(@small[small_lines - 1]) }
+
+    var place = @first()
+    if place.step.lines > lines { return none }
+    while @after(place) is some(next) and next.step.lines <= lines { place = next }
+    return place.step.width
+  }
+
+  match large.value {
+    :by_lines(fewest, widths) => {
+      if lines < fewest { none } else { Int(widths[min(lines - fewest, widths.size - 1)]) }
+    }
+    :by_steps(steps) => steps.get(steps.partition_point(step => step.lines <= lines) - 1)?.width
+  }
 }
 
 // Returns every step, widest first.
@@ -91,7 +148,7 @@ pub fn Steps.list(self) -> List<Step> {
 fn pack(steps: [Step]) -> Steps {
   require not steps.is_empty()
 
-  var bytes = List<u8>(), marks = List<Place>()
+  var bytes = List<u8>()
   leb128.put(edit bytes, u64(steps.size - 1))
   leb128.put(edit bytes, u64(steps[0].lines))
   leb128.put(edit bytes, u64(steps[0].width))
@@ -104,11 +161,32 @@ fn pack(steps: [Step]) -> Steps {
       leb128.put(edit bytes, (gap - 1) * 2 + 1)
       leb128.put(edit bytes, gain - 2)
     }
-
-    if i % steps_per_mark == 0 { marks.push(Place { step: steps[i], next: bytes.size }) }
   }
 
-  Steps { bytes, marks, narrowest: steps[steps.size - 1] }
+  var small = [u16(not_small); small_lines]
+  for step in steps {
+    if step.lines < small_lines { small[step.lines..].fill(u16(min(step.width, not_small))) }
+  }
+
+  Steps { bytes, small, large: large_table(steps) }
+}
+
+fn large_table(steps: [Step]) -> Box<LargeTable>? {
+  widest = steps[0]
+  narrowest = steps[steps.size - 1]
+  if narrowest.lines < small_lines and narrowest.width < not_small { return none }
+  if widest.width > u32.max_value() or narrowest.lines - widest.lines >= 4 * steps.size {
+    return Box.of(LargeTable.by_steps(copy steps))
+  }
+
+  var widths = List<u32>()
+  widths.reserve_exact(narrowest.lines - widest.lines + 1)
+  for i in 1..steps.size {
+    widths.grow_by(steps[i].lines - steps[i - 1].lines, u32(steps[i - 1].width))
+  }
+
+  widths.push(u32(narrowest.width))
+  Box.of(LargeTable.by_lines(widest.lines, widths))
 }
 
 // Reads bytes from outside, and checks each number so that lookups don't have to.
@@ -145,13 +223,6 @@ fn read_up_to(most: Int, bytes: [u8], edit at: Int) -> Int fails Damaged {
 
   if i128(number) > i128(most) { fail :out_of_range(start) }
   Int(number)
-}
-
-// Returns the last mark that passes the test, or the first step if none does. The marks that pass
-// have to come before the others.
-inline fn Steps.last_mark_where(self, passes: fn(Step) -> Bool) -> Place {
-  passed = @marks.partition_point(mark => passes(mark.step))
-  if passed == 0 { @first() } else { @marks[passed - 1] }
 }
 
 inline fn Steps.first(self) -> Place {

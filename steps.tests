@@ -32,20 +32,29 @@ test "the narrowest width is the first at which the plain count is low enough" (
   }
 }
 
-// Generated texts are too short to have marks.
-test "lookups are right on each side of every mark" {
-  for size in [1, 32, 33, 34, 64, 65, 66, 200] {
-    listed =
-      List.filled_by(size, i => Step { width: (size - i) * (size - i), lines: 1 + i + i / 3 })
-    steps = pack(listed)
-    expect steps.marks.size == (size - 1) / steps_per_mark
-    for i, step in listed {
-      expect steps.lines_at(step.width) == step.lines
-      expect steps.lines_at(step.width - 1) == listed.get(i + 1)?.lines
-      expect steps.narrowest_for(step.lines) == step.width
-      expect steps.narrowest_for(step.lines - 1) == listed.get(i - 1)?.width
-    }
+// These lie on each side of the limits of each table.
+test "lookups are right at every step, whichever table has it" {
+  size = each(1, 15, 16, 17, 23, 24, 25, 31, 32, 33, 34, 64, 65, 66, 200)
+  least = each(0, 65_000, not_small - 1, not_small, not_small + 1, Int(u32.max_value()), 1 << 40)
+  fewest = each(0, 1, 31, 32)
+  gain_in_3_steps = each(3, 4, 20)
+  listed = List.filled_by(size, i => {
+    left = size - 1 - i
+    Step { width: least + left * left, lines: fewest + i * gain_in_3_steps / 3 }
+  })
+
+  steps = pack(listed)
+  expect steps.list() == listed
+  for i, step in listed {
+    expect steps.lines_at(step.width) == step.lines
+    expect steps.lines_at(step.width - 1) == listed.get(i + 1)?.lines
+    expect steps.narrowest_for(step.lines) == step.width
+    expect steps.narrowest_for(step.lines - 1) == listed.get(i - 1)?.width
   }
+
+  expect steps.lines_at(Int.max_value()) == fewest and steps.lines_at(Int.min_value()) is none
+  expect steps.narrowest_for(Int.max_value()) == least
+  expect steps.narrowest_for(Int.min_value()) is none
 }
 
 test "a long text has the plain version's count at every width" {
@@ -61,7 +70,7 @@ test "a long text has the plain version's count at every width" {
   })
 
   steps = Steps.of(words)
-  expect not steps.marks.is_empty()
+  expect steps.large is not none
   for width in 0..=300 * 22 {
     expect steps.lines_at(width) == plain.count_lines(words, width)
   }
