@@ -1,37 +1,104 @@
 // Finds the critical widths of a text, at which it loses a line.
 //
-// A wider box never takes more lines: each of its lines ends no earlier than the same line of a
-// narrower one. So if two widths give the same count, all those between them do. The search halves
-// the stretch between two widths until their counts agree or nothing is left between them.
+// A text's lines are those of its paragraphs added up, so each paragraph's critical widths are
+// found alone, and then merged.
 
-import ./ruler { Filling, Ruler }
+import ./ruler { Filling, Paragraph, Ruler }
 import ./words { Word, max_words }
 
-// The text takes this many lines at this width, and one unit narrower takes more or doesn't fit.
-pub data Step { width: Int, lines: Int }
+// A search halves what's left after this many guesses, so that no text can make it slow.
+const guesses_per_width = 5
 
-// Returns all of a text's steps, widest first. There's always at least one.
-pub fn find_steps(words: [Word]) -> List<Step> {
+// `widths` has the least width for `fewest_lines`, for one line more, and so on down to the least
+// width of all. A width is repeated where the text loses several lines at once.
+pub data CriticalWidths { fewest_lines: Int, widths: List<Int> }
+
+pub fn find_critical_widths(words: [Word]) -> CriticalWidths {
   require words.size <= max_words
 
-  ruler = Ruler.new(words)
-  var steps = List<Step>()
+  if words.is_empty() { return CriticalWidths { fewest_lines: 0, widths: [0] } }
 
-  // Every step above `wide` has been found. The fillings below it wait on a stack, narrowest first,
-  // and at the bottom are the negative widths, where nothing fits.
-  var wide = ruler.fill(Int.max_value())
-  var waiting: List<Filling> = [Filling { lines: none, from: Int.min_value(), to: -1 }]
-  while wide.lines is some(lines) {
-    narrow = waiting[waiting.size - 1]
-    is_same_count = narrow.lines == lines
-    if is_same_count or narrow.to + 1 == wide.from {
-      if not is_same_count { steps.push(Step { width: wide.from, lines }) }
-      wide = narrow
-      _ = waiting.pop()
-    } else {
-      waiting.push(ruler.fill(narrow.to + (wide.from - narrow.to) / 2))
-    }
+  ruler = Ruler.new(words)
+  var widths = of_paragraphs(ruler, 0, ruler.paragraph_count())
+  widths.push(ruler.least_width)
+  CriticalWidths { fewest_lines: ruler.paragraph_count(), widths }
+}
+
+// These return the critical widths that are above the text's least, widest first.
+fn of_paragraphs(ruler: Ruler, first: Size, end: Size) -> List<Int> {
+  if end == first + 1 {
+    return of_paragraph(ruler.paragraph(first), ruler.least_width)
   }
 
-  steps
+  middle = (first + end) / 2
+  merged(of_paragraphs(ruler, first, middle), of_paragraphs(ruler, middle, end))
+}
+
+fn of_paragraph(paragraph: Paragraph, least_width: Int) -> List<Int> {
+  if paragraph.width() <= least_width { return [] }
+
+  narrowest = paragraph.fill(least_width)
+  var widths = List.filled(narrowest.lines - 1, 0)
+  search(paragraph, narrowest, edit widths)
+  widths
+}
+
+// Finds the least width for each count of lines below that of `narrowest`.
+//
+// A wider box never takes more lines: each of its lines ends no earlier than the same line of a
+// narrower one. So if two widths give the same count, all those between them do. The search shrinks
+// the stretch between two widths until their counts agree or nothing is left between them.
+fn search(paragraph: Paragraph, narrowest: Filling, edit widths: [Int]) {
+  // Every critical width above `wide` has been found. The fillings below it wait on a stack.
+  var wide = paragraph.fill(paragraph.width())
+  var waiting: List<Filling> = [narrowest]
+  var guesses_left = guesses_per_width
+  while waiting.last() is some(narrow) {
+    if narrow.lines == wide.lines {
+      wide = narrow
+      _ = waiting.pop()
+    } else if narrow.to + 1 == wide.from {
+      widths[wide.lines - 1..narrow.lines - 1].fill(wide.from)
+      wide = narrow
+      _ = waiting.pop()
+      guesses_left = guesses_per_width
+    } else {
+      var width = guess(narrow, wide)
+      if guesses_left == 0 or not (narrow.to < width < wide.from) {
+        width = narrow.to + (wide.from - narrow.to) / 2
+      } else {
+        guesses_left -= 1
+      }
+
+      waiting.push(paragraph.fill(width))
+    }
+  }
+}
+
+// Guesses where `wide` gains a line, by spreading over its lines what one filling has too much or
+// the other too little.
+fn guess(narrow: Filling, wide: Filling) -> Int {
+  room = wide.from - wide.last_line_width
+  if narrow.lines == wide.lines + 1 and narrow.last_line_width < room {
+    narrow.to + 1 + narrow.last_line_width / wide.lines / 2
+  } else {
+    wide.from - 1 - room / wide.lines
+  }
+}
+
+fn merged(take a: List<Int>, take b: List<Int>) -> List<Int> {
+  if a.is_empty() { return b }
+
+  // This fills `a` from its end, so that nothing is overwritten before it's read.
+  var all = a, i = all.size, j = b.size
+  all.grow_by(b.size, 0)
+  while i > 0 and j > 0 {
+    (from_a, from_b) = (all[i - 1], b[j - 1])
+    all[i + j - 1] = min(from_a, from_b)
+    i -= Int(from_a < from_b)
+    j -= Int(from_a >= from_b)
+  }
+
+  all[..j].copy_from(b[..j])
+  all
 }

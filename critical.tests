@@ -1,4 +1,5 @@
 import ./plain
+import ./steps { Step, Steps }
 import ./words { Break }
 
 // Wraps the text at each width in turn, and notes where the count changes.
@@ -11,6 +12,8 @@ fn steps_by_trying(words: [Word]) -> List<Step> {
 
   steps
 }
+
+fn find_steps(words: [Word]) -> List<Step> { Steps.of(words).list() }
 
 fn pairs(words: [Word]) -> List<(Int, Int)> {
   find_steps(words).map(step => (step.width, step.lines))

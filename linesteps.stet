@@ -5,7 +5,6 @@
 
 pub module
 
-import ./critical
 import ./product
 import ./row
 import ./steps
@@ -15,7 +14,7 @@ pub const max_words = words.max_words
 
 pub type Word = words.Word
 pub type Break = words.Break
-pub type Step = critical.Step
+pub type Step = steps.Step
 pub type Steps = steps.Steps
 pub type Damaged = steps.Damaged
 

@@ -38,6 +38,19 @@ fn words_on_line(words: [Word], width: Int) -> Int? {
   taken
 }
 
+// Cuts a text after each newline.
+pub fn paragraphs(words: [Word]) -> List<List<Word>> {
+  var cut = List<List<Word>>(), first = 0
+  for i, word in words {
+    if word.after is :newline or i == words.size - 1 {
+      cut.push(copy words[first..i + 1])
+      first = i + 1
+    }
+  }
+
+  cut
+}
+
 // Words of these widths, with a space of 1 between them.
 pub fn spaced(widths: [u32]) -> List<Word> { widths.map(width => Word { width, after: :space(1) }) }
 

@@ -3,104 +3,125 @@
 // The text is laid along a ruler as one long line, with a stop wherever a line may end. A line that
 // starts at `start` then ends at the last stop up to `start + width`.
 
-import ./words { Word, max_words }
+import hint
+import ./words { Break, Word, max_width, max_words }
+
+pub type Position = Int where 0 <= it <= max_width
 
 // A line that ends here reaches to `end`, with its hyphen, and the next one begins at `next_start`.
-type Stop { end: Int, next_start: Int }
+pub data Stop { end: Position, next_start: Position }
 
-pub type Ruler {
+// Stops are read this many at a time, so there are spare ones after the text's last.
+const window = 8
+
+pub data Ruler {
   // These are in order of `end`. The first stands for the start of the text.
   stops: List<Stop>,
-  // The index of each paragraph's last stop.
-  paragraph_ends: List<u32>,
-  // The ruler is cut into cells of 2^cell_bits units. This has the number of stops before each.
-  stops_before: List<u32>,
-  cell_bits: Int,
+  // The index of the last stop of each paragraph but the last, and then of the text's.
+  newlines: List<u32>,
+  last: Size,
+  // Below this width, something sticks out of the box.
+  least_width: Position,
 }
 
-// What filling gave at some width. It gives the same at every width in `from..=to`. There are no
-// `lines` if something sticks out of the box.
-pub data Filling { lines: Int?, from: Int, to: Int }
+// The first stop stands for its start, and `stops[last]` is its end. Those after that are only
+// there to be read past.
+pub data Paragraph { stops: [Stop], last: Size } where last + window <= stops.size
+
+// What filling gave at some width. It gives the same at every width in `from..=to`.
+pub data Filling { lines: Int, last_line_width: Int, from: Int, to: Int }
 
 pub fn Ruler.new(words: [Word]) -> Ruler {
-  require words.size <= max_words
+  require 1 <= words.size <= max_words
 
-  var stops = List<Stop>(), paragraph_ends = List<u32>()
-  stops.reserve(words.size + 1)
-  stops.push(Stop { end: 0, next_start: 0 })
-
-  var position = 0, paragraph_start = 1
+  var stops = List.filled(words.size + window, Stop { end: 0, next_start: 0 })
+  var newlines = List<u32>(), stop = stops[0], last = 0
+  var position = 0, least_width = 0, has_dropped = false
   for i, word in words {
     position += word.width
-    after = if i == words.size - 1 { :newline } else { word.after }
-    stop = match after {
-      :space(space) => Stop { end: position, next_start: position + space }
-      :hyphen(hyphen) => Stop { end: position + hyphen, next_start: position }
-      :newline => Stop { end: position, next_start: position }
-      :no_break(space) => {
-        position += space
-        continue
-      }
+    var space = if word.after is :space(width) { width } else { 0 }
+    var hyphen = if word.after is :hyphen(width) { width } else { 0 }
+    if i == words.size - 1 {
+      (space, hyphen) = (0, 0)
+    } else if word.after is :no_break(width) {
+      position += width
+      continue
     }
 
     // A hyphen can reach past a later stop. A line with room for it has room for that stop too, so
     // it's never used, and dropping it keeps the stops in order.
-    while stops.size > paragraph_start and stops[stops.size - 1].end >= stop.end { _ = stops.pop() }
-    stops.push(stop)
-    position = stop.next_start
-    if after is :newline {
-      paragraph_ends.push(u32(stops.size - 1))
-      paragraph_start = stops.size
+    end = position + hyphen
+    if end < stop.end {
+      hint.cold_path()
+      while stops[last].end > end { last -= 1 }
+      has_dropped = true
+    }
+
+    least_width = max(least_width, end - stop.next_start)
+    position += space
+    stop = Stop { end, next_start: position }
+    last += 1
+    stops[last] = stop
+    if word.after is :newline and i < words.size - 1 { newlines.push(u32(last)) }
+  }
+
+  if has_dropped {
+    least_width = 0
+    for i in 0..last {
+      least_width = max(least_width, stops[i + 1].end - stops[i].next_start)
     }
   }
 
-  // There are two to four cells for each stop, so a cell seldom has more than one.
-  cell_bits = u64(position / (4 * stops.size)).bit_width()
-  var stops_before = List.filled((position >> cell_bits) + 2, u32(0))
-  for stop in stops { stops_before[(stop.end >> cell_bits) + 1] += 1 }
-  for cell in 1..stops_before.size { stops_before[cell] += stops_before[cell - 1] }
-
-  Ruler { stops, paragraph_ends, stops_before, cell_bits }
+  stops[last..last + window].fill(stop)
+  Ruler { stops, newlines, last, least_width }
 }
 
-pub fn Ruler.fill(self, width: Int) -> Filling {
-  require width >= 0
+pub fn Ruler.paragraph_count(self) -> Int { @newlines.size + 1 }
 
-  var lines = 0, from = 0, to = Int.max_value(), at = 0
-  for last in @paragraph_ends {
-    paragraph_end = @stops[last].end
-    var start = @stops[at].next_start
-    while paragraph_end - start > width {
-      reached = @last_stop_up_to(start + width)
-      if reached <= at {
-        return Filling { lines: none, from: 0, to: min(to, @stops[at + 1].end - start - 1) }
-      }
+pub fn Ruler.paragraph(self, i: Size) -> Paragraph {
+  require i <= @newlines.size
 
-      lines += 1
-      from = max(from, @stops[reached].end - start)
-      to = min(to, @stops[reached + 1].end - start - 1)
-      at = reached
-      start = @stops[at].next_start
-    }
+  first = if i == 0 { 0 } else { Int(@newlines[i - 1]) }
+  last = if i == @newlines.size { @last } else { Int(@newlines[i]) }
+  Paragraph { stops: @stops[first..], last: last - first }
+}
 
+// Returns the width that it takes on one line.
+pub fn Paragraph.width(self) -> Int { @stops[@last].end - @stops[0].next_start }
+
+// The width has to be at least the text's least.
+pub fn Paragraph.fill(self, width: Position) -> Filling {
+  paragraph_end = @stops[@last].end
+  var lines = 1, from = 0, to = Int.max_value(), at = 0, start = Int(@stops[0].next_start)
+
+  // Each line's end is looked for around where a line of average words would have it.
+  average_stops = width / (@width() / @last + 1)
+  passed_over = max(average_stops - window / 2, 0)
+  while paragraph_end - start > width {
+    at = @last_stop_up_to(start + width, min(at + passed_over + 1, @last))
     lines += 1
-    from = max(from, paragraph_end - start)
-    at = last
+    from = max(from, @stops[at].end - start)
+    to = min(to, @stops[at + 1].end - start - 1)
+    start = @stops[at].next_start
   }
 
-  Filling { lines, from, to }
+  last_line_width = paragraph_end - start
+  Filling { lines, last_line_width, from: max(from, last_line_width), to }
 }
 
-// There has to be a stop beyond the position.
-inline fn Ruler.last_stop_up_to(self, position: Int) -> Int {
-  cell = position >> @cell_bits
-  var beyond = Int(@stops_before[cell])
+// This is quick if the first stop beyond the position is one of the `window` from `guess` on. There
+// has to be such a stop.
+inline fn Paragraph.last_stop_up_to(self, position: Int, guess: Size) -> Int {
+  near = @stops[guess..guess + window]
+  var passed = 0
+  for i in 0..window { passed += Int(near[i].end <= position) }
+  if 0 < passed < window { return guess + passed - 1 }
 
-  // Whether the cell's first stop is passed is a coin toss, so it's counted without a branch.
-  beyond += Int(@stops[beyond].end <= position)
-  if @stops[beyond].end <= position {
-    beyond += @stops[beyond..@stops_before[cell + 1]].partition_point(stop => stop.end <= position)
+  var low = guess, high = guess + window - 1, reach = window
+  while @stops[low].end > position { (low, high, reach) = (max(low - reach, 0), low, 2 * reach) }
+  while @stops[high].end <= position {
+    (low, high, reach) = (high, min(high + reach, @last), 2 * reach)
   }
 
-  beyond - 1
+  low + @stops[low + 1..high].partition_point(stop => stop.end <= position)
 }

@@ -16,8 +16,11 @@
 import hint
 import leb128
 import masks
-import ./critical { Step, find_steps }
+import ./critical { find_critical_widths }
 import ./words { Word, max_width, max_words }
+
+// The text takes this many lines at this width, and one unit narrower takes more or doesn't fit.
+pub data Step { width: Int, lines: Int }
 
 // The small table has a width for each line count below this.
 pub const small_lines = 32
@@ -62,7 +65,16 @@ type Place { step: Step, next: Int }
 pub fn Steps.of(words: [Word]) -> Steps {
   require words.size <= max_words
 
-  pack(find_steps(words))
+  found = find_critical_widths(words)
+  var steps = List<Step>()
+  steps.reserve(found.widths.size)
+  for i, width in found.widths {
+    if i == 0 or width < found.widths[i - 1] {
+      steps.push(Step { width, lines: found.fewest_lines + i })
+    }
+  }
+
+  pack(steps)
 }
 
 // Loads the `bytes` of a Steps. There's no checksum, so a flipped bit can give other steps.

@@ -10,7 +10,12 @@ test "the format, worked by hand" {
 }
 
 test "packing keeps every step" (words: List<Word>) {
-  expect Steps.of(words).list() == find_steps(words)
+  found = find_critical_widths(words)
+  steps = Steps.of(words).list()
+  expect steps.size == Set.of(found.widths).size
+  for step in steps {
+    expect found.widths.find(step.width) == step.lines - found.fewest_lines
+  }
 }
 
 test "the count at every width is the plain version's" (generated: List<Word>) {
