@@ -1,9 +1,11 @@
 // Finds the critical widths of a text, at which it loses a line.
 //
 // A text's lines are those of its paragraphs added up, so each paragraph's critical widths are
-// found alone, and then merged.
+// found alone, and then merged. The narrow ones, which are most of them, come from a sweep with
+// vectors. The rest are searched for by filling lines.
 
 import ./ruler { Filling, Paragraph, Ruler }
+import ./sweep
 import ./words { Word, max_words }
 
 // A search halves what's left after this many guesses, so that no text can make it slow.
@@ -26,21 +28,40 @@ pub fn find_critical_widths(words: [Word]) -> CriticalWidths {
 
 // These return the critical widths that are above the text's least, widest first.
 fn of_paragraphs(ruler: Ruler, first: Size, end: Size) -> List<Int> {
-  if end == first + 1 {
-    return of_paragraph(ruler.paragraph(first), ruler.least_width)
-  }
+  if end == first + 1 { return of_paragraph(ruler, ruler.paragraph(first)) }
 
   middle = (first + end) / 2
   merged(of_paragraphs(ruler, first, middle), of_paragraphs(ruler, middle, end))
 }
 
-fn of_paragraph(paragraph: Paragraph, least_width: Int) -> List<Int> {
-  if paragraph.width() <= least_width { return [] }
+fn of_paragraph(ruler: Ruler, paragraph: Paragraph) -> List<Int> {
+  floor = ruler.least_width
+  if paragraph.width() <= floor { return [] }
 
-  narrowest = paragraph.fill(least_width)
-  var widths = List.filled(narrowest.lines - 1, 0)
-  search(paragraph, narrowest, edit widths)
+  ceiling = sweep.ceiling_for(ruler, paragraph)
+  if ceiling <= floor or is_quicker_to_search(paragraph, floor) {
+    narrowest = paragraph.fill(floor)
+    var widths = List.filled(narrowest.lines - 1, 0)
+    search(paragraph, narrowest, edit widths)
+    return widths
+  }
+
+  var widths = sweep.sweep(paragraph, u16(floor), u16(ceiling))
+  widths[0] = paragraph.width()
+  if widths.get(1) == ceiling { search(paragraph, paragraph.fill(ceiling - 1), edit widths) }
   widths
+}
+
+// The sweep takes time in the square of the number of stops. So does the search at worst, but it's
+// much quicker if there are few different fillings, as when every character is one unit wide. A
+// filling that holds over a good part of a word's width is a sign of that.
+fn is_quicker_to_search(paragraph: Paragraph, floor: Int) -> Bool {
+  if paragraph.last <= 1024 { return false }
+
+  sample = paragraph.fill(2 * floor)
+  fillings_per_stop =
+    paragraph.width() / paragraph.last / (min(sample.to, 3 * floor) - sample.from + 1)
+  256 * fillings_per_stop < paragraph.last
 }
 
 // Finds the least width for each count of lines below that of `narrowest`.

@@ -1,3 +1,4 @@
+import random
 import ./plain
 import ./steps { Step, Steps }
 import ./words { Break }
@@ -51,15 +52,65 @@ test "the steps are right for every text of three words from a small set" {
   }
 }
 
-test "with words of any width, no step is misplaced or missed" (words: List<Word>) {
+// The count never rises with the width, so it's right everywhere if it is on each side of each
+// step.
+fn has_the_plain_steps(words: [Word]) -> Bool {
   var wider = Int.max_value()
   for step in find_steps(words) {
-    expect step.width <= wider
-    expect plain.count_lines(words, wider) == step.lines
-    expect plain.count_lines(words, step.width) == step.lines
+    if step.width > wider or plain.count_lines(words, wider) != step.lines { return false }
+    if plain.count_lines(words, step.width) != step.lines { return false }
     wider = step.width - 1
-    expect plain.count_lines(words, wider) != step.lines
+    if plain.count_lines(words, wider) == step.lines { return false }
   }
 
-  expect plain.count_lines(words, wider) is none
+  plain.count_lines(words, wider) is none
+}
+
+test "with words of any width, no step is misplaced or missed" (words: List<Word>) {
+  expect has_the_plain_steps(words)
+}
+
+// The units put the least width on each side of what the sweep can take. Some texts have ties, runs
+// of tiny words, or hyphens and spaces that are wider than their words.
+fn made_up_text(size: Size, edit rng: random.Rng) -> List<Word> {
+  unit = [2, 30, 900, 2000, 5000, 9000, 20_000, 1 << 30][rng.below(8)]
+  grain = [1, 1, unit / 2][rng.below(3)]
+  widest_break = [unit / 8, unit / 8, unit, 3 * unit][rng.below(4)]
+  newline_odds = [3, 20, 1000][rng.below(3)]
+  tiny_run = rng.below(3) * size / 4
+  tiny_from = rng.below(size + 1)
+  List.filled_by(size, i => {
+    scale = if tiny_from <= i < tiny_from + tiny_run { 50 } else { 1 }
+    width = u32(rng.below(unit + 1) / scale / grain * grain)
+    gap = u32(rng.below(widest_break + 1) / scale / grain * grain)
+    after: Break = match rng.below(20) {
+      0 => :no_break(gap)
+      1..=9 => :hyphen(gap)
+      else => if rng.below(newline_odds) == 0 { :newline } else { :space(gap) }
+    }
+
+    Word { width, after }
+  })
+}
+
+test "made-up texts have the plain version's steps" (seed: Int) {
+  var rng = random.new(seed)
+  expect has_the_plain_steps(made_up_text(rng.below(130), edit rng))
+}
+
+test "texts of every length up to 200 have the plain version's steps" {
+  var rng = random.new(each(0..4))
+  for size in 0..=200 { expect has_the_plain_steps(made_up_text(size, edit rng)) }
+}
+
+test "small print has the plain version's steps, whether it's swept or searched" {
+  var rng = random.new(1)
+  size = each(300, 1000, 1100)
+  spread = each(1, 2001)
+  words = List.filled_by(size, i => {
+    after: Break = if rng.below(2) == 0 { :hyphen(300) } else { :space(250) }
+    Word { width: u32(700 + rng.below(spread)), after: if i == 40 { :newline } else { after } }
+  })
+
+  expect has_the_plain_steps(words)
 }

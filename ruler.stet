@@ -22,6 +22,8 @@ pub data Ruler {
   last: Size,
   // Below this width, something sticks out of the box.
   least_width: Position,
+  // No space at a stop is wider than this.
+  widest_space: u32,
 }
 
 // The first stop stands for its start, and `stops[last]` is its end. Those after that are only
@@ -36,7 +38,7 @@ pub fn Ruler.new(words: [Word]) -> Ruler {
 
   var stops = List.filled(words.size + window, Stop { end: 0, next_start: 0 })
   var newlines = List<u32>(), stop = stops[0], last = 0
-  var position = 0, least_width = 0, has_dropped = false
+  var position = 0, least_width = 0, widest_space = u32(0), has_dropped = false
   for i, word in words {
     position += word.width
     var space = if word.after is :space(width) { width } else { 0 }
@@ -58,6 +60,7 @@ pub fn Ruler.new(words: [Word]) -> Ruler {
     }
 
     least_width = max(least_width, end - stop.next_start)
+    widest_space |= space
     position += space
     stop = Stop { end, next_start: position }
     last += 1
@@ -73,7 +76,7 @@ pub fn Ruler.new(words: [Word]) -> Ruler {
   }
 
   stops[last..last + window].fill(stop)
-  Ruler { stops, newlines, last, least_width }
+  Ruler { stops, newlines, last, least_width, widest_space }
 }
 
 pub fn Ruler.paragraph_count(self) -> Int { @newlines.size + 1 }
