@@ -1,5 +1,6 @@
 import random
 import ./plain
+import ./samples { made_up_text }
 import ./steps { Step, Steps }
 import ./words { Break }
 
@@ -68,29 +69,6 @@ fn has_the_plain_steps(words: [Word]) -> Bool {
 
 test "with words of any width, no step is misplaced or missed" (words: List<Word>) {
   expect has_the_plain_steps(words)
-}
-
-// The units put the least width on each side of what the sweep can take. Some texts have ties, runs
-// of tiny words, or hyphens and spaces that are wider than their words.
-fn made_up_text(size: Size, edit rng: random.Rng) -> List<Word> {
-  unit = [2, 30, 900, 2000, 5000, 9000, 20_000, 1 << 30][rng.below(8)]
-  grain = [1, 1, unit / 2][rng.below(3)]
-  widest_break = [unit / 8, unit / 8, unit, 3 * unit][rng.below(4)]
-  newline_odds = [3, 20, 1000][rng.below(3)]
-  tiny_run = rng.below(3) * size / 4
-  tiny_from = rng.below(size + 1)
-  List.filled_by(size, i => {
-    scale = if tiny_from <= i < tiny_from + tiny_run { 50 } else { 1 }
-    width = u32(rng.below(unit + 1) / scale / grain * grain)
-    gap = u32(rng.below(widest_break + 1) / scale / grain * grain)
-    after: Break = match rng.below(20) {
-      0 => :no_break(gap)
-      1..=9 => :hyphen(gap)
-      else => if rng.below(newline_odds) == 0 { :newline } else { :space(gap) }
-    }
-
-    Word { width, after }
-  })
 }
 
 test "made-up texts have the plain version's steps" (seed: Int) {

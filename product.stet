@@ -2,6 +2,8 @@
 //
 // Widths and heights are those of the text alone, so the caller subtracts padding and pictures.
 
+import hint
+import ./small
 import ./steps { Steps }
 
 // If several languages set a limit together, the first of them in this order is named.
@@ -55,7 +57,7 @@ pub fn Product.steps(self, language: Language) -> read Steps {
 }
 
 // Says whether a box holds all three texts, and which one sets the limit.
-pub fn Product.fit(self, width: Int, height: Int) -> Fit {
+pub inline fn Product.fit(self, width: Int, height: Int) -> Fit {
   claim (result is :fits(_)) == @holds_all(width, height)
   claim if result is :fits(limit) | :too_low(limit) { @is_tallest(limit, width) }
   claim if result is :too_narrow(limit) {
@@ -71,7 +73,7 @@ pub fn Product.fit(self, width: Int, height: Int) -> Fit {
 }
 
 // Returns the least height that holds all three texts at this width.
-pub fn Product.lowest_box(self, width: Int) -> Limit fails TooNarrow {
+pub inline fn Product.lowest_box(self, width: Int) -> Limit fails TooNarrow {
   claim fails == any language: Language { @steps(language).lines_at(width) is none }
   claim if succeeds { @is_tallest(result, width) }
 
@@ -82,7 +84,7 @@ pub fn Product.lowest_box(self, width: Int) -> Limit fails TooNarrow {
 }
 
 // Returns the least width that holds all three texts at this height.
-pub fn Product.narrowest_box(self, height: Int) -> Limit fails TooLow {
+pub inline fn Product.narrowest_box(self, height: Int) -> Limit fails TooLow {
   claim fails == any language: Language { @width_needed(language, height) is none }
   claim if succeeds { @is_widest(result, height) }
 
@@ -102,15 +104,52 @@ pub fn Product.least_height(self) -> Limit {
   @tallest_at(Int.max_value()) else panic("every text fits a box that's wide enough")
 }
 
-fn Product.tallest_at(self, width: Int) -> Limit? {
+// Where the small tables have the answer, the three languages are looked up together.
+inline fn Product.tallest_at(self, width: Int) -> Limit? {
+  if 0 <= width < small.limit {
+    box = small.entry(width)
+    lines = small.lines_at(box, k => @widest_entry(k))
+    if 0 < lines < small.size {
+      language: Language = if @german.table[lines - 1] > box {
+        :german
+      } else if @french.table[lines - 1] > box {
+        :french
+      } else {
+        :italian
+      }
+
+      return Limit { language, size: lines * @line_height }
+    }
+  }
+
+  @tallest_of_each(width)
+}
+
+fn Product.tallest_of_each(self, width: Int) -> Limit? {
+  hint.no_inline()
+
   most =
     largest(try @german.lines_at(width), try @french.lines_at(width), try @italian.lines_at(width))
 
   Limit { ..most, size: most.size * @line_height }
 }
 
-fn Product.widest_at(self, height: Int) -> Limit? {
-  lines = height.floor_div(@line_height)
+inline fn Product.widest_at(self, height: Int) -> Limit? {
+  if height < 0 { none } else { @widest_for(height / @line_height) }
+}
+
+inline fn Product.widest_for(self, lines: Int) -> Limit? {
+  if 0 <= lines < small.size {
+    most = largest(@german.table[lines], @french.table[lines], @italian.table[lines])
+    if most.size != small.beyond { return Limit { ..most, size: small.width(i16(most.size)) } }
+  }
+
+  @widest_of_each(lines)
+}
+
+fn Product.widest_of_each(self, lines: Int) -> Limit? {
+  hint.no_inline()
+
   largest(
     try @german.narrowest_for(lines),
     try @french.narrowest_for(lines),
@@ -118,7 +157,11 @@ fn Product.widest_at(self, height: Int) -> Limit? {
   )
 }
 
-fn largest(german: Int, french: Int, italian: Int) -> Limit {
+inline fn Product.widest_entry(self, lines: Int) -> i16 {
+  max(max(@german.table[lines], @french.table[lines]), @italian.table[lines])
+}
+
+inline fn largest(german: Int, french: Int, italian: Int) -> Limit {
   var limit = Limit { language: :german, size: german }
   if french > limit.size { limit = Limit { language: :french, size: french } }
   if italian > limit.size { limit = Limit { language: :italian, size: italian } }

@@ -1,4 +1,6 @@
-import ./samples { Sample, ample_height, ample_width }
+import random
+import ./plain
+import ./samples { Sample, ample_height, ample_width, made_up_text }
 
 // German has the longest word, French the longest text, and Italian the worst breaks.
 fn cheese() -> Product {
@@ -84,5 +86,32 @@ test "the narrowest box holds all three texts, and one unit less loses the one n
 
     expect sample.holds_all(widest.size, height)
     expect not sample.holds(widest.language, widest.size - 1, height)
+  }
+}
+
+// The first language that needs the most, if each has a size.
+fn most_of(sizes: [Int?]) -> Limit? {
+  var known = List<Int>()
+  for size in sizes { known.push(try size) }
+  most = try known.max()
+  limit(Language.all[try known.find(most)], most)
+}
+
+test "long and wide texts, which the small tables don't cover, set the right limits" (seed: Int) {
+  var rng = random.new(seed)
+  texts = List.filled_by(3, _ => made_up_text(rng.below(90), edit rng))
+  steps = texts.map(words => Steps.of(words))
+  product = Product { german: steps[0], french: steps[1], italian: steps[2], line_height: 7 }
+  lists = steps.map(text => text.list())
+  for step in lists.flatten() {
+    for width in [step.width - 1, step.width] {
+      tallest = most_of(texts.map(words => plain.count_lines(words, width).map(lines => 7 * lines)))
+      expect product.tallest_at(width) == tallest
+    }
+
+    for height in [7 * step.lines - 1, 7 * step.lines] {
+      needs = lists.map(list => list.last_where(other => 7 * other.lines <= height)?.width)
+      expect product.widest_at(height) == most_of(needs)
+    }
   }
 }

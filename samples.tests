@@ -1,9 +1,10 @@
 // Products for the tests, with the words that they're made from.
 
+import random
 import ./plain
 import ./product { Language, Product }
 import ./steps { Steps }
-import ./words { Word }
+import ./words { Break, Word }
 
 // A generated text is kept short, since the tests try it in every box.
 pub type Words = List<Word> where it.size <= 6
@@ -52,4 +53,27 @@ pub fn of_widths(german: [u32], french: [u32], italian: [u32]) -> Product {
     french: Steps.of(plain.spaced(french)),
     italian: Steps.of(plain.spaced(italian)),
   }
+}
+
+// The units put the least width on each side of what the sweep can take. Some texts have ties, runs
+// of tiny words, or hyphens and spaces that are wider than their words.
+pub fn made_up_text(size: Size, edit rng: random.Rng) -> List<Word> {
+  unit = [2, 30, 900, 2000, 5000, 9000, 20_000, 1 << 30][rng.below(8)]
+  grain = [1, 1, unit / 2][rng.below(3)]
+  widest_break = [unit / 8, unit / 8, unit, 3 * unit][rng.below(4)]
+  newline_odds = [3, 20, 1000][rng.below(3)]
+  tiny_run = rng.below(3) * size / 4
+  tiny_from = rng.below(size + 1)
+  List.filled_by(size, i => {
+    scale = if tiny_from <= i < tiny_from + tiny_run { 50 } else { 1 }
+    width = u32(rng.below(unit + 1) / scale / grain * grain)
+    gap = u32(rng.below(widest_break + 1) / scale / grain * grain)
+    after: Break = match rng.below(20) {
+      0 => :no_break(gap)
+      1..=9 => :hyphen(gap)
+      else => if rng.below(newline_odds) == 0 { :newline } else { :space(gap) }
+    }
+
+    Word { width, after }
+  })
 }

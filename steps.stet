@@ -9,30 +9,21 @@
 //     (gap - 1) * 2 + 1 and then gain - 2, if it's more
 //
 // The gaps shrink quickly as the lines grow, so most steps take one or two bytes.
-//
-// Lookups don't read those bytes if they can help it. Most boxes have few lines and a width that
-// fits 16 bits, and for those a text keeps a small table that's searched with one vector compare.
+// Lookups seldom read those bytes, and use tables that are made from them.
 
 import hint
 import leb128
-import masks
 import ./critical { find_critical_widths }
+import ./small
 import ./words { Word, max_width, max_words }
 
 // The text takes this many lines at this width, and one unit narrower takes more or doesn't fit.
 pub data Step { width: Int, lines: Int }
 
-// The small table has a width for each line count below this.
-pub const small_lines = 32
-
-// The small table has this in place of a width that isn't less, and where no width will do.
-pub const not_small = 65_535
-
 // A text's line count at every width. Only `bytes` has to be saved, since the rest follows from it.
 pub type Steps {
   pub readonly bytes: List<u8>,
-  // The least width for at most 0 lines, for at most 1, and so on.
-  internal small: [u16; small_lines],
+  internal table: small.Table,
   // This is none if the small table has the narrowest step. The few steps that are too wide for
   // that table are then read from the first bytes.
   large: Box<LargeTable>?,
@@ -82,24 +73,19 @@ pub fn Steps.from_bytes(bytes: [u8]) -> Steps fails Damaged { pack(unpack(bytes)
 
 // Returns the number of lines at this width, or none if something would stick out of the box.
 pub inline fn Steps.lines_at(self, width: Int) -> Int? {
-  if 0 <= width < not_small {
-    enough = masks.bitmask_x16(lines => @small[lines] <= u16(width))
-    if enough != 0 { return enough.trailing_zeros() }
+  if 0 <= width < small.limit {
+    lines = small.lines_at(small.entry(width), k => @table[k])
+    if lines < small.size { return lines }
   }
 
-  @lines_at_any(width)
+  @lines_beyond_table(width)
 }
 
-fn Steps.lines_at_any(self, width: Int) -> Int? {
+fn Steps.lines_beyond_table(self, width: Int) -> Int? {
   hint.no_inline()
 
-  if 0 <= width < not_small {
-    enough = masks.bitmask_x32(lines => @small[lines] <= u16(width))
-    if enough != 0 { return enough.trailing_zeros() }
-  }
-
   large = @large else {
-    if width < not_small { return none }
+    if width < small.limit { return none }
 
     var place = @first()
     while place.step.width > width {
@@ -121,16 +107,17 @@ fn Steps.lines_at_any(self, width: Int) -> Int? {
 // Returns the least width at which the text takes at most this many lines, or none if it takes more
 // at any width.
 pub inline fn Steps.narrowest_for(self, lines: Int) -> Int? {
-  if 0 <= lines < small_lines and @small[lines] != not_small { return Int(@small[lines]) }
-  @narrowest_for_any(lines)
+  if lines < 0 { return none }
+
+  entry = @table[min(lines, small.size - 1)]
+  if entry != small.beyond and (lines < small.size or @large is none) { return small.width(entry) }
+  @narrowest_beyond_table(lines)
 }
 
-fn Steps.narrowest_for_any(self, lines: Int) -> Int? {
+fn Steps.narrowest_beyond_table(self, lines: Int) -> Int? {
   hint.no_inline()
 
   large = @large else {
-    if lines >= small_lines { return Int(@small[small_lines - 1]) }
-
     var place = @first()
     if place.step.lines > lines { return none }
     while @after(place) is some(next) and next.step.lines <= lines { place = next }
@@ -175,18 +162,20 @@ fn pack(steps: [Step]) -> Steps {
     }
   }
 
-  var small = [u16(not_small); small_lines]
+  var table = [small.beyond; small.size]
   for step in steps {
-    if step.lines < small_lines { small[step.lines..].fill(u16(min(step.width, not_small))) }
+    if step.lines < small.size {
+      table[step.lines..].fill(small.entry(min(step.width, small.limit)))
+    }
   }
 
-  Steps { bytes, small, large: large_table(steps) }
+  Steps { bytes, table, large: large_table(steps) }
 }
 
 fn large_table(steps: [Step]) -> Box<LargeTable>? {
   widest = steps[0]
   narrowest = steps[steps.size - 1]
-  if narrowest.lines < small_lines and narrowest.width < not_small { return none }
+  if narrowest.lines < small.size and narrowest.width < small.limit { return none }
   if widest.width > u32.max_value() or narrowest.lines - widest.lines >= 4 * steps.size {
     return Box.of(LargeTable.by_steps(copy steps))
   }

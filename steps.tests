@@ -40,7 +40,8 @@ test "the narrowest width is the first at which the plain count is low enough" (
 // These lie on each side of the limits of each table.
 test "lookups are right at every step, whichever table has it" {
   size = each(1, 15, 16, 17, 23, 24, 25, 31, 32, 33, 34, 64, 65, 66, 200)
-  least = each(0, 65_000, not_small - 1, not_small, not_small + 1, Int(u32.max_value()), 1 << 40)
+  least =
+    each(0, 65_000, small.limit - 1, small.limit, small.limit + 1, Int(u32.max_value()), 1 << 40)
   fewest = each(0, 1, 31, 32)
   gain_in_3_steps = each(3, 4, 20)
   listed = List.filled_by(size, i => {
