@@ -105,7 +105,7 @@ pub fn Product.least_height(self) -> Limit {
 }
 
 // Where the small tables have the answer, the three languages are looked up together.
-inline fn Product.tallest_at(self, width: Int) -> Limit? {
+internal inline fn Product.tallest_at(self, width: Int) -> Limit? {
   if 0 <= width < small.limit {
     box = small.entry(width)
     lines = small.lines_at(box, k => @widest_entry(k))
@@ -145,6 +145,20 @@ inline fn Product.widest_for(self, lines: Int) -> Limit? {
   }
 
   @widest_of_each(lines)
+}
+
+// This is `widest_for` without the language.
+internal inline fn Product.width_for(self, lines: Int) -> Int? {
+  if 0 <= lines < small.size and @widest_entry(lines) != small.beyond {
+    return small.width(@widest_entry(lines))
+  }
+
+  @widest_of_each(lines)?.size
+}
+
+// The same from the small tables alone, with their limit in place of any wider width or none.
+internal inline fn Product.small_width_for(self, lines: Int) -> Int {
+  small.width(@widest_entry(lines))
 }
 
 fn Product.widest_of_each(self, lines: Int) -> Limit? {

@@ -1,5 +1,7 @@
 // Splits a row's width between products.
 
+import hint
+import ./height { lowest_row }
 import ./product { Limit, Product }
 
 // One product's part of a row, with its tallest language at that width.
@@ -42,93 +44,43 @@ pub fn Split.best(products: [Product], width: Int) -> Split fails NoSplit {
   }
 
   if products.is_empty() { fail :no_products }
-  height = least_height(products, width)
-    else fail :too_narrow(products.map(product => product.least_width()))
-
-  needs = products.map(product => {
-    narrowest = product.narrowest_box(height) catch _ { panic("the search found room") }
-    narrowest.size
-  })
-
-  var spare = width - needs.sum(), shares = List<Share>()
-  for i, product in products {
-    invariant shares.sum(share => share.width) + spare + needs[i..].sum() == width
-    invariant i < products.size or spare == 0
-
-    extra = spare.ceil_div(products.size - i)
-    spare -= extra
-    shares.push(share_of(product, needs[i] + extra, height))
+  if products is [only] {
+    tallest = only.tallest_at(width) else fail too_narrow(products)
+    return Split { height: tallest.size, shares: [Share { width, tallest }], limiting: 0 }
   }
 
-  limiting = shares.find_where(share => share.tallest.size == height) else {
+  lowest = lowest_row(products, width) else fail too_narrow(products)
+  even_part = lowest.spare / products.size
+  odd_units = lowest.spare % products.size
+
+  var shares = List<Share>(), limiting = -1
+  shares.reserve_exact(products.size)
+  for i, product in products {
+    need =
+      product.width_for(lowest.height / product.line_height) else panic("the search found room")
+    share = share_of(product, need + even_part + Int(i < odd_units), lowest.height)
+    if limiting < 0 and share.tallest.size == lowest.height { limiting = i }
+    shares.push(share)
+  }
+
+  if limiting < 0 {
     panic("if no product needed this height, the search would have found a lower one")
   }
 
-  Split { height, shares, limiting }
+  Split { height: lowest.height, shares, limiting }
 }
 
-fn share_of(product: Product, width: Int, height: Int) -> Share {
+fn too_narrow(products: [Product]) -> NoSplit {
+  hint.no_inline()
+
+  :too_narrow(products.map(product => product.least_width()))
+}
+
+inline fn share_of(product: Product, width: Int, height: Int) -> Share {
   claim is_within(product, result, height)
 
   :fits(tallest) = product.fit(width, height) else panic("a wider box holds the texts too")
   Share { width, tallest }
-}
-
-// Returns the least height at which the products' narrowest boxes fit side by side. A higher row
-// never needs more width, so this is a binary search.
-fn least_height(products: [Product], width: Int) -> Int? {
-  _ = try spare_width(products, width, Int.max_value())
-
-  // No height below `low` has room. Most rows are only a few lines high, so one that does is found
-  // by doubling.
-  var low = 0, high = 0
-  while spare_width(products, width, high) is none {
-    low = next_line_above(products, high)
-    high = max(low, 2 * high)
-  }
-
-  while low < high {
-    middle = low + (high - low) / 2
-    if spare_width(products, width, middle) is none {
-      low = next_line_above(products, middle)
-    } else {
-      high = last_line_up_to(products, middle)
-    }
-  }
-
-  high
-}
-
-// Nothing changes between the heights at which some product gains a line, so the search uses these
-// two to skip them.
-fn next_line_above(products: [Product], height: Int) -> Int {
-  var next = Int.max_value()
-  for product in products {
-    next = min(next, (height / product.line_height + 1) * product.line_height)
-  }
-
-  next
-}
-
-fn last_line_up_to(products: [Product], height: Int) -> Int {
-  var last = 0
-  for product in products {
-    last = max(last, height / product.line_height * product.line_height)
-  }
-
-  last
-}
-
-// Returns the width that's left beside the narrowest boxes of this height, if they all fit.
-fn spare_width(products: [Product], width: Int, height: Int) -> Int? {
-  var spare = width
-  for product in products {
-    narrowest = product.narrowest_box(height) catch _ { return none }
-    if narrowest.size > spare { return none }
-    spare -= narrowest.size
-  }
-
-  spare
 }
 
 spec fn is_within(product: Product, share: Share, height: Int) -> Bool {

@@ -1,5 +1,6 @@
+import random
 import ./product { Language }
-import ./samples { Sample }
+import ./samples { Sample, made_up_text }
 import ./steps { Steps }
 
 type Row = List<Sample> where 1 <= it.size <= 3
@@ -90,4 +91,78 @@ test "no other split is lower, and each product fits its share" (row: Row) {
 
     expect split.shares[split.limiting].tallest.size == split.height
   }
+}
+
+// The plain version halves its way to the least height, asking each product for its narrowest box.
+fn plain_split(products: [Product], width: Int) -> Split? {
+  var low = 0, high = Int.max_value()
+  _ = try plain_needs(products, width, high)
+  while low < high {
+    middle = low + (high - low) / 2
+    if plain_needs(products, width, middle) is none { low = middle + 1 } else { high = middle }
+  }
+
+  needs = try plain_needs(products, width, high)
+  var spare = width - needs.sum(), shares = List<Share>()
+  for i, product in products {
+    extra = spare.ceil_div(products.size - i)
+    spare -= extra
+    tallest = product.lowest_box(needs[i] + extra) catch e { panic("{e}") }
+    shares.push(Share { width: needs[i] + extra, tallest })
+  }
+
+  Split {
+    height: high,
+    shares,
+    limiting: try shares.find_where(share => share.tallest.size == high),
+  }
+}
+
+fn plain_needs(products: [Product], width: Int, height: Int) -> List<Int>? {
+  var needs = List<Int>()
+  for product in products {
+    needs.push(product.narrowest_box(height).size catch _ { return none })
+  }
+
+  if needs.sum(need => i128(need)) <= i128(width) { needs } else { none }
+}
+
+fn has_the_plain_split(products: [Product], width: Int) -> Bool {
+  split = Split.best(products, width) catch _ { return plain_split(products, width) is none }
+  split == plain_split(products, width)
+}
+
+test "rows of made-up texts of any size are split as the plain version splits them" (seed: Int) {
+  var rng = random.new(seed)
+  products = List.filled_by(1 + rng.below(6), _ => {
+    steps = List.filled_by(3, _ => Steps.of(made_up_text(rng.below(60), edit rng)))
+    line_height = [u32(1), 7, 900, 1400, u32.max_value()][rng.below(5)]
+    Product { german: steps[0], french: steps[1], italian: steps[2], line_height }
+  })
+
+  least = products.sum(product => product.least_width().size)
+  for width in [0, least - 1, least, least + 1, 2 * least, 9 * least, Int.max_value()] {
+    expect has_the_plain_split(products, width)
+  }
+}
+
+test "rows of a leaflet are split as the plain version splits them" (seed: Int) {
+  var rng = random.new(seed)
+  products = List.filled_by(2 + rng.below(5), _ => {
+    size = if rng.below(8) == 0 { 300 } else { 5 + rng.below(60) }
+    widths = List.filled_by(3, _ => List.filled_by(size, _ => u32(700 + rng.below(2001))))
+    product = samples.of_widths(widths[0], widths[1], widths[2])
+    Product { ..product, line_height: [u32(900), 1100, 1400][rng.below(3)] }
+  })
+
+  for width in [65_534, 65_535, 65_536] { expect has_the_plain_split(products, width) }
+  for _ in 0..20 { expect has_the_plain_split(products, rng.below(90_000)) }
+}
+
+test "a row whose needs add up to more than an Int is refused" {
+  bytes: List<u8> = [0, 1, 0x80, 0x80, 0x80, 0x80, 0xfc, 0xff, 0xff, 0xff, 0x3f]
+  steps = Steps.from_bytes(bytes)
+  widest = Product { german: steps, french: steps, italian: steps }
+  expect Split.best(List.filled(2, widest), Int.max_value()).height == 1
+  expect Split.best(List.filled(each(3, 9), widest), each(0, Int.max_value())) fails :too_narrow(_)
 }

@@ -1,0 +1,132 @@
+// Finds the least height at which a row's products fit side by side.
+//
+// A higher row never needs more width, so trying one height rules out all those on one side of it.
+// The first guess is close, and most rows take two trials: one that fits, and one just below it
+// that doesn't.
+
+import hint
+import ./product { Product }
+import ./small
+import ./words { max_width, max_words }
+
+// No text is higher than this.
+const max_height = max_words * Int(u32.max_value())
+
+// The first guess goes by the area of a box of this many lines.
+const typical_lines = 4
+
+// After this many trials a search changes its method, so that no row can make it slow.
+const max_walked = 4
+const max_guessed = 8
+
+type Height = Int where 0 <= it <= max_height
+
+// `spare` is the width that's left beside the products' narrowest boxes, and is negative if they
+// don't fit. It's the same from `height` up to `next_height`, where some product gains a line.
+pub data Trial { height: Int, next_height: Int, spare: Int }
+
+// Returns the trial of the least height, or none if the products don't fit at any.
+pub inline fn lowest_row(products: [Product], width: Int) -> Trial? {
+  require not products.is_empty()
+
+  if width < 0 { return none }
+  if width < small.limit and walk(products, width) is some(lowest) { return lowest }
+  search(products, width)
+}
+
+// Goes up or down from the first guess a line at a time. It uses only the small tables, and gives
+// up if it leaves them or the guess was poor.
+inline fn walk(products: [Product], width: Int) -> Trial? {
+  guess = first_guess(products, width, product => product.small_width_for(typical_lines))
+  var trial = try try_small(products, width, guess)
+  for _ in 0..max_walked {
+    if trial.spare < 0 {
+      trial = try try_small(products, width, trial.next_height)
+      if trial.spare >= 0 { return trial }
+    } else {
+      lower = try try_small(products, width, trial.height - 1)
+      if lower.spare < 0 { return trial }
+      trial = lower
+    }
+  }
+
+  none
+}
+
+// A width that's beyond a small table counts as its limit, which is too much for this row anyway.
+inline fn try_small(products: [Product], width: Int, any_height: Int) -> Trial? {
+  height = try u32.of(any_height)
+  var trial = Trial { height: 0, next_height: max_height, spare: width }
+  for product in products {
+    lines = height / product.line_height
+    if lines >= small.size { return none }
+    trial.add(product.small_width_for(lines), lines, product.line_height)
+  }
+
+  trial
+}
+
+fn search(products: [Product], width: Int) -> Trial? {
+  hint.no_inline()
+
+  // No height below `low` has room, and `best` does unless it's above every height.
+  var low = 0, best = Trial { height: max_height + 1, next_height: 0, spare: 0 }
+  var height = first_guess(products, width, product => product.width_for(typical_lines) else 0)
+  var previous = Trial { height: max_height, next_height: max_height, spare: width }, trials = 0
+  loop {
+    trial = try_any(products, width, height)
+    if trial.spare >= 0 { best = trial } else { low = trial.next_height }
+    if low >= best.height {
+      return if low > max_height { none } else { best }
+    }
+
+    trials += 1
+    height = if trials <= max_guessed {
+      next_guess(previous, trial).to_int_clamped(low, best.height - 1)
+    } else if best.height > max_height {
+      max_height
+    } else {
+      low + min(low, (best.height - low) / 2)
+    }
+
+    previous = trial
+  }
+}
+
+inline fn try_any(products: [Product], width: Int, height: Height) -> Trial {
+  var trial = Trial { height: 0, next_height: max_height + 1, spare: width }
+  for product in products {
+    lines = height / product.line_height
+    need = product.width_for(lines)
+      else return Trial { height, next_height: product.least_height().size, spare: -1 }
+
+    // It's plain by now that they don't fit, and more could overflow.
+    if trial.spare < -max_width { return Trial { ..trial, next_height: height + 1 } }
+    trial.add(need, lines, product.line_height)
+  }
+
+  trial
+}
+
+inline fn Trial.add(edit self, need: Int, lines: Int, line_height: Int) {
+  @spare -= need
+  @height = max(@height, lines * line_height)
+  @next_height = min(@next_height, (lines + 1) * line_height)
+}
+
+// A text's height times its width is roughly constant. The quarter is for lines being whole.
+inline fn first_guess(products: [Product], width: Int, typical_width: fn(Product) -> Int) -> Int {
+  var area = 0.0
+  for product in products {
+    area += F64(typical_width(product)) * F64(product.line_height)
+  }
+
+  height = F64(typical_lines) * area / F64(width) + 0.25 * F64(products[0].line_height)
+  height.to_int_clamped(0, max_height)
+}
+
+// For the same reason, the spare width is roughly a straight line in 1 / height.
+fn next_guess(a: Trial, b: Trial) -> F64 {
+  (at_a, at_b) = (1.0 / F64(a.height), 1.0 / F64(b.height))
+  1.0 / (at_b + (at_a - at_b) * F64(b.spare) / (F64(b.spare) - F64(a.spare)))
+}
