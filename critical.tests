@@ -1,7 +1,8 @@
 import random
 import ./plain
 import ./samples { made_up_text }
-import ./steps { Step, Steps }
+import ./format { Step }
+import ./steps { Steps }
 import ./words { Break }
 
 // Wraps the text at each width in turn, and notes where the count changes.

@@ -5,6 +5,7 @@
 
 pub module
 
+import ./format
 import ./product
 import ./row
 import ./steps
@@ -14,9 +15,9 @@ pub const max_words = words.max_words
 
 pub type Word = words.Word
 pub type Break = words.Break
-pub type Step = steps.Step
+pub type Step = format.Step
 pub type Steps = steps.Steps
-pub type Damaged = steps.Damaged
+pub type Damaged = format.Damaged
 
 pub type Language = product.Language
 pub type LineHeight = product.LineHeight

@@ -3,6 +3,8 @@
 // load or one vector compare.
 
 import masks
+import ./critical { CriticalWidths }
+import ./format { Step }
 
 pub const size = 32
 
@@ -26,4 +28,34 @@ pub inline fn width(entry: i16) -> Int { Int(entry) + (1 << 15) }
 // Returns the line count at a width, given a table's entries, or `size` if it's not in the table.
 pub inline fn lines_at(box: i16, entry_for: fn(masks.Lane32) -> i16) -> Int {
   masks.bitmask_x32(lines => entry_for(lines) > box).count_ones()
+}
+
+pub inline fn table_of_widths(found: CriticalWidths) -> Table {
+  narrowest = entry(min(found.widths[found.widths.size - 1], limit))
+  fewest = i16(min(found.fewest_lines, size))
+  var table = [beyond; size]
+  for lines in 0..size {
+    table[lines] = if i16(lines) < fewest { beyond } else { narrowest }
+  }
+
+  for i, step_width in found.widths.first_items(size - fewest) {
+    table[fewest + i] = entry(min(step_width, limit))
+  }
+
+  table
+}
+
+pub inline fn table_of_steps(steps: [Step]) -> Table {
+  var table = [entry(min(steps[steps.size - 1].width, limit)); size]
+  var lines = 0, wider = beyond
+  for step in steps {
+    while lines < min(step.lines, size) {
+      table[lines] = wider
+      lines += 1
+    }
+
+    wider = entry(min(step.width, limit))
+  }
+
+  table
 }

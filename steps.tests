@@ -1,6 +1,8 @@
+import leb128
 import random
 import ./plain
-import ./words { Break }
+import ./samples { made_up_text }
+import ./words { Break, max_width }
 
 test "the format, worked by hand" {
   // The steps are at 17, 8, 5 and 2, with 1, 2, 3 and 6 lines.
@@ -49,7 +51,7 @@ test "lookups are right at every step, whichever table has it" {
     Step { width: least + left * left, lines: fewest + i * gain_in_3_steps / 3 }
   })
 
-  steps = pack(listed)
+  steps = Steps.from_bytes(plain_bytes(listed))
   expect steps.list() == listed
   for i, step in listed {
     expect steps.lines_at(step.width) == step.lines
@@ -95,6 +97,33 @@ fn encoded(numbers: [Int]) -> List<u8> {
   var bytes = List<u8>()
   for number in numbers { leb128.put(edit bytes, u64(number)) }
   bytes
+}
+
+// Writes the format a number at a time.
+fn plain_bytes(steps: [Step]) -> List<u8> {
+  var numbers: List<Int> = [steps.size - 1, steps[0].lines, steps[0].width]
+  for i in 1..steps.size {
+    gap = steps[i - 1].width - steps[i].width
+    gain = steps[i].lines - steps[i - 1].lines
+    numbers.push((gap - 1) * 2 + Int(gain > 1))
+    if gain > 1 { numbers.push(gain - 2) }
+  }
+
+  encoded(numbers)
+}
+
+test "a made-up text packs to the plain version's bytes, and loads with the same tables" (
+  seed: Int,
+) {
+  var rng = random.new(seed)
+  steps = Steps.of(made_up_text(rng.below(400), edit rng))
+  expect steps.bytes == plain_bytes(steps.list())
+  expect Steps.from_bytes(steps.bytes) == steps
+}
+
+test "numbers that are longer than they need to be load, and are saved short" {
+  expect Steps.from_bytes([0x81, 0, 1, 0x85, 0x80, 0, 0x80, 0]) == Steps.from_bytes([1, 1, 5, 0])
+  expect Steps.from_bytes([0x81, 0, 1, 0x85, 0x80, 0, 0x80, 0]).bytes == [1, 1, 5, 0]
 }
 
 test "loading undoes saving" (words: List<Word>) {

@@ -1,0 +1,166 @@
+// The packed form of a text's steps, which is a series of LEB128 numbers:
+//
+//   how many steps follow the first, which is the widest
+//   the first step's lines, and then its width
+//   for each later step, which is narrower by `gap` and has `gain` more lines than the one before:
+//     (gap - 1) * 2, if the gain is 1
+//     (gap - 1) * 2 + 1 and then gain - 2, if it's more
+//
+// The gaps shrink quickly as the lines grow, so most steps take one or two bytes.
+
+import hint
+import leb128
+import ./critical { CriticalWidths }
+import ./words { max_width, max_words }
+
+// The text takes this many lines at this width, and one unit narrower takes more or doesn't fit.
+pub data Step { width: Int, lines: Int }
+
+// Why bytes couldn't be loaded. An offset is where the fault begins.
+pub type Damaged = truncated | out_of_range(Int) | trailing_bytes(Int)
+
+Damaged is Shown {
+  fn text(self) -> Text {
+    match self {
+      :truncated => "the packed steps are cut short"
+      :out_of_range(offset) => "the number at byte {offset} of the packed steps is out of range"
+      :trailing_bytes(offset) => "there's more data after the last step, at byte {offset}"
+    }
+  }
+}
+
+// Returns the bytes, in a list that has no room to spare.
+pub inline fn pack(found: CriticalWidths) -> List<u8> {
+  // A gain of more than 1 stands for repeated widths, whose room it can use.
+  room = (found.widths.size + 2) * leb128.max_size
+  if room <= 512 {
+    var scratch = [u8(0); 512]
+    pack_in(found, edit scratch)
+  } else {
+    var scratch = List.filled(room, u8(0))
+    pack_in(found, edit scratch)
+  }
+}
+
+fn pack_in(found: CriticalWidths, edit scratch: [u8]) -> List<u8> {
+  // The count isn't known until the end, so room is left for it.
+  widths = found.widths
+  var at = put(edit scratch, leb128.max_size, found.fewest_lines)
+  at = put(edit scratch, at, widths[0])
+
+  var i = 1, repeats = 0
+  while i < widths.size {
+    gap = widths[i - 1] - widths[i]
+    if gap > 0 {
+      at = put(edit scratch, at, (gap - 1) * 2)
+    } else {
+      hint.cold_path()
+      last_step = i - 1
+      while widths[i] == widths[last_step] { i += 1 }
+      at = put(edit scratch, at, (widths[last_step] - widths[i] - 1) * 2 + 1)
+      at = put(edit scratch, at, i - last_step - 2)
+      repeats += i - last_step - 1
+    }
+
+    i += 1
+  }
+
+  later_steps = widths.size - 1 - repeats
+  start = leb128.max_size - max(later_steps.bit_width().ceil_div(7), 1)
+  after_count = scratch[leb128.max_size]
+  _ = put(edit scratch, start, later_steps)
+  scratch[leb128.max_size] = after_count
+  copy scratch[start..at]
+}
+
+// Writes a number and returns where it ends. It may also write the byte after that.
+inline fn put(edit scratch: [u8], start: Size, number: Int) -> Size {
+  var at = start, rest = u64(number)
+  while rest >= 1 << 14 {
+    scratch[at] = u8.wrap(rest) | 0x80
+    (at, rest) = (at + 1, rest >> 7)
+  }
+
+  // Whether what's left takes one byte or two is a coin toss, so it's written without a branch.
+  second_bytes = u64(rest >= 0x80)
+  scratch.store_le16(at, u16(rest + (rest & 0x3f80) + (second_bytes << 7)))
+  at + 1 + Int(second_bytes)
+}
+
+// Reads bytes from outside, and checks each number.
+pub fn unpack(bytes: [u8]) -> List<Step> fails Damaged {
+  claim never panics
+  claim terminates
+
+  var at = 0
+  later_steps = read_up_to(max_words, bytes, edit at)
+  var lines = read_up_to(max_words, bytes, edit at)
+  var width = read_up_to(max_width, bytes, edit at)
+  var steps = List<Step>()
+  steps.reserve_exact(min(later_steps, bytes.size) + 1)
+  steps.push(Step { width, lines })
+  for _ in 0..later_steps {
+    start = at
+    code = read_up_to(2 * width - 1, bytes, edit at)
+    width -= code / 2 + 1
+    lines += if code % 2 == 0 { 1 } else { read_up_to(max_words, bytes, edit at) + 2 }
+    if lines > max_words { fail :out_of_range(start) }
+    steps.push(Step { width, lines })
+  }
+
+  if at < bytes.size { fail :trailing_bytes(at) }
+  steps
+}
+
+inline fn read_up_to(most: Int, bytes: [u8], edit at: Int) -> Int fails Damaged {
+  require 0 <= at <= bytes.size
+  claim if succeeds { 0 <= result <= most and old at < at <= bytes.size }
+
+  start = at
+  number = leb128.read(bytes, edit at) else {
+    fail if bytes.size - start < leb128.max_size { :truncated } else { :out_of_range(start) }
+  }
+
+  if i128(number) > i128(most) { fail :out_of_range(start) }
+  Int(number)
+}
+
+// Copies bytes that `unpack` accepts, with each number as short as `pack` would write it.
+pub fn shortest(bytes: [u8]) -> List<u8> {
+  // A number that's longer than it needs to be ends in a zero.
+  if not bytes.has(0) { return copy bytes }
+
+  var short = List<u8>(), at = 0
+  short.reserve_exact(bytes.size)
+  while leb128.read(bytes, edit at) is some(number) { leb128.put(edit short, number) }
+  short
+}
+
+// Goes through the steps of bytes that are known to be good, widest first.
+pub type Reader { bytes: [u8], at: Int, step: Step? }
+
+pub inline fn Reader.new(bytes: [u8]) -> Reader {
+  var reader = Reader { bytes, at: 0, step: none }
+  _ = reader.number()
+  lines = reader.number()
+  reader.step = Step { width: reader.number(), lines }
+  reader
+}
+
+pub Reader is Iterator {
+  fn next(edit self) -> Step? {
+    step = try @step
+    @step = none
+    if @at < @bytes.size {
+      code = @number()
+      gain = if code % 2 == 0 { 1 } else { @number() + 2 }
+      @step = Step { width: step.width - (code / 2 + 1), lines: step.lines + gain }
+    }
+
+    step
+  }
+}
+
+inline fn Reader.number(edit self) -> Int {
+  Int(leb128.read(@bytes, edit @at) else panic("the bytes have been checked"))
+}
