@@ -21,35 +21,43 @@ pub fn find_critical_widths(words: [Word]) -> CriticalWidths {
   if words.is_empty() { return CriticalWidths { fewest_lines: 0, widths: [0] } }
 
   ruler = Ruler.new(words)
-  var widths = of_paragraphs(ruler, 0, ruler.paragraph_count())
+  var widths = List<Int>()
+  widths.reserve_exact(ruler.last + sweep.max_lanes)
+  add_paragraphs(ruler, 0, ruler.paragraph_count(), edit widths)
   widths.push(ruler.least_width)
   CriticalWidths { fewest_lines: ruler.paragraph_count(), widths }
 }
 
-// These return the critical widths that are above the text's least, widest first.
-fn of_paragraphs(ruler: Ruler, first: Size, end: Size) -> List<Int> {
-  if end == first + 1 { return of_paragraph(ruler, ruler.paragraph(first)) }
+// These append the critical widths that are above the text's least, widest first.
+fn add_paragraphs(ruler: Ruler, first: Size, end: Size, edit widths: List<Int>) {
+  if end == first + 1 {
+    return add_paragraph(ruler, ruler.paragraph(first), edit widths)
+  }
 
-  middle = (first + end) / 2
-  merged(of_paragraphs(ruler, first, middle), of_paragraphs(ruler, middle, end))
+  start = widths.size
+  add_paragraphs(ruler, first, (first + end) / 2, edit widths)
+  middle = widths.size
+  add_paragraphs(ruler, (first + end) / 2, end, edit widths)
+  merge(edit widths, start, middle)
 }
 
-fn of_paragraph(ruler: Ruler, paragraph: Paragraph) -> List<Int> {
+inline fn add_paragraph(ruler: Ruler, paragraph: Paragraph, edit widths: List<Int>) {
   floor = ruler.least_width
-  if paragraph.width() <= floor { return [] }
+  if paragraph.width() <= floor { return }
 
+  start = widths.size
   ceiling = sweep.ceiling_for(ruler, paragraph)
   if ceiling <= floor or is_quicker_to_search(paragraph, floor) {
     narrowest = paragraph.fill(floor)
-    var widths = List.filled(narrowest.lines - 1, 0)
-    search(paragraph, narrowest, edit widths)
-    return widths
+    widths.grow_by(narrowest.lines - 1, 0)
+    return search(paragraph, narrowest, edit widths[start..])
   }
 
-  var widths = sweep.sweep(paragraph, u16(floor), u16(ceiling))
-  widths[0] = paragraph.width()
-  if widths.get(1) == ceiling { search(paragraph, paragraph.fill(ceiling - 1), edit widths) }
-  widths
+  sweep.sweep(paragraph, u16(floor), u16(ceiling), edit widths)
+  widths[start] = paragraph.width()
+  if widths.get(start + 1) == ceiling {
+    search(paragraph, paragraph.fill(ceiling - 1), edit widths[start..])
+  }
 }
 
 // The sweep takes time in the square of the number of stops. So does the search at worst, but it's
@@ -107,19 +115,23 @@ fn guess(narrow: Filling, wide: Filling) -> Int {
   }
 }
 
-fn merged(take a: List<Int>, take b: List<Int>) -> List<Int> {
-  if a.is_empty() { return b }
+// Merges the falling runs that begin at `start` and `middle`.
+inline fn merge(edit widths: List<Int>, start: Size, middle: Size) {
+  end = widths.size
+  if start == middle or middle == end { return }
 
-  // This fills `a` from its end, so that nothing is overwritten before it's read.
-  var all = a, i = all.size, j = b.size
-  all.grow_by(b.size, 0)
-  while i > 0 and j > 0 {
-    (from_a, from_b) = (all[i - 1], b[j - 1])
-    all[i + j - 1] = min(from_a, from_b)
-    i -= Int(from_a < from_b)
-    j -= Int(from_a >= from_b)
+  // The second run moves out of the way, and the place of both is filled from its end.
+  widths.grow_by(end - middle, 0)
+  widths.copy_items(middle, end, end - middle)
+  var a = middle, b = widths.size, to = end
+  while b > end {
+    from_b = widths[b - 1]
+    from_a = if a > start { widths[a - 1] } else { Int.max_value() }
+    to -= 1
+    widths[to] = min(from_a, from_b)
+    a -= Int(from_a < from_b)
+    b -= Int(from_a >= from_b)
   }
 
-  all[..j].copy_from(b[..j])
-  all
+  widths.truncate(end)
 }

@@ -20,6 +20,10 @@ const tile = 4
 // No line below the ceiling has more stops than this, which limits the work for each row.
 const max_stops_in_line = 32
 
+// A paragraph with this many stops seldom has more lines to lose than 16 lanes hold.
+const short = 64
+pub const max_lanes = 32
+
 // Returns a width below which the sweep can find a paragraph's critical widths.
 pub fn ceiling_for(ruler: Ruler, paragraph: Paragraph) -> Int {
   // A line to a tile's first stop is below the ceiling, and those to its others have to fit 16
@@ -35,67 +39,75 @@ pub fn ceiling_for(ruler: Ruler, paragraph: Paragraph) -> Int {
   ceiling
 }
 
-// Returns the critical widths above `floor`, widest first, with `ceiling` in place of any wider
+// Appends the critical widths above `floor`, widest first, with `ceiling` in place of any wider
 // one.
-pub fn sweep(paragraph: Paragraph, floor: u16, ceiling: u16) -> List<Int> {
+pub inline fn sweep(paragraph: Paragraph, floor: u16, ceiling: u16, edit widths: List<Int>) {
   require floor < ceiling
 
-  if paragraph.last <= 40 {
-    sweep_by<16>(paragraph, floor, ceiling)
+  stops = paragraph.stops[..paragraph.last + tile]
+  if paragraph.last <= short {
+    sweep_by<16>(stops, floor, ceiling, edit widths)
   } else {
-    sweep_by<32>(paragraph, floor, ceiling)
+    sweep_by<max_lanes>(stops, floor, ceiling, edit widths)
   }
 }
 
-simd fn sweep_by<lanes>(paragraph: Paragraph, floor: u16, ceiling: u16) -> List<Int> {
-  last = paragraph.last
-  stops = paragraph.stops[..last + tile]
+simd fn sweep_by<lanes>(stops: [Stop], floor: u16, ceiling: u16, edit widths: List<Int>) {
+  require stops.size > tile
 
-  // Before the first pass, the last lane is for one line.
-  origin = stops[0].next_start
-  var rows = stops.map(stop => [u16((stop.end - origin).clamp(Int(floor), Int(ceiling))); lanes])
-  var widths = List<Int>(), done: Size = 0
-
-  // A second line starts about halfway, so the first pass looks back further at each tile.
-  var stride = tile / 2
-  while rows[last][lanes - 1] > floor {
-    // The text up to these stops has no more lines to lose.
-    while rows[done + 1][lanes - 1] == floor { done += 1 }
-    rows[done] = [floor; lanes]
-    pass(stops[done..], edit rows[done..], ceiling, stride)
-    stride = tile
-
+  last = stops.size - tile
+  var rows = List<[u16; lanes]>(), done: Size = 0
+  rows.reserve_exact(stops.size)
+  rows.push([floor; lanes])
+  pass(stops, edit rows, 0, ceiling, is_first: true)
+  loop {
     row = rows[last]
     var above_floor = 0, wide = [0; lanes]
     for k in 0..lanes { wide[k] = Int(row[k]) }
     for k in 0..lanes { above_floor += Int(row[k] > floor) }
+
+    // The last lane comes again as the next pass's first.
     kept = widths.size + min(above_floor, lanes - 1)
     widths.extend(wide)
     widths.truncate(kept)
-  }
+    if above_floor < lanes { return }
 
-  widths
+    // The text up to these stops has no more lines to lose.
+    while rows[done + 1][lanes - 1] <= floor { done += 1 }
+    rows[done] = [floor; lanes]
+    rows.grow_to(stops.size, row)
+    pass(stops, edit rows, done, ceiling, is_first: false)
+  }
 }
 
-// Moves each row's last lane to its first, and works out the others. The first row is done already.
-inline fn pass<lanes>(stops: [Stop], edit rows: [[u16; lanes]], ceiling: u16, stride: Int) {
-  require rows.size == stops.size
-
+// Works out the rows after `done`. The first pass adds them, starting with the lane for one line.
+// A later one starts each row with what was its last lane.
+inline fn pass<lanes>(
+  stops: [Stop],
+  edit rows: List<[u16; lanes]>,
+  done: Size,
+  ceiling: u16,
+  is_first: Bool,
+) {
   // The lines that matter to the tile after `at` start at `from` or later.
-  var at: Size = 0, from: Size = 0, previous = rows[0]
+  var at = done, from = done, previous = rows[done]
+  var one_line = [u16(0); lanes], last_end = [u16.wrap(stops[0].next_start); lanes]
   while at + tile < stops.size {
     near = stops[at..at + tile + 1]
 
     // A line is no use if it's as wide as all that's before the next stop, which could start it.
-    while from > 0 and near[1].end - stops[from - 1].next_start < Int(rows[from][0]) { from -= 1 }
+    while from > done and near[1].end - stops[from - 1].next_start < Int(rows[from][0]) {
+      from -= 1
+    }
+
     while near[1].end - stops[from].next_start > Int(ceiling) { from += 1 }
 
     var ends = [[u16(0); lanes]; tile], best = [[ceiling; lanes]; tile]
     for i in 0..tile { ends[i] = [u16.wrap(near[i + 1].end); lanes] }
 
-    for earlier in from..at {
-      start = [u16.wrap(stops[earlier].next_start); lanes]
-      row = rows[earlier]
+    far = stops[from..at]
+    for earlier, row in rows[from..at] {
+      start = [u16.wrap(far[earlier].next_start); lanes]
       for i in 0..tile { try_line(edit best[i], row, start, ends[i]) }
     }
 
@@ -105,12 +117,23 @@ inline fn pass<lanes>(stops: [Stop], edit rows: [[u16; lanes]], ceiling: u16, st
         if i >= earlier { try_line(edit best[i], previous, start, ends[i]) }
       }
 
-      previous = with_one_more_line(rows[at + earlier + 1], best[earlier])
-      rows[at + earlier + 1] = previous
+      if is_first {
+        for k in 0..lanes {
+          one_line[k] = min(one_line[k] +% ends[earlier][k] -% last_end[k], ceiling)
+        }
+
+        last_end = ends[earlier]
+        previous = with_one_more_line(one_line, best[earlier])
+        rows.push(previous)
+      } else {
+        previous = with_one_more_line(rows[at + earlier + 1], best[earlier])
+        rows[at + earlier + 1] = previous
+      }
     }
 
+    // A second line starts about halfway, so the first pass looks back further at each tile.
     at += tile
-    from += stride
+    from += if is_first { tile / 2 } else { tile }
   }
 }
 
