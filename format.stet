@@ -147,6 +147,13 @@ pub inline fn Reader.new(bytes: [u8]) -> Reader {
   reader
 }
 
+// Returns the first step's lines, without reading on.
+pub inline fn fewest_lines(bytes: [u8]) -> Int {
+  var reader = Reader { bytes, at: 0, step: none }
+  _ = reader.number()
+  reader.number()
+}
+
 pub Reader is Iterator {
   fn next(edit self) -> Step? {
     step = try @step

@@ -101,7 +101,8 @@ pub fn Product.least_width(self) -> Limit {
 
 // Returns the height below which no box holds all three texts.
 pub fn Product.least_height(self) -> Limit {
-  @tallest_at(Int.max_value()) else panic("every text fits a box that's wide enough")
+  most = largest(@german.fewest_lines(), @french.fewest_lines(), @italian.fewest_lines())
+  Limit { ..most, size: most.size * @line_height }
 }
 
 // Where the small tables have the answer, the three languages are looked up together.

@@ -4,7 +4,7 @@
 // starts at `start` then ends at the last stop up to `start + width`.
 
 import hint
-import ./words { Break, Word, max_width, max_words }
+import ./words { Word, max_width, max_words }
 
 pub type Position = Int where 0 <= it <= max_width
 
@@ -33,50 +33,61 @@ pub data Paragraph { stops: [Stop], last: Size } where last + window <= stops.si
 // What filling gave at some width. It gives the same at every width in `from..=to`.
 pub data Filling { lines: Int, last_line_width: Int, from: Int, to: Int }
 
+// Adds stops to a ruler. `stop` is the one at `last`. The widest piece between two stops is too
+// wide if one of them has been dropped.
+type Layer { stop: Stop, last: Int = 0, widest_piece: Int = 0, has_dropped: Bool = false }
+
 pub fn Ruler.new(words: [Word]) -> Ruler {
   require 1 <= words.size <= max_words
 
-  var stops = List.filled(words.size + window, Stop { end: 0, next_start: 0 })
-  var newlines = List<u32>(), stop = stops[0], last = 0
-  var position = 0, least_width = 0, widest_space = u32(0), has_dropped = false
-  for i, word in words {
+  start = Stop { end: 0, next_start: 0 }
+  var stops = List.filled(words.size + window, start), newlines = List<u32>()
+  var layer = Layer { stop: start }, position = 0, widest_space = u32(0)
+  for word in words[..words.size - 1] {
     position += word.width
-    var space = if word.after is :space(width) { width } else { 0 }
-    var hyphen = if word.after is :hyphen(width) { width } else { 0 }
-    if i == words.size - 1 {
-      (space, hyphen) = (0, 0)
-    } else if word.after is :no_break(width) {
+    if word.after is :no_break(width) {
       position += width
       continue
     }
 
-    // A hyphen can reach past a later stop. A line with room for it has room for that stop too, so
-    // it's never used, and dropping it keeps the stops in order.
-    end = position + hyphen
-    if end < stop.end {
-      hint.cold_path()
-      while stops[last].end > end { last -= 1 }
-      has_dropped = true
-    }
-
-    least_width = max(least_width, end - stop.next_start)
-    widest_space |= space
+    // Whether a space or a hyphen comes next is a coin toss, and a `match` would branch on it.
+    space = if word.after is :space(width) { width } else { 0 }
+    hyphen = if word.after is :hyphen(width) { width } else { 0 }
+    layer.add(edit stops, Stop { end: position + hyphen, next_start: position + space })
     position += space
-    stop = Stop { end, next_start: position }
-    last += 1
-    stops[last] = stop
-    if word.after is :newline and i < words.size - 1 { newlines.push(u32(last)) }
+    widest_space |= space
+    if word.after is :newline { newlines.push(u32(layer.last)) }
   }
 
-  if has_dropped {
+  position += words[words.size - 1].width
+  layer.add(edit stops, Stop { end: position, next_start: position })
+  last = layer.last
+  for i in 1..window { stops[last + i] = layer.stop }
+
+  var least_width = layer.widest_piece
+  if layer.has_dropped {
     least_width = 0
     for i in 0..last {
       least_width = max(least_width, stops[i + 1].end - stops[i].next_start)
     }
   }
 
-  stops[last..last + window].fill(stop)
   Ruler { stops, newlines, last, least_width, widest_space }
+}
+
+inline fn Layer.add(edit self, edit stops: [Stop], stop: Stop) {
+  // A hyphen can reach past a later stop. A line with room for it has room for that stop too, so
+  // it's never used, and dropping it keeps the stops in order.
+  if stop.end < @stop.end {
+    hint.cold_path()
+    while stops[@last].end > stop.end { @last -= 1 }
+    @has_dropped = true
+  }
+
+  @widest_piece = max(@widest_piece, stop.end - @stop.next_start)
+  @stop = stop
+  @last += 1
+  stops[@last] = stop
 }
 
 pub fn Ruler.paragraph_count(self) -> Int { @newlines.size + 1 }

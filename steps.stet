@@ -94,6 +94,8 @@ fn Steps.narrowest_by_steps(self, lines: Int) -> Int? {
     return steps.get(steps.partition_point(step => step.lines <= lines) - 1)?.width
   }
 
+  if lines < @fewest_lines() { return none }
+
   var narrowest: Int? = none
   for step in Reader.new(@bytes) {
     if step.lines > lines { break }
@@ -102,6 +104,9 @@ fn Steps.narrowest_by_steps(self, lines: Int) -> Int? {
 
   narrowest
 }
+
+// Returns the number of lines in a box that's wide enough for any.
+internal inline fn Steps.fewest_lines(self) -> Int { format.fewest_lines(@bytes) }
 
 // Returns every step, widest first.
 pub fn Steps.list(self) -> List<Step> { Reader.new(@bytes).list() }
