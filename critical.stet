@@ -30,6 +30,9 @@ pub fn find_critical_widths(words: [Word]) -> CriticalWidths {
 
 // These append the critical widths that are above the text's least, widest first.
 fn add_paragraphs(ruler: Ruler, first: Size, end: Size, edit widths: List<Int>) {
+  require first < end
+  decreases end - first
+
   if end == first + 1 {
     return add_paragraph(ruler, ruler.paragraph(first), edit widths)
   }

@@ -58,15 +58,15 @@ pub fn Product.steps(self, language: Language) -> read Steps {
 
 // Says whether a box holds all three texts, and which one sets the limit.
 pub inline fn Product.fit(self, width: Int, height: Int) -> Fit {
-  claim (result is :fits(_)) == @holds_all(width, height)
-  claim if result is :fits(limit) | :too_low(limit) { @is_tallest(limit, width) }
+  tested claim (result is :fits(_)) == @holds_all(width, height)
+  tested claim if result is :fits(limit) | :too_low(limit) { @is_tallest(limit, width) }
   claim if result is :too_narrow(limit) {
     @is_widest(limit, Int.max_value())
       and any language: Language { @steps(language).lines_at(width) is none }
   }
 
   // Whatever is said to be too low does overflow, in the language that's named.
-  claim if result is :too_low(limit) { not @holds(limit.language, width, height) }
+  tested claim if result is :too_low(limit) { not @holds(limit.language, width, height) }
 
   tallest = @tallest_at(width) else return :too_narrow(@least_width())
   if tallest.size <= height { :fits(tallest) } else { :too_low(tallest) }
@@ -75,7 +75,7 @@ pub inline fn Product.fit(self, width: Int, height: Int) -> Fit {
 // Returns the least height that holds all three texts at this width.
 pub inline fn Product.lowest_box(self, width: Int) -> Limit fails TooNarrow {
   claim fails == any language: Language { @steps(language).lines_at(width) is none }
-  claim if succeeds { @is_tallest(result, width) }
+  tested claim if succeeds { @is_tallest(result, width) }
 
   @tallest_at(width) else {
     least = @least_width()

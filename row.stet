@@ -34,7 +34,7 @@ pub fn Split.best(products: [Product], width: Int) -> Split fails NoSplit {
   // The shares add up to the row, and none runs over its height in any language.
   claim if succeeds { result.shares.size == products.size }
   claim if succeeds { result.shares.sum(share => share.width) == width }
-  claim if succeeds {
+  tested claim if succeeds {
     every i, share in result.shares { is_within(products[i], share, result.height) }
   }
 
@@ -53,12 +53,23 @@ pub fn Split.best(products: [Product], width: Int) -> Split fails NoSplit {
   even_part = lowest.spare / products.size
   odd_units = lowest.spare % products.size
 
-  var shares = List<Share>(), limiting = -1
+  var shares = List<Share>(), left = width, limiting = -1
   shares.reserve_exact(products.size)
   for i, product in products {
-    need =
-      product.width_for(lowest.height / product.line_height) else panic("the search found room")
-    share = share_of(product, need + even_part + Int(i < odd_units), lowest.height)
+    invariant shares.sum(share => share.width) + left == width
+    invariant i < products.size or left == 0
+
+    // What's left for the last product is its need and its even part.
+    share_width = if i == products.size - 1 {
+      left
+    } else {
+      need =
+        product.width_for(lowest.height / product.line_height) else panic("the search found room")
+      need + even_part + Int(i < odd_units)
+    }
+
+    left -= share_width
+    share = share_of(product, share_width, lowest.height)
     if limiting < 0 and share.tallest.size == lowest.height { limiting = i }
     shares.push(share)
   }
@@ -77,7 +88,7 @@ fn too_narrow(products: [Product]) -> NoSplit {
 }
 
 inline fn share_of(product: Product, width: Int, height: Int) -> Share {
-  claim is_within(product, result, height)
+  tested claim is_within(product, result, height)
 
   :fits(tallest) = product.fit(width, height) else panic("a wider box holds the texts too")
   Share { width, tallest }

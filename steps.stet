@@ -9,11 +9,13 @@ import ./words { Word, max_words }
 // A text's line count at every width. Only `bytes` has to be saved, since the rest follows from it.
 pub type Steps {
   pub readonly bytes: List<u8>,
-  internal table: small.Table,
+  internal readonly table: small.Table,
   // This is none if the small table has the narrowest step. The few steps that are too wide for
   // that table are then read from the first bytes.
   large: Box<LargeTable>?,
 }
+  // More lines never need more width. A product relies on that to look up three texts at once.
+  where every lines in 1..small.size { @table[lines] <= @table[lines - 1] }
 
 type LargeTable =
   // The least width for `fewest` lines, for one more, and so on up to the narrowest step.
