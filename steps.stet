@@ -36,7 +36,13 @@ pub fn Steps.of(words: [Word]) -> Steps {
     lines: widest.lines + found.widths.size - 1,
   }
 
-  large = large_table(bytes, widest, narrowest, () => found.widths.map(width => u32(width)))
+  large = large_table(
+    bytes,
+    widest,
+    narrowest,
+    () => found.widths.map(width => u32(width)),
+    () => Reader.new(bytes).list(),
+  )
   Steps { bytes, table: small.table_of_widths(found), large }
 }
 
@@ -44,7 +50,13 @@ pub fn Steps.of(words: [Word]) -> Steps {
 pub fn Steps.from_bytes(bytes: [u8]) -> Steps fails Damaged {
   steps = format.unpack(bytes)
   shortest = format.shortest(bytes)
-  large = large_table(shortest, steps[0], steps[steps.size - 1], () => widths_by_lines(steps))
+  large = large_table(
+    shortest,
+    steps[0],
+    steps[steps.size - 1],
+    () => widths_by_lines(steps),
+    () => copy steps,
+  )
   Steps { bytes: shortest, table: small.table_of_steps(steps), large }
 }
 
@@ -118,12 +130,15 @@ inline fn large_table(
   widest: Step,
   narrowest: Step,
   by_lines: fn() -> List<u32>,
+  by_steps: fn() -> List<Step>,
 ) -> Box<LargeTable>? {
   if narrowest.lines < small.size and narrowest.width < small.limit { return none }
 
   // A few bytes can stand for millions of lines, and mustn't take memory for each.
   if widest.width > u32.max_value() or narrowest.lines - widest.lines >= 4 * bytes.size {
-    return Box.of(LargeTable.by_steps(Reader.new(bytes).list()))
+    var steps = by_steps()
+    steps.shrink_to_fit()
+    return Box.of(LargeTable.by_steps(steps))
   }
 
   Box.of(LargeTable.by_lines(widest.lines, by_lines()))
@@ -131,10 +146,12 @@ inline fn large_table(
 
 fn widths_by_lines(steps: [Step]) -> List<u32> {
   fewest = steps[0].lines
-  var widths = List.filled(steps[steps.size - 1].lines - fewest + 1, u32(0)), i = 0
-  for lines, edit width in widths {
-    i += Int(steps.get(i + 1) is some(next) and next.lines == fewest + lines)
-    width = u32(steps[i].width)
+  narrowest = steps[steps.size - 1]
+  var widths = List.filled(narrowest.lines - fewest + 1, u32(narrowest.width))
+  for i in 1..steps.size {
+    (wider, end) = (steps[i - 1], steps[i].lines - fewest)
+    widths[end - 1] = u32(wider.width)
+    if end - 1 > wider.lines - fewest { widths[wider.lines - fewest..end].fill(u32(wider.width)) }
   }
 
   widths
