@@ -6,6 +6,9 @@ import ./format { Damaged, Reader, Step }
 import ./small
 import ./words { Word, max_words }
 
+// Reading this many steps from the bytes is quick enough to need no table.
+const few_steps = 2
+
 // A text's line count at every width. Only `bytes` has to be saved, since the rest follows from it.
 pub type Steps {
   pub readonly bytes: List<u8>,
@@ -18,7 +21,8 @@ pub type Steps {
   where every lines in 1..small.size { @table[lines] <= @table[lines - 1] }
 
 type LargeTable =
-  // The least width for `fewest` lines, for one more, and so on up to the narrowest step.
+  // The least width for this many lines, for one more, and so on up to the narrowest step. If the
+  // small table has all but a few of the first steps, this starts where that ends.
   | by_lines(Int, List<u32>)
   // This is for steps that are too wide for that, or would leave it mostly repeats.
   | by_steps(List<Step>)
@@ -36,28 +40,32 @@ pub fn Steps.of(words: [Word]) -> Steps {
     lines: widest.lines + found.widths.size - 1,
   }
 
+  table = small.table_of_widths(found)
   large = large_table(
     bytes,
+    table,
     widest,
     narrowest,
     () => found.widths.map(width => u32(width)),
     () => Reader.new(bytes).list(),
   )
-  Steps { bytes, table: small.table_of_widths(found), large }
+  Steps { bytes, table, large }
 }
 
 // Loads the `bytes` of a Steps. There's no checksum, so a flipped bit can give other steps.
 pub fn Steps.from_bytes(bytes: [u8]) -> Steps fails Damaged {
   steps = format.unpack(bytes)
   shortest = format.shortest(bytes)
+  table = small.table_of_steps(steps)
   large = large_table(
     shortest,
+    table,
     steps[0],
     steps[steps.size - 1],
     () => widths_by_lines(steps),
     () => copy steps,
   )
-  Steps { bytes: shortest, table: small.table_of_steps(steps), large }
+  Steps { bytes: shortest, table, large }
 }
 
 // Returns the number of lines at this width, or none if something would stick out of the box.
@@ -73,18 +81,18 @@ pub inline fn Steps.lines_at(self, width: Int) -> Int? {
 fn Steps.lines_beyond_table(self, width: Int) -> Int? {
   hint.no_inline()
 
-  large = @large else {
-    if width < small.limit { return none }
-    return Reader.new(@bytes).first_where(step => step.width <= width)?.lines
+  match @large?.value {
+    none => if width < small.limit { return none }
+    some(:by_lines(first, widths)) => {
+      too_wide = widths.partition_point(needed => needed > width)
+      if too_wide == widths.size { return none }
+      if too_wide > 0 { return first + too_wide }
+    }
+    some(:by_steps(steps)) =>
+      return steps.get(steps.partition_point(step => step.width > width))?.lines
   }
 
-  match large.value {
-    :by_lines(fewest, widths) => {
-      too_wide = widths.partition_point(needed => needed > width)
-      if too_wide < widths.size { fewest + too_wide } else { none }
-    }
-    :by_steps(steps) => steps.get(steps.partition_point(step => step.width > width))?.lines
-  }
+  Reader.new(@bytes).first_where(step => step.width <= width)?.lines
 }
 
 // Returns the least width at which the text takes at most this many lines, or none if it takes more
@@ -94,8 +102,8 @@ pub inline fn Steps.narrowest_for(self, lines: Int) -> Int? {
 
   entry = @table[min(lines, small.size - 1)]
   if entry != small.beyond and (lines < small.size or @large is none) { return small.width(entry) }
-  if @large is some(large) and large.value is :by_lines(fewest, widths) {
-    return if lines < fewest { none } else { Int(widths[min(lines - fewest, widths.size - 1)]) }
+  if @large is some(large) and large.value is :by_lines(first, widths) and lines >= first {
+    return Int(widths[min(lines - first, widths.size - 1)])
   }
 
   @narrowest_by_steps(lines)
@@ -127,6 +135,7 @@ pub fn Steps.list(self) -> List<Step> { Reader.new(@bytes).list() }
 
 inline fn large_table(
   bytes: [u8],
+  table: small.Table,
   widest: Step,
   narrowest: Step,
   by_lines: fn() -> List<u32>,
@@ -141,7 +150,13 @@ inline fn large_table(
     return Box.of(LargeTable.by_steps(steps))
   }
 
-  Box.of(LargeTable.by_lines(widest.lines, by_lines()))
+  widths = by_lines()
+  if table.get(widest.lines + few_steps) is some(entry) and entry != small.beyond {
+    last_lines = small.size - 1
+    return Box.of(LargeTable.by_lines(last_lines, copy widths[last_lines - widest.lines..]))
+  }
+
+  Box.of(LargeTable.by_lines(widest.lines, widths))
 }
 
 fn widths_by_lines(steps: [Step]) -> List<u32> {
