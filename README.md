@@ -51,7 +51,7 @@ Each line ends at the last permitted break that fits. The package doesn't measur
 | `steps.lines_at(width)` | The line count, or none if a word would stick out |
 | `steps.narrowest_for(lines)` | The least width for at most that many lines, or none if there isn't one |
 | `steps.list()` | Each critical width and its line count, to snap a divider to |
-| `steps.bytes`, `Steps.from_bytes(bytes)` | The packed form, to save and load. steps.stet describes it. There's no checksum |
+| `steps.bytes`, `Steps.from_bytes(bytes)` | The packed form, to save and load. format.stet describes it. There's no checksum |
 | `product.fit(width, height)` | `:fits`, `:too_low` or `:too_narrow`, each with the language that sets the limit and the size that it needs |
 | `product.narrowest_box(height)` | The least width for all three languages, and which one sets it. Fails with `TooLow` |
 | `product.lowest_box(width)` | The same for the height. Fails with `TooNarrow` |
@@ -59,25 +59,32 @@ Each line ends at the last permitted break that fits. The package doesn't measur
 | `Split.best(products, width)` | The widths that make a row lowest, and the product and language that set its height. Fails with `NoSplit` |
 
 ## Speed
-bench/main.stet makes up 1,000 products, with 10 to 60 syllables in each language, measured in tenths of a point. A text there averages 30 steps in 42 bytes. On one x86-64 core:
+bench/day/main.stet times a day's work on 2,000 products in hundredths of a point: 36,000 texts are packed, 6,000 are saved and loaded, and a divider is dragged through 400,000 positions. On one x86-64 core that takes 60 ms, of which 34 are packing, and the whole program needs 2.4 MB.
+
+bench/main.stet times single calls, on texts of 10 to 60 syllables in tenths of a point. A text there averages 30 steps in 42 bytes.
 
 | Packing a text | A line count | A box's fit | The narrowest box | A split of four |
 |-|-|-|-|-|
-| 8 µs | 20 ns | 80 ns | 50 ns | 2 µs |
+| 0.6 µs | 4 ns | 9 ns | 5 ns | 130 ns |
 
-A lookup stays fast however long the text is, but packing can take time in the square of its length, and more so in fine units. In tenths of a point, 10,000 syllables take 40 ms, 100,000 take a second and a million take a minute and a half. A text may have at most 2^29 words, so that sums fit in 64 bits.
+**Choose a unit in which boxes are less than 65,535 wide,** such as hundredths of a point. Wider ones give the right answers too, but packing is ten times slower or more, and lookups up to five times. bench/odd/main.stet times those, and other unusual input.
+
+In memory, a text takes 96 bytes and its packed ones. If it can run to 32 lines or more, or its unit is very fine, it also takes up to 4 bytes for each line or 16 for each step.
+
+A lookup stays fast however long the text is, but packing can take time in the square of a paragraph's length, and more so in fine units. In tenths of a point, 10,000 syllables take 12 ms, 100,000 take a second and a million take half a minute. A text may have at most 2^29 words, so that sums fit in 64 bits.
 
 ## What's proved, and what's tested
 The proofs about boxes take each text's own line counts and narrowest widths as given, and cover calls that return.
-- A box is said to fit exactly when all three languages fit. The language that `fit` or `lowest_box` names as the tallest is so, and the height that's given is just enough.
-- The narrowest box is as wide as the most demanding language needs, and names that language.
-- A split has a share for each product, and the shares add up to the row's width. The product that's named needs the row's whole height.
-- No input can crash or hang the code that checks saved bytes.
+- The narrowest box is as wide as the most demanding language needs, and names that language. It's refused exactly when some language has no width for that height.
+- `lowest_box` refuses a width exactly when some language sticks out of it. If `fit` says that a box is too narrow, some language does stick out, and the one that's named needs the widest box.
+- A split has a share for each product, and the shares add up to the row's width. The height that's given for the product that's named is the row's.
+- No input can crash or hang the code that checks saved bytes. Making a text's tables from them is only tested.
 
-That each product fits its share of a split is checked on every call.
+Each call of `Split.best` on several products checks by `fit` that each one fits its share.
 
 The rest is only tested, mostly against a plain version that fills lines word by word (plain.tests):
+- A box is said to fit exactly when all three languages fit. The language that `fit`, `lowest_box` or a share names as the tallest is so, and the height that's given is just enough. These are `tested claim`s in product.stet and row.stet.
 - A line count equals the plain one at every width, and nothing narrower than a narrowest width will do.
-- No other split is lower, and a row is refused only if no split fits. The test tries every split of small rows.
+- No other split is lower, and a row is refused only if no split fits. The tests try every split of small rows, and compare large ones with a plain search.
 - A failure names the right language and size.
 - Saved steps load unchanged, and bytes that are cut short or out of range are refused.

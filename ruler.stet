@@ -17,7 +17,7 @@ const window = 8
 pub data Ruler {
   // These are in order of `end`. The first stands for the start of the text.
   stops: List<Stop>,
-  // The index of the last stop of each paragraph but the last, and then of the text's.
+  // The indexes of the stops that are newlines, and of the one that ends the text.
   newlines: List<u32>,
   last: Size,
   // Below this width, something sticks out of the box.
