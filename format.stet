@@ -8,7 +8,6 @@
 //
 // The gaps shrink quickly as the lines grow, so most steps take one or two bytes.
 
-import hint
 import leb128
 import ./critical { CriticalWidths }
 import ./words { max_width, max_words }
@@ -54,7 +53,6 @@ fn pack_in(found: CriticalWidths, edit scratch: [u8]) -> List<u8> {
     if gap > 0 {
       at = put(edit scratch, at, (gap - 1) * 2)
     } else {
-      hint.cold_path()
       last_step = i - 1
       while widths[i] == widths[last_step] { i += 1 }
       at = put(edit scratch, at, (widths[last_step] - widths[i] - 1) * 2 + 1)

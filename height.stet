@@ -4,7 +4,6 @@
 // The first guess is close, and most rows take two trials: one that fits, and one just below it
 // that doesn't.
 
-import hint
 import ./product { Product }
 import ./small
 import ./words { max_width, max_words }
@@ -67,8 +66,6 @@ inline fn try_small(products: [Product], width: Int, any_height: Int) -> Trial? 
 }
 
 fn search(products: [Product], width: Int) -> Trial? {
-  hint.no_inline()
-
   // No height below `low` has room, and `best` does unless it's above every height.
   var low = 0, best = Trial { height: max_height + 1, next_height: 0, spare: 0 }
   var height = first_guess(products, width, product => product.width_for(typical_lines) else 0)

@@ -2,7 +2,6 @@
 //
 // Widths and heights are those of the text alone, so the caller subtracts padding and pictures.
 
-import hint
 import ./small
 import ./steps { Steps }
 
@@ -126,9 +125,8 @@ internal inline fn Product.tallest_at(self, width: Int) -> Limit? {
   @tallest_of_each(width)
 }
 
-fn Product.tallest_of_each(self, width: Int) -> Limit? {
-  hint.no_inline()
-
+// This and `widest_of_each` are seldom called, and `simd` keeps them from being inlined.
+simd fn Product.tallest_of_each(self, width: Int) -> Limit? {
   most =
     largest(try @german.lines_at(width), try @french.lines_at(width), try @italian.lines_at(width))
 
@@ -162,9 +160,7 @@ internal inline fn Product.small_width_for(self, lines: Int) -> Int {
   small.width(@widest_entry(lines))
 }
 
-fn Product.widest_of_each(self, lines: Int) -> Limit? {
-  hint.no_inline()
-
+simd fn Product.widest_of_each(self, lines: Int) -> Limit? {
   largest(
     try @german.narrowest_for(lines),
     try @french.narrowest_for(lines),

@@ -1,6 +1,5 @@
 // Splits a row's width between products.
 
-import hint
 import ./height { lowest_row }
 import ./product { Limit, Product }
 
@@ -82,8 +81,6 @@ pub fn Split.best(products: [Product], width: Int) -> Split fails NoSplit {
 }
 
 fn too_narrow(products: [Product]) -> NoSplit {
-  hint.no_inline()
-
   :too_narrow(products.map(product => product.least_width()))
 }
 

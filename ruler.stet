@@ -3,7 +3,6 @@
 // The text is laid along a ruler as one long line, with a stop wherever a line may end. A line that
 // starts at `start` then ends at the last stop up to `start + width`.
 
-import hint
 import ./words { Word, max_width, max_words }
 
 pub type Position = Int where 0 <= it <= max_width
@@ -79,7 +78,6 @@ inline fn Layer.add(edit self, edit stops: [Stop], stop: Stop) {
   // A hyphen can reach past a later stop. A line with room for it has room for that stop too, so
   // it's never used, and dropping it keeps the stops in order.
   if stop.end < @stop.end {
-    hint.cold_path()
     while stops[@last].end > stop.end { @last -= 1 }
     @has_dropped = true
   }

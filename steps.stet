@@ -1,6 +1,5 @@
 // A text's steps, packed into bytes, with tables to look them up in.
 
-import hint
 import ./critical { CriticalWidths, find_critical_widths }
 import ./format { Damaged, Reader, Step }
 import ./small
@@ -79,8 +78,6 @@ pub inline fn Steps.lines_at(self, width: Int) -> Int? {
 }
 
 fn Steps.lines_beyond_table(self, width: Int) -> Int? {
-  hint.no_inline()
-
   match @large?.value {
     none => if width < small.limit { return none }
     some(:by_lines(first, widths)) => {
@@ -110,8 +107,6 @@ pub inline fn Steps.narrowest_for(self, lines: Int) -> Int? {
 }
 
 fn Steps.narrowest_by_steps(self, lines: Int) -> Int? {
-  hint.no_inline()
-
   if @large is some(large) and large.value is :by_steps(steps) {
     return steps.get(steps.partition_point(step => step.lines <= lines) - 1)?.width
   }
