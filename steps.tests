@@ -1,5 +1,6 @@
 import leb128
 import random
+import sim
 import ./plain
 import ./samples { made_up_text }
 import ./words { Break, max_width }
@@ -168,4 +169,22 @@ test "whatever loads has falling steps, and answers by them" (first: Step, rest:
       expect loaded.narrowest_for(step.lines) == step.width
     }
   }
+}
+
+// The gains lie on each side of what's kept by lines, and go up to the most that can be loaded.
+test "a few bytes that stand for many lines don't take memory for each" {
+  gain = each(2, 20, 40, 1000, 100_000, 100_000_002, max_words - 100)
+  step_count = each(2, 3, 40)
+  least = each(0, small.limit)
+  bytes = plain_bytes(List.filled_by(step_count, i => {
+    Step { width: least + step_count - i, lines: 1 + i + if i > 0 { gain - 1 } else { 0 } }
+  }))
+
+  expect sim.bytes_allocated(() => _ = Steps.from_bytes(bytes)) <= 100 + 64 * bytes.size
+}
+
+test "eight bytes that stand for 100 million lines load in a few hundred" {
+  bytes: List<u8> = [1, 1, 5, 1, 128, 194, 215, 47]
+  expect sim.bytes_allocated(() => _ = Steps.from_bytes(bytes)) <= 300
+  expect Steps.from_bytes(bytes).lines_at(4) == 100_000_003
 }
