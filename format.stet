@@ -10,6 +10,7 @@
 
 import leb128
 import ./critical { CriticalWidths }
+import ./packed { are_steps, is_packed, numbers, steps_from, steps_in }
 import ./words { max_width, max_words }
 
 // The text takes this many lines at this width, and one unit narrower takes more or doesn't fit.
@@ -89,6 +90,8 @@ inline fn put(edit scratch: [u8], start: Size, number: Int) -> Size {
 pub fn unpack(bytes: [u8]) -> List<Step> fails Damaged {
   claim never panics
   claim terminates
+  claim succeeds == is_packed(bytes)
+  claim if succeeds { result == steps_in(bytes) }
 
   var at = 0
   later_steps = read_up_to(max_words, bytes, edit at)
@@ -97,7 +100,14 @@ pub fn unpack(bytes: [u8]) -> List<Step> fails Damaged {
   var steps = List<Step>()
   steps.reserve_exact(min(later_steps, bytes.size) + 1)
   steps.push(Step { width, lines })
-  for _ in 0..later_steps {
+  for done in 0..later_steps {
+    spec codes = numbers(bytes[at..])
+
+    invariant 0 <= at <= bytes.size and packed.is_in_range(width, lines)
+    invariant is_packed(bytes) == are_steps(codes, later_steps - done, width, lines)
+    invariant steps.size == done + 1 and steps[done] == Step { width, lines }
+    invariant steps_in(bytes) == steps[..done] + steps_from(codes, width, lines)
+
     start = at
     code = read_up_to(2 * width - 1, bytes, edit at)
     width -= code / 2 + 1
@@ -113,6 +123,9 @@ pub fn unpack(bytes: [u8]) -> List<Step> fails Damaged {
 inline fn read_up_to(most: Int, bytes: [u8], edit at: Int) -> Int fails Damaged {
   require 0 <= at <= bytes.size
   claim if succeeds { 0 <= result <= most and old at < at <= bytes.size }
+  spec unread = numbers(bytes[old at..])
+  claim succeeds == (unread.size > 0 and 0 <= unread[0] <= most)
+  claim if succeeds { unread == [result] + numbers(bytes[at..]) }
 
   start = at
   number = leb128.read(bytes, edit at) else {
