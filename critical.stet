@@ -4,9 +4,10 @@
 // found alone, and then merged. The narrow ones, which are most of them, come from a sweep with
 // vectors. The rest are searched for by filling lines.
 
+import ./least { no_width }
 import ./ruler { Filling, Paragraph, Ruler }
 import ./sweep
-import ./words { Word, max_words }
+import ./words { Word, max_width, max_words }
 
 // A search halves what's left after this many guesses, so that no text can make it slow.
 const guesses_per_width = 5
@@ -14,9 +15,42 @@ const guesses_per_width = 5
 // `widths` has the least width for `fewest_lines`, for one line more, and so on down to the least
 // width of all. A width is repeated where the text loses several lines at once.
 pub data CriticalWidths { fewest_lines: Int, widths: List<Int> }
+  where 0 <= fewest_lines
+    and 1 <= widths.size <= max_words + 1 - fewest_lines
+    and widths.all(width => 0 <= width <= max_width)
+    and (every i in 1..widths.size { widths[i] <= widths[i - 1] })
+    and (widths.size == 1 or widths[widths.size - 1] < widths[widths.size - 2])
+
+// Whether the widths are in range and in order, and the least isn't repeated.
+pub spec fn CriticalWidths.is_sound(self) -> Bool {
+  last = @widths.size - 1
+  last >= 0
+    and @fewest_lines >= 0
+    and @fewest_lines + last <= max_words
+    and (every width in @widths { 0 <= width <= max_width })
+    and is_descending(@widths)
+    and (last == 0 or @widths[last] < @widths[last - 1])
+}
+
+pub spec fn is_descending(widths: [Int]) -> Bool {
+  every j in 0..widths.size {
+    every i in 0..j { widths[j] <= widths[i] }
+  }
+}
+
+pub spec fn CriticalWidths.least_width(self, lines: Int) -> Int {
+  require @widths.size > 0
+
+  if lines < @fewest_lines {
+    no_width()
+  } else {
+    @widths[min(lines - @fewest_lines, @widths.size - 1)]
+  }
+}
 
 pub fn find_critical_widths(words: [Word]) -> CriticalWidths {
   require words.size <= max_words
+  claim result.is_sound()
 
   if words.is_empty() { return CriticalWidths { fewest_lines: 0, widths: [0] } }
 

@@ -8,8 +8,11 @@
 //
 // The gaps shrink quickly as the lines grow, so most steps take one or two bytes.
 
+part proofs/format
+
 import leb128
 import ./critical { CriticalWidths }
+import ./least { least_width, no_width }
 import ./packed { are_steps, is_packed, numbers, steps_from, steps_in }
 import ./words { max_width, max_words }
 
@@ -29,8 +32,23 @@ Damaged is Shown {
   }
 }
 
+// Whether the bytes are packed, and their steps say what the critical widths do.
+pub spec fn is_packing_of(bytes: [u8], found: CriticalWidths) -> Bool {
+  require found.is_sound()
+
+  steps = steps_in(bytes)
+  is_packed(bytes)
+    and steps.size > 0
+    and steps[0].lines == found.fewest_lines
+    and steps[steps.size - 1].lines == found.fewest_lines + found.widths.size - 1
+    and every lines: Int { least_width(steps, lines) == found.least_width(lines) }
+}
+
 // Returns the bytes, in a list that has no room to spare.
 pub inline fn pack(found: CriticalWidths) -> List<u8> {
+  proved require found.is_sound()
+  claim is_packing_of(result, found)
+
   // A gain of more than 1 stands for repeated widths, whose room it can use.
   room = (found.widths.size + 2) * leb128.max_size
   if room <= 512 {
@@ -43,21 +61,39 @@ pub inline fn pack(found: CriticalWidths) -> List<u8> {
 }
 
 fn pack_in(found: CriticalWidths, edit scratch: [u8]) -> List<u8> {
+  proved require found.is_sound() and scratch.size >= (found.widths.size + 2) * leb128.max_size
+  claim is_packing_of(result, found)
+
   // The count isn't known until the end, so room is left for it.
   widths = found.widths
-  var at = put(edit scratch, leb128.max_size, found.fewest_lines)
-  at = put(edit scratch, at, widths[0])
+  var at: Size = leb128.max_size
+  at = add(edit scratch, at, found.fewest_lines)
+  at = add(edit scratch, at, widths[0])
 
   var i = 1, repeats = 0
   while i < widths.size {
+    invariant 1 <= i <= widths.size and leb128.max_size < at <= scratch.size
+    invariant packed.is_whole(scratch[leb128.max_size..at])
+    invariant numbers(scratch[leb128.max_size..at]) + codes_after(widths, i - 1, i)
+      == [found.fewest_lines, widths[0]] + codes_after(widths, 0, 1)
+    invariant i - 1 - repeats + steps_after(widths, i - 1, i) == steps_after(widths, 0, 1)
+
     gap = widths[i - 1] - widths[i]
     if gap > 0 {
-      at = put(edit scratch, at, (gap - 1) * 2)
+      at = add(edit scratch, at, (gap - 1) * 2)
     } else {
       last_step = i - 1
-      while widths[i] == widths[last_step] { i += 1 }
-      at = put(edit scratch, at, (widths[last_step] - widths[i] - 1) * 2 + 1)
-      at = put(edit scratch, at, i - last_step - 2)
+      while widths[i] == widths[last_step] {
+        invariant last_step < i < widths.size
+          and (i > last_step + 1 or widths[i] == widths[last_step])
+        invariant codes_after(widths, last_step, i) == codes_after(widths, last_step, last_step + 1)
+        invariant steps_after(widths, last_step, i) == steps_after(widths, last_step, last_step + 1)
+
+        i += 1
+      }
+
+      at = add(edit scratch, at, (widths[last_step] - widths[i] - 1) * 2 + 1)
+      at = add(edit scratch, at, i - last_step - 2)
       repeats += i - last_step - 1
     }
 
@@ -66,16 +102,51 @@ fn pack_in(found: CriticalWidths, edit scratch: [u8]) -> List<u8> {
 
   later_steps = widths.size - 1 - repeats
   start = leb128.max_size - max(later_steps.bit_width().ceil_div(7), 1)
+  proof count_size(later_steps)
+  spec written = scratch[leb128.max_size..at]
   after_count = scratch[leb128.max_size]
   _ = put(edit scratch, start, later_steps)
   scratch[leb128.max_size] = after_count
+  prove scratch[start..at] == leb128.encoding(later_steps) + written
+  proof {
+    packed.one_more_number([], u64(later_steps))
+    packed.numbers_join(leb128.encoding(later_steps), written)
+    prove numbers(scratch[start..at])
+      == [later_steps, found.fewest_lines, widths[0]] + codes_after(widths, 0, 1)
+    prove numbers(scratch[start..at])[3..] == codes_after(widths, 0, 1)
+    codes_read_back(found, 0, 1)
+  }
+
   copy scratch[start..at]
+}
+
+// Adds a number to those that follow the room for the count.
+inline fn add(edit scratch: [u8], at: Size, number: Int) -> Size {
+  spec before = (old scratch)[leb128.max_size..at]
+  proved require leb128.max_size <= at <= scratch.size and number >= 0 and packed.is_whole(before)
+  claim at < result <= scratch.size and packed.is_whole(scratch[leb128.max_size..result])
+  claim numbers(scratch[leb128.max_size..result]) == numbers(before) + [number]
+
+  end = put(edit scratch, at, number)
+  prove scratch[leb128.max_size..end] == before + leb128.encoding(number)
+  proof packed.one_more_number(before, u64(number))
+  end
 }
 
 // Writes a number and returns where it ends. It may also write the byte after that.
 inline fn put(edit scratch: [u8], start: Size, number: Int) -> Size {
+  proved require start <= scratch.size and number >= 0
+  claim result == start + leb128.encoding(number).size and result <= scratch.size
+  claim scratch[..result] == (old scratch)[..start] + leb128.encoding(number)
+  claim every i in result + 1..scratch.size { scratch[i] == (old scratch)[i] }
+
   var at = start, rest = u64(number)
   while rest >= 1 << 14 {
+    invariant start <= at <= scratch.size
+    invariant scratch[..at] + leb128.encoding(Int(rest))
+      == (old scratch)[..start] + leb128.encoding(number)
+    invariant every i in at..scratch.size { scratch[i] == (old scratch)[i] }
+
     scratch[at] = u8.wrap(rest) | 0x80
     (at, rest) = (at + 1, rest >> 7)
   }
@@ -138,40 +209,73 @@ inline fn read_up_to(most: Int, bytes: [u8], edit at: Int) -> Int fails Damaged 
 
 // Copies bytes that `unpack` accepts, with each number as short as `pack` would write it.
 pub fn shortest(bytes: [u8]) -> List<u8> {
+  proved require is_packed(bytes)
+  claim numbers(result) == numbers(bytes)
+
   // A number that's longer than it needs to be ends in a zero.
   if not bytes.has(0) { return copy bytes }
 
   var short = List<u8>(), at = 0
   short.reserve_exact(bytes.size)
-  while leb128.read(bytes, edit at) is some(number) { leb128.put(edit short, number) }
+  proof packed.packed_is_whole(bytes)
+  while leb128.read(bytes, edit at) is some(number) {
+    invariant 0 <= at <= bytes.size and packed.is_whole(short)
+    invariant numbers(short) + numbers(bytes[at..]) == numbers(bytes)
+
+    proof packed.one_more_number(short, number)
+    leb128.put(edit short, number)
+  }
+
   short
 }
 
 // Goes through the steps of bytes that are known to be good, widest first.
-pub type Reader { bytes: [u8], at: Int, step: Step? }
+pub type Reader { bytes: [u8], at: Int, step: Step?, left: ProofOnly<Int> }
+  claim 0 <= @at <= @bytes.size
+  claim if @step is some(step) {
+    are_steps(numbers(@bytes[@at..]), @left, step.width, step.lines)
+  }
+
+pub spec fn Reader.remaining(self) -> [Step] {
+  step = @step else return []
+  steps_from(numbers(@bytes[@at..]), step.width, step.lines)
+}
 
 pub inline fn Reader.new(bytes: [u8]) -> Reader {
-  var reader = Reader { bytes, at: 0, step: none }
-  _ = reader.number()
-  lines = reader.number()
-  reader.step = Step { width: reader.number(), lines }
-  reader
+  proved require is_packed(bytes)
+  claim result.remaining() == steps_in(bytes)
+
+  var at = 0
+  later_steps = read_checked(bytes, edit at)
+  lines = read_checked(bytes, edit at)
+  width = read_checked(bytes, edit at)
+  Reader { bytes, at, step: Step { width, lines }, left: proof_only(later_steps) }
 }
 
 // Returns the first step's lines, without reading on.
 pub inline fn fewest_lines(bytes: [u8]) -> Int {
-  var reader = Reader { bytes, at: 0, step: none }
-  _ = reader.number()
-  reader.number()
+  proved require is_packed(bytes)
+  claim steps_in(bytes).size > 0 and result == steps_in(bytes)[0].lines
+
+  var at = 0
+  _ = read_checked(bytes, edit at)
+  read_checked(bytes, edit at)
 }
 
 pub Reader is Iterator {
   fn next(edit self) -> Step? {
+    claim if result is some(step) {
+      (old self).remaining() == [step] + @remaining()
+    } else {
+      (old self).remaining().size == 0 and @remaining().size == 0
+    }
+
     step = try @step
     @step = none
     if @at < @bytes.size {
-      code = @number()
-      gain = if code % 2 == 0 { 1 } else { @number() + 2 }
+      code = read_checked(@bytes, edit @at)
+      gain = if code % 2 == 0 { 1 } else { read_checked(@bytes, edit @at) + 2 }
+      @left = proof_only(@left - 1)
       @step = Step { width: step.width - (code / 2 + 1), lines: step.lines + gain }
     }
 
@@ -179,6 +283,11 @@ pub Reader is Iterator {
   }
 }
 
-inline fn Reader.number(edit self) -> Int {
-  Int(leb128.read(@bytes, edit @at) else panic("the bytes have been checked"))
+inline fn read_checked(bytes: [u8], edit at: Int) -> Int {
+  spec unread = numbers(bytes[old at..])
+  proved require 0 <= at <= bytes.size and unread.size > 0 and 0 <= unread[0] <= Int.max_value()
+  claim never panics
+  claim old at < at <= bytes.size and unread == [result] + numbers(bytes[at..])
+
+  Int(leb128.read(bytes, edit at) else panic("the bytes have been checked"))
 }
