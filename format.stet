@@ -252,6 +252,13 @@ pub inline fn Reader.new(bytes: [u8]) -> Reader {
   Reader { bytes, at, step: Step { width, lines }, left: proof_only(later_steps) }
 }
 
+pub fn list(bytes: [u8]) -> List<Step> {
+  proved require is_packed(bytes)
+  claim result == steps_in(bytes)
+
+  Reader.new(bytes).list()
+}
+
 // Returns the first step's lines, without reading on.
 pub inline fn fewest_lines(bytes: [u8]) -> Int {
   proved require is_packed(bytes)

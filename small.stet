@@ -5,6 +5,8 @@
 import masks
 import ./critical { CriticalWidths }
 import ./format { Step }
+import ./least { least_width }
+import ./packed { is_falling }
 
 pub const size = 32
 
@@ -25,12 +27,36 @@ pub inline fn entry(width: Int) -> i16 {
 
 pub inline fn width(entry: i16) -> Int { Int(entry) + (1 << 15) }
 
+// Whether the table has the steps' least widths.
+pub spec fn is_table_of(table: Table, steps: [Step]) -> Bool {
+  every lines in 0..size {
+    Int(table[lines]) + (1 << 15) == min(least_width(steps, lines), limit)
+  }
+}
+
 // Returns the line count at a width, given a table's entries, or `size` if it's not in the table.
 pub inline fn lines_at(box: i16, entry_for: fn(masks.Lane32) -> i16) -> Int {
-  masks.bitmask_x32(lines => entry_for(lines) > box).count_ones()
+  proved require every lines in 1..size { entry_for(lines) <= entry_for(lines - 1) }
+  claim 0 <= result <= size
+  claim result == 0 or entry_for(result - 1) > box
+  claim result == size or entry_for(result) <= box
+
+  too_wide = masks.bitmask_x32(lines => entry_for(lines) > box)
+  proof low_bits_count(too_wide)
+  too_wide.count_ones()
+}
+
+// If a mask's set bits are its lowest, their number is where they end.
+proof fn low_bits_count(mask: u32) {
+  require every k in 1..32 { has_bit(mask, k - 1) or not has_bit(mask, k) }
+  claim every k in 0..32 { has_bit(mask, k) == (k < mask.count_ones()) } by bits
+  claim mask.count_ones() <= 32
 }
 
 pub inline fn table_of_widths(found: CriticalWidths) -> Table {
+  proved require found.is_sound()
+  claim every lines in 0..size { width(result[lines]) == min(found.least_width(lines), limit) }
+
   narrowest = entry(min(found.widths[found.widths.size - 1], limit))
   fewest = i16(min(found.fewest_lines, size))
   var table = [beyond; size]
@@ -46,10 +72,27 @@ pub inline fn table_of_widths(found: CriticalWidths) -> Table {
 }
 
 pub inline fn table_of_steps(steps: [Step]) -> Table {
+  proved require is_falling(steps)
+  claim is_table_of(result, steps)
+
   var table = [entry(min(steps[steps.size - 1].width, limit)); size]
   var lines = 0, wider = beyond
-  for step in steps {
+  for i, step in steps {
+    invariant lines == if i == 0 { 0 } else { min(steps[i - 1].lines, size) }
+    invariant width(wider) == if i == 0 { limit } else { min(steps[i - 1].width, limit) }
+    invariant is_filled_up_to(table, steps, lines)
+
     while lines < min(step.lines, size) {
+      invariant 0 <= lines <= min(step.lines, size)
+        and (i == 0 or lines >= min(steps[i - 1].lines, size))
+      invariant is_filled_up_to(table, steps, lines)
+
+      proof if i == 0 {
+        least.before_first(steps, lines)
+      } else {
+        least.at_step(steps, i - 1, lines)
+      }
+
       table[lines] = wider
       lines += 1
     }
@@ -57,5 +100,19 @@ pub inline fn table_of_steps(steps: [Step]) -> Table {
     wider = entry(min(step.width, limit))
   }
 
+  prove every k in lines..size { least_width(steps, k) == steps[steps.size - 1].width } by {
+    least.between_ends(steps, k)
+  }
+
   table
+}
+
+// The entries from `lines` on still have the narrowest step's width.
+spec fn is_filled_up_to(table: Table, steps: [Step], lines: Int) -> Bool {
+  require steps.size > 0
+
+  every k in 0..size {
+    width(table[k])
+      == min(if k < lines { least_width(steps, k) } else { steps[steps.size - 1].width }, limit)
+  }
 }

@@ -37,3 +37,19 @@ pub proof fn between_ends(steps: [Step], lines: Int) {
   if lines < steps[0].lines { before_first(steps, lines) }
   if steps.size > 1 { between_ends(steps[1..], lines) }
 }
+
+// The first step that's no wider than a box gives its count.
+pub proof fn first_that_fits(steps: [Step], i: Int, width: Int) {
+  require is_falling(steps), 0 <= i <= steps.size, width < no_width()
+  require i == 0 or steps[i - 1].width > width, i == steps.size or steps[i].width <= width
+  claim is_count(steps, width, if i < steps.size { steps[i].lines } else { none })
+
+  if i < steps.size {
+    at_step(steps, i, steps[i].lines)
+    if i == 0 {
+      before_first(steps, steps[i].lines - 1)
+    } else {
+      at_step(steps, i - 1, steps[i].lines - 1)
+    }
+  }
+}
