@@ -77,3 +77,26 @@ proof fn codes_are_whole(codes: [Int], count: Int, width: Int, lines: Int) {
     codes_are_whole(codes[code_size(codes)..], count - 1, width - gap(codes), lines + gain(codes))
   }
 }
+
+pub proof fn nothing_can_follow(bytes: [u8], more: [u8]) {
+  require is_packed(bytes), more.size > 0
+  claim not is_packed(bytes + more)
+
+  all = numbers(bytes)
+  packed_is_whole(bytes)
+  numbers_join(bytes, more)
+  prove numbers(bytes + more)[3..] == all[3..] + numbers(more)
+  no_code_can_follow(all[3..], numbers(more), all[0], all[2], all[1])
+}
+
+proof fn no_code_can_follow(codes: [Int], more: [Int], count: Int, width: Int, lines: Int) {
+  require are_steps(codes, count, width, lines), more.size > 0
+  decreases codes.size
+  claim not are_steps(codes + more, count, width, lines)
+
+  if codes.size > 0 {
+    rest = codes[code_size(codes)..]
+    prove (codes + more)[code_size(codes)..] == rest + more
+    no_code_can_follow(rest, more, count - 1, width - gap(codes), lines + gain(codes))
+  }
+}

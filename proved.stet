@@ -1,0 +1,55 @@
+// The rules that relate several calls, as a user would make them. Each is proved for all arguments.
+
+import ./packed
+import ./steps { Steps }
+
+// A text takes at most this many lines in exactly the boxes that are as wide as `narrowest_for`
+// says, or wider. So the narrowest box fits, and one that's a unit narrower doesn't.
+pub proof fn narrowest_width_is_exact(text: Steps, lines: Int, width: Int) {
+  claim (text.lines_at(width) is some(count) and count <= lines)
+    == (text.narrowest_for(lines) is some(narrowest) and narrowest <= width)
+
+  steps.count_meets_need(text, width, lines)
+}
+
+// Widening a box never adds a line, or makes a word stick out.
+pub proof fn wider_is_never_longer(text: Steps, narrow: Int, wide: Int) {
+  require narrow <= wide
+  claim if text.lines_at(narrow) is some(most) {
+    text.lines_at(wide) is some(count) and count <= most
+  }
+
+  if text.lines_at(narrow) is some(most) {
+    steps.count_meets_need(text, narrow, most)
+    steps.count_meets_need(text, wide, most)
+  }
+}
+
+// Saved steps always load, and then give the same answers.
+pub proof fn loading_undoes_saving(text: Steps, width: Int, lines: Int) {
+  claim Steps.from_bytes(text.bytes).lines_at(width) == text.lines_at(width)
+  claim Steps.from_bytes(text.bytes).narrowest_for(lines) == text.narrowest_for(lines)
+  claim Steps.from_bytes(text.bytes).list() == text.list()
+
+  loaded = Steps.from_bytes(text.bytes)
+  if text.lines_at(width) is some(count) {
+    steps.count_meets_need(text, width, count)
+    steps.count_meets_need(loaded, width, count)
+  }
+
+  if loaded.lines_at(width) is some(count) {
+    steps.count_meets_need(text, width, count)
+    steps.count_meets_need(loaded, width, count)
+  }
+}
+
+// Saved steps that are cut short anywhere, or have anything after them, are refused.
+pub proof fn only_whole_steps_load(bytes: [u8], size: Int) {
+  require 0 <= size < bytes.size
+  claim Steps.from_bytes(bytes) fails _ or Steps.from_bytes(bytes[..size]) fails _
+
+  if packed.is_packed(bytes[..size]) {
+    packed.nothing_can_follow(bytes[..size], bytes[size..])
+    prove bytes[..size] + bytes[size..] == bytes
+  }
+}
