@@ -2,8 +2,13 @@
 //
 // Widths and heights are those of the text alone, so the caller subtracts padding and pictures.
 
+part proofs/product
+
+import ./least { no_width }
+import ./packed { steps_in }
 import ./small
 import ./steps { Steps }
+import ./words { max_words }
 
 // If several languages set a limit together, the first of them in this order is named.
 pub table Language | title: Str {
@@ -57,15 +62,17 @@ pub fn Product.steps(self, language: Language) -> read Steps {
 
 // Says whether a box holds all three texts, and which one sets the limit.
 pub inline fn Product.fit(self, width: Int, height: Int) -> Fit {
-  tested claim (result is :fits(_)) == @holds_all(width, height)
-  tested claim if result is :fits(limit) | :too_low(limit) { @is_tallest(limit, width) }
+  claim never panics
+  claim terminates
+  claim (result is :fits(_)) == @holds_all(width, height)
+  claim if result is :fits(limit) | :too_low(limit) { @is_tallest(limit, width) }
   claim if result is :too_narrow(limit) {
     @is_widest(limit, Int.max_value())
       and any language: Language { @steps(language).lines_at(width) is none }
   }
 
   // Whatever is said to be too low does overflow, in the language that's named.
-  tested claim if result is :too_low(limit) { not @holds(limit.language, width, height) }
+  claim if result is :too_low(limit) { not @holds(limit.language, width, height) }
 
   tallest = @tallest_at(width) else return :too_narrow(@least_width())
   if tallest.size <= height { :fits(tallest) } else { :too_low(tallest) }
@@ -73,8 +80,13 @@ pub inline fn Product.fit(self, width: Int, height: Int) -> Fit {
 
 // Returns the least height that holds all three texts at this width.
 pub inline fn Product.lowest_box(self, width: Int) -> Limit fails TooNarrow {
+  claim never panics
+  claim terminates
   claim fails == any language: Language { @steps(language).lines_at(width) is none }
-  tested claim if succeeds { @is_tallest(result, width) }
+  claim if succeeds { @is_tallest(result, width) }
+  claim if fails e {
+    @is_widest(Limit { language: e.language, size: e.width }, Int.max_value())
+  }
 
   @tallest_at(width) else {
     least = @least_width()
@@ -84,8 +96,13 @@ pub inline fn Product.lowest_box(self, width: Int) -> Limit fails TooNarrow {
 
 // Returns the least width that holds all three texts at this height.
 pub inline fn Product.narrowest_box(self, height: Int) -> Limit fails TooLow {
+  claim never panics
+  claim terminates
   claim fails == any language: Language { @width_needed(language, height) is none }
   claim if succeeds { @is_widest(result, height) }
+  claim if fails e {
+    @is_tallest(Limit { language: e.language, size: e.height }, Int.max_value())
+  }
 
   @widest_at(height) else {
     least = @least_height()
@@ -95,21 +112,44 @@ pub inline fn Product.narrowest_box(self, height: Int) -> Limit fails TooLow {
 
 // Returns the width below which no box holds all three texts.
 pub fn Product.least_width(self) -> Limit {
+  claim never panics
+  claim terminates
+  claim @is_widest(result, Int.max_value())
+
+  proof every_text_fits(self, Int.max_value() / @line_height)
   @widest_at(Int.max_value()) else panic("every text fits some box that's high enough")
 }
 
 // Returns the height below which no box holds all three texts.
 pub fn Product.least_height(self) -> Limit {
+  claim never panics
+  claim terminates
+  claim @is_tallest(result, Int.max_value())
+
+  proof {
+    steps.widest_count(@german)
+    steps.widest_count(@french)
+    steps.widest_count(@italian)
+  }
+
   most = largest(@german.fewest_lines(), @french.fewest_lines(), @italian.fewest_lines())
   Limit { ..most, size: most.size * @line_height }
 }
 
 // Where the small tables have the answer, the three languages are looked up together.
 internal inline fn Product.tallest_at(self, width: Int) -> Limit? {
+  claim result == @tallest_of_each(width)
+
   if 0 <= width < small.limit {
     box = small.entry(width)
     lines = small.lines_at(box, k => @widest_entry(k))
     if 0 < lines < small.size {
+      proof {
+        steps.count_meets_table(@german, width, lines)
+        steps.count_meets_table(@french, width, lines)
+        steps.count_meets_table(@italian, width, lines)
+      }
+
       language: Language = if @german.table[lines - 1] > box {
         :german
       } else if @french.table[lines - 1] > box {
@@ -138,6 +178,8 @@ inline fn Product.widest_at(self, height: Int) -> Limit? {
 }
 
 inline fn Product.widest_for(self, lines: Int) -> Limit? {
+  claim result == @widest_of_each(lines)
+
   if 0 <= lines < small.size {
     most = largest(@german.table[lines], @french.table[lines], @italian.table[lines])
     if most.size != small.beyond { return Limit { ..most, size: small.width(i16(most.size)) } }
@@ -194,14 +236,22 @@ spec fn Product.width_needed(self, language: Language, height: Int) -> Int? {
   @steps(language).narrowest_for(height.floor_div(@line_height))
 }
 
-// Whether the limit's height is enough for all three texts, and just enough for its own.
+// Whether the limit's height is enough for all three texts, and just enough for its own and for no
+// earlier language's.
 pub spec fn Product.is_tallest(self, limit: Limit, width: Int) -> Bool {
-  @holds_all(width, limit.size) and not @holds(limit.language, width, limit.size - 1)
+  @holds_all(width, limit.size)
+    and not @holds(limit.language, width, limit.size - 1)
+    and every language: Language {
+      Int(language) >= Int(limit.language) or @holds(language, width, limit.size - 1)
+    }
 }
 
-// Whether the limit's width is what its own text needs, and no text needs more.
-spec fn Product.is_widest(self, limit: Limit, height: Int) -> Bool {
+// Whether the limit's width is what its own text needs, no text needs more, and each earlier
+// language needs less.
+pub spec fn Product.is_widest(self, limit: Limit, height: Int) -> Bool {
   @width_needed(limit.language, height) == limit.size and every language: Language {
-    @width_needed(language, height) is some(width) and width <= limit.size
+    @width_needed(language, height) is some(width)
+      and width <= limit.size
+      and (Int(language) >= Int(limit.language) or width < limit.size)
   }
 }

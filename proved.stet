@@ -1,6 +1,7 @@
 // The rules that relate several calls, as a user would make them. Each is proved for all arguments.
 
 import ./packed
+import ./product { Product, holds_meets_need }
 import ./steps { Steps }
 
 // A text takes at most this many lines in exactly the boxes that are as wide as `narrowest_for`
@@ -52,4 +53,18 @@ pub proof fn only_whole_steps_load(bytes: [u8], size: Int) {
     packed.nothing_can_follow(bytes[..size], bytes[size..])
     prove bytes[..size] + bytes[size..] == bytes
   }
+}
+
+// A box fits exactly when it's as wide as the narrowest box for its height, or wider. So that box
+// holds all three texts, and one that's a unit narrower doesn't hold the one that's named.
+pub proof fn narrowest_box_is_exact(product: Product, width: Int, height: Int) {
+  claim (product.fit(width, height) is :fits(_))
+    == (product.narrowest_box(height) returns box and box.size <= width)
+  claim if product.narrowest_box(height) returns box {
+    width >= box.size or not product.holds(box.language, width, height)
+  }
+
+  holds_meets_need(product, :german, width, height)
+  holds_meets_need(product, :french, width, height)
+  holds_meets_need(product, :italian, width, height)
 }

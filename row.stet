@@ -33,7 +33,7 @@ pub fn Split.best(products: [Product], width: Int) -> Split fails NoSplit {
   // The shares add up to the row, and none runs over its height in any language.
   claim if succeeds { result.shares.size == products.size }
   claim if succeeds { result.shares.sum(share => share.width) == width }
-  tested claim if succeeds {
+  claim if succeeds {
     every i, share in result.shares { is_within(products[i], share, result.height) }
   }
 
@@ -85,7 +85,7 @@ fn too_narrow(products: [Product]) -> NoSplit {
 }
 
 inline fn share_of(product: Product, width: Int, height: Int) -> Share {
-  tested claim is_within(product, result, height)
+  claim is_within(product, result, height)
 
   :fits(tallest) = product.fit(width, height) else panic("a wider box holds the texts too")
   Share { width, tallest }

@@ -21,3 +21,23 @@ pub proof fn count_meets_need(steps: Steps, width: Int, lines: Int) {
     }
   }
 }
+
+// The small table says whether a text takes at most this many lines, and at most one fewer.
+pub proof fn count_meets_table(steps: Steps, width: Int, lines: Int) {
+  require 0 <= width < small.limit, 0 < lines < small.size
+
+  spec box = small.entry(width)
+  claim (steps.lines_at(width) is some(count) and count <= lines) == (steps.table[lines] <= box)
+  claim (steps.lines_at(width) is some(count) and count < lines) == (steps.table[lines - 1] <= box)
+
+  count_meets_need(steps, width, lines)
+  count_meets_need(steps, width, lines - 1)
+}
+
+pub proof fn widest_count(steps: Steps) {
+  claim steps.lines_at(Int.max_value()) == steps_in(steps.bytes)[0].lines
+
+  fewest = steps_in(steps.bytes)[0].lines
+  least.between_ends(steps_in(steps.bytes), fewest)
+  count_meets_need(steps, Int.max_value(), fewest)
+}
