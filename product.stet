@@ -8,7 +8,7 @@ import ./least { no_width }
 import ./packed { steps_in }
 import ./small
 import ./steps { Steps }
-import ./words { max_words }
+import ./words { max_width, max_words }
 
 // If several languages set a limit together, the first of them in this order is named.
 pub table Language | title: Str {
@@ -190,6 +190,8 @@ inline fn Product.widest_for(self, lines: Int) -> Limit? {
 
 // This is `widest_for` without the language.
 internal inline fn Product.width_for(self, lines: Int) -> Int? {
+  claim (result else no_width()) == @need_for(lines)
+
   if 0 <= lines < small.size and @widest_entry(lines) != small.beyond {
     return small.width(@widest_entry(lines))
   }
@@ -199,6 +201,9 @@ internal inline fn Product.width_for(self, lines: Int) -> Int? {
 
 // The same from the small tables alone, with their limit in place of any wider width or none.
 internal inline fn Product.small_width_for(self, lines: Int) -> Int {
+  proved require 0 <= lines < small.size
+  claim result == min(@need_for(lines), small.limit)
+
   small.width(@widest_entry(lines))
 }
 
@@ -230,6 +235,13 @@ pub spec fn Product.holds_all(self, width: Int, height: Int) -> Bool {
   @holds(:german, width, height)
     and @holds(:french, width, height)
     and @holds(:italian, width, height)
+}
+
+// The least width for all three texts at this height, or `no_width()` if there's none.
+pub spec fn Product.need(self, height: Int) -> Int { @need_for(height.floor_div(@line_height)) }
+
+pub spec fn Product.need_for(self, lines: Int) -> Int {
+  max(max(@german.need(lines), @french.need(lines)), @italian.need(lines))
 }
 
 spec fn Product.width_needed(self, language: Language, height: Int) -> Int? {
