@@ -1,7 +1,9 @@
 // The rules that relate several calls, as a user would make them. Each is proved for all arguments.
 
+import ./height
 import ./packed
 import ./product { Product, holds_meets_need }
+import ./row { Split }
 import ./steps { Steps }
 
 // A text takes at most this many lines in exactly the boxes that are as wide as `narrowest_for`
@@ -67,4 +69,18 @@ pub proof fn narrowest_box_is_exact(product: Product, width: Int, height: Int) {
   holds_meets_need(product, :german, width, height)
   holds_meets_need(product, :french, width, height)
   holds_meets_need(product, :italian, width, height)
+}
+
+// Whatever boxes hold the products side by side within a row, the best split isn't refused and is
+// no higher.
+pub proof fn no_split_is_lower(products: [Product], width: Int, boxes: [Int], row_height: Int) {
+  require products.size > 0, boxes.size == products.size, boxes.sum() <= width
+  require every i in 0..products.size { products[i].fit(boxes[i], row_height) is :fits(_) }
+  claim Split.best(products, width) returns best and best.height <= row_height
+
+  row.boxes_cover_need(products, boxes, row_height)
+  height.higher_row_needs_less(products, row_height, Int.max_value())
+  if Split.best(products, width) returns best and best.height > row_height {
+    height.higher_row_needs_less(products, row_height, best.height - 1)
+  }
 }

@@ -1,7 +1,9 @@
 // Splits a row's width between products.
 
-import ./height { lowest_row }
-import ./product { Limit, Product }
+part proofs/row
+
+import ./height { is_lowest, lowest_row, row_need }
+import ./product { Limit, Product, fits_from_need }
 
 // One product's part of a row, with its tallest language at that width.
 pub data Share { width: Int, tallest: Limit }
@@ -30,6 +32,9 @@ NoSplit is Shown {
 // Returns the split that makes the row lowest. Each product gets the narrowest box for that height
 // and an equal part of what's left, with any odd units going to the first ones.
 pub fn Split.best(products: [Product], width: Int) -> Split fails NoSplit {
+  claim never panics
+  claim terminates
+
   // The shares add up to the row, and none runs over its height in any language.
   claim if succeeds { result.shares.size == products.size }
   claim if succeeds { result.shares.sum(share => share.width) == width }
@@ -42,8 +47,26 @@ pub fn Split.best(products: [Product], width: Int) -> Split fails NoSplit {
       and result.shares[result.limiting].tallest.size == result.height
   }
 
+  claim if succeeds {
+    every i in 0..result.limiting { result.shares[i].tallest.size < result.height }
+  }
+
+  // The row is as low as it can be, and is refused only if it fits at no height.
+  claim if succeeds { is_lowest(products, width, result.height) }
+  claim (fails :no_products) == (products.size == 0)
+  claim if fails :too_narrow(limits) {
+    width < row_need(products, Int.max_value())
+      and limits.size == products.size
+      and every i, limit in limits { products[i].is_widest(limit, Int.max_value()) }
+  }
+
+  claim if succeeds {
+    every i, share in result.shares { share.width == even_share(products, width, result.height, i) }
+  }
+
   if products.is_empty() { fail :no_products }
   if products is [only] {
+    proof alone(products, width)
     tallest = only.tallest_at(width) else fail too_narrow(products)
     return Split { height: tallest.size, shares: [Share { width, tallest }], limiting: 0 }
   }
@@ -55,8 +78,21 @@ pub fn Split.best(products: [Product], width: Int) -> Split fails NoSplit {
   var shares = List<Share>(), left = width, limiting = -1
   shares.reserve_exact(products.size)
   for i, product in products {
-    invariant shares.sum(share => share.width) + left == width
-    invariant i < products.size or left == 0
+    invariant shares.size == i and shares.sum(share => share.width) + left == width
+    invariant left
+      == width - row_need(products[..i], lowest.height) - i * even_part - min(i, odd_units)
+    invariant every j in 0..i { is_within(products[j], shares[j], lowest.height) }
+    invariant every j in 0..i {
+      shares[j].width == even_share(products, width, lowest.height, j)
+    }
+
+    invariant -1 <= limiting < i
+      and (limiting < 0 or shares[limiting].tallest.size == lowest.height)
+    invariant every j in 0..(if limiting < 0 { i } else { limiting }) {
+      shares[j].tallest.size < lowest.height
+    }
+
+    proof next_share(products, width, lowest.height, i)
 
     // What's left for the last product is its need and its even part.
     share_width = if i == products.size - 1 {
@@ -74,6 +110,7 @@ pub fn Split.best(products: [Product], width: Int) -> Split fails NoSplit {
   }
 
   if limiting < 0 {
+    proof lower_shares(products, shares, lowest.height)
     panic("if no product needed this height, the search would have found a lower one")
   }
 
@@ -81,16 +118,33 @@ pub fn Split.best(products: [Product], width: Int) -> Split fails NoSplit {
 }
 
 fn too_narrow(products: [Product]) -> NoSplit {
+  claim result is :too_narrow(limits)
+    and limits.size == products.size
+    and every i, limit in limits { products[i].is_widest(limit, Int.max_value()) }
+
   :too_narrow(products.map(product => product.least_width()))
 }
 
 inline fn share_of(product: Product, width: Int, height: Int) -> Share {
-  claim is_within(product, result, height)
+  proved require product.need(height) <= width
+  claim never panics
+  claim is_within(product, result, height) and result.width == width
 
+  proof fits_from_need(product, width, height)
   :fits(tallest) = product.fit(width, height) else panic("a wider box holds the texts too")
   Share { width, tallest }
 }
 
 spec fn is_within(product: Product, share: Share, height: Int) -> Bool {
-  product.holds_all(share.width, height) and product.is_tallest(share.tallest, share.width)
+  product.holds_all(share.width, height)
+    and product.is_tallest(share.tallest, share.width)
+    and share.tallest.size <= height
+}
+
+// A product's narrowest box, and its part of what's left. Odd units go to the first products.
+spec fn even_share(products: [Product], width: Int, height: Int, i: Int) -> Int {
+  require 0 <= i < products.size
+
+  spare = width - row_need(products, height)
+  products[i].need(height) + spare / products.size + Int(i < spare % products.size)
 }
