@@ -3,6 +3,11 @@
 // The text is laid along a ruler as one long line, with a stop wherever a line may end. A line that
 // starts at `start` then ends at the last stop up to `start + width`.
 
+part proofs/ruler
+
+import ./filling { filled_lines, lines_from }
+import ./proofs/greedy { are_in_order, line_width, lines_after }
+import ./proofs/places { all_pass, end_of, may_break, must_break, paragraphs_by, start_of }
 import ./words { Word, max_width, max_words }
 
 pub type Position = Int where 0 <= it <= max_width
@@ -25,6 +30,29 @@ pub data Ruler {
   widest_space: u32,
 }
 
+pub spec fn Ruler.is_sound(self) -> Bool {
+  are_in_order(@stops, @last + window, @least_width)
+    and (every i in 0..@last + window { @stops[i].next_start - @stops[i].end <= @widest_space })
+    and every k in 0..@newlines.size + 1 { @first_stop(k) < @first_stop(k + 1) <= @last }
+}
+
+// The stop that starts paragraph `k`, and ends the one before it.
+pub spec fn Ruler.first_stop(self, k: Int) -> Int {
+  if k <= 0 { 0 } else if k > @newlines.size { @last } else { Int(@newlines[k - 1]) }
+}
+
+// The lines of the first `count` paragraphs.
+pub spec fn Ruler.lines_before(self, count: Int, width: Int) -> Int {
+  first = @first_stop(count - 1)
+  if count <= 0 or first > @stops.size { return 0 }
+  @lines_before(count - 1, width)
+    + lines_after(@stops[first..], @first_stop(count) - first, 0, width)
+}
+
+pub spec fn Ruler.lines_at_width(self, width: Int) -> Int? {
+  if width < @least_width { none } else { @lines_before(@newlines.size + 1, width) }
+}
+
 // The first stop stands for its start, and `stops[last]` is its end. Those after that are only
 // there to be read past.
 pub data Paragraph { stops: [Stop], last: Size } where last + window <= stops.size
@@ -38,11 +66,22 @@ type Layer { stop: Stop, last: Int = 0, widest_piece: Int = 0, has_dropped: Bool
 
 pub fn Ruler.new(words: [Word]) -> Ruler {
   require 1 <= words.size <= max_words
+  claim never panics
+  claim terminates
+  claim result.is_sound() and result.last <= words.size
+  claim every width: Int { filled_lines(words, width) == result.lines_at_width(width) }
 
   start = Stop { end: 0, next_start: 0 }
   var stops = List.filled(words.size + window, start), newlines = List<u32>()
   var layer = Layer { stop: start }, position = 0, widest_space = u32(0)
-  for word in words[..words.size - 1] {
+  spec var cuts: [Int] = [0]
+  for done, word in words[..words.size - 1] {
+    invariant stops.size == words.size + window and layer.is_at(words, stops, cuts, done)
+    invariant position == start_of(words, done) and position <= done * 2 * Int(u32.max_value())
+    invariant are_newlines_at(words, newlines, cuts) and newlines.size == paragraphs_by(words, done)
+    invariant newlines.size <= done
+    invariant every i in 0..layer.last + 1 { stops[i].next_start - stops[i].end <= widest_space }
+
     position += word.width
     if word.after is :no_break(width) {
       position += width
@@ -52,29 +91,57 @@ pub fn Ruler.new(words: [Word]) -> Ruler {
     // Whether a space or a hyphen comes next is a coin toss, and a `match` would branch on it.
     space = if word.after is :space(width) { width } else { 0 }
     hyphen = if word.after is :hyphen(width) { width } else { 0 }
+    spec before = stops
     layer.add(edit stops, Stop { end: position + hyphen, next_start: position + space })
+    proof one_more_stop(words, before, cuts, newlines, done + 1, layer.stop, stops, layer.last)
+    spec cuts = cuts[..layer.last] + [done + 1]
     position += space
     widest_space |= space
     if word.after is :newline { newlines.push(u32(layer.last)) }
   }
 
   position += words[words.size - 1].width
+  spec earlier = stops
   layer.add(edit stops, Stop { end: position, next_start: position })
+  proof one_more_stop(words, earlier, cuts, newlines, words.size, layer.stop, stops, layer.last)
+  spec cuts = cuts[..layer.last] + [words.size]
+  spec laid = stops
   last = layer.last
-  for i in 1..window { stops[last + i] = layer.stop }
+  for i in 1..window {
+    invariant stops.size == laid.size and every j in 0..last + 1 { stops[j] == laid[j] }
+    invariant every j in last..last + i { stops[j] == layer.stop }
+
+    stops[last + i] = layer.stop
+  }
 
   var least_width = layer.widest_piece
   if layer.has_dropped {
     least_width = 0
     for i in 0..last {
+      invariant is_widest_piece(stops, i, least_width)
+
+      prove line_width(stops, i, i + 1) == stops[i + 1].end - stops[i].next_start
       least_width = max(least_width, stops[i + 1].end - stops[i].next_start)
     }
   }
 
-  Ruler { stops, newlines, last, least_width, widest_space }
+  ruler = Ruler { stops, newlines, last, least_width, widest_space }
+  proof ruler_is_sound(ruler, words, cuts)
+  prove every width: Int { filled_lines(words, width) == ruler.lines_at_width(width) } by {
+    ruler_fills(ruler, words, cuts, width)
+  }
+
+  ruler
 }
 
 inline fn Layer.add(edit self, edit stops: [Stop], stop: Stop) {
+  proved require 0 <= @last < stops.size - 1 and @stop == stops[@last] and stops[0].end == 0
+  proved require @has_dropped or is_widest_piece(stops, @last, @widest_piece)
+  claim never panics
+  claim terminates
+  claim @stop == stop and is_added(old stops, old @last, stop, stops, @last)
+  claim @has_dropped or is_widest_piece(stops, @last, @widest_piece)
+
   // A hyphen can reach past a later stop. A line with room for it has room for that stop too, so
   // it's never used, and dropping it keeps the stops in order.
   if stop.end < @stop.end {
@@ -86,6 +153,11 @@ inline fn Layer.add(edit self, edit stops: [Stop], stop: Stop) {
   @stop = stop
   @last += 1
   stops[@last] = stop
+  prove every i in 1..@last {
+    line_width(stops, i - 1, i) == line_width(old stops, i - 1, i)
+  }
+
+  prove line_width(stops, @last - 1, @last) == stop.end - stops[@last - 1].next_start
 }
 
 pub fn Ruler.paragraph_count(self) -> Int { @newlines.size + 1 }
