@@ -109,24 +109,65 @@ fn is_quicker_to_search(paragraph: Paragraph, floor: Int) -> Bool {
   256 * fillings_per_stop < paragraph.last
 }
 
+// Whether this is the least width at which the paragraph takes at most this many lines.
+pub spec fn is_critical(paragraph: Paragraph, lines: Int, width: Int) -> Bool {
+  0 < width <= max_width and paragraph.lines(width) <= lines < paragraph.lines(width - 1)
+}
+
 // Finds the least width for each count of lines below that of `narrowest`.
 //
 // A wider box never takes more lines: each of its lines ends no earlier than the same line of a
 // narrower one. So if two widths give the same count, all those between them do. The search shrinks
 // the stretch between two widths until their counts agree or nothing is left between them.
 fn search(paragraph: Paragraph, narrowest: Filling, edit widths: [Int]) {
+  spec floor = narrowest.to
+  proved require paragraph.is_sound(floor) and paragraph.has_filling(narrowest)
+  proved require 1 < narrowest.lines <= widths.size + 1
+  claim never panics
+  claim terminates
+  claim every i in 0..narrowest.lines - 1 { is_critical(paragraph, i + 1, widths[i]) }
+  claim every i in narrowest.lines - 1..widths.size { widths[i] == (old widths)[i] }
+
   // Every critical width above `wide` has been found. The fillings below it wait on a stack.
+  proof paragraph.never_longer(floor, paragraph.width(), floor)
   var wide = paragraph.fill(paragraph.width())
   var waiting: List<Filling> = [narrowest]
   var guesses_left = guesses_per_width
+  proof paragraph.never_longer(floor, wide.from, floor)
+
+  // The widths that the waiting fillings were made for, which rise, and are below `wide`'s.
+  spec var tried: [Int] = [floor]
+  spec var wide_tried = wide.from
   while waiting.last() is some(narrow) {
+    invariant paragraph.has_filling(wide) and 1 <= wide.lines <= narrowest.lines
+    invariant wide.from <= wide_tried <= max_width and paragraph.lines(wide_tried) == wide.lines
+    invariant are_waiting(paragraph, floor, waiting, tried, wide_tried)
+    invariant (if waiting.size == 0 { wide } else { waiting[0] }) == narrowest
+    invariant 0 <= guesses_left <= guesses_per_width
+    invariant every i in 0..wide.lines - 1 { is_critical(paragraph, i + 1, widths[i]) }
+    invariant every i in narrowest.lines - 1..widths.size { widths[i] == (old widths)[i] }
+    decreases (wide_tried, wide_tried - (tried.last() else 0))
+
+    spec narrow_tried = tried[tried.size - 1]
+    proof {
+      paragraph.never_longer(floor, floor, narrow_tried)
+      paragraph.never_longer(floor, narrow_tried, wide_tried)
+      paragraph.never_longer(floor, wide.from, narrow.to)
+      paragraph.never_longer(floor, narrow.from, narrow_tried)
+      paragraph.never_longer(floor, narrow_tried, narrow.to)
+    }
+
     if narrow.lines == wide.lines {
       wide = narrow
       _ = waiting.pop()
+      spec wide_tried = narrow_tried
+      spec tried = tried[..tried.size - 1]
     } else if narrow.to + 1 == wide.from {
       widths[wide.lines - 1..narrow.lines - 1].fill(wide.from)
       wide = narrow
       _ = waiting.pop()
+      spec wide_tried = narrow_tried
+      spec tried = tried[..tried.size - 1]
       guesses_left = guesses_per_width
     } else {
       var width = guess(narrow, wide)
@@ -137,8 +178,27 @@ fn search(paragraph: Paragraph, narrowest: Filling, edit widths: [Int]) {
       }
 
       waiting.push(paragraph.fill(width))
+      spec tried = tried + [width]
     }
   }
+}
+
+spec fn are_waiting(
+  paragraph: Paragraph,
+  floor: Int,
+  waiting: [Filling],
+  tried: [Int],
+  end: Int,
+) -> Bool {
+  tried.size == waiting.size
+    and (every i, filling in waiting {
+      paragraph.has_filling(filling)
+        and max(floor, filling.from) <= tried[i] <= filling.to
+        and tried[i] < end
+    })
+    and every j in 0..tried.size {
+      every i in 0..j { tried[i] < tried[j] }
+    }
 }
 
 // Guesses where `wide` gains a line, by spreading over its lines what one filling has too much or

@@ -60,6 +60,20 @@ pub data Paragraph { stops: [Stop], last: Size } where last + window <= stops.si
 // What filling gave at some width. It gives the same at every width in `from..=to`.
 pub data Filling { lines: Int, last_line_width: Int, from: Int, to: Int }
 
+// Whether the stops are in order, and nothing sticks out of a box that's as wide as `floor`.
+pub spec fn Paragraph.is_sound(self, floor: Int) -> Bool {
+  @last >= 1 and are_in_order(@stops, @last + window, floor)
+}
+
+pub spec fn Paragraph.lines(self, width: Int) -> Int { lines_after(@stops, @last, 0, width) }
+
+// Whether the filling's count is the paragraph's at both ends of its range.
+pub spec fn Paragraph.has_filling(self, filling: Filling) -> Bool {
+  0 <= filling.last_line_width <= filling.from <= min(filling.to, max_width)
+    and @lines(filling.from) == filling.lines
+    and @lines(filling.to) == filling.lines
+}
+
 // Adds stops to a ruler. `stop` is the one at `last`. The widest piece between two stops is too
 // wide if one of them has been dropped.
 type Layer { stop: Stop, last: Int = 0, widest_piece: Int = 0, has_dropped: Bool = false }
@@ -175,6 +189,11 @@ pub fn Paragraph.width(self) -> Int { @stops[@last].end - @stops[0].next_start }
 
 // The width has to be at least the text's least.
 pub fn Paragraph.fill(self, width: Position) -> Filling {
+  proved require @is_sound(width)
+  claim never panics
+  claim terminates
+  claim @has_filling(result) and result.from <= width <= result.to and result.lines == @lines(width)
+
   paragraph_end = @stops[@last].end
   var lines = 1, from = 0, to = Int.max_value(), at = 0, start = Int(@stops[0].next_start)
 
@@ -182,7 +201,23 @@ pub fn Paragraph.fill(self, width: Position) -> Filling {
   average_stops = width / (@width() / @last + 1)
   passed_over = max(average_stops - window / 2, 0)
   while paragraph_end - start > width {
+    invariant 0 <= at < @last and start == @stops[at].next_start and 1 <= lines <= at + 1
+    invariant 0 <= from <= width <= to
+    invariant every same in from..to + 1 {
+      @lines(same) == lines - 1 + lines_after(@stops, @last, at, same)
+    }
+
+    decreases @last - at
+
+    spec first = at
     at = @last_stop_up_to(start + width, min(at + passed_over + 1, @last))
+    prove line_width(@stops, first, first + 1) <= width
+    prove every same in line_width(@stops, first, at)..line_width(@stops, first, at + 1) {
+      lines_after(@stops, @last, first, same) == 1 + lines_after(@stops, @last, at, same)
+    } by {
+      greedy.one_line(@stops, @last, width, first, at, same)
+    }
+
     lines += 1
     from = max(from, @stops[at].end - start)
     to = min(to, @stops[at + 1].end - start - 1)
@@ -190,20 +225,42 @@ pub fn Paragraph.fill(self, width: Position) -> Filling {
   }
 
   last_line_width = paragraph_end - start
+  prove line_width(@stops, at, at + 1) >= 0
+  prove every same in last_line_width..to + 1 { lines_after(@stops, @last, at, same) == 1 }
   Filling { lines, last_line_width, from: max(from, last_line_width), to }
 }
 
 // This is quick if the first stop beyond the position is one of the `window` from `guess` on. There
 // has to be such a stop.
 inline fn Paragraph.last_stop_up_to(self, position: Int, guess: Size) -> Int {
+  proved require @is_sound(max_width) and guess <= @last
+  proved require @stops[0].end <= position < @stops[@last].end
+  claim never panics
+  claim terminates
+  claim 0 <= result < @last and @stops[result].end <= position < @stops[result + 1].end
+
   near = @stops[guess..guess + window]
   var passed = 0
   for i in 0..window { passed += Int(near[i].end <= position) }
   if 0 < passed < window { return guess + passed - 1 }
 
   var low = guess, high = guess + window - 1, reach = window
-  while @stops[low].end > position { (low, high, reach) = (max(low - reach, 0), low, 2 * reach) }
+  while @stops[low].end > position {
+    invariant 0 <= low <= high < @last + window
+      and window
+        <= reach
+        <= 2 * (guess - low) + window + if low == 0 { 2 * guess + window } else { 0 }
+    invariant low < high and (low == guess or @stops[high].end > position)
+    decreases low
+
+    (low, high, reach) = (max(low - reach, 0), low, 2 * reach)
+  }
+
   while @stops[high].end <= position {
+    invariant 0 <= low < high < @last + window and @stops[low].end <= position
+    invariant reach >= 1 and (@stops[high].end > position or reach <= high + window)
+    decreases @last + window - high
+
     (low, high, reach) = (high, min(high + reach, @last), 2 * reach)
   }
 

@@ -63,3 +63,10 @@ pub proof fn wider_takes_fewer(
     wider_takes_fewer(stops, last, floor, next_behind, narrow, next_ahead, wide)
   }
 }
+
+// A line from `at` ends at `next` if that fits and the stop after it doesn't.
+pub proof fn one_line(stops: [Stop], last: Int, floor: Int, at: Int, next: Int, width: Int) {
+  require are_in_order(stops, last + 1, floor), 0 <= at < next < last
+  require line_width(stops, at, next) <= width < line_width(stops, at, next + 1)
+  claim next_stop(stops, last, at, width) == next
+}

@@ -249,3 +249,12 @@ proof fn ruler_is_sound(ruler: Ruler, words: [Word], cuts: [Int]) {
     if i < ruler.last { stops_rise(words, stops, cuts, i, min(j, ruler.last)) }
   }
 }
+
+pub proof fn Paragraph.never_longer(self, floor: Int, narrow: Int, wide: Int) {
+  require @is_sound(floor)
+  claim if narrow <= wide { @lines(wide) <= @lines(narrow) }
+
+  if narrow <= wide {
+    greedy.wider_takes_fewer(@stops, @last, floor, 0, narrow, 0, wide)
+  }
+}
