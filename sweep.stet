@@ -12,6 +12,9 @@
 // Every width is held between the text's least and a ceiling. That commutes with min and max, so
 // those in between come out exact, and a line as wide as the ceiling needn't be looked at.
 
+part proofs/sweep
+
+import ./proofs/greedy { are_in_order, line_width, lines_after }
 import ./ruler { Paragraph, Ruler, Stop }
 
 // A pass works on this many stops together, so that they share the loads of earlier rows.

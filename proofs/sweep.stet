@@ -1,0 +1,235 @@
+// The recurrence at the top of sweep.stet, and why it gives what filling lines does.
+
+part of sweep
+
+spec data Grid { stops: List<Stop>, floor: Int, ceiling: Int }
+
+// Whether the stops are in order, and close enough for a tile's lines to fit 16 bits.
+spec fn Grid.is_sound(self) -> Bool {
+  @stops.size > tile
+    and are_in_order(@stops, @stops.size, @floor)
+    and 0 <= @floor < @ceiling
+    and every i in 1..@stops.size {
+      @ceiling + (tile - 1) * (@stops[i].end - @stops[i - 1].end) <= u16.max_value()
+    }
+}
+
+spec fn Grid.last(self) -> Int { @stops.size - tile }
+
+// The least width at which the text up to a stop takes at most this many lines.
+spec fn Grid.least(self, lines: Int, stop: Int) -> Int {
+  decreases (max(lines, 0), 0)
+  claim min(@floor, @ceiling) <= result <= max(@floor, @ceiling)
+
+  if stop <= 0 { return @floor }
+  if lines <= 0 { return @ceiling }
+  @best(lines - 1, stop, 0, stop)
+}
+
+// The same with one more line, which starts at a stop in `from..to`.
+spec fn Grid.best(self, lines: Int, stop: Int, from: Int, to: Int) -> Int {
+  decreases (max(lines, 0), max(to, 0) + 1)
+  claim min(@floor, @ceiling) <= result <= @ceiling
+
+  if not 0 <= from < to <= stop < @stops.size { return @ceiling }
+  min(
+    @best(lines, stop, from, to - 1),
+    max(@least(lines, to - 1), line_width(@stops, to - 1, stop)),
+  )
+}
+
+// Lane 0 is for `base` lines. It may be below the floor, which then stands in for it.
+spec fn Grid.is_row(self, base: Int, stop: Int, row: [u16]) -> Bool {
+  stop > @last() or every k in 0..row.size { max(Int(row[k]), @floor) == @least(base + k, stop) }
+}
+
+spec fn Grid.is_best(self, base: Int, stop: Int, from: Int, to: Int, best: [u16]) -> Bool {
+  opaque
+
+  stop > @last()
+    or every k in 0..best.size { max(Int(best[k]), @floor) == @best(base + k, stop, from, to) }
+}
+
+// Whether no line that starts before `from` does better than one that starts there.
+spec fn Grid.can_skip_to(self, base: Int, at: Int, from: Int) -> Bool {
+  0 <= from <= at
+    and at + 1 < @stops.size
+    and (from == 0 or @least(base, from) <= max(line_width(@stops, from - 1, at + 1), @floor))
+}
+
+// Whether the lines from `from` to the tile after `at` fit 16 bits.
+spec fn Grid.is_near(self, at: Int, from: Int) -> Bool {
+  0 <= from <= at and at + tile < @stops.size and line_width(@stops, from, at + 1) <= @ceiling
+}
+
+// The stop that filling this many lines gets to.
+spec fn reach(stops: [Stop], last: Int, width: Int, lines: Int) -> Int {
+  require 0 <= last < stops.size
+  claim 0 <= result <= last
+
+  if lines <= 0 { return 0 }
+  at = reach(stops, last, width, lines - 1)
+  if at == last { last } else { greedy.next_stop(stops, last, at, width) }
+}
+
+proof fn lines_after_reach(stops: [Stop], last: Int, width: Int, lines: Int) {
+  require 0 <= last < stops.size, lines >= 0
+  claim lines_after(stops, last, reach(stops, last, width, lines), width)
+    == max(lines_after(stops, last, 0, width) - lines, 0)
+
+  if lines > 0 { lines_after_reach(stops, last, width, lines - 1) }
+}
+
+proof fn best_is_least(grid: Grid, lines: Int, stop: Int, from: Int, to: Int, earlier: Int) {
+  require 0 <= from <= earlier < to <= stop < grid.stops.size
+  decreases to
+  claim grid.best(lines, stop, from, to)
+    <= max(grid.least(lines, earlier), line_width(grid.stops, earlier, stop))
+
+  if earlier < to - 1 { best_is_least(grid, lines, stop, from, to - 1, earlier) }
+}
+
+proof fn best_is_above(grid: Grid, lines: Int, stop: Int, to: Int, width: Int) {
+  require 0 <= to <= stop < grid.stops.size, width < grid.ceiling
+  require every earlier in 0..to {
+    max(grid.least(lines, earlier), line_width(grid.stops, earlier, stop)) > width
+  }
+
+  decreases to
+  claim grid.best(lines, stop, 0, to) > width
+
+  if to > 0 { best_is_above(grid, lines, stop, to - 1, width) }
+}
+
+// Filling word by word gets as far in this many lines as any choice of breaks does.
+proof fn filling_is_best(grid: Grid, stops: [Stop], width: Int, lines: Int, stop: Int) {
+  spec last = grid.last()
+
+  require grid.is_sound(),
+    grid.stops.size <= stops.size,
+    every i in 0..grid.stops.size { grid.stops[i] == stops[i] }
+  require grid.floor <= width < grid.ceiling, 0 <= stop <= last, lines >= 0
+  decreases lines
+
+  claim (grid.least(lines, stop) <= width) == (stop <= reach(stops, last, width, lines))
+
+  if lines > 0 and stop > 0 {
+    at = reach(stops, last, width, lines - 1)
+    if stop <= reach(stops, last, width, lines) {
+      earlier = min(at, stop - 1)
+      filling_is_best(grid, stops, width, lines - 1, earlier)
+      prove line_width(grid.stops, earlier, earlier + 1) <= width
+      prove line_width(grid.stops, earlier, stop) <= width
+      best_is_least(grid, lines - 1, stop, 0, stop, earlier)
+    } else {
+      prove line_width(stops, at, stop) > width
+      prove every earlier in 0..stop {
+        max(grid.least(lines - 1, earlier), line_width(grid.stops, earlier, stop)) > width
+      } by {
+        filling_is_best(grid, stops, width, lines - 1, earlier)
+      }
+
+      best_is_above(grid, lines - 1, stop, stop, width)
+    }
+  }
+}
+
+proof fn least_is_critical(grid: Grid, paragraph: Paragraph, width: Int, lines: Int) {
+  require grid.is_sound(), grid.stops == paragraph.stops[..paragraph.last + tile], lines >= 0
+  claim if grid.floor <= width < grid.ceiling {
+    (grid.least(lines, paragraph.last) <= width) == (paragraph.lines(width) <= lines)
+  }
+
+  if grid.floor <= width < grid.ceiling {
+    filling_is_best(grid, paragraph.stops, width, lines, paragraph.last)
+    lines_after_reach(paragraph.stops, paragraph.last, width, lines)
+  }
+}
+
+proof fn reach_grows(stops: [Stop], last: Int, width: Int, fewer: Int, more: Int) {
+  require 0 <= last < stops.size, 0 <= fewer <= more
+  decreases more
+  claim reach(stops, last, width, fewer) <= reach(stops, last, width, more)
+  claim reach(stops, last, width, more) >= min(more, last)
+
+  if more > 0 {
+    reach_grows(stops, last, width, min(fewer, more - 1), more - 1)
+  }
+}
+
+// More lines or less text never need more width, and a line for each piece needs only the floor.
+proof fn least_falls(grid: Grid, fewer: Int, long: Int, more: Int, shorter: Int) {
+  require grid.is_sound(), 0 <= fewer <= more, 0 <= shorter <= long <= grid.last()
+  claim grid.least(more, shorter) <= grid.least(fewer, long)
+  claim fewer < long or grid.least(fewer, long) == grid.floor
+
+  width = grid.least(fewer, long)
+  if width < grid.ceiling {
+    filling_is_best(grid, grid.stops, width, fewer, long)
+    filling_is_best(grid, grid.stops, width, more, shorter)
+    reach_grows(grid.stops, grid.last(), width, fewer, more)
+  }
+
+  filling_is_best(grid, grid.stops, grid.floor, fewer, long)
+  reach_grows(grid.stops, grid.last(), grid.floor, fewer, fewer)
+}
+
+proof fn least_for_one_line(grid: Grid, stop: Int, to: Int) {
+  require grid.is_sound(), 1 <= to <= stop < grid.stops.size
+  decreases to
+  claim grid.best(0, stop, 0, to)
+    == min(max(line_width(grid.stops, 0, stop), grid.floor), grid.ceiling)
+
+  if to > 1 { least_for_one_line(grid, stop, to - 1) }
+}
+
+// The lines that start before `from` add nothing.
+proof fn skipping_is_exact(
+  grid: Grid,
+  base: Int,
+  lines: Int,
+  at: Int,
+  stop: Int,
+  from: Int,
+  to: Int,
+) {
+  require grid.is_sound(), grid.can_skip_to(base, at, from), 0 <= base <= lines
+  require at < stop <= grid.last(), from < to <= stop
+  decreases to
+  claim grid.best(lines, stop, from, to) == grid.best(lines, stop, 0, to)
+
+  if to > from + 1 {
+    skipping_is_exact(grid, base, lines, at, stop, from, to - 1)
+  } else if from > 0 {
+    least_falls(grid, base, from, lines, from)
+    width = grid.best(lines, stop, from, to) - 1
+    prove every earlier in 0..from {
+      max(grid.least(lines, earlier), line_width(grid.stops, earlier, stop)) > width
+    } by {
+      prove line_width(grid.stops, earlier, stop) >= line_width(grid.stops, from - 1, at + 1)
+      prove line_width(grid.stops, earlier, stop) >= line_width(grid.stops, from, stop)
+    }
+
+    best_is_above(grid, lines, stop, from, width)
+  }
+}
+
+// The low 16 bits of two positions give the width of the line between them, which never wraps.
+proof fn width_does_not_wrap(grid: Grid, at: Int, from: Int, earlier: Int, stop: Int) {
+  spec stops = grid.stops
+
+  require grid.is_sound(), grid.is_near(at, from), from <= earlier < stop, at < stop <= at + tile
+
+  claim Int(u16.wrap(stops[stop].end) -% u16.wrap(stops[earlier].next_start))
+    == line_width(stops, earlier, stop)
+
+  room = u16.max_value() - grid.ceiling
+  prove (tile - 1) * (stops[at + 2].end - stops[at + 1].end) <= room
+  prove (tile - 1) * (stops[at + 3].end - stops[at + 2].end) <= room
+  prove (tile - 1) * (stops[at + 4].end - stops[at + 3].end) <= room
+  prove line_width(stops, earlier, earlier + 1) >= 0
+  prove 0
+    <= line_width(stops, earlier, stop)
+    <= line_width(stops, from, at + tile)
+    <= u16.max_value()
+}
