@@ -65,6 +65,10 @@ pub spec fn Paragraph.is_sound(self, floor: Int) -> Bool {
   @last >= 1 and are_in_order(@stops, @last + window, floor)
 }
 
+pub spec fn Paragraph.has_spaces_within(self, widest: Int) -> Bool {
+  every i in 0..@last + window { @stops[i].next_start - @stops[i].end <= widest }
+}
+
 pub spec fn Paragraph.lines(self, width: Int) -> Int { lines_after(@stops, @last, 0, width) }
 
 // Whether the filling's count is the paragraph's at both ends of its range.

@@ -16,6 +16,7 @@ part proofs/sweep
 
 import ./proofs/greedy { are_in_order, line_width, lines_after }
 import ./ruler { Paragraph, Ruler, Stop }
+import ./words { max_words }
 
 // A pass works on this many stops together, so that they share the loads of earlier rows.
 const tile = 4
@@ -29,57 +30,160 @@ pub const max_lanes = 32
 
 // Returns a width below which the sweep can find a paragraph's critical widths.
 pub fn ceiling_for(ruler: Ruler, paragraph: Paragraph) -> Int {
+  proved require paragraph.is_sound(ruler.least_width)
+    and paragraph.has_spaces_within(ruler.widest_space)
+  claim never panics
+  claim result <= ruler.least_width or leaves_room(paragraph, result)
+
+  // Any step beyond 16 bits leaves no room, and three of the widest would overflow an Int.
+  widest_step = min(ruler.least_width + ruler.widest_space, Int(u16.max_value()))
+
   // A line to a tile's first stop is below the ceiling, and those to its others have to fit 16
   // bits.
-  var ceiling = Int(u16.max_value()) - (tile - 1) * (ruler.least_width + ruler.widest_space)
+  var ceiling = Int(u16.max_value()) - (tile - 1) * widest_step
   for first in 0..paragraph.last - max_stops_in_line {
+    invariant ceiling <= u16.max_value() - (tile - 1) * widest_step
+
     ceiling = min(
       ceiling,
       paragraph.stops[first + max_stops_in_line + 1].end - paragraph.stops[first].next_start,
     )
   }
 
+  prove every i in 1..paragraph.last + tile {
+    paragraph.stops[i].end - paragraph.stops[i - 1].end <= ruler.least_width + ruler.widest_space
+  } by {
+    prove line_width(paragraph.stops, i - 1, i) <= ruler.least_width
+  }
+
   ceiling
+}
+
+// Whether a line that's as wide as the ceiling can take the rest of a tile, and still fit 16 bits.
+pub spec fn leaves_room(paragraph: Paragraph, ceiling: Int) -> Bool {
+  ceiling <= u16.max_value() and every i in 1..paragraph.last + tile {
+    ceiling + (tile - 1) * (paragraph.stops[i].end - paragraph.stops[i - 1].end) <= u16.max_value()
+  }
+}
+
+// Whether these are the paragraph's critical widths above the floor, held to the ceiling.
+pub spec fn is_swept(paragraph: Paragraph, floor: Int, ceiling: Int, widths: [Int]) -> Bool {
+  widths.size == paragraph.lines(floor) - 1
+    and every i in 0..widths.size { is_swept_width(paragraph, floor, ceiling, i + 1, widths[i]) }
+}
+
+pub spec fn is_swept_width(
+  paragraph: Paragraph,
+  floor: Int,
+  ceiling: Int,
+  lines: Int,
+  width: Int,
+) -> Bool {
+  floor < width <= ceiling
+    and paragraph.lines(width - 1) > lines
+    and (width == ceiling or paragraph.lines(width) <= lines)
 }
 
 // Appends the critical widths above `floor`, widest first, with `ceiling` in place of any wider
 // one.
 pub inline fn sweep(paragraph: Paragraph, floor: u16, ceiling: u16, edit widths: List<Int>) {
   require floor < ceiling
+  proved require paragraph.is_sound(floor) and leaves_room(paragraph, ceiling)
+  proved require widths.size + paragraph.last <= max_words
+  claim never panics
+  claim terminates
+  claim (old widths).is_prefix_of(widths)
+    and is_swept(paragraph, floor, ceiling, widths[old widths.size..])
 
   stops = paragraph.stops[..paragraph.last + tile]
+  prove every i in 1..stops.size {
+    line_width(stops, i - 1, i) == line_width(paragraph.stops, i - 1, i)
+  }
+
   if paragraph.last <= short {
     sweep_by<16>(stops, floor, ceiling, edit widths)
   } else {
     sweep_by<max_lanes>(stops, floor, ceiling, edit widths)
   }
+
+  proof swept_are_critical(Grid { stops, floor, ceiling }, paragraph, widths[old widths.size..])
 }
 
 simd fn sweep_by<lanes>(stops: [Stop], floor: u16, ceiling: u16, edit widths: List<Int>) {
+  spec grid = Grid { stops, floor, ceiling }
   require stops.size > tile
+  proved require grid.is_sound() and widths.size + grid.last() <= max_words
+  claim never panics
+  claim terminates
+  claim (old widths).is_prefix_of(widths) and grid.are_least(widths[old widths.size..])
+  claim grid.least(widths.size - old widths.size + 1, grid.last()) == floor
 
   last = stops.size - tile
   var rows = List<[u16; lanes]>(), done: Size = 0
   rows.reserve_exact(stops.size)
   rows.push([floor; lanes])
-  pass(stops, edit rows, 0, ceiling, is_first: true)
+  proof floor_row(grid, 1, 0, rows[0])
+  pass(stops, edit rows, 0, ceiling, is_first: true, proof_only(grid), proof_only(1))
   loop {
+    // This is the number of lines that the first lane is for.
+    spec base = widths.size - old widths.size + 1
+
+    invariant (old widths).is_prefix_of(widths) and grid.are_least(widths[old widths.size..])
+    invariant done < last < rows.size <= stops.size
+      and base <= last
+      and grid.least(base, done) == floor
+    invariant every stop in done..last + 1 { grid.is_row(base, stop, rows[stop]) }
+    decreases last - base
+
     row = rows[last]
+    prove grid.is_row(base, last, row)
+    prove every j in 0..lanes {
+      every k in 0..j { row[j] <= floor or row[k] > floor }
+    } by {
+      least_falls(grid, base + k, last, base + j, last)
+    }
+
     var above_floor = 0, wide = [0; lanes]
     for k in 0..lanes { wide[k] = Int(row[k]) }
-    for k in 0..lanes { above_floor += Int(row[k] > floor) }
+    for k in 0..lanes {
+      invariant 0 <= above_floor <= k and every j in 0..k { (row[j] > floor) == (j < above_floor) }
+
+      above_floor += Int(row[k] > floor)
+    }
 
     // The last lane comes again as the next pass's first.
     kept = widths.size + min(above_floor, lanes - 1)
     widths.extend(wide)
     widths.truncate(kept)
+    prove every i in 0..widths.size - old widths.size {
+      widths[old widths.size + i] == grid.least(i + 1, last) and widths[old widths.size + i] > floor
+    } by {
+      if i >= base - 1 { prove widths[old widths.size + i] == row[i - base + 1] }
+    }
+
     if above_floor < lanes { return }
+    spec next_base = base + lanes - 1
+    proof least_falls(grid, next_base, last, next_base, last)
+    proof least_falls(grid, base, done, next_base, done)
+    prove every stop in done..last + 1 {
+      max(rows[stop][lanes - 1], floor) == grid.least(next_base, stop)
+    } by {
+      prove grid.is_row(base, stop, rows[stop])
+    }
+
+    spec was_done = done
 
     // The text up to these stops has no more lines to lose.
-    while rows[done + 1][lanes - 1] <= floor { done += 1 }
+    while rows[done + 1][lanes - 1] <= floor {
+      invariant was_done <= done < last and grid.least(next_base, done) == floor
+
+      done += 1
+    }
+
     rows[done] = [floor; lanes]
+    proof floor_row(grid, next_base, done, rows[done])
     rows.grow_to(stops.size, row)
-    pass(stops, edit rows, done, ceiling, is_first: false)
+    pass(stops, edit rows, done, ceiling, is_first: false, proof_only(grid), proof_only(next_base))
   }
 }
 
@@ -91,37 +195,95 @@ inline fn pass<lanes>(
   done: Size,
   ceiling: u16,
   is_first: Bool,
+  grid: ProofOnly<Grid>,
+  base: ProofOnly<Int>,
 ) {
+  proved require grid.is_sound() and grid.stops == stops and grid.ceiling == ceiling
+  proved require base >= 1 and done < grid.last() and stops.size <= max_words + tile
+  proved require if is_first {
+    base == 1 and done == 0 and rows.size == 1
+  } else {
+    rows.size == stops.size
+  }
+
+  proved require grid.least(base, done) == grid.floor and grid.is_row(base, done, rows[done])
+  proved require is_first or every stop in done + 1..grid.last() + 1 {
+    max(Int(rows[stop][lanes - 1]), grid.floor) == grid.least(base, stop)
+  }
+
+  claim never panics
+  claim terminates
+  claim grid.last() < rows.size <= stops.size
+  claim every stop in done..grid.last() + 1 { grid.is_row(base, stop, rows[stop]) }
+
   // The lines that matter to the tile after `at` start at `from` or later.
   var at = done, from = done, previous = rows[done]
   var one_line = [u16(0); lanes], last_end = [u16.wrap(stops[0].next_start); lanes]
   while at + tile < stops.size {
+    invariant done <= from <= at < stops.size
+      and rows.size == if is_first { at + 1 } else { stops.size }
+    invariant previous == rows[at]
+      and every stop in done..at + 1 { grid.is_row(base, stop, rows[stop]) }
+    invariant every stop in at + 1..rows.size { rows[stop] == (old rows)[stop] }
+    invariant not is_first or every k in 0..lanes { grid.is_one_line(at, one_line[k], last_end[k]) }
+
     near = stops[at..at + tile + 1]
 
     // A line is no use if it's as wide as all that's before the next stop, which could start it.
     while from > done and near[1].end - stops[from - 1].next_start < Int(rows[from][0]) {
+      invariant done <= from <= at
+
       from -= 1
     }
 
-    while near[1].end - stops[from].next_start > Int(ceiling) { from += 1 }
+    prove grid.is_row(base, from, rows[from])
+    prove line_width(stops, at, at + 1) <= grid.floor
+    while near[1].end - stops[from].next_start > Int(ceiling) {
+      invariant done <= from and grid.can_skip_to(base, at, from)
+      decreases at - from
+
+      from += 1
+    }
 
     var ends = [[u16(0); lanes]; tile], best = [[ceiling; lanes]; tile]
     for i in 0..tile { ends[i] = [u16.wrap(near[i + 1].end); lanes] }
 
+    prove are_ends(stops, at, ends)
+    proof none_tried(grid, base, at, from, best)
     far = stops[from..at]
     for earlier, row in rows[from..at] {
-      start = [u16.wrap(far[earlier].next_start); lanes]
-      for i in 0..tile { try_line(edit best[i], row, start, ends[i]) }
+      invariant has_tried(grid, base, at, from, from + earlier, best)
+
+      spec tried = best
+      try_lines(edit best, row, far[earlier].next_start, ends, first: 0)
+      proof one_more_tried(grid, base, at, from, from + earlier, tried, row, ends, best)
     }
 
     for earlier in 0..tile {
-      start = [u16.wrap(near[earlier].next_start); lanes]
-      for i in 0..tile {
-        if i >= earlier { try_line(edit best[i], previous, start, ends[i]) }
-      }
+      spec stop = at + earlier
+
+      invariant rows.size == if is_first { stop + 1 } else { stops.size }
+      invariant previous == rows[stop]
+        and every j in done..stop + 1 { grid.is_row(base, j, rows[j]) }
+      invariant every j in stop + 1..rows.size { rows[j] == (old rows)[j] }
+      invariant not is_first
+        or every k in 0..lanes { grid.is_one_line(stop, one_line[k], last_end[k]) }
+      invariant has_tried(grid, base, at, from, stop, best)
+
+      spec tried = best
+      try_lines(edit best, previous, near[earlier].next_start, ends, first: earlier)
+      proof one_more_tried(grid, base, at, from, stop, tried, previous, ends, best)
 
       if is_first {
+        spec shorter = one_line
         for k in 0..lanes {
+          invariant every j in k..lanes { one_line[j] == shorter[j] }
+          invariant every j in 0..k {
+            grid.is_one_line(stop + 1, one_line[j], ends[earlier][j])
+              and max(Int(one_line[j]), grid.floor) == grid.least(1, stop + 1)
+          }
+
+          proof one_line_grows(grid, stop, one_line[k], last_end[k])
           one_line[k] = min(one_line[k] +% ends[earlier][k] -% last_end[k], ceiling)
         }
 
@@ -132,11 +294,29 @@ inline fn pass<lanes>(
         previous = with_one_more_line(rows[at + earlier + 1], best[earlier])
         rows[at + earlier + 1] = previous
       }
+
+      proof row_is_done(grid, base, at, from, stop + 1, best[earlier], previous)
     }
 
     // A second line starts about halfway, so the first pass looks back further at each tile.
     at += tile
     from += if is_first { tile / 2 } else { tile }
+  }
+}
+
+// Tries a line from `start` to each of a tile's stops, from the one at `first` on.
+inline fn try_lines<lanes>(
+  edit best: [[u16; lanes]; tile],
+  before: [u16; lanes],
+  start: Int,
+  ends: [[u16; lanes]; tile],
+  first: Int,
+) {
+  claim is_tried(old best, before, start, ends, first, best)
+
+  starts = [u16.wrap(start); lanes]
+  for i in 0..tile {
+    if i >= first { try_line(edit best[i], before, starts, ends[i]) }
   }
 }
 
@@ -147,10 +327,16 @@ inline fn try_line<lanes>(
   start: [u16; lanes],
   end: [u16; lanes],
 ) {
+  claim every k in 0..lanes {
+    best[k] == min((old best)[k], max(before[k], end[k] -% start[k]))
+  }
+
   for k in 0..lanes { best[k] = min(best[k], max(before[k], end[k] -% start[k])) }
 }
 
 inline fn with_one_more_line<lanes>(old_row: [u16; lanes], best: [u16; lanes]) -> [u16; lanes] {
+  claim result[0] == old_row[lanes - 1] and every k in 1..lanes { result[k] == best[k - 1] }
+
   var row = [u16(0); lanes]
   for k in 0..lanes {
     row[k] = if k == 0 { old_row[lanes - 1] } else { best[k - 1] }

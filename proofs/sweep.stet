@@ -233,3 +233,163 @@ proof fn width_does_not_wrap(grid: Grid, at: Int, from: Int, earlier: Int, stop:
     <= line_width(stops, from, at + tile)
     <= u16.max_value()
 }
+
+spec fn are_ends<lanes>(stops: [Stop], at: Int, ends: [[u16; lanes]; tile]) -> Bool {
+  0 <= at and at + tile < stops.size and every i in 0..tile {
+    every k in 0..lanes { ends[i][k] == u16.wrap(stops[at + 1 + i].end) }
+  }
+}
+
+// Whether the tile after `at` has tried its lines that start in `from..to`.
+spec fn has_tried<lanes>(
+  grid: Grid,
+  base: Int,
+  at: Int,
+  from: Int,
+  to: Int,
+  best: [[u16; lanes]; tile],
+) -> Bool {
+  every i in 0..tile {
+    grid.is_best(base, at + 1 + i, from, min(to, at + 1 + i), best[i])
+  }
+}
+
+// Whether `new` is `best` after trying a line from `start` to each of the tile's stops from `first`
+// on.
+spec fn is_tried<lanes>(
+  best: [[u16; lanes]; tile],
+  before: [u16; lanes],
+  start: Int,
+  ends: [[u16; lanes]; tile],
+  first: Int,
+  new: [[u16; lanes]; tile],
+) -> Bool {
+  every i in 0..tile {
+    every k in 0..lanes {
+      new[i][k]
+        == if i < first {
+          best[i][k]
+        } else {
+          min(best[i][k], max(before[k], ends[i][k] -% u16.wrap(start)))
+        }
+    }
+  }
+}
+
+proof fn none_tried<lanes>(grid: Grid, base: Int, at: Int, from: Int, best: [[u16; lanes]; tile]) {
+  require grid.is_sound(),
+    from <= at,
+    every i in 0..tile {
+      every k in 0..lanes { best[i][k] == grid.ceiling }
+    }
+
+  claim has_tried(grid, base, at, from, from, best)
+
+  prove every i in 0..tile { grid.is_best(base, at + 1 + i, from, from, best[i]) } by {
+    unfold grid.is_best(base, at + 1 + i, from, from, best[i])
+  }
+}
+
+proof fn one_more_tried<lanes>(
+  grid: Grid,
+  base: Int,
+  at: Int,
+  from: Int,
+  earlier: Int,
+  best: [[u16; lanes]; tile],
+  before: [u16; lanes],
+  ends: [[u16; lanes]; tile],
+  new: [[u16; lanes]; tile],
+) {
+  require grid.is_sound(), grid.is_near(at, from), from <= earlier < at + tile
+  require are_ends(grid.stops, at, ends), grid.is_row(base, earlier, before)
+  require has_tried(grid, base, at, from, earlier, best)
+  require is_tried(best, before, grid.stops[earlier].next_start, ends, max(earlier - at, 0), new)
+  claim has_tried(grid, base, at, from, earlier + 1, new)
+
+  prove every i in 0..tile {
+    grid.is_best(base, at + 1 + i, from, min(earlier + 1, at + 1 + i), new[i])
+  } by {
+    stop = at + 1 + i
+    unfold grid.is_best(base, stop, from, min(earlier, stop), best[i])
+    unfold grid.is_best(base, stop, from, min(earlier + 1, stop), new[i])
+    if earlier < stop { width_does_not_wrap(grid, at, from, earlier, stop) }
+  }
+}
+
+// A row is complete once every line that ends at its stop has been tried.
+proof fn row_is_done<lanes>(
+  grid: Grid,
+  base: Int,
+  at: Int,
+  from: Int,
+  stop: Int,
+  best: [u16; lanes],
+  row: [u16; lanes],
+) {
+  require grid.is_sound(), grid.can_skip_to(base, at, from), base >= 1, at < stop, lanes >= 1
+  require grid.is_best(base, stop, from, stop, best)
+  require stop > grid.last() or max(Int(row[0]), grid.floor) == grid.least(base, stop)
+  require every k in 1..lanes { row[k] == best[k - 1] }
+  claim grid.is_row(base, stop, row)
+
+  if stop <= grid.last() {
+    unfold grid.is_best(base, stop, from, stop, best)
+    prove every k in 1..lanes { max(Int(row[k]), grid.floor) == grid.least(base + k, stop) } by {
+      skipping_is_exact(grid, base, base + k - 1, at, stop, from, stop)
+    }
+  }
+}
+
+// Whether `width` is that of one line up to the stop, held to the ceiling, and `end` is where it
+// reaches.
+spec fn Grid.is_one_line(self, stop: Int, width: u16, end: u16) -> Bool {
+  if not 0 <= stop < @stops.size { return false }
+  if stop == 0 { return width == 0 and end == u16.wrap(@stops[0].next_start) }
+  width == min(line_width(@stops, 0, stop), @ceiling) and end == u16.wrap(@stops[stop].end)
+}
+
+// Adding one more piece to that line doesn't wrap either.
+proof fn one_line_grows(grid: Grid, stop: Int, width: u16, end: u16) {
+  require grid.is_sound(), grid.is_one_line(stop, width, end), stop + 1 < grid.stops.size
+
+  spec next_end = u16.wrap(grid.stops[stop + 1].end)
+  spec next_width = min(width +% next_end -% end, u16(grid.ceiling))
+  claim grid.is_one_line(stop + 1, next_width, next_end)
+  claim max(Int(next_width), grid.floor) == grid.least(1, stop + 1)
+
+  prove 0 <= line_width(grid.stops, stop, stop + 1) <= grid.floor
+  prove grid.ceiling + (tile - 1) * (grid.stops[stop + 1].end - grid.stops[stop].end)
+    <= u16.max_value()
+  least_for_one_line(grid, stop + 1, stop + 1)
+}
+
+proof fn floor_row<lanes>(grid: Grid, base: Int, stop: Int, row: [u16; lanes]) {
+  require grid.is_sound(), base >= 0, 0 <= stop <= grid.last(), grid.least(base, stop) == grid.floor
+  require every k in 0..lanes { row[k] == grid.floor }
+  claim grid.is_row(base, stop, row)
+
+  prove every k in 0..lanes { grid.least(base + k, stop) == grid.floor } by {
+    least_falls(grid, base, stop, base + k, stop)
+  }
+}
+
+// Whether the widths are the least for 1 line, for 2, and so on, and are all above the floor.
+spec fn Grid.are_least(self, widths: [Int]) -> Bool {
+  every i in 0..widths.size { widths[i] == @least(i + 1, @last()) and widths[i] > @floor }
+}
+
+proof fn swept_are_critical(grid: Grid, paragraph: Paragraph, widths: [Int]) {
+  require grid.is_sound(), grid.stops == paragraph.stops[..paragraph.last + tile]
+  require grid.are_least(widths), grid.least(widths.size + 1, grid.last()) == grid.floor
+  claim is_swept(paragraph, grid.floor, grid.ceiling, widths)
+
+  least_is_critical(grid, paragraph, grid.floor, widths.size + 1)
+  least_is_critical(grid, paragraph, grid.floor, widths.size)
+  prove every i in 0..widths.size {
+    is_swept_width(paragraph, grid.floor, grid.ceiling, i + 1, widths[i])
+  } by {
+    least_is_critical(grid, paragraph, widths[i], i + 1)
+    least_is_critical(grid, paragraph, widths[i] - 1, i + 1)
+  }
+}
