@@ -4,7 +4,11 @@
 // found alone, and then merged. The narrow ones, which are most of them, come from a sweep with
 // vectors. The rest are searched for by filling lines.
 
+part proofs/critical
+
+import ./filling { filled_lines }
 import ./least { no_width }
+import ./proofs/greedy
 import ./ruler { Filling, Paragraph, Ruler }
 import ./sweep
 import ./words { Word, max_width, max_words }
@@ -15,11 +19,6 @@ const guesses_per_width = 5
 // `widths` has the least width for `fewest_lines`, for one line more, and so on down to the least
 // width of all. A width is repeated where the text loses several lines at once.
 pub data CriticalWidths { fewest_lines: Int, widths: List<Int> }
-  where 0 <= fewest_lines
-    and 1 <= widths.size <= max_words + 1 - fewest_lines
-    and widths.all(width => 0 <= width <= max_width)
-    and (every i in 1..widths.size { widths[i] <= widths[i - 1] })
-    and (widths.size == 1 or widths[widths.size - 1] < widths[widths.size - 2])
 
 // Whether the widths are in range and in order, and the least isn't repeated.
 pub spec fn CriticalWidths.is_sound(self) -> Bool {
@@ -48,9 +47,22 @@ pub spec fn CriticalWidths.least_width(self, lines: Int) -> Int {
   }
 }
 
+// Whether filling word by word takes at most this many lines exactly if the width is enough for
+// them.
+pub spec fn CriticalWidths.agrees_with(self, words: [Word], width: Int, lines: Int) -> Bool {
+  require @widths.size > 0
+
+  (filled_lines(words, width) is some(count) and count <= lines) == (@least_width(lines) <= width)
+}
+
 pub fn find_critical_widths(words: [Word]) -> CriticalWidths {
   require words.size <= max_words
+  claim never panics except ["deep recursion"]
+  claim terminates
   claim result.is_sound()
+  claim every width: Int {
+    every lines: Int { result.agrees_with(words, width, lines) }
+  }
 
   if words.is_empty() { return CriticalWidths { fewest_lines: 0, widths: [0] } }
 
@@ -58,28 +70,57 @@ pub fn find_critical_widths(words: [Word]) -> CriticalWidths {
   var widths = List<Int>()
   widths.reserve_exact(ruler.last + sweep.max_lanes)
   add_paragraphs(ruler, 0, ruler.paragraph_count(), edit widths)
+  spec above = widths
   widths.push(ruler.least_width)
-  CriticalWidths { fewest_lines: ruler.paragraph_count(), widths }
+  found = CriticalWidths { fewest_lines: ruler.paragraph_count(), widths }
+  prove every width: Int {
+    every lines: Int { found.agrees_with(words, width, lines) }
+  } by {
+    found_is_filling(ruler, above, found, width, lines)
+  }
+
+  found
 }
 
 // These append the critical widths that are above the text's least, widest first.
 fn add_paragraphs(ruler: Ruler, first: Size, end: Size, edit widths: List<Int>) {
   require first < end
   decreases end - first
+  proved require ruler.is_sound() and ruler.last <= max_words and end <= ruler.newlines.size + 1
+  proved require widths.size <= ruler.first_stop(first)
+  claim never panics except ["deep recursion"]
+  claim terminates
+  claim (old widths).is_prefix_of(widths)
+    and are_critical(ruler, first, end, widths[old widths.size..])
 
   if end == first + 1 {
-    return add_paragraph(ruler, ruler.paragraph(first), edit widths)
+    add_paragraph(ruler, ruler.paragraph(first), edit widths)
+    proof paragraph_is_critical(ruler, first, widths[old widths.size..])
+    return
   }
 
   start = widths.size
   add_paragraphs(ruler, first, (first + end) / 2, edit widths)
   middle = widths.size
+  spec a = widths[start..]
   add_paragraphs(ruler, (first + end) / 2, end, edit widths)
+  spec b = widths[middle..]
+  prove widths[start..middle] == a and widths[start..] == a + b
   merge(edit widths, start, middle)
+  proof counts_add_up(ruler, first, (first + end) / 2, end, a, b, widths[start..])
 }
 
 inline fn add_paragraph(ruler: Ruler, paragraph: Paragraph, edit widths: List<Int>) {
+  proved require paragraph.is_sound(ruler.least_width)
+    and paragraph.has_spaces_within(ruler.widest_space)
+  proved require widths.size + paragraph.last <= max_words
+  claim never panics
+  claim terminates
+  claim (old widths).is_prefix_of(widths)
+    and are_all_of(paragraph, ruler.least_width, widths[old widths.size..])
+
   floor = ruler.least_width
+  proof one_line_is_critical(paragraph, floor)
   if paragraph.width() <= floor { return }
 
   start = widths.size
@@ -91,6 +132,7 @@ inline fn add_paragraph(ruler: Ruler, paragraph: Paragraph, edit widths: List<In
   }
 
   sweep.sweep(paragraph, u16(floor), u16(ceiling), edit widths)
+  proof ceiling_comes_first(paragraph, floor, ceiling, widths[start..])
   widths[start] = paragraph.width()
   if widths.get(start + 1) == ceiling {
     search(paragraph, paragraph.fill(ceiling - 1), edit widths[start..])
@@ -101,6 +143,9 @@ inline fn add_paragraph(ruler: Ruler, paragraph: Paragraph, edit widths: List<In
 // much quicker if there are few different fillings, as when every character is one unit wide. A
 // filling that holds over a good part of a word's width is a sign of that.
 fn is_quicker_to_search(paragraph: Paragraph, floor: Int) -> Bool {
+  proved require paragraph.is_sound(floor) and floor <= u16.max_value()
+  claim never panics
+
   if paragraph.last <= 1024 { return false }
 
   sample = paragraph.fill(2 * floor)
@@ -214,6 +259,15 @@ fn guess(narrow: Filling, wide: Filling) -> Int {
 
 // Merges the falling runs that begin at `start` and `middle`.
 inline fn merge(edit widths: List<Int>, start: Size, middle: Size) {
+  spec runs = old widths
+  proved require start <= middle <= widths.size <= max_words
+  proved require is_descending(widths[start..middle]) and is_descending(widths[middle..])
+  proved require every width in widths[middle..] { width <= max_width }
+  claim never panics
+  claim terminates
+  claim widths.size == runs.size and widths[..start] == runs[..start]
+  claim is_descending(widths[start..]) and is_permutation(widths[start..], runs[start..])
+
   end = widths.size
   if start == middle or middle == end { return }
 
@@ -221,14 +275,28 @@ inline fn merge(edit widths: List<Int>, start: Size, middle: Size) {
   widths.grow_by(end - middle, 0)
   widths.copy_items(middle, end, end - middle)
   var a = middle, b = widths.size, to = end
+  spec var merged: [Int] = []
   while b > end {
+    // This is how far the second run has got, at the place that it had.
+    spec second = middle + b - end
+
+    invariant widths.size == 2 * end - middle and start <= a <= middle and end <= b <= widths.size
+    invariant to == a + b - end and widths[to..end] == merged
+    invariant widths[..a] == runs[..a] and widths[end..] == runs[middle..]
+    invariant is_descending(merged) and is_permutation(merged, runs[a..middle] + runs[second..])
+    invariant merged.size == 0 or a == start or merged[0] <= runs[a - 1]
+    invariant merged.size == 0 or b == end or merged[0] <= runs[second - 1]
+    decreases to
+
     from_b = widths[b - 1]
     from_a = if a > start { widths[a - 1] } else { Int.max_value() }
     to -= 1
     widths[to] = min(from_a, from_b)
+    spec merged = [min(from_a, from_b)] + merged
     a -= Int(from_a < from_b)
     b -= Int(from_a >= from_b)
   }
 
   widths.truncate(end)
+  prove widths[start..] == runs[start..a] + merged
 }

@@ -182,6 +182,9 @@ pub fn Ruler.paragraph_count(self) -> Int { @newlines.size + 1 }
 
 pub fn Ruler.paragraph(self, i: Size) -> Paragraph {
   require i <= @newlines.size
+  claim if @is_sound() {
+    result.is_sound(@least_width) and result.has_spaces_within(@widest_space)
+  }
 
   first = if i == 0 { 0 } else { Int(@newlines[i - 1]) }
   last = if i == @newlines.size { @last } else { Int(@newlines[i]) }
