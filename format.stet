@@ -62,6 +62,8 @@ pub inline fn pack(found: CriticalWidths) -> List<u8> {
 
 fn pack_in(found: CriticalWidths, edit scratch: [u8]) -> List<u8> {
   proved require found.is_sound() and scratch.size >= (found.widths.size + 2) * leb128.max_size
+  claim never panics
+  claim terminates
   claim is_packing_of(result, found)
 
   // The count isn't known until the end, so room is left for it.
@@ -72,7 +74,9 @@ fn pack_in(found: CriticalWidths, edit scratch: [u8]) -> List<u8> {
 
   var i = 1, repeats = 0
   while i < widths.size {
-    invariant 1 <= i <= widths.size and leb128.max_size < at <= scratch.size
+    invariant 1 <= i <= widths.size
+      and leb128.max_size < at <= (i + 2) * leb128.max_size - 1
+      and 0 <= repeats < i
     invariant packed.is_whole(scratch[leb128.max_size..at])
     invariant numbers(scratch[leb128.max_size..at]) + codes_after(widths, i - 1, i)
       == [found.fewest_lines, widths[0]] + codes_after(widths, 0, 1)
@@ -123,8 +127,10 @@ fn pack_in(found: CriticalWidths, edit scratch: [u8]) -> List<u8> {
 // Adds a number to those that follow the room for the count.
 inline fn add(edit scratch: [u8], at: Size, number: Int) -> Size {
   spec before = (old scratch)[leb128.max_size..at]
-  proved require leb128.max_size <= at <= scratch.size and number >= 0 and packed.is_whole(before)
-  claim at < result <= scratch.size and packed.is_whole(scratch[leb128.max_size..result])
+  proved require leb128.max_size <= at <= scratch.size - leb128.max_size and number >= 0
+  proved require packed.is_whole(before)
+  claim never panics
+  claim at < result < at + leb128.max_size and packed.is_whole(scratch[leb128.max_size..result])
   claim numbers(scratch[leb128.max_size..result]) == numbers(before) + [number]
 
   end = put(edit scratch, at, number)
@@ -135,14 +141,16 @@ inline fn add(edit scratch: [u8], at: Size, number: Int) -> Size {
 
 // Writes a number and returns where it ends. It may also write the byte after that.
 inline fn put(edit scratch: [u8], start: Size, number: Int) -> Size {
-  proved require start <= scratch.size and number >= 0
-  claim result == start + leb128.encoding(number).size and result <= scratch.size
+  proved require start + leb128.max_size <= scratch.size and number >= 0
+  claim never panics
+  claim terminates
+  claim result == start + leb128.encoding(number).size and result < start + leb128.max_size
   claim scratch[..result] == (old scratch)[..start] + leb128.encoding(number)
   claim every i in result + 1..scratch.size { scratch[i] == (old scratch)[i] }
 
   var at = start, rest = u64(number)
   while rest >= 1 << 14 {
-    invariant start <= at <= scratch.size
+    invariant start <= at <= start + 7 and Int(rest) < 1 << (63 - 7 * (at - start))
     invariant scratch[..at] + leb128.encoding(Int(rest))
       == (old scratch)[..start] + leb128.encoding(number)
     invariant every i in at..scratch.size { scratch[i] == (old scratch)[i] }

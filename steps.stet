@@ -3,6 +3,7 @@
 part proofs/steps
 
 import ./critical { CriticalWidths, find_critical_widths }
+import ./filling { filled_lines }
 import ./format { Damaged, Reader, Step }
 import ./least { is_count, least_width, no_width }
 import ./packed { is_falling, is_packed, steps_in }
@@ -64,6 +65,11 @@ pub spec fn Steps.need(self, lines: Int) -> Int { least_width(steps_in(@bytes), 
 pub fn Steps.of(words: [Word]) -> Steps {
   require words.size <= max_words
 
+  // The only recursion halves the paragraphs, so it's at most 30 calls deep.
+  claim never panics except ["deep recursion"]
+  claim terminates
+  claim every width: Int { result.lines_at(width) == filled_lines(words, width) }
+
   found = find_critical_widths(words)
   bytes = format.pack(found)
   widest = Step { width: found.widths[0], lines: found.fewest_lines }
@@ -83,7 +89,12 @@ pub fn Steps.of(words: [Word]) -> Steps {
     :by_steps => table_by_steps(format.list(bytes))
   }
 
-  Steps { bytes, table, large }
+  steps = Steps { bytes, table, large }
+  prove every width: Int { steps.lines_at(width) == filled_lines(words, width) } by {
+    same_count(steps, found, words, width)
+  }
+
+  steps
 }
 
 // Loads the `bytes` of a Steps. There's no checksum, so a flipped bit can give other steps.

@@ -41,3 +41,19 @@ pub proof fn widest_count(steps: Steps) {
   least.between_ends(steps_in(steps.bytes), fewest)
   count_meets_need(steps, Int.max_value(), fewest)
 }
+
+proof fn same_count(steps: Steps, found: CriticalWidths, words: [Word], width: Int) {
+  require found.is_sound(), format.is_packing_of(steps.bytes, found), words.size <= max_words
+  require every lines: Int { found.agrees_with(words, width, lines) }
+  claim steps.lines_at(width) == filled_lines(words, width)
+
+  if steps.lines_at(width) is some(count) {
+    count_meets_need(steps, width, count)
+    prove found.agrees_with(words, width, count)
+  }
+
+  if filled_lines(words, width) is some(count) {
+    count_meets_need(steps, width, count)
+    prove found.agrees_with(words, width, count)
+  }
+}
