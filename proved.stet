@@ -1,10 +1,13 @@
 // The rules that relate several calls, as a user would make them. Each is proved for all arguments.
 
+import ./filling { filled_lines }
 import ./height
 import ./packed
-import ./product { Product, holds_meets_need }
+import ./product { LineHeight, Product, holds_meets_need }
+import ./proofs/harm
 import ./row { Split }
 import ./steps { Steps }
+import ./words { Word, max_words }
 
 // A text takes at most this many lines in exactly the boxes that are as wide as `narrowest_for`
 // says, or wider. So the narrowest box fits, and one that's a unit narrower doesn't.
@@ -83,4 +86,65 @@ pub proof fn no_split_is_lower(products: [Product], width: Int, boxes: [Int], ro
   if Split.best(products, width) returns best and best.height > row_height {
     height.higher_row_needs_less(products, row_height, best.height - 1)
   }
+}
+
+// The listed steps are exactly the widths at which the count changes, each with its count.
+pub proof fn steps_are_where_the_count_changes(text: Steps, width: Int) {
+  require width > Int.min_value()
+  claim (text.lines_at(width) != text.lines_at(width - 1))
+    == text.list().any(step => step.width == width)
+  claim every step in text.list() { step.width != width or text.lines_at(width) == step.lines }
+
+  steps.count_is_first_that_fits(text, width)
+  steps.count_is_first_that_fits(text, width - 1)
+}
+
+// From the words to the verdict: a box fits exactly when filling all three texts word by word does.
+pub proof fn box_fits_as_filled(
+  german: [Word],
+  french: [Word],
+  italian: [Word],
+  line_height: LineHeight,
+  width: Int,
+  box_height: Int,
+) {
+  require german.size <= max_words, french.size <= max_words, italian.size <= max_words
+
+  spec product = Product {
+    german: Steps.of(german),
+    french: Steps.of(french),
+    italian: Steps.of(italian),
+    line_height,
+  }
+
+  claim (product.fit(width, box_height) is :fits(_))
+    == (filled_lines(german, width) is some(de)
+      and filled_lines(french, width) is some(fr)
+      and filled_lines(italian, width) is some(it)
+      and max(max(de, fr), it) * line_height <= box_height)
+}
+
+// The rest are about what would spoil a leaflet, however its lines are filled.
+
+// If a text has a count, no word sticks out, the lines have room for all the words, and each
+// paragraph has a line.
+pub proof fn no_text_is_cut_off(words: [Word], width: Int) {
+  require words.size <= max_words
+  claim if Steps.of(words).lines_at(width) is some(lines) {
+    words.all(word => word.width <= width)
+      and words.sum(word => Int(word.width)) <= lines * width
+      and words.count(word => word.after is :newline) <= lines
+  }
+
+  if width >= 0 { harm.lines_have_room(words, width, 0) }
+}
+
+// No text is refused a box that's wider than all of its words and spaces, or given lines that its
+// newlines don't call for there.
+pub proof fn no_room_is_wasted(words: [Word], width: Int) {
+  require words.size <= max_words, width >= words.sum(word => harm.width_with_space(word))
+  claim Steps.of(words).lines_at(width) is some(lines)
+    and lines <= 1 + words.count(word => word.after is :newline)
+
+  harm.wide_box_has_room(words, width, 0)
 }
