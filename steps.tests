@@ -188,3 +188,9 @@ test "eight bytes that stand for 100 million lines load in a few hundred" {
   expect sim.bytes_allocated(() => _ = Steps.from_bytes(bytes)) <= 300
   expect Steps.from_bytes(bytes).lines_at(4) == 100_000_003
 }
+
+test "bytes that announce more steps than they hold don't take memory for them" {
+  bytes = encoded([each(1000, max_words), 1, 5, 0])
+  load = sim.bytes_allocated(() => { expect Steps.from_bytes(bytes) fails :truncated })
+  expect load <= 100 + 64 * bytes.size
+}
