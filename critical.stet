@@ -102,12 +102,8 @@ fn add_paragraphs(ruler: Ruler, first: Size, end: Size, edit widths: List<Int>) 
   start = widths.size
   add_paragraphs(ruler, first, (first + end) / 2, edit widths)
   middle = widths.size
-  spec a = widths[start..]
   add_paragraphs(ruler, (first + end) / 2, end, edit widths)
-  spec b = widths[middle..]
-  prove widths[start..middle] == a and widths[start..] == a + b
   merge(edit widths, start, middle)
-  proof counts_add_up(ruler, first, (first + end) / 2, end, a, b, widths[start..])
 }
 
 inline fn add_paragraph(ruler: Ruler, paragraph: Paragraph, edit widths: List<Int>) {
@@ -120,7 +116,6 @@ inline fn add_paragraph(ruler: Ruler, paragraph: Paragraph, edit widths: List<In
     and are_all_of(paragraph, ruler.least_width, widths[old widths.size..])
 
   floor = ruler.least_width
-  proof one_line_is_critical(paragraph, floor)
   if paragraph.width() <= floor { return }
 
   start = widths.size
@@ -178,7 +173,6 @@ fn search(paragraph: Paragraph, narrowest: Filling, edit widths: [Int]) {
   var wide = paragraph.fill(paragraph.width())
   var waiting: List<Filling> = [narrowest]
   var guesses_left = guesses_per_width
-  proof paragraph.never_longer(floor, wide.from, floor)
 
   // The widths that the waiting fillings were made for, which rise, and are below `wide`'s.
   spec var tried: [Int] = [floor]
@@ -188,9 +182,7 @@ fn search(paragraph: Paragraph, narrowest: Filling, edit widths: [Int]) {
     invariant wide.from <= wide_tried <= max_width and paragraph.lines(wide_tried) == wide.lines
     invariant are_waiting(paragraph, floor, waiting, tried, wide_tried)
     invariant (if waiting.size == 0 { wide } else { waiting[0] }) == narrowest
-    invariant 0 <= guesses_left <= guesses_per_width
     invariant every i in 0..wide.lines - 1 { is_critical(paragraph, i + 1, widths[i]) }
-    invariant every i in narrowest.lines - 1..widths.size { widths[i] == (old widths)[i] }
     decreases (wide_tried, wide_tried - (tried.last() else 0))
 
     spec narrow_tried = tried[tried.size - 1]

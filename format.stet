@@ -134,7 +134,6 @@ inline fn add(edit scratch: [u8], at: Size, number: Int) -> Size {
   claim numbers(scratch[leb128.max_size..result]) == numbers(before) + [number]
 
   end = put(edit scratch, at, number)
-  prove scratch[leb128.max_size..end] == before + leb128.encoding(number)
   proof packed.one_more_number(before, u64(number))
   end
 }
@@ -227,7 +226,6 @@ pub fn shortest(bytes: [u8]) -> List<u8> {
   short.reserve_exact(bytes.size)
   proof packed.packed_is_whole(bytes)
   while leb128.read(bytes, edit at) is some(number) {
-    invariant 0 <= at <= bytes.size and packed.is_whole(short)
     invariant numbers(short) + numbers(bytes[at..]) == numbers(bytes)
 
     proof packed.one_more_number(short, number)

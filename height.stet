@@ -121,13 +121,11 @@ inline fn try_small(products: [Product], width: Int, any_height: Int) -> Trial? 
   for i, product in products {
     spec spare = width - row_need(products[..i], height)
 
-    invariant is_level(products[..i], trial.height, height, trial.next_height)
     invariant width - i * small.limit <= trial.spare <= width
     invariant spare <= trial.spare and (trial.spare < 0 or trial.spare == spare)
 
     lines = height / product.line_height
     if lines >= small.size { return none }
-    proof need_range(product, height)
     trial.add(product.small_width_for(lines), lines, product.line_height)
   }
 
@@ -188,14 +186,12 @@ inline fn try_any(products: [Product], width: Int, height: Height) -> Trial {
 
   var trial = Trial { height: 0, next_height: max_height + 1, spare: width }
   for i, product in products {
-    invariant is_level(products[..i], trial.height, height, trial.next_height)
     invariant trial.spare == width - row_need(products[..i], height)
       and trial.spare >= -2 * max_width
 
     proof {
       need_range(product, height)
       need_at_least_height(product, height)
-      need_at_least_height(product, product.least_height().size - 1)
       one_needs_less(products, i, product.least_height().size - 1)
       part_needs_less(products, i, height)
     }

@@ -116,7 +116,6 @@ pub fn Product.least_width(self) -> Limit {
   claim terminates
   claim @is_widest(result, Int.max_value())
 
-  proof every_text_fits(self, Int.max_value() / @line_height)
   @widest_at(Int.max_value()) else panic("every text fits some box that's high enough")
 }
 
@@ -125,12 +124,6 @@ pub fn Product.least_height(self) -> Limit {
   claim never panics
   claim terminates
   claim @is_tallest(result, Int.max_value())
-
-  proof {
-    steps.widest_count(@german)
-    steps.widest_count(@french)
-    steps.widest_count(@italian)
-  }
 
   most = largest(@german.fewest_lines(), @french.fewest_lines(), @italian.fewest_lines())
   Limit { ..most, size: most.size * @line_height }

@@ -3,7 +3,7 @@
 import ./filling { filled_lines }
 import ./height
 import ./packed
-import ./product { LineHeight, Product, holds_meets_need }
+import ./product { Language, LineHeight, Product, holds_meets_need }
 import ./proofs/harm
 import ./row { Split }
 import ./steps { Steps }
@@ -25,10 +25,7 @@ pub proof fn wider_is_never_longer(text: Steps, narrow: Int, wide: Int) {
     text.lines_at(wide) is some(count) and count <= most
   }
 
-  if text.lines_at(narrow) is some(most) {
-    steps.count_meets_need(text, narrow, most)
-    steps.count_meets_need(text, wide, most)
-  }
+  if text.lines_at(narrow) is some(most) { steps.count_meets_need(text, wide, most) }
 }
 
 // Saved steps always load, and then give the same answers.
@@ -38,15 +35,9 @@ pub proof fn loading_undoes_saving(text: Steps, width: Int, lines: Int) {
   claim Steps.from_bytes(text.bytes).list() == text.list()
 
   loaded = Steps.from_bytes(text.bytes)
-  if text.lines_at(width) is some(count) {
-    steps.count_meets_need(text, width, count)
-    steps.count_meets_need(loaded, width, count)
-  }
+  if text.lines_at(width) is some(count) { steps.count_meets_need(loaded, width, count) }
 
-  if loaded.lines_at(width) is some(count) {
-    steps.count_meets_need(text, width, count)
-    steps.count_meets_need(loaded, width, count)
-  }
+  if loaded.lines_at(width) is some(count) { steps.count_meets_need(text, width, count) }
 }
 
 // Saved steps that are cut short anywhere, or have anything after them, are refused.
@@ -54,10 +45,7 @@ pub proof fn only_whole_steps_load(bytes: [u8], size: Int) {
   require 0 <= size < bytes.size
   claim Steps.from_bytes(bytes) fails _ or Steps.from_bytes(bytes[..size]) fails _
 
-  if packed.is_packed(bytes[..size]) {
-    packed.nothing_can_follow(bytes[..size], bytes[size..])
-    prove bytes[..size] + bytes[size..] == bytes
-  }
+  if packed.is_packed(bytes[..size]) { packed.nothing_can_follow(bytes[..size], bytes[size..]) }
 }
 
 // A box fits exactly when it's as wide as the narrowest box for its height, or wider. So that box
@@ -69,9 +57,13 @@ pub proof fn narrowest_box_is_exact(product: Product, width: Int, height: Int) {
     width >= box.size or not product.holds(box.language, width, height)
   }
 
-  holds_meets_need(product, :german, width, height)
-  holds_meets_need(product, :french, width, height)
-  holds_meets_need(product, :italian, width, height)
+  // Each language fits from its own least width on.
+  prove every language: Language {
+    product.holds(language, width, height)
+      == (product.steps(language).need(height.floor_div(product.line_height)) <= width)
+  } by {
+    holds_meets_need(product, language, width, height)
+  }
 }
 
 // Whatever boxes hold the products side by side within a row, the best split isn't refused and is

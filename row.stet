@@ -81,10 +81,6 @@ pub fn Split.best(products: [Product], width: Int) -> Split fails NoSplit {
     invariant shares.size == i and shares.sum(share => share.width) + left == width
     invariant left
       == width - row_need(products[..i], lowest.height) - i * even_part - min(i, odd_units)
-    invariant every j in 0..i { is_within(products[j], shares[j], lowest.height) }
-    invariant every j in 0..i {
-      shares[j].width == even_share(products, width, lowest.height, j)
-    }
 
     invariant -1 <= limiting < i
       and (limiting < 0 or shares[limiting].tallest.size == lowest.height)

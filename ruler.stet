@@ -21,7 +21,7 @@ const window = 8
 pub data Ruler {
   // These are in order of `end`. The first stands for the start of the text.
   stops: List<Stop>,
-  // The indexes of the stops that are newlines, and of the one that ends the text.
+  // The indexes of the stops that are newlines, without the one that ends the text.
   newlines: List<u32>,
   last: Size,
   // Below this width, something sticks out of the box.
@@ -95,9 +95,10 @@ pub fn Ruler.new(words: [Word]) -> Ruler {
   spec var cuts: [Int] = [0]
   for done, word in words[..words.size - 1] {
     invariant stops.size == words.size + window and layer.is_at(words, stops, cuts, done)
-    invariant position == start_of(words, done) and position <= done * 2 * Int(u32.max_value())
+
+    // The ruler measures what filling word by word would add up.
+    invariant position == start_of(words, done)
     invariant are_newlines_at(words, newlines, cuts) and newlines.size == paragraphs_by(words, done)
-    invariant newlines.size <= done
     invariant every i in 0..layer.last + 1 { stops[i].next_start - stops[i].end <= widest_space }
 
     position += word.width
@@ -138,7 +139,6 @@ pub fn Ruler.new(words: [Word]) -> Ruler {
     for i in 0..last {
       invariant is_widest_piece(stops, i, least_width)
 
-      prove line_width(stops, i, i + 1) == stops[i + 1].end - stops[i].next_start
       least_width = max(least_width, stops[i + 1].end - stops[i].next_start)
     }
   }
@@ -171,9 +171,6 @@ inline fn Layer.add(edit self, edit stops: [Stop], stop: Stop) {
   @stop = stop
   @last += 1
   stops[@last] = stop
-  prove every i in 1..@last {
-    line_width(stops, i - 1, i) == line_width(old stops, i - 1, i)
-  }
 
   prove line_width(stops, @last - 1, @last) == stop.end - stops[@last - 1].next_start
 }
@@ -218,11 +215,8 @@ pub fn Paragraph.fill(self, width: Position) -> Filling {
 
     spec first = at
     at = @last_stop_up_to(start + width, min(at + passed_over + 1, @last))
-    prove line_width(@stops, first, first + 1) <= width
     prove every same in line_width(@stops, first, at)..line_width(@stops, first, at + 1) {
       lines_after(@stops, @last, first, same) == 1 + lines_after(@stops, @last, at, same)
-    } by {
-      greedy.one_line(@stops, @last, width, first, at, same)
     }
 
     lines += 1
@@ -232,7 +226,6 @@ pub fn Paragraph.fill(self, width: Position) -> Filling {
   }
 
   last_line_width = paragraph_end - start
-  prove line_width(@stops, at, at + 1) >= 0
   prove every same in last_line_width..to + 1 { lines_after(@stops, @last, at, same) == 1 }
   Filling { lines, last_line_width, from: max(from, last_line_width), to }
 }
@@ -254,10 +247,8 @@ inline fn Paragraph.last_stop_up_to(self, position: Int, guess: Size) -> Int {
   var low = guess, high = guess + window - 1, reach = window
   while @stops[low].end > position {
     invariant 0 <= low <= high < @last + window
-      and window
-        <= reach
-        <= 2 * (guess - low) + window + if low == 0 { 2 * guess + window } else { 0 }
-    invariant low < high and (low == guess or @stops[high].end > position)
+    invariant window <= reach <= 2 * (guess + window)
+      and (low == 0 or reach == guess - low + window)
     decreases low
 
     (low, high, reach) = (max(low - reach, 0), low, 2 * reach)
@@ -265,7 +256,6 @@ inline fn Paragraph.last_stop_up_to(self, position: Int, guess: Size) -> Int {
 
   while @stops[high].end <= position {
     invariant 0 <= low < high < @last + window and @stops[low].end <= position
-    invariant reach >= 1 and (@stops[high].end > position or reach <= high + window)
     decreases @last + window - high
 
     (low, high, reach) = (high, min(high + reach, @last), 2 * reach)

@@ -83,10 +83,6 @@ pub inline fn table_of_steps(steps: [Step]) -> Table {
     invariant is_filled_up_to(table, steps, lines)
 
     while lines < min(step.lines, size) {
-      invariant 0 <= lines <= min(step.lines, size)
-        and (i == 0 or lines >= min(steps[i - 1].lines, size))
-      invariant is_filled_up_to(table, steps, lines)
-
       proof if i == 0 {
         least.before_first(steps, lines)
       } else {

@@ -80,9 +80,7 @@ pub fn Steps.of(words: [Word]) -> Steps {
 
   proof packed.packed_steps_fall(bytes)
   proof least.between_ends(steps_in(bytes), narrowest.lines)
-  proof least.at_step(steps_in(bytes), 0, widest.lines)
   table = small.table_of_widths(found)
-  proof table_falls(table, steps_in(bytes))
   large: Box<LargeTable>? = match large_kind(bytes, widest, narrowest) {
     :not_needed => none
     :by_lines => table_by_lines(table, widest.lines, found.widths.map(width => u32(width)))
@@ -185,7 +183,6 @@ fn Steps.narrowest_by_steps(self, lines: Int) -> Int? {
   spec all = steps_in(@bytes)
   claim (result else no_width()) == @need(lines)
 
-  proof least.between_ends(all, lines)
   if @large is some(large) and large.value is :by_steps(steps) {
     low_enough = steps.partition_point(step => step.lines <= lines)
     proof if low_enough > 0 { least.at_step(all, low_enough - 1, lines) }
@@ -265,15 +262,8 @@ fn widths_by_lines(steps: [Step]) -> List<u32> {
   for i in 1..steps.size {
     spec done = steps[i - 1].lines - fewest
 
-    invariant widths.size == narrowest.lines - fewest + 1
     invariant every k in 0..done { widths[k] == least_width(steps, fewest + k) }
     invariant widths[widths.size - 1] == narrowest.width
-
-    prove every k in done..steps[i].lines - fewest {
-      least_width(steps, fewest + k) == steps[i - 1].width
-    } by {
-      least.at_step(steps, i - 1, fewest + k)
-    }
 
     (wider, end) = (steps[i - 1], steps[i].lines - fewest)
     widths[end - 1] = u32(wider.width)

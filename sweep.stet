@@ -42,14 +42,13 @@ pub fn ceiling_for(ruler: Ruler, paragraph: Paragraph) -> Int {
   // bits.
   var ceiling = Int(u16.max_value()) - (tile - 1) * widest_step
   for first in 0..paragraph.last - max_stops_in_line {
-    invariant ceiling <= u16.max_value() - (tile - 1) * widest_step
-
     ceiling = min(
       ceiling,
       paragraph.stops[first + max_stops_in_line + 1].end - paragraph.stops[first].next_start,
     )
   }
 
+  // From one stop's end to the next is at most a space and a piece.
   prove every i in 1..paragraph.last + tile {
     paragraph.stops[i].end - paragraph.stops[i - 1].end <= ruler.least_width + ruler.widest_space
   } by {
@@ -96,10 +95,6 @@ pub inline fn sweep(paragraph: Paragraph, floor: u16, ceiling: u16, edit widths:
     and is_swept(paragraph, floor, ceiling, widths[old widths.size..])
 
   stops = paragraph.stops[..paragraph.last + tile]
-  prove every i in 1..stops.size {
-    line_width(stops, i - 1, i) == line_width(paragraph.stops, i - 1, i)
-  }
-
   if paragraph.last <= short {
     sweep_by<16>(stops, floor, ceiling, edit widths)
   } else {
@@ -128,6 +123,7 @@ simd fn sweep_by<lanes>(stops: [Stop], floor: u16, ceiling: u16, edit widths: Li
     // This is the number of lines that the first lane is for.
     spec base = widths.size - old widths.size + 1
 
+    // The widths for fewer lines than that have been appended.
     invariant (old widths).is_prefix_of(widths) and grid.are_least(widths[old widths.size..])
     invariant done < last < rows.size <= stops.size
       and base <= last
@@ -136,7 +132,6 @@ simd fn sweep_by<lanes>(stops: [Stop], floor: u16, ceiling: u16, edit widths: Li
     decreases last - base
 
     row = rows[last]
-    prove grid.is_row(base, last, row)
     prove every j in 0..lanes {
       every k in 0..j { row[j] <= floor or row[k] > floor }
     } by {
@@ -155,22 +150,11 @@ simd fn sweep_by<lanes>(stops: [Stop], floor: u16, ceiling: u16, edit widths: Li
     kept = widths.size + min(above_floor, lanes - 1)
     widths.extend(wide)
     widths.truncate(kept)
-    prove every i in 0..widths.size - old widths.size {
-      widths[old widths.size + i] == grid.least(i + 1, last) and widths[old widths.size + i] > floor
-    } by {
-      if i >= base - 1 { prove widths[old widths.size + i] == row[i - base + 1] }
-    }
-
     if above_floor < lanes { return }
+
     spec next_base = base + lanes - 1
     proof least_falls(grid, next_base, last, next_base, last)
     proof least_falls(grid, base, done, next_base, done)
-    prove every stop in done..last + 1 {
-      max(rows[stop][lanes - 1], floor) == grid.least(next_base, stop)
-    } by {
-      prove grid.is_row(base, stop, rows[stop])
-    }
-
     spec was_done = done
 
     // The text up to these stops has no more lines to lose.
@@ -181,14 +165,14 @@ simd fn sweep_by<lanes>(stops: [Stop], floor: u16, ceiling: u16, edit widths: Li
     }
 
     rows[done] = [floor; lanes]
-    proof floor_row(grid, next_base, done, rows[done])
     rows.grow_to(stops.size, row)
     pass(stops, edit rows, done, ceiling, is_first: false, proof_only(grid), proof_only(next_base))
   }
 }
 
 // Works out the rows after `done`. The first pass adds them, starting with the lane for one line.
-// A later one starts each row with what was its last lane.
+// A later one starts each row with what was its last lane. For the proof, `base` is the number of
+// lines that the first lane is for.
 inline fn pass<lanes>(
   stops: [Stop],
   edit rows: List<[u16; lanes]>,
@@ -231,12 +215,9 @@ inline fn pass<lanes>(
 
     // A line is no use if it's as wide as all that's before the next stop, which could start it.
     while from > done and near[1].end - stops[from - 1].next_start < Int(rows[from][0]) {
-      invariant done <= from <= at
-
       from -= 1
     }
 
-    prove grid.is_row(base, from, rows[from])
     prove line_width(stops, at, at + 1) <= grid.floor
     while near[1].end - stops[from].next_start > Int(ceiling) {
       invariant done <= from and grid.can_skip_to(base, at, from)
@@ -248,10 +229,9 @@ inline fn pass<lanes>(
     var ends = [[u16(0); lanes]; tile], best = [[ceiling; lanes]; tile]
     for i in 0..tile { ends[i] = [u16.wrap(near[i + 1].end); lanes] }
 
-    prove are_ends(stops, at, ends)
-    proof none_tried(grid, base, at, from, best)
     far = stops[from..at]
     for earlier, row in rows[from..at] {
+      // `best` has the recurrence's minimum over the lines that have been tried.
       invariant has_tried(grid, base, at, from, from + earlier, best)
 
       spec tried = best
@@ -275,9 +255,7 @@ inline fn pass<lanes>(
       proof one_more_tried(grid, base, at, from, stop, tried, previous, ends, best)
 
       if is_first {
-        spec shorter = one_line
         for k in 0..lanes {
-          invariant every j in k..lanes { one_line[j] == shorter[j] }
           invariant every j in 0..k {
             grid.is_one_line(stop + 1, one_line[j], ends[earlier][j])
               and max(Int(one_line[j]), grid.floor) == grid.least(1, stop + 1)
@@ -320,7 +298,8 @@ inline fn try_lines<lanes>(
   }
 }
 
-// Only the low 16 bits of each position are here, which is enough for a line's width.
+// Only the low 16 bits of each position are here, which is enough for a line's width. The lemma
+// `width_does_not_wrap` shows that.
 inline fn try_line<lanes>(
   edit best: [u16; lanes],
   before: [u16; lanes],

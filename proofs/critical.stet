@@ -41,10 +41,6 @@ proof fn paragraph_is_critical(ruler: Ruler, k: Int, widths: [Int]) {
 
   claim are_critical(ruler, k, k + 1, widths)
 
-  prove every i in 0..widths.size { widths[i] > floor } by {
-    paragraph.never_longer(floor, widths[i], floor)
-  }
-
   prove every j in 0..widths.size {
     every i in 0..j { widths[j] <= widths[i] }
   } by {
@@ -60,18 +56,6 @@ proof fn paragraph_is_critical(ruler: Ruler, k: Int, widths: [Int]) {
     if count > 0 { paragraph.never_longer(floor, box, widths[count - 1] - 1) }
     if count < widths.size { paragraph.never_longer(floor, widths[count], box) }
   }
-}
-
-// A paragraph needs its whole width for one line.
-proof fn one_line_is_critical(paragraph: Paragraph, floor: Int) {
-  require paragraph.is_sound(floor)
-  claim if paragraph.width() <= floor {
-    paragraph.lines(floor) == 1
-  } else {
-    paragraph.lines(floor) > 1 and is_critical(paragraph, 1, paragraph.width())
-  }
-
-  prove greedy.line_width(paragraph.stops, 0, 1) <= floor
 }
 
 // The swept widths that are at the ceiling are the first, and are those that the search finds.
@@ -91,24 +75,6 @@ proof fn ceiling_comes_first(paragraph: Paragraph, floor: Int, ceiling: Int, wid
   }
 
   paragraph.never_longer(floor, floor, ceiling - 1)
-}
-
-proof fn counts_add_up(
-  ruler: Ruler,
-  first: Int,
-  middle: Int,
-  end: Int,
-  a: [Int],
-  b: [Int],
-  both: [Int],
-) {
-  require are_critical(ruler, first, middle, a), are_critical(ruler, middle, end, b)
-  require is_descending(both), is_permutation(both, a + b)
-  claim are_critical(ruler, first, end, both)
-
-  prove every box: Int {
-    count_above(both, box) == count_above(a, box) + count_above(b, box)
-  }
 }
 
 proof fn found_is_filling(

@@ -49,18 +49,11 @@ proof fn codes_read_back(found: CriticalWidths, last_step: Int, i: Int) {
       codes_read_back(found, last_step, i + 1)
     } else {
       codes_read_back(found, i, i + 1)
-      prove packed.has_step(codes) and packed.gap(codes) == widths[last_step] - widths[i]
-      prove packed.gain(codes) == i - last_step
-      prove codes[packed.code_size(codes)..] == codes_after(widths, i, i + 1)
-      prove steps[1..]
-        == steps_from(codes_after(widths, i, i + 1), widths[i], found.fewest_lines + i)
     }
   }
 }
 
 proof fn count_size(count: Int) {
   require 0 <= count <= max_words
-  claim leb128.encoding(count).size == max(count.bit_width().ceil_div(7), 1) by {
-    unfold leb128.encoding(count) 5
-  }
+  claim leb128.encoding(count).size == max(count.bit_width().ceil_div(7), 1)
 }

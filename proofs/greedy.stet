@@ -59,14 +59,6 @@ pub proof fn wider_takes_fewer(
   if ahead < last {
     (next_behind, next_ahead) =
       (next_stop(stops, last, behind, narrow), next_stop(stops, last, ahead, wide))
-    prove line_width(stops, ahead, next_behind) <= line_width(stops, behind, next_behind)
     wider_takes_fewer(stops, last, floor, next_behind, narrow, next_ahead, wide)
   }
-}
-
-// A line from `at` ends at `next` if that fits and the stop after it doesn't.
-pub proof fn one_line(stops: [Stop], last: Int, floor: Int, at: Int, next: Int, width: Int) {
-  require are_in_order(stops, last + 1, floor), 0 <= at < next < last
-  require line_width(stops, at, next) <= width < line_width(stops, at, next + 1)
-  claim next_stop(stops, last, at, width) == next
 }

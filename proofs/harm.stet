@@ -24,7 +24,6 @@ pub proof fn lines_have_room(words: [Word], width: Int, first: Int) {
   if first < words.size and line_end(words, width, first, 0, none) is some(next) {
     line_has_room(words, width, first, 0, none)
     lines_have_room(words, width, next)
-    prove words[first..] == words[first..next] + words[next..]
   }
 }
 
@@ -51,7 +50,6 @@ pub proof fn wide_box_has_room(words: [Word], width: Int, first: Int) {
   if first < words.size {
     line_runs_to_newline(words, width, first, 0, none)
     if line_end(words, width, first, 0, none) is some(next) {
-      prove words[first..] == words[first..next] + words[next..]
       wide_box_has_room(words, width, next)
     }
   }

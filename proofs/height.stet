@@ -15,7 +15,6 @@ pub proof fn part_needs_less(products: [Product], count: Int, height: Int) {
   claim 0 <= row_need(products[..count], height) <= row_need(products, height)
 
   prove every each in products { each.need(height) >= 0 } by { need_range(each, height) }
-  prove row_need(products[count..], height) >= 0
 }
 
 pub proof fn one_needs_less(products: [Product], i: Int, height: Int) {
@@ -51,14 +50,5 @@ proof fn level_need(products: [Product], low: Int, height: Int, end: Int) {
 
   prove every each in products {
     each.need(low) == each.need(height) and each.need(end - 1) == each.need(height)
-  } by {
-    same_lines(low, height, each.line_height)
-    same_lines(end - 1, height, each.line_height)
   }
-}
-
-proof fn same_lines(other: Int, height: Int, line_height: Int) {
-  require line_height >= 1, height >= 0
-  require height / line_height * line_height <= other < (height / line_height + 1) * line_height
-  claim other.floor_div(line_height) == height.floor_div(line_height)
 }

@@ -11,11 +11,7 @@ pub proof fn at_step(steps: [Step], i: Int, lines: Int) {
   require i == steps.size - 1 or lines < steps[i + 1].lines
   claim least_width(steps, lines) == steps[i].width
 
-  if i > 0 {
-    at_step(steps[1..], i - 1, lines)
-  } else if steps.size > 1 {
-    before_first(steps[1..], lines)
-  }
+  if i > 0 { at_step(steps[1..], i - 1, lines) }
 }
 
 pub proof fn before_first(steps: [Step], lines: Int) {
@@ -34,7 +30,6 @@ pub proof fn between_ends(steps: [Step], lines: Int) {
   claim 0 <= narrowest.width <= least and steps[0].width <= max_width
   claim (least == narrowest.width) == (lines >= narrowest.lines)
 
-  if lines < steps[0].lines { before_first(steps, lines) }
   if steps.size > 1 { between_ends(steps[1..], lines) }
 }
 
@@ -43,13 +38,4 @@ pub proof fn first_that_fits(steps: [Step], i: Int, width: Int) {
   require is_falling(steps), 0 <= i <= steps.size, width < no_width()
   require i == 0 or steps[i - 1].width > width, i == steps.size or steps[i].width <= width
   claim is_count(steps, width, if i < steps.size { steps[i].lines } else { none })
-
-  if i < steps.size {
-    at_step(steps, i, steps[i].lines)
-    if i == 0 {
-      before_first(steps, steps[i].lines - 1)
-    } else {
-      at_step(steps, i - 1, steps[i].lines - 1)
-    }
-  }
 }

@@ -30,7 +30,6 @@ pub proof fn one_more_number(bytes: [u8], number: u64) {
   claim numbers(bytes + leb128.encoding(Int(number))) == numbers(bytes) + [Int(number)]
 
   numbers_join(bytes, leb128.encoding(Int(number)))
-  leb128.reads_back(leb128.encoding(Int(number)), number)
 }
 
 pub proof fn numbers_join(a: [u8], b: [u8]) {
@@ -40,12 +39,9 @@ pub proof fn numbers_join(a: [u8], b: [u8]) {
 
   if a.size > 0 {
     size = leb128.end(a, 0)
-    prove numbers(a)[0] >= 0
     same_end(a, b, 0)
     same_value(a, b, size)
-    prove numbers(a[size..]) == numbers(a)[1..]
     numbers_join(a[size..], b)
-    prove (a + b)[size..] == a[size..] + b
   }
 }
 
@@ -85,7 +81,6 @@ pub proof fn nothing_can_follow(bytes: [u8], more: [u8]) {
   all = numbers(bytes)
   packed_is_whole(bytes)
   numbers_join(bytes, more)
-  prove numbers(bytes + more)[3..] == all[3..] + numbers(more)
   no_code_can_follow(all[3..], numbers(more), all[0], all[2], all[1])
 }
 
@@ -96,7 +91,6 @@ proof fn no_code_can_follow(codes: [Int], more: [Int], count: Int, width: Int, l
 
   if codes.size > 0 {
     rest = codes[code_size(codes)..]
-    prove (codes + more)[code_size(codes)..] == rest + more
     no_code_can_follow(rest, more, count - 1, width - gap(codes), lines + gain(codes))
   }
 }

@@ -64,9 +64,7 @@ pub proof fn ends_at_last_fit(
   decreases b - at
   claim line_end(words, width, at, start_of(words, at) - start, taken) == b
 
-  in_order(words, at, b)
   if at + 1 < b {
-    in_order(words, at + 1, b - 1)
     ends_at_last_fit(words, width, start, at + 1, taken, b, end)
     ends_at_last_fit(words, width, start, at + 1, at + 1, b, end)
   } else if b < end {
@@ -81,8 +79,6 @@ proof fn nothing_fits(words: [Word], width: Int, start: Int, at: Int, taken: Int
   decreases end - at
   claim line_end(words, width, at, start_of(words, at) - start, taken) == taken
 
-  prove not may_break(words, at + 1) or end_of(words, at + 1) > start + width
-
   if at + 1 < end { nothing_fits(words, width, start, at + 1, taken, end) }
 }
 
@@ -94,7 +90,6 @@ pub proof fn sticks_out(words: [Word], width: Int, first: Int, barrier: Int) {
   claim lines_from(words, width, first) is none
 
   line_fits(words, width, start_of(words, first), first, none)
-  in_order(words, first, barrier)
   if line_end(words, width, first, 0, none) is some(next) {
     sticks_out(words, width, next, barrier)
   }

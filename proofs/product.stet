@@ -1,12 +1,5 @@
 part of product
 
-proof fn every_text_fits(product: Product, lines: Int) {
-  require lines >= max_words
-  claim every language: Language { product.steps(language).need(lines) < no_width() } by {
-    least.between_ends(steps_in(product.steps(language).bytes), lines)
-  }
-}
-
 pub proof fn holds_meets_need(product: Product, language: Language, width: Int, height: Int) {
   spec lines = height.floor_div(product.line_height)
   claim product.holds(language, width, height) == (product.steps(language).need(lines) <= width)
@@ -17,9 +10,13 @@ pub proof fn holds_meets_need(product: Product, language: Language, width: Int, 
 pub proof fn fits_from_need(product: Product, width: Int, height: Int) {
   claim product.holds_all(width, height) == (product.need(height) <= width)
 
-  holds_meets_need(product, :german, width, height)
-  holds_meets_need(product, :french, width, height)
-  holds_meets_need(product, :italian, width, height)
+  // Each language fits from its own least width on.
+  prove every language: Language {
+    product.holds(language, width, height)
+      == (product.steps(language).need(height.floor_div(product.line_height)) <= width)
+  } by {
+    holds_meets_need(product, language, width, height)
+  }
 }
 
 pub proof fn need_range(product: Product, height: Int) {
@@ -31,7 +28,6 @@ pub proof fn need_range(product: Product, height: Int) {
   lines = height.floor_div(product.line_height)
   most = Int.max_value() / product.line_height
   prove most >= max_words
-  prove if height >= max_words * Int(u32.max_value()) { lines >= max_words }
   least.between_ends(steps_in(product.german.bytes), lines)
   least.between_ends(steps_in(product.french.bytes), lines)
   least.between_ends(steps_in(product.italian.bytes), lines)
@@ -55,5 +51,4 @@ pub proof fn need_at_least_height(product: Product, height: Int) {
   claim (product.need(height) == no_width()) == (height < product.least_height().size)
 
   fits_from_need(product, Int.max_value(), height)
-  need_range(product, height)
 }

@@ -32,7 +32,6 @@ proof fn next_share(products: [Product], width: Int, row_height: Int, i: Int) {
   claim before + need + extra <= width and extra >= 0
   claim i < products.size - 1 or before + need + extra == width
 
-  height.part_needs_less(products, i, row_height)
   height.part_needs_less(products, i + 1, row_height)
   product.need_range(products[i], row_height)
 }
@@ -47,7 +46,6 @@ proof fn lower_shares(products: [Product], shares: [Share], row_height: Int) {
   claim row_need(products, row_height - 1) <= shares.sum(share => share.width)
 
   widths = shares.map(share => share.width)
-  prove every i in 0..products.size { products[i].holds_all(widths[i], row_height - 1) }
   boxes_cover_need(products, widths, row_height - 1)
 }
 

@@ -71,13 +71,10 @@ proof fn stops_rise(words: [Word], stops: [Stop], cuts: [Int], i: Int, j: Int) {
   claim stops[i].next_start <= stops[j].end
   claim all_pass(words, cuts[i], cuts[j], stops[i + 1].end - 1)
 
-  unfold is_next(words, cuts[j - 1], cuts[j])
   if i + 1 < j {
     stops_rise(words, stops, cuts, i, j - 1)
     stops_rise(words, stops, cuts, i + 1, j)
   }
-
-  places.in_order(words, cuts[i], cuts[j])
 }
 
 proof fn one_more_stop(
@@ -101,9 +98,7 @@ proof fn one_more_stop(
   claim every newline in newlines { newline < to }
 
   if to <= last { stops_rise(words, stops, cuts, to - 1, last) }
-  prove is_next(words, cuts[to - 1], b) by { unfold is_next(words, cuts[to - 1], b) }
   prove every k in 0..newlines.size { newlines[k] < to } by {
-    if newlines[k] < last { stops_rise(words, stops, cuts, newlines[k], last) }
     places.in_order(words, cuts[newlines[k]], b)
   }
 }
@@ -127,14 +122,11 @@ proof fn paragraph_fills(
 
   if at < last {
     next = greedy.next_stop(stops, last, at, width)
-    stops_rise(words, stops, cuts, at, next)
     if next < last {
       stops_rise(words, stops, cuts, next, last)
-      prove line_width(stops, at, next + 1) > width
       places.in_order(words, cuts[next], cuts[last] - 1)
     }
 
-    places.in_order(words, cuts[at], cuts[next] - 1)
     places.ends_at_last_fit(
       words,
       width,
@@ -168,10 +160,7 @@ proof fn paragraph_bounds(ruler: Ruler, words: [Word], cuts: [Int], k: Int) {
   claim paragraphs_by(words, cuts[first]) == k and paragraphs_by(words, cuts[last]) == k + 1
   claim must_break(words, cuts[last])
 
-  if last < first {
-    stops_rise(words, ruler.stops, cuts, last, first)
-    places.in_order(words, cuts[last], cuts[first])
-  }
+  if last < first { stops_rise(words, ruler.stops, cuts, last, first) }
 }
 
 // The text from paragraph `k` on.
@@ -185,15 +174,9 @@ proof fn paragraphs_fill(ruler: Ruler, words: [Word], cuts: [Int], k: Int, width
     == ruler.lines_before(count, width) - ruler.lines_before(k, width)
 
   if k < count {
-    paragraph_bounds(ruler, words, cuts, k)
     paragraphs_fill(ruler, words, cuts, k + 1, width)
     first = ruler.first_stop(k)
     later = ruler.lines_before(count, width) - ruler.lines_before(k + 1, width)
-    prove every i in 1..ruler.last - first + 1 {
-      line_width(ruler.stops[first..], i - 1, i) <= width
-    } by {
-      prove line_width(ruler.stops, first + i - 1, first + i) <= width
-    }
 
     paragraph_fills(
       words,
@@ -238,7 +221,6 @@ proof fn ruler_is_sound(ruler: Ruler, words: [Word], cuts: [Int]) {
     paragraph_bounds(ruler, words, cuts, k)
   }
 
-  prove stops[ruler.last].end == stops[ruler.last].next_start
   prove every j in 0..ruler.last + window {
     every i in 0..j {
       stops[i].end <= stops[j].end

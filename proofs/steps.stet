@@ -29,17 +29,6 @@ pub proof fn count_meets_table(steps: Steps, width: Int, lines: Int) {
   spec box = small.entry(width)
   claim (steps.lines_at(width) is some(count) and count <= lines) == (steps.table[lines] <= box)
   claim (steps.lines_at(width) is some(count) and count < lines) == (steps.table[lines - 1] <= box)
-
-  count_meets_need(steps, width, lines)
-  count_meets_need(steps, width, lines - 1)
-}
-
-pub proof fn widest_count(steps: Steps) {
-  claim steps.lines_at(Int.max_value()) == steps_in(steps.bytes)[0].lines
-
-  fewest = steps_in(steps.bytes)[0].lines
-  least.between_ends(steps_in(steps.bytes), fewest)
-  count_meets_need(steps, Int.max_value(), fewest)
 }
 
 proof fn same_count(steps: Steps, found: CriticalWidths, words: [Word], width: Int) {
@@ -47,15 +36,7 @@ proof fn same_count(steps: Steps, found: CriticalWidths, words: [Word], width: I
   require every lines: Int { found.agrees_with(words, width, lines) }
   claim steps.lines_at(width) == filled_lines(words, width)
 
-  if steps.lines_at(width) is some(count) {
-    count_meets_need(steps, width, count)
-    prove found.agrees_with(words, width, count)
-  }
-
-  if filled_lines(words, width) is some(count) {
-    count_meets_need(steps, width, count)
-    prove found.agrees_with(words, width, count)
-  }
+  if filled_lines(words, width) is some(count) { count_meets_need(steps, width, count) }
 }
 
 pub proof fn count_is_first_that_fits(steps: Steps, width: Int) {
@@ -66,7 +47,6 @@ pub proof fn count_is_first_that_fits(steps: Steps, width: Int) {
   least.first_that_fits(all, i, width)
   if i < all.size { count_meets_need(steps, width, all[i].lines) }
   if steps.lines_at(width) is some(count) {
-    count_meets_need(steps, width, count)
     least.between_ends(all, count)
     if i < all.size and count < all[i].lines {
       least.more_lines_need_less(all, count, all[i].lines - 1)

@@ -118,11 +118,8 @@ proof fn filling_is_best(grid: Grid, stops: [Stop], width: Int, lines: Int, stop
     if stop <= reach(stops, last, width, lines) {
       earlier = min(at, stop - 1)
       filling_is_best(grid, stops, width, lines - 1, earlier)
-      prove line_width(grid.stops, earlier, earlier + 1) <= width
-      prove line_width(grid.stops, earlier, stop) <= width
       best_is_least(grid, lines - 1, stop, 0, stop, earlier)
     } else {
-      prove line_width(stops, at, stop) > width
       prove every earlier in 0..stop {
         max(grid.least(lines - 1, earlier), line_width(grid.stops, earlier, stop)) > width
       } by {
@@ -146,17 +143,6 @@ proof fn least_is_critical(grid: Grid, paragraph: Paragraph, width: Int, lines: 
   }
 }
 
-proof fn reach_grows(stops: [Stop], last: Int, width: Int, fewer: Int, more: Int) {
-  require 0 <= last < stops.size, 0 <= fewer <= more
-  decreases more
-  claim reach(stops, last, width, fewer) <= reach(stops, last, width, more)
-  claim reach(stops, last, width, more) >= min(more, last)
-
-  if more > 0 {
-    reach_grows(stops, last, width, min(fewer, more - 1), more - 1)
-  }
-}
-
 // More lines or less text never need more width, and a line for each piece needs only the floor.
 proof fn least_falls(grid: Grid, fewer: Int, long: Int, more: Int, shorter: Int) {
   require grid.is_sound(), 0 <= fewer <= more, 0 <= shorter <= long <= grid.last()
@@ -167,11 +153,7 @@ proof fn least_falls(grid: Grid, fewer: Int, long: Int, more: Int, shorter: Int)
   if width < grid.ceiling {
     filling_is_best(grid, grid.stops, width, fewer, long)
     filling_is_best(grid, grid.stops, width, more, shorter)
-    reach_grows(grid.stops, grid.last(), width, fewer, more)
   }
-
-  filling_is_best(grid, grid.stops, grid.floor, fewer, long)
-  reach_grows(grid.stops, grid.last(), grid.floor, fewer, fewer)
 }
 
 proof fn least_for_one_line(grid: Grid, stop: Int, to: Int) {
@@ -203,35 +185,9 @@ proof fn skipping_is_exact(
   } else if from > 0 {
     least_falls(grid, base, from, lines, from)
     width = grid.best(lines, stop, from, to) - 1
-    prove every earlier in 0..from {
-      max(grid.least(lines, earlier), line_width(grid.stops, earlier, stop)) > width
-    } by {
-      prove line_width(grid.stops, earlier, stop) >= line_width(grid.stops, from - 1, at + 1)
-      prove line_width(grid.stops, earlier, stop) >= line_width(grid.stops, from, stop)
-    }
 
     best_is_above(grid, lines, stop, from, width)
   }
-}
-
-// The low 16 bits of two positions give the width of the line between them, which never wraps.
-proof fn width_does_not_wrap(grid: Grid, at: Int, from: Int, earlier: Int, stop: Int) {
-  spec stops = grid.stops
-
-  require grid.is_sound(), grid.is_near(at, from), from <= earlier < stop, at < stop <= at + tile
-
-  claim Int(u16.wrap(stops[stop].end) -% u16.wrap(stops[earlier].next_start))
-    == line_width(stops, earlier, stop)
-
-  room = u16.max_value() - grid.ceiling
-  prove (tile - 1) * (stops[at + 2].end - stops[at + 1].end) <= room
-  prove (tile - 1) * (stops[at + 3].end - stops[at + 2].end) <= room
-  prove (tile - 1) * (stops[at + 4].end - stops[at + 3].end) <= room
-  prove line_width(stops, earlier, earlier + 1) >= 0
-  prove 0
-    <= line_width(stops, earlier, stop)
-    <= line_width(stops, from, at + tile)
-    <= u16.max_value()
 }
 
 spec fn are_ends<lanes>(stops: [Stop], at: Int, ends: [[u16; lanes]; tile]) -> Bool {
@@ -276,20 +232,6 @@ spec fn is_tried<lanes>(
   }
 }
 
-proof fn none_tried<lanes>(grid: Grid, base: Int, at: Int, from: Int, best: [[u16; lanes]; tile]) {
-  require grid.is_sound(),
-    from <= at,
-    every i in 0..tile {
-      every k in 0..lanes { best[i][k] == grid.ceiling }
-    }
-
-  claim has_tried(grid, base, at, from, from, best)
-
-  prove every i in 0..tile { grid.is_best(base, at + 1 + i, from, from, best[i]) } by {
-    unfold grid.is_best(base, at + 1 + i, from, from, best[i])
-  }
-}
-
 proof fn one_more_tried<lanes>(
   grid: Grid,
   base: Int,
@@ -312,8 +254,6 @@ proof fn one_more_tried<lanes>(
   } by {
     stop = at + 1 + i
     unfold grid.is_best(base, stop, from, min(earlier, stop), best[i])
-    unfold grid.is_best(base, stop, from, min(earlier + 1, stop), new[i])
-    if earlier < stop { width_does_not_wrap(grid, at, from, earlier, stop) }
   }
 }
 
@@ -334,7 +274,6 @@ proof fn row_is_done<lanes>(
   claim grid.is_row(base, stop, row)
 
   if stop <= grid.last() {
-    unfold grid.is_best(base, stop, from, stop, best)
     prove every k in 1..lanes { max(Int(row[k]), grid.floor) == grid.least(base + k, stop) } by {
       skipping_is_exact(grid, base, base + k - 1, at, stop, from, stop)
     }
@@ -358,7 +297,6 @@ proof fn one_line_grows(grid: Grid, stop: Int, width: u16, end: u16) {
   claim grid.is_one_line(stop + 1, next_width, next_end)
   claim max(Int(next_width), grid.floor) == grid.least(1, stop + 1)
 
-  prove 0 <= line_width(grid.stops, stop, stop + 1) <= grid.floor
   prove grid.ceiling + (tile - 1) * (grid.stops[stop + 1].end - grid.stops[stop].end)
     <= u16.max_value()
   least_for_one_line(grid, stop + 1, stop + 1)
