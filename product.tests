@@ -115,3 +115,7 @@ test "long and wide texts, which the small tables don't cover, set the right lim
     }
   }
 }
+
+test "each language has its own name" {
+  expect Language.all.map(language => language.title) == ["German", "French", "Italian"]
+}
