@@ -74,17 +74,32 @@ In memory, a text takes 96 bytes and its packed ones. If it can run to 32 lines 
 A lookup stays fast however long the text is, but packing can take time in the square of a paragraph's length, and more so in fine units. In tenths of a point, 10,000 syllables take 12 ms, 100,000 take a second and a million take half a minute. A text may have at most 2^29 words, so that sums fit in 64 bits.
 
 ## What's proved, and what's tested
-The proofs about boxes take each text's own line counts and narrowest widths as given, and cover calls that return.
-- The narrowest box is as wide as the most demanding language needs, and names that language. It's refused exactly when some language has no width for that height.
-- `lowest_box` refuses a width exactly when some language sticks out of it. If `fit` says that a box is too narrow, some language does stick out, and the one that's named needs the widest box.
-- A split has a share for each product, and the shares add up to the row's width. The height that's given for the product that's named is the row's.
-- No input can crash or hang the code that checks saved bytes. Making a text's tables from them is only tested.
+These are proved for every text, width and height, of the code that ships. Filling word by word is defined in filling.stet, which is short and worth reading, since the proofs show only that the package agrees with it. The rules that relate several calls are in proved.stet, and the lemmas are in proofs/.
 
-Each call of `Split.best` on several products checks by `fit` that each one fits its share.
+**Texts**
+- A line count is what filling word by word gives, at every integer width, and there's none exactly when that has none. This covers the sweep's 16-bit widths, the search, the packing and both tables.
+- A text takes at most so many lines in exactly the boxes that are as wide as `narrowest_for` says, or wider. A wider box never takes more lines, and `list` has exactly the widths at which the count changes.
+- If a text has a count, no word is wider than the box, the lines together have room for all the words, and each newline has a line. A box that's as wide as all the words and spaces is never refused.
 
-The rest is only tested, mostly against a plain version that fills lines word by word (plain.tests):
-- A box is said to fit exactly when all three languages fit. The language that `fit`, `lowest_box` or a share names as the tallest is so, and the height that's given is just enough. These are `tested claim`s in product.stet and row.stet.
-- A line count equals the plain one at every width, and nothing narrower than a narrowest width will do.
-- No other split is lower, and a row is refused only if no split fits. The tests try every split of small rows, and compare large ones with a plain search.
-- A failure names the right language and size.
-- Saved steps load unchanged, and bytes that are cut short or out of range are refused.
+**Boxes**
+- A box is said to fit exactly when all three languages fit.
+- The narrowest box fits, and in a box that's one unit narrower the language that's named doesn't. The lowest box's height is enough for all three, and just enough for the one that's named. Each is refused exactly when no box will do.
+- A refusal, `least_width` and `least_height` name the language that needs the most, and the size that it needs. In a tie, the first language is named.
+
+**Rows**
+- A split has a share for each product, the shares add up to the row's width, and each product fits its share.
+- No other split is lower, and a row that has products is refused only if no split fits.
+- Each product gets its narrowest box and an even part of what's left. The first product that needs the row's height is named, and each share names its tallest language.
+
+**Saved bytes**
+- Saved steps always load, and give the same answers. Bytes load exactly when they're in the format that packed.stet defines, so saved steps that are cut short or have more after them are refused.
+- The table that has an entry for each line has at most four for each byte.
+
+**No call in the table above can crash or hang,** whatever bytes were loaded. That leaves out running out of memory, and two things in `Steps.of`: it checks on every call that the text has at most 2^29 words, and panics if it has more, and the proof takes it that the stack has room for its recursion, which is at most 30 calls deep.
+
+These are only tested:
+- Which fault a `Damaged` names and at which byte, the words of each message, and the languages' names.
+- That the format is the same as in earlier versions, and that numbers are saved as short as they can be.
+- That loading takes memory only in proportion to the bytes.
+
+The tests also compare the package with a second plain version of filling lines (plain.tests), and with trying every split of small rows. Speed is neither proved nor tested, and is measured by the programs in bench/.
