@@ -3,14 +3,14 @@
 part proofs/row
 
 import ./height { is_lowest, lowest_row, row_need }
-import ./product { Limit, Product, fits_from_need }
+import ./product { Language, Limit, Product, fits_from_need }
 
 // One product's part of a row, with its tallest language at that width.
 pub data Share { width: Int, tallest: Limit }
 
 // There's a share for each product, in order. The one at `limiting` is the first that needs the
-// row's whole height.
-pub data Split { height: Int, shares: List<Share>, limiting: Int }
+// row's whole height, and `language` is that of the text that does.
+pub data Split { height: Int, shares: List<Share>, limiting: Int, language: Language }
 
 pub type NoSplit =
   | no_products
@@ -68,7 +68,8 @@ pub fn Split.best(products: [Product], width: Int) -> Split fails NoSplit {
   if products is [only] {
     proof alone(products, width)
     tallest = only.tallest_at(width) else fail too_narrow(products)
-    return Split { height: tallest.size, shares: [Share { width, tallest }], limiting: 0 }
+    shares: List<Share> = [Share { width, tallest }]
+    return Split { height: tallest.size, shares, limiting: 0, language: tallest.language }
   }
 
   lowest = lowest_row(products, width) else fail too_narrow(products)
@@ -110,7 +111,7 @@ pub fn Split.best(products: [Product], width: Int) -> Split fails NoSplit {
     panic("if no product needed this height, the search would have found a lower one")
   }
 
-  Split { height: lowest.height, shares, limiting }
+  Split { height: lowest.height, shares, limiting, language: shares[limiting].tallest.language }
 }
 
 fn too_narrow(products: [Product]) -> NoSplit {

@@ -1,5 +1,4 @@
 import random
-import ./product { Language }
 import ./samples { Sample, made_up_text }
 import ./steps { Steps }
 
@@ -36,7 +35,7 @@ fn plain_height(sample: Sample, width: Int) -> Int? {
 test "the longer product gets the wider box" {
   split = Split.best(long_and_short(), 12)
   expect split.height == 2 and widths(split) == [9, 3]
-  expect split.limiting == 0 and split.shares[0].tallest.language == :french
+  expect split.limiting == 0 and split.language == :french
   expect Split.best(long_and_short(), 11).height == 4
 }
 
@@ -111,11 +110,8 @@ fn plain_split(products: [Product], width: Int) -> Split? {
     shares.push(Share { width: needs[i] + extra, tallest })
   }
 
-  Split {
-    height: high,
-    shares,
-    limiting: try shares.find_where(share => share.tallest.size == high),
-  }
+  limiting = try shares.find_where(share => share.tallest.size == high)
+  Split { height: high, shares, limiting, language: shares[limiting].tallest.language }
 }
 
 fn plain_needs(products: [Product], width: Int, height: Int) -> List<Int>? {
