@@ -1,6 +1,7 @@
 import random
 import ./samples { Sample, made_up_text }
 import ./steps { Steps }
+import ./words { Word }
 
 type Row = List<Sample> where 1 <= it.size <= 3
 
@@ -49,6 +50,26 @@ test "a product in larger type can set the height with fewer lines" {
   split = Split.best(products, 12)
   expect split.height == 5 and widths(split) == [5, 7]
   expect split.limiting == 1
+}
+
+// No width gets this onto one line.
+fn two_paragraphs() -> Steps { Steps.of(List.filled(2, Word { width: 5, after: :newline })) }
+
+test "a product that the row has room to make lower isn't blamed for its height" {
+  // The first would take one line in a box of 21, and the row could give it 25.
+  short = samples.of_widths([5], [5], [5])
+  products = [samples.of_widths([10, 10], [5], [5]), Product { ..short, italian: two_paragraphs() }]
+  split = Split.best(products, 30)
+  expect split.height == 2 and widths(split) == [18, 12]
+  expect split.limiting == 1 and split.language == :italian
+}
+
+test "a language that the row has room to make lower isn't blamed for its height" {
+  // German would take one line in a box of 21, and Italian only in one of 31.
+  products = [samples.of_widths([10, 10], [5], [15, 15]), samples.of_widths([5], [5], [5])]
+  split = Split.best(products, 28)
+  expect split.height == 2 and widths(split) == [19, 9]
+  expect split.limiting == 0 and split.language == :italian
 }
 
 test "a row that's too narrow names each product's widest language" {
