@@ -3,7 +3,7 @@
 import ./filling { filled_lines }
 import ./height
 import ./packed
-import ./product { Language, LineHeight, Product, holds_meets_need }
+import ./product { Language, LineHeight, Product, holds_meets_need, need_range }
 import ./proofs/harm
 import ./row { Split }
 import ./steps { Steps }
@@ -139,4 +139,37 @@ pub proof fn no_room_is_wasted(words: [Word], width: Int) {
     and lines <= 1 + words.count(word => word.after is :newline)
 
   harm.wide_box_has_room(words, width, 0)
+}
+
+// A designer isn't sent to shorten the wrong text. The one that a split names is as high as the
+// row. And if any text would stay that high with all of the row's spare width, the named one would
+// too.
+pub proof fn no_text_is_wrongly_blamed(
+  products: [Product],
+  width: Int,
+  i: Int,
+  language: Language,
+) {
+  require 0 <= i < products.size
+  claim if Split.best(products, width) returns best {
+    named = products[best.limiting]
+    other = products[i]
+    spare = width - height.row_need(products, best.height)
+    lower = best.height - 1
+
+    not named.holds(best.language, best.shares[best.limiting].width, lower)
+      and (other.holds(language, other.need(best.height) + spare, lower)
+        or not named.holds(best.language, named.need(best.height) + spare, lower))
+  }
+
+  if Split.best(products, width) returns best {
+    (named, other) = (products[best.limiting], products[i])
+    spare = width - height.row_need(products, best.height)
+    height.one_needs_less(products, i, best.height)
+    height.one_needs_less(products, best.limiting, best.height)
+    need_range(other, best.height)
+    need_range(named, best.height)
+    holds_meets_need(other, language, other.need(best.height) + spare, best.height - 1)
+    holds_meets_need(named, best.language, named.need(best.height) + spare, best.height - 1)
+  }
 }
