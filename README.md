@@ -56,16 +56,16 @@ Each line ends at the last permitted break that fits. The package doesn't measur
 | `product.narrowest_box(height)` | The least width for all three languages, and which one sets it. Fails with `TooLow` |
 | `product.lowest_box(width)` | The same for the height. Fails with `TooNarrow` |
 | `product.least_width()`, `product.least_height()` | The sizes below which no box will do |
-| `Split.best(products, width)` | The widths that make a row lowest, and the product and language that set its height. Fails with `NoSplit` |
+| `Split.best(products, width)` | The widths that make a row lowest, and the text that sets its height: the product at `limiting`, in `language`. Fails with `NoSplit` |
 
 ## Speed
-bench/day/main.stet times a day's work on 2,000 products in hundredths of a point: 36,000 texts are packed, 6,000 are saved and loaded, and a divider is dragged through 400,000 positions. On one x86-64 core that takes 60 ms, of which 34 are packing, and the whole program needs 2.4 MB.
+bench/day/main.stet times a day's work on 2,000 products in hundredths of a point: 36,000 texts are packed, 6,000 are saved and loaded, and a divider is dragged through 400,000 positions. On one x86-64 core that takes 66 ms, of which 34 are packing, and the whole program needs 2.4 MB.
 
 bench/main.stet times single calls, on texts of 10 to 60 syllables in tenths of a point. A text there averages 30 steps in 42 bytes.
 
 | Packing a text | A line count | A box's fit | The narrowest box | A split of four |
 |-|-|-|-|-|
-| 0.6 µs | 4 ns | 9 ns | 5 ns | 130 ns |
+| 0.6 µs | 4 ns | 9 ns | 5 ns | 140 ns |
 
 **Choose a unit in which boxes are less than 65,535 wide,** such as hundredths of a point. Wider ones give the right answers too, but packing is ten times slower or more, and lookups up to five times. bench/odd/main.stet times those, and other unusual input.
 
@@ -89,7 +89,8 @@ These are proved for every text, width and height, of the code that ships. Filli
 **Rows**
 - A split has a share for each product, the shares add up to the row's width, and each product fits its share.
 - No other split is lower, and a row that has products is refused only if no split fits.
-- Each product gets its narrowest box and an even part of what's left. The first product that needs the row's height is named, and each share names its tallest language.
+- Each product gets its narrowest box and an even part of what's left. Each share names its tallest language.
+- The text that's named for the row is as high as the row, and lacks the most width to fit a lower one. If any text would stay that high with all of the row's spare width, the named one would too.
 
 **Saved bytes**
 - Saved steps always load, and give the same answers. Bytes load exactly when they're in the format that packed.stet defines, so saved steps that are cut short or have more after them are refused.

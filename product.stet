@@ -208,6 +208,31 @@ simd fn Product.widest_of_each(self, lines: Int) -> Limit? {
   )
 }
 
+// Returns the text that's furthest from fitting a box, and how much width it lacks. If no width
+// will do, that's the largest Int.
+internal inline fn Product.shortfall(self, width: Int, height: Int) -> Limit {
+  proved require width >= 0
+  claim never panics
+  claim result.size == @lack(result.language, width, height)
+  claim every language: Language {
+    lack = @lack(language, width, height)
+    if Int(language) < Int(result.language) { lack < result.size } else { lack <= result.size }
+  }
+
+  lines = height.floor_div(@line_height)
+  largest(
+    missing_width(@german, width, lines),
+    missing_width(@french, width, lines),
+    missing_width(@italian, width, lines),
+  )
+}
+
+inline fn missing_width(text: Steps, width: Int, lines: Int) -> Int {
+  proof least.between_ends(steps_in(text.bytes), lines)
+  needed = text.narrowest_for(lines) else return Int.max_value()
+  needed - width
+}
+
 inline fn Product.widest_entry(self, lines: Int) -> i16 {
   max(max(@german.table[lines], @french.table[lines]), @italian.table[lines])
 }
@@ -239,6 +264,12 @@ pub spec fn Product.need_for(self, lines: Int) -> Int {
 
 spec fn Product.width_needed(self, language: Language, height: Int) -> Int? {
   @steps(language).narrowest_for(height.floor_div(@line_height))
+}
+
+// How much wider a box would have to be for one text, or the largest Int if no width will do.
+pub spec fn Product.lack(self, language: Language, width: Int, height: Int) -> Int {
+  need = @steps(language).need(height.floor_div(@line_height))
+  if need == no_width() { Int.max_value() } else { need - width }
 }
 
 // Whether the limit's height is enough for all three texts, and just enough for its own and for no

@@ -8,8 +8,8 @@ import ./product { Language, Limit, Product, fits_from_need }
 // One product's part of a row, with its tallest language at that width.
 pub data Share { width: Int, tallest: Limit }
 
-// There's a share for each product, in order. The one at `limiting` is the first that needs the
-// row's whole height, and `language` is that of the text that does.
+// There's a share for each product, in order. The product at `limiting` sets the row's height, with
+// its text in `language`: of all the texts, that one lacks the most width to fit a lower row.
 pub data Split { height: Int, shares: List<Share>, limiting: Int, language: Language }
 
 pub type NoSplit =
@@ -42,14 +42,7 @@ pub fn Split.best(products: [Product], width: Int) -> Split fails NoSplit {
     every i, share in result.shares { is_within(products[i], share, result.height) }
   }
 
-  claim if succeeds {
-    0 <= result.limiting < products.size
-      and result.shares[result.limiting].tallest.size == result.height
-  }
-
-  claim if succeeds {
-    every i in 0..result.limiting { result.shares[i].tallest.size < result.height }
-  }
+  claim if succeeds { result.names_its_limit(products) }
 
   // The row is as low as it can be, and is refused only if it fits at no height.
   claim if succeeds { is_lowest(products, width, result.height) }
@@ -68,26 +61,19 @@ pub fn Split.best(products: [Product], width: Int) -> Split fails NoSplit {
   if products is [only] {
     proof alone(products, width)
     tallest = only.tallest_at(width) else fail too_narrow(products)
-    shares: List<Share> = [Share { width, tallest }]
-    return Split { height: tallest.size, shares, limiting: 0, language: tallest.language }
+    return split_of(products, [Share { width, tallest }], tallest.size)
   }
 
   lowest = lowest_row(products, width) else fail too_narrow(products)
   even_part = lowest.spare / products.size
   odd_units = lowest.spare % products.size
 
-  var shares = List<Share>(), left = width, limiting = -1
+  var shares = List<Share>(), left = width
   shares.reserve_exact(products.size)
   for i, product in products {
     invariant shares.size == i and shares.sum(share => share.width) + left == width
     invariant left
       == width - row_need(products[..i], lowest.height) - i * even_part - min(i, odd_units)
-
-    invariant -1 <= limiting < i
-      and (limiting < 0 or shares[limiting].tallest.size == lowest.height)
-    invariant every j in 0..(if limiting < 0 { i } else { limiting }) {
-      shares[j].tallest.size < lowest.height
-    }
 
     proof next_share(products, width, lowest.height, i)
 
@@ -101,17 +87,33 @@ pub fn Split.best(products: [Product], width: Int) -> Split fails NoSplit {
     }
 
     left -= share_width
-    share = share_of(product, share_width, lowest.height)
-    if limiting < 0 and share.tallest.size == lowest.height { limiting = i }
-    shares.push(share)
+    shares.push(share_of(product, share_width, lowest.height))
   }
 
-  if limiting < 0 {
-    proof lower_shares(products, shares, lowest.height)
-    panic("if no product needed this height, the search would have found a lower one")
+  split_of(products, shares, lowest.height)
+}
+
+// Names the text that sets the height of a row that can't be lower.
+inline fn split_of(products: [Product], take shares: List<Share>, height: Int) -> Split {
+  proved require shares.size == products.size > 0 and height >= 0
+  proved require every i, share in shares { is_within(products[i], share, height) }
+  proved require shares.sum(share => share.width) < row_need(products, height - 1)
+  claim never panics
+  claim result.height == height and result.shares == old shares
+  claim result.names_its_limit(products)
+
+  var limiting = 0, most = products[0].shortfall(shares[0].width, height - 1)
+  for i in 1..products.size {
+    invariant lacks_most(products[..i], shares[..i], height - 1, limiting, most.language)
+    invariant most.size
+      == products[limiting].lack(most.language, shares[limiting].width, height - 1)
+
+    shortfall = products[i].shortfall(shares[i].width, height - 1)
+    if shortfall.size > most.size { (limiting, most) = (i, shortfall) }
   }
 
-  Split { height: lowest.height, shares, limiting, language: shares[limiting].tallest.language }
+  proof most_lacking_is_tallest(products, shares, height, limiting, most.language)
+  Split { height, shares, limiting, language: most.language }
 }
 
 fn too_narrow(products: [Product]) -> NoSplit {
@@ -133,7 +135,8 @@ inline fn share_of(product: Product, width: Int, height: Int) -> Share {
 }
 
 spec fn is_within(product: Product, share: Share, height: Int) -> Bool {
-  product.holds_all(share.width, height)
+  share.width >= 0
+    and product.holds_all(share.width, height)
     and product.is_tallest(share.tallest, share.width)
     and share.tallest.size <= height
 }
@@ -144,4 +147,30 @@ spec fn even_share(products: [Product], width: Int, height: Int, i: Int) -> Int 
 
   spare = width - row_need(products, height)
   products[i].need(height) + spare / products.size + Int(i < spare % products.size)
+}
+
+// Whether the text that's named is as high as the row, and is the furthest from fitting a lower
+// one.
+spec fn Split.names_its_limit(self, products: [Product]) -> Bool {
+  lacks_most(products, @shares, @height - 1, @limiting, @language)
+    and @shares[@limiting].tallest.size == @height
+    and not products[@limiting].holds(@language, @shares[@limiting].width, @height - 1)
+}
+
+// Whether this text lacks the most width to fit its share at this height, and is the first that
+// does.
+spec fn lacks_most(
+  products: [Product],
+  shares: [Share],
+  height: Int,
+  at: Int,
+  named: Language,
+) -> Bool {
+  0 <= at < products.size and shares.size == products.size and every i in 0..products.size {
+    every language: Language {
+      most = products[at].lack(named, shares[at].width, height)
+      lack = products[i].lack(language, shares[i].width, height)
+      if i < at or (i == at and Int(language) < Int(named)) { lack < most } else { lack <= most }
+    }
+  }
 }

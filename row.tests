@@ -72,6 +72,24 @@ test "a language that the row has room to make lower isn't blamed for its height
   expect split.limiting == 0 and split.language == :italian
 }
 
+test "of texts that set the height together, the one that lacks the most width is named" {
+  // The row has 13 to spare. The first needs 11 of that to lose a line, and the second 12.
+  products = [samples.of_widths([10, 10], [5], [5]), samples.of_widths([5], [11, 11], [5])]
+  split = Split.best(products, 34)
+  expect split.height == 2 and split.limiting == 1 and split.language == :french
+}
+
+test "a tie names the first product that's as high as the row, and its first language" {
+  twin = samples.of_widths([1], [1, 0], [1, 0])
+  expect Split.best([twin, twin], 2) is Split { height: 2, limiting: 0, language: :french, .. }
+
+  // The odd unit takes the first product down to one line.
+  expect Split.best([twin, twin], 3) is Split { height: 2, limiting: 1, language: :french, .. }
+
+  empty = samples.of_widths([], [], [])
+  expect Split.best([empty, empty], 0) is Split { height: 0, limiting: 0, language: :german, .. }
+}
+
 test "a row that's too narrow names each product's widest language" {
   expect Split.best(long_and_short(), 6) fails e
     and "{e}" == "the row's products need widths of at least 4 (German), 3 (Italian)"
@@ -106,10 +124,11 @@ test "no other split is lower, and each product fits its share" (row: Row) {
     for i, share in split.shares {
       expect row[i].holds_all(share.width, split.height)
       expect row[i].height(share.tallest.language, share.width) == share.tallest.size
-      expect i >= split.limiting or share.tallest.size < split.height
     }
 
-    expect split.shares[split.limiting].tallest.size == split.height
+    limiting = split.shares[split.limiting]
+    expect limiting.tallest.size == split.height
+    expect row[split.limiting].height(split.language, limiting.width) == split.height
   }
 }
 
@@ -131,8 +150,18 @@ fn plain_split(products: [Product], width: Int) -> Split? {
     shares.push(Share { width: needs[i] + extra, tallest })
   }
 
-  limiting = try shares.find_where(share => share.tallest.size == high)
-  Split { height: high, shares, limiting, language: shares[limiting].tallest.language }
+  // How much wider each text's share would have to be in a lower row.
+  var lacks = List<Int>()
+  for i, product in products {
+    for language in Language.all {
+      lower =
+        product.steps(language).list().last_where(step => step.lines * product.line_height < high)
+      lacks.push(lower.map(step => step.width - shares[i].width) else Int.max_value())
+    }
+  }
+
+  text = try lacks.find(try lacks.max())
+  Split { height: high, shares, limiting: text / 3, language: Language.all[text % 3] }
 }
 
 fn plain_needs(products: [Product], width: Int, height: Int) -> List<Int>? {

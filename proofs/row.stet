@@ -36,6 +36,37 @@ proof fn next_share(products: [Product], width: Int, row_height: Int, i: Int) {
   product.need_range(products[i], row_height)
 }
 
+// In a row that can't be lower, some text lacks width for that. So the one that lacks most does.
+proof fn most_lacking_is_tallest(
+  products: [Product],
+  shares: [Share],
+  row_height: Int,
+  at: Int,
+  named: Language,
+) {
+  require 0 <= row_height <= Int.max_value(),
+    lacks_most(products, shares, row_height - 1, at, named)
+  require every i, share in shares { is_within(products[i], share, row_height) }
+  require shares.sum(share => share.width) < row_need(products, row_height - 1)
+  claim shares[at].tallest.size == row_height
+  claim not products[at].holds(named, shares[at].width, row_height - 1)
+
+  product.holds_meets_need(products[at], named, shares[at].width, row_height - 1)
+  if products[at].holds(named, shares[at].width, row_height - 1) {
+    prove every i in 0..shares.size { shares[i].tallest.size < row_height } by {
+      prove products[i].lack(shares[i].tallest.language, shares[i].width, row_height - 1) <= 0
+      product.holds_meets_need(
+        products[i],
+        shares[i].tallest.language,
+        shares[i].width,
+        row_height - 1,
+      )
+    }
+
+    lower_shares(products, shares, row_height)
+  }
+}
+
 // If no share needs the row's whole height, the products fit in a lower row.
 proof fn lower_shares(products: [Product], shares: [Share], row_height: Int) {
   require shares.size == products.size
