@@ -161,7 +161,6 @@ fn search(products: [Product], width: Int) -> Trial? {
     if trial.spare >= 0 { best = trial } else { low = trial.next_height }
     if low >= best.height {
       proof higher_row_needs_less(products, best.height - 1, low - 1)
-      proof if low > best.height { higher_row_needs_less(products, best.height, low - 1) }
       proof if low > max_height { highest_row(products, low - 1) }
       return if low > max_height { none } else { best }
     }

@@ -270,6 +270,5 @@ fn widths_by_lines(steps: [Step]) -> List<u32> {
     if end - 1 > wider.lines - fewest { widths[wider.lines - fewest..end].fill(u32(wider.width)) }
   }
 
-  proof least.between_ends(steps, narrowest.lines)
   widths
 }

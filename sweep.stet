@@ -51,8 +51,6 @@ pub fn ceiling_for(ruler: Ruler, paragraph: Paragraph) -> Int {
   // From one stop's end to the next is at most a space and a piece.
   prove every i in 1..paragraph.last + tile {
     paragraph.stops[i].end - paragraph.stops[i - 1].end <= ruler.least_width + ruler.widest_space
-  } by {
-    prove line_width(paragraph.stops, i - 1, i) <= ruler.least_width
   }
 
   ceiling
@@ -248,6 +246,8 @@ inline fn pass<lanes>(
       invariant every j in stop + 1..rows.size { rows[j] == (old rows)[j] }
       invariant not is_first
         or every k in 0..lanes { grid.is_one_line(stop, one_line[k], last_end[k]) }
+
+      // The lines from the tile's own earlier stops have been tried too.
       invariant has_tried(grid, base, at, from, stop, best)
 
       spec tried = best

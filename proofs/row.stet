@@ -51,7 +51,6 @@ proof fn most_lacking_is_tallest(
   claim shares[at].tallest.size == row_height
   claim not products[at].holds(named, shares[at].width, row_height - 1)
 
-  product.holds_meets_need(products[at], named, shares[at].width, row_height - 1)
   if products[at].holds(named, shares[at].width, row_height - 1) {
     prove every i in 0..shares.size { shares[i].tallest.size < row_height } by {
       prove products[i].lack(shares[i].tallest.language, shares[i].width, row_height - 1) <= 0

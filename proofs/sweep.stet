@@ -251,9 +251,6 @@ proof fn one_more_tried<lanes>(
 
   prove every i in 0..tile {
     grid.is_best(base, at + 1 + i, from, min(earlier + 1, at + 1 + i), new[i])
-  } by {
-    stop = at + 1 + i
-    unfold grid.is_best(base, stop, from, min(earlier, stop), best[i])
   }
 }
 
@@ -297,8 +294,6 @@ proof fn one_line_grows(grid: Grid, stop: Int, width: u16, end: u16) {
   claim grid.is_one_line(stop + 1, next_width, next_end)
   claim max(Int(next_width), grid.floor) == grid.least(1, stop + 1)
 
-  prove grid.ceiling + (tile - 1) * (grid.stops[stop + 1].end - grid.stops[stop].end)
-    <= u16.max_value()
   least_for_one_line(grid, stop + 1, stop + 1)
 }
 
