@@ -114,7 +114,7 @@ fn drag_divider(products: [Product], drag: Drag, edit checksum: Int) {
       continue
     }
 
-    mix(edit checksum, split.height + split.limiting)
+    mix(edit checksum, split.height + 3 * split.limiting + Int(split.language))
     for share in split.shares { mix(edit checksum, share.width +% digest(share.tallest)) }
   }
 }
