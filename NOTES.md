@@ -5,6 +5,7 @@
 - **What is the "best" split of a row?** It's taken to be the one that makes the row lowest, across all its products and languages. Width that's left over is shared evenly.
 - **Which text sets a row's height, if several fill it?** It's taken to be the one that lacks the most width to fit a lower row. Shortening it alone may not be enough. The alternative is to list them all.
 - **What if a hyphen is wider than the rest of its word,** so that "Kaka-" doesn't fit and "Kakao" does? The line takes "Kakao": it always ends at the last permitted break that fits. An editor that draws the text has to wrap by the same rule.
+- **Must loading notice a flipped bit?** It doesn't, since the spec asks for a few bytes. Three in four such flips load, and about half of those undercount lines at some width. A checksum would add 2 to 4 bytes to a text's 42, and change the format.
 
 ## Rules that must always hold
 1. A line count is what filling lines word by word gives at that width, at every integer width.
