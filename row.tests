@@ -99,12 +99,7 @@ test "a row that's too narrow names each product's widest language" {
 test "a row needs a product" { expect Split.best([], 100) fails :no_products }
 
 test "the widest and highest products that can be loaded overflow nothing" {
-  // This is one line at the greatest width, and the greatest number of lines at width 0.
-  bytes: List<u8> = [1, 1, 0x80, 0x80, 0x80, 0x80, 0xfc, 0xff, 0xff, 0xff, 0x3f]
-    + [0xff, 0xff, 0xff, 0xff, 0xf7, 0xff, 0xff, 0xff, 0x7f, 0xfd, 0xff, 0xff, 0xff, 0x01]
-  steps = Steps.from_bytes(bytes)
-  huge = Product { german: steps, french: steps, italian: steps, line_height: u32.max_value() }
-  split = Split.best(List.filled(3, huge), Int.max_value())
+  split = Split.best(List.filled(3, samples.huge()), Int.max_value())
   expect split.height == (1 << 29) * Int(u32.max_value())
   expect widths(split).sum() == Int.max_value()
 }

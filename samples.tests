@@ -46,6 +46,23 @@ pub fn Sample.holds_all(self, width: Int, height: Int) -> Bool {
   Language.all.all(language => @holds(language, width, height))
 }
 
+// The height of several samples' texts, one above another.
+pub fn stacked(blocks: [Sample], language: Language, width: Int) -> Int? {
+  if width < 0 { return none }
+
+  var height = 0
+  for block in blocks { height += try block.height(language, width) }
+  height
+}
+
+// Each text is one line at the greatest width, and the greatest number of lines at width 0.
+pub fn huge() -> Product {
+  bytes: List<u8> = [1, 1, 0x80, 0x80, 0x80, 0x80, 0xfc, 0xff, 0xff, 0xff, 0x3f]
+    + [0xff, 0xff, 0xff, 0xff, 0xf7, 0xff, 0xff, 0xff, 0x7f, 0xfd, 0xff, 0xff, 0xff, 0x01]
+  steps = Steps.from_bytes(bytes) catch e { panic("{e}") }
+  Product { german: steps, french: steps, italian: steps, line_height: u32.max_value() }
+}
+
 // A product whose texts have words of these widths, with a space of 1 between them.
 pub fn of_widths(german: [u32], french: [u32], italian: [u32]) -> Product {
   Product {
