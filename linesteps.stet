@@ -9,6 +9,7 @@ import ./format
 import ./product
 import ./row
 import ./steps
+import ./tile
 import ./words
 
 pub const max_words = words.max_words
@@ -30,3 +31,11 @@ pub type TooLow = product.TooLow
 pub type Split = row.Split
 pub type Share = row.Share
 pub type NoSplit = row.NoSplit
+
+pub type Frame = tile.Frame
+pub type Tile = tile.Tile
+pub type Cause = tile.Cause
+pub type TileLimit = tile.TileLimit
+pub type TileFit = tile.TileFit
+pub type NoTile = tile.NoTile
+pub type WrongWidth = tile.WrongWidth

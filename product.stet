@@ -237,7 +237,7 @@ inline fn Product.widest_entry(self, lines: Int) -> i16 {
   max(max(@german.table[lines], @french.table[lines]), @italian.table[lines])
 }
 
-inline fn largest(german: Int, french: Int, italian: Int) -> Limit {
+internal inline fn largest(german: Int, french: Int, italian: Int) -> Limit {
   var limit = Limit { language: :german, size: german }
   if french > limit.size { limit = Limit { language: :french, size: french } }
   if italian > limit.size { limit = Limit { language: :italian, size: italian } }

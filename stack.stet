@@ -1,7 +1,7 @@
 // The height of a tile's blocks in one language, at every width.
 //
-// Widths and heights are those of the text alone. The blocks' steps are added up once, so a lookup
-// is one binary search however many blocks there are.
+// A width is that of the text alone, and a height includes the tile's fixed height. The blocks'
+// steps are added up once, so a lookup is one binary search however many blocks there are.
 
 import ./product { Language, Product }
 
@@ -16,8 +16,8 @@ pub type Stack { levels: List<Level> }
 
 // Returns none if the blocks' height wouldn't fit an Int in the narrowest box that holds their
 // words.
-pub fn Stack.of(blocks: [Product], language: Language) -> Stack? {
-  var height = 0, wraps = List<Wrap>()
+pub fn Stack.of(blocks: [Product], language: Language, fixed_height: u32) -> Stack? {
+  var height = Int(fixed_height), wraps = List<Wrap>()
   for block in blocks {
     steps = block.steps(language).list()
     height = try height.checked_add(steps[0].lines * block.line_height)
