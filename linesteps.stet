@@ -39,3 +39,4 @@ pub type TileLimit = tile.TileLimit
 pub type TileFit = tile.TileFit
 pub type NoTile = tile.NoTile
 pub type WrongWidth = tile.WrongWidth
+pub type TileTooLow = tile.TileTooLow

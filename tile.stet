@@ -45,6 +45,9 @@ pub type NoTile =
 // A tile can't be that wide. These have its least width, and its maximum.
 pub type WrongWidth = too_narrow(TileLimit) | too_wide(Int)
 
+// No box of that height holds the tile, which needs at least this height.
+pub data TileTooLow { cause: Cause, height: Int }
+
 Cause is Shown {
   fn text(self) -> Text {
     match self {
@@ -71,6 +74,10 @@ WrongWidth is Shown {
       :too_wide(most) => "the tile's maximum width is {most}"
     }
   }
+}
+
+TileTooLow is Shown {
+  fn text(self) -> Text { "{@cause} needs a height of at least {@height}" }
 }
 
 pub type Tile {
@@ -115,8 +122,21 @@ pub fn Tile.lowest_box(self, width: Int) -> TileLimit fails WrongWidth {
   @tallest_at(width)
 }
 
+// Returns the least width that holds the tile at this height.
+pub fn Tile.narrowest_box(self, height: Int) -> TileLimit fails TileTooLow {
+  text = @widest_text(height) else {
+    least = @least_height()
+    fail TileTooLow { cause: least.cause, height: least.size }
+  }
+
+  width_limit(@blocks, @frame, text)
+}
+
 // Returns the width below which no box holds the tile.
 pub fn Tile.least_width(self) -> TileLimit { @narrowest }
+
+// Returns the height below which no box holds the tile, which is its height at its maximum width.
+pub fn Tile.least_height(self) -> TileLimit { @tallest_at(@frame.widest()) }
 
 // The width has to be at least the tile's least.
 internal fn Tile.tallest_at(self, width: Int) -> TileLimit {
@@ -129,6 +149,21 @@ internal fn Tile.tallest_at(self, width: Int) -> TileLimit {
 
   cause: Cause = if most.size == @frame.fixed_height { :frame } else { :text(most.language) }
   TileLimit { cause, size: most.size }
+}
+
+inline fn Tile.widest_text(self, height: Int) -> Limit? {
+  largest(
+    try @text_width(@german, height),
+    try @text_width(@french, height),
+    try @text_width(@italian, height),
+  )
+}
+
+// Returns the width that one language needs between the paddings, or none if it's too high even at
+// the maximum.
+inline fn Tile.text_width(self, stack: Stack, height: Int) -> Int? {
+  width = try stack.narrowest_for(height)
+  if width + @frame.paddings() <= @frame.widest() { width } else { none }
 }
 
 // Returns a tile's width and what sets it, given the language whose text needs the most.

@@ -32,6 +32,32 @@ test "the frame is named where the tile would need as much without any text" {
   expect blank.least_width() == limit(:frame, 8) and blank.lowest_box(8) == limit(:frame, 0)
 }
 
+test "different languages set the narrowest box at different heights" {
+  expect cheese().narrowest_box(78) == limit(:text(:french), 83)
+  expect cheese().narrowest_box(74) == limit(:text(:german), 103)
+  expect cheese().narrowest_box(64) == limit(:text(:french), 159)
+  expect cheese().narrowest_box(63) fails TileTooLow { cause: :text(:german), height: 64 }
+}
+
+test "a narrowest box is never below the least width, and then names what sets that" {
+  expect milk().narrowest_box(50) == limit(:frame, 60)
+  expect cheese().narrowest_box(Int.max_value()) == limit(:word(:french, 0), 70)
+}
+
+test "the least height is that at the maximum width" {
+  expect cheese(max_width: 100).least_height() == limit(:text(:german), 78)
+  expect cheese(max_width: 100).narrowest_box(74) fails TileTooLow {
+    cause: :text(:german),
+    height: 78,
+  }
+
+  expect cheese(max_width: 103).narrowest_box(74) == limit(:text(:german), 103)
+  expect photo().narrowest_box(each(89, Int.min_value())) fails TileTooLow {
+    cause: :frame,
+    height: 90,
+  }
+}
+
 test "a tile with nothing in it fits an empty box, and not a negative one" {
   expect Tile([]).fit(0, 0) == :fits(limit(:frame, 0))
   expect Tile([]).fit(-1, 0) is :too_narrow(_) and Tile([]).fit(0, -1) is :too_low(_)
@@ -57,6 +83,7 @@ test "the largest sizes overflow nothing, and a tile that could be higher is ref
   expect highest().fit(Int.min_value(), Int.min_value()) == :too_narrow(limit(:frame, paddings))
   expect highest().lowest_box(paddings) == limit(:text(:german), Int.max_value())
   expect highest().fit(Int.max_value(), Int.max_value()) is :fits(_)
+  expect highest().narrowest_box(Int.max_value()) == limit(:frame, paddings)
   expect highest(extra_height: 1) fails :too_high
 }
 
@@ -65,6 +92,8 @@ test "a refusal says what needs how much" {
     and "{e}" == "the French text of block 0 needs a width of 70, above the tile's maximum"
   expect milk().lowest_box(59) fails e and "{e}" == "the frame needs a width of at least 60"
   expect milk().lowest_box(71) fails e and "{e}" == "the tile's maximum width is 70"
+  expect milk().narrowest_box(49) fails e
+    and "{e}" == "the German text needs a height of at least 50"
   expect "{NoTile.too_high}" == "the tile's height could overflow"
 }
 
@@ -90,6 +119,23 @@ test "a tile fits the boxes that the plain version does, and names the same limi
     } else {
       expect tile.fit(width, ample_height) == :too_narrow(least)
       expect tile.lowest_box(width) fails :too_narrow(refused) and refused == least
+    }
+  }
+}
+
+test "a tile has the plain version's narrowest box for each height" (seed: Int) {
+  var rng = random.new(seed)
+  plain = made_up_tile(edit rng)
+  if plain.is_above_maximum(plain.least_width().size) { return }
+
+  tile = plain.tile()
+  least = tile.least_height()
+  expect least == plain.tallest(plain.frame.max_width else ample_width)
+  for height in -1..=ample_height {
+    if plain.narrowest(height) is some(box) and not plain.is_above_maximum(box.size) {
+      expect tile.narrowest_box(height) == box
+    } else {
+      expect tile.narrowest_box(height) fails e and limit(e.cause, e.height) == least
     }
   }
 }
