@@ -38,6 +38,21 @@ fn words_on_line(words: [Word], width: Int) -> Int? {
   taken
 }
 
+// Deals a unit at a time, first to last and round again, passing over those that are full.
+pub fn deal(spare: Int, rooms: [Int]) -> List<Int> {
+  var parts = List.filled(rooms.size, 0), left = spare, turn = 0
+  while left > 0 {
+    if parts[turn] < rooms[turn] {
+      parts[turn] += 1
+      left -= 1
+    }
+
+    turn = (turn + 1) % rooms.size
+  }
+
+  parts
+}
+
 // Cuts a text after each newline.
 pub fn paragraphs(words: [Word]) -> List<List<Word>> {
   var cut = List<List<Word>>(), first = 0
