@@ -1,7 +1,8 @@
 // Line counts at every width, for a leaflet that's printed in German, French and Italian.
 //
 // Make each text's `Steps` once, from its measured `Word`s. Put three of them in a `Product` to ask
-// what fits a box, and give several products to `Split.best` to share out a row.
+// what fits a box, and give several products to `Split.best` to share out a row. A `Tile`
+// is several such blocks of text in a `Frame`, and `TileSplit.best` shares out a row of those.
 
 pub module
 
@@ -10,6 +11,7 @@ import ./product
 import ./row
 import ./steps
 import ./tile
+import ./tile_row
 import ./words
 
 pub const max_words = words.max_words
@@ -40,3 +42,7 @@ pub type TileFit = tile.TileFit
 pub type NoTile = tile.NoTile
 pub type WrongWidth = tile.WrongWidth
 pub type TileTooLow = tile.TileTooLow
+
+pub type TileSplit = tile_row.TileSplit
+pub type TileShare = tile_row.TileShare
+pub type NoTileSplit = tile_row.NoTileSplit

@@ -201,9 +201,7 @@ test "rows of a leaflet are split as the plain version splits them" (seed: Int) 
 }
 
 test "a row whose needs add up to more than an Int is refused" {
-  bytes: List<u8> = [0, 1, 0x80, 0x80, 0x80, 0x80, 0xfc, 0xff, 0xff, 0xff, 0x3f]
-  steps = Steps.from_bytes(bytes)
-  widest = Product { german: steps, french: steps, italian: steps }
+  widest = samples.widest()
   expect Split.best(List.filled(2, widest), Int.max_value()).height == 1
   expect Split.best(List.filled(each(3, 9), widest), each(0, Int.max_value())) fails :too_narrow(_)
 }

@@ -63,6 +63,13 @@ pub fn huge() -> Product {
   Product { german: steps, french: steps, italian: steps, line_height: u32.max_value() }
 }
 
+// Each text is one word of the greatest width.
+pub fn widest() -> Product {
+  bytes: List<u8> = [0, 1, 0x80, 0x80, 0x80, 0x80, 0xfc, 0xff, 0xff, 0xff, 0x3f]
+  steps = Steps.from_bytes(bytes) catch e { panic("{e}") }
+  Product { german: steps, french: steps, italian: steps }
+}
+
 // A product whose texts have words of these widths, with a space of 1 between them.
 pub fn of_widths(german: [u32], french: [u32], italian: [u32]) -> Product {
   Product {

@@ -151,6 +151,26 @@ internal fn Tile.tallest_at(self, width: Int) -> TileLimit {
   TileLimit { cause, size: most.size }
 }
 
+// This is `narrowest_box` without the cause.
+internal inline fn Tile.width_for(self, height: Int) -> Int? {
+  max((try @widest_text(height)).size + @frame.paddings(), @frame.narrowest())
+}
+
+// Returns the language that's furthest from fitting a box, and how much width it lacks. If no width
+// up to the maximum will do, that's the largest Int.
+internal fn Tile.shortfall(self, width: Int, height: Int) -> Limit {
+  largest(
+    @missing_width(@german, width, height),
+    @missing_width(@french, width, height),
+    @missing_width(@italian, width, height),
+  )
+}
+
+inline fn Tile.missing_width(self, stack: Stack, width: Int, height: Int) -> Int {
+  needed = @text_width(stack, height) else return Int.max_value()
+  needed + @frame.paddings() - width
+}
+
 inline fn Tile.widest_text(self, height: Int) -> Limit? {
   largest(
     try @text_width(@german, height),
