@@ -38,6 +38,21 @@ fn words_on_line(words: [Word], width: Int) -> Int? {
   taken
 }
 
+// Tries every way to split the width, and returns the height of the lowest.
+pub fn height_by_trying(heights: [List<Int?>], width: Int) -> Int? {
+  if width < 0 { return none }
+  if heights.size == 1 { return heights[0][width] }
+
+  var found = List<Int>()
+  for share in 0..=width {
+    first = heights[0][share] else continue
+    rest = height_by_trying(heights[1..], width - share) else continue
+    found.push(max(first, rest))
+  }
+
+  found.min()
+}
+
 // Deals a unit at a time, first to last and round again, passing over those that are full.
 pub fn deal(spare: Int, rooms: [Int]) -> List<Int> {
   var parts = List.filled(rooms.size, 0), left = spare, turn = 0

@@ -1,4 +1,5 @@
 import random
+import ./plain
 import ./samples { Sample, made_up_text }
 import ./steps { Steps }
 import ./words { Word }
@@ -11,21 +12,6 @@ fn long_and_short() -> List<Product> {
 }
 
 fn widths(split: Split) -> List<Int> { split.shares.map(share => share.width) }
-
-// Tries every way to split the width, and returns the height of the lowest.
-fn height_by_trying(heights: [List<Int?>], width: Int) -> Int? {
-  if width < 0 { return none }
-  if heights.size == 1 { return heights[0][width] }
-
-  var found = List<Int>()
-  for share in 0..=width {
-    first = heights[0][share] else continue
-    rest = height_by_trying(heights[1..], width - share) else continue
-    found.push(max(first, rest))
-  }
-
-  found.min()
-}
 
 fn plain_height(sample: Sample, width: Int) -> Int? {
   var tallest = 0
@@ -109,12 +95,12 @@ test "no other split is lower, and each product fits its share" (row: Row) {
   heights = row.map(sample => List.filled_by(61, width => plain_height(sample, width)))
   for width in -1..=60 {
     split = Split.best(products, width) catch e {
-      expect height_by_trying(heights, width) is none
+      expect plain.height_by_trying(heights, width) is none
       expect e is :too_narrow(limits) and limits.sum(limit => limit.size) > width
       continue
     }
 
-    expect split.height == height_by_trying(heights, width)
+    expect split.height == plain.height_by_trying(heights, width)
     expect split.shares.size == row.size and widths(split).sum() == width
     for i, share in split.shares {
       expect row[i].holds_all(share.width, split.height)

@@ -1,5 +1,10 @@
-import ./sample_tiles { cheese, limit, milk, photo }
-import ./samples
+import random
+import ./plain
+import ./product { Language, Product }
+import ./row { Split }
+import ./sample_tiles { PlainTile, ample_width, cheese, limit, made_up_tile, milk, photo }
+import ./samples { made_up_text }
+import ./steps { Steps }
 import ./tile { Frame }
 
 fn widths(split: TileSplit) -> List<Int> { split.shares.map(share => share.width) }
@@ -74,4 +79,98 @@ test "the widest and highest tiles overflow nothing" {
   expect TileSplit.best([widest, widest], Int.max_value(), (1 << 31) - 1).height == 1
   expect TileSplit.best([widest, widest], Int.max_value(), 1 << 31) fails :too_narrow(_)
   expect TileSplit.best(List.filled(each(3, 9), widest), Int.max_value()) fails :too_narrow(_)
+}
+
+// The plain version of the split that has this height.
+fn plain_split(row: [PlainTile], room: Int, height: Int) -> TileSplit? {
+  needs = row.filter_map(tile => tile.narrowest(height)?.size)
+  rooms = List.filled_by(row.size, i => Int(row[i].frame.max_width else u32(room)) - needs[i])
+  var shares = List<TileShare>()
+  for i, extra in plain.deal(room - needs.sum(), rooms) {
+    shares.push(TileShare {
+      width: needs[i] + extra,
+      tallest: try row[i].tallest(needs[i] + extra),
+    })
+  }
+
+  if row.find_where(tile => tile.frame.fixed_height == height) is some(limiting) {
+    return TileSplit { height, shares, limiting, cause: :frame }
+  }
+
+  var lacks = List<Int>()
+  for i, tile in row {
+    for language in Language.all {
+      lacks.push(plain_lack(tile, language, shares[i].width, height))
+    }
+  }
+
+  text = try lacks.find(try lacks.max())
+  TileSplit { height, shares, limiting: text / 3, cause: :text(Language.all[text % 3]) }
+}
+
+// How much a share would have to grow for one language to be lower than this height.
+fn plain_lack(tile: PlainTile, language: Language, share: Int, height: Int) -> Int {
+  for growth in 0..=ample_width {
+    if tile.is_above_maximum(share + growth) { break }
+    if tile.height_in(language, share + growth) is some(lower) and lower < height { return growth }
+  }
+
+  Int.max_value()
+}
+
+test "no other split is lower, and the plain version gives the same shares and names" (seed: Int) {
+  var rng = random.new(seed)
+  gutter = u32(rng.below(3))
+  size = 1 + rng.below(3)
+  var row = List<PlainTile>()
+  while row.size < size {
+    // Twins make ties.
+    tile = if row.size > 0 and rng.below(4) == 0 { copy row[0] } else { made_up_tile(edit rng) }
+    if not tile.is_above_maximum(tile.least_width().size) { row.push(tile) }
+  }
+
+  tiles = row.map(tile => tile.tile())
+  least = row.map(tile => tile.least_width())
+  heights = row.map(tile => {
+    List.filled_by(61, width => if tile.is_above_maximum(width) {
+      none
+    } else {
+      tile.tallest(width)?.size
+    })
+  })
+
+  gutters = gutter * (size - 1)
+  for room in -1..=60 {
+    if plain.height_by_trying(heights, room) is some(height) {
+      expect TileSplit.best(tiles, room + gutters, gutter) == plain_split(row, room, height)
+    } else if room < least.sum(each => each.size) {
+      expect TileSplit.best(tiles, room + gutters, gutter) fails :too_narrow(limits)
+        and limits == least
+    } else {
+      expect TileSplit.best(tiles, room + gutters, gutter) fails :too_wide(most)
+        and most == gutters + row.filter_map(tile => tile.frame.max_width).sum(each => Int(each))
+    }
+  }
+}
+
+test "bare tiles of one block are split as their products are" (seed: Int) {
+  var rng = random.new(seed)
+  products = List.filled_by(1 + rng.below(6), _ => {
+    steps = List.filled_by(3, _ => Steps.of(made_up_text(rng.below(60), edit rng)))
+    line_height = [u32(1), 7, 900, 1400, u32.max_value()][rng.below(5)]
+    Product { german: steps[0], french: steps[1], italian: steps[2], line_height }
+  })
+
+  tiles = products.map(product => Tile([product]))
+  least = products.sum(product => product.least_width().size)
+  expect TileSplit.best(tiles, least - 1) fails :too_narrow(_)
+  for width in [least, least + 1, 2 * least, 9 * least, Int.max_value()] {
+    (split, expected) = (TileSplit.best(tiles, width), Split.best(products, width))
+    expect split.height == expected.height
+    expect split.shares.map(share => (share.width, share.tallest.size))
+      == expected.shares.map(share => (share.width, share.tallest.size))
+    if split.height > 0 {
+      expect split.limiting == expected.limiting and split.cause == :text(expected.language)
+    }
+  }
 }
