@@ -1,6 +1,6 @@
 // Times the package on made-up texts, measured in tenths of a point at a size of about 9 points.
 
-import linesteps { Product, Split, Steps, Word }
+import linesteps { Frame, Product, Split, Steps, Tile, TileSplit, Word }
 import random
 import extra/timing
 
@@ -32,17 +32,37 @@ fn main() {
   all_texts = timing.inputs(texts)
   long_texts = timing.inputs([long_text])
   drags = timing.inputs(List.filled_by(4096, _ => (rng.below(996), 600 + rng.below(2400))))
+
+  // Each product is a description, between a title and a line of small print.
+  frame = Frame { fixed_height: 900, padding: 60, min_width: 850, max_width: 2500 }
+  stacks = products.map(product => [short_block(160, edit rng), product, short_block(80, edit rng)])
+  tiles = stacks.map(blocks => Tile(blocks, frame))
+  all_stacks = timing.inputs(stacks)
+
   report = timing.run((edit bench) => {
     bench.time("pack a text", all_texts, words => Steps.of(words).bytes)
     bench.time("line count", drags, ((i, width)) => steps[i].lines_at(width))
     bench.time("fit of a box", drags, ((i, width)) => products[i].fit(width, 550))
     bench.time("narrowest box", drags, ((i, height)) => products[i].narrowest_box(height / 4))
     bench.time("split of 4", drags, ((i, width)) => Split.best(products[i..i + 4], 4000 + width))
+    bench.time("make a tile", all_stacks, blocks => Tile(blocks, frame).least_height())
+    bench.time("fit of a tile", drags, ((i, width)) => tiles[i].fit(width, 2000))
+    bench.time("narrowest tile", drags, ((i, height)) => tiles[i].narrowest_box(1500 + height))
+    bench.time(
+      "split of 4 tiles",
+      drags,
+      ((i, width)) => TileSplit.best(tiles[i..i + 4], 4000 + width, 110),
+    )
     bench.time("long: pack", long_texts, words => Steps.of(words).bytes)
     bench.time("long: line count", drags, ((_, width)) => long_steps.lines_at(width))
   })
 
   Console.print(report.text())
+}
+
+fn short_block(line_height: u32, edit rng: random.Rng) -> Product {
+  steps = List.filled_by(3, _ => Steps.of(made_up_text(3 + rng.below(10), edit rng)))
+  Product { german: steps[0], french: steps[1], italian: steps[2], line_height }
 }
 
 fn made_up_text(syllables: Size, edit rng: random.Rng) -> List<Word> {
