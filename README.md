@@ -42,7 +42,45 @@ A `Word` is a word, or a part of one, with its width in any integer unit and the
 | `:no_break(width)` | No | always |
 | `:newline` | It has to | |
 
-Each line ends at the last permitted break that fits. The package doesn't measure, hyphenate or draw, and a box's size is that of its text alone, so subtract padding, gutters and pictures first.
+Each line ends at the last permitted break that fits. The package doesn't measure, hyphenate or draw. A product's box is that of its text alone, so use a tile for padding, gutters and pictures.
+
+## Tiles
+A `Tile` is a stack of blocks in a `Frame`, and each block is a `Product`. In one language, its height is the frame's fixed height plus that language's blocks, each filled at the tile's width less the padding on both sides. The tile is as high as its tallest language.
+
+```stet
+import leaflet/linesteps { Frame, Product, Steps, Tile, TileSplit, Word }
+
+fn text(widths: [u32]) -> Steps { Steps.of(widths.map(width => Word { width, after: :space(3) })) }
+
+fn block(line_height: u32, german: [u32], french: [u32], italian: [u32]) -> Product {
+  Product { german: text(german), french: text(french), italian: text(italian), line_height }
+}
+
+fn main() {
+  title = block(14, [50, 40], [60], [30, 20])
+  description = block(10, [30, 30], [40, 30, 40, 30], [35, 35, 35])
+  cheese = Tile([title, description], Frame { fixed_height: 40, padding: 5 })
+
+  if cheese.fit(69, 500) is :too_narrow(limit) {
+    Console.print("{limit.cause} needs {limit.size}")  // the French text of block 0 needs 70
+  }
+
+  frame = Frame { fixed_height: 40, padding: 5, min_width: 60, max_width: 70 }
+  milk = Tile([block(10, [45], [30], [20, 20])], frame)
+
+  split = TileSplit.best([cheese, milk], 210, gutter: 8)
+  Console.print("{split.shares.map(share => share.width)}")  // [132, 70]
+  Console.print("{split.height} high, set by {split.cause}")  // 74 high, set by the French text
+}
+```
+
+A frame's minimum and maximum include the padding. Unless they're given, there's no maximum and its other sizes are 0. Each of a tile's limits has a size and a `Cause`:
+
+| Cause | What sets the size |
+|-|-|
+| `:frame` | The tile would need that size without any text |
+| `:text(language)` | That language's blocks together |
+| `:word(language, block)` | A word that needs that width at any height. `block` is the index of the language's first block that needs so much |
 
 ## Calls
 | Call | What it gives |
@@ -57,6 +95,11 @@ Each line ends at the last permitted break that fits. The package doesn't measur
 | `product.lowest_box(width)` | The same for the height. Fails with `TooNarrow` |
 | `product.least_width()`, `product.least_height()` | The sizes below which no box will do |
 | `Split.best(products, width)` | The widths that make a row lowest, and the text that sets its height: the product at `limiting`, in `language`. Fails with `NoSplit` |
+| `Tile(blocks, frame)` | A tile. Make it again when a block or the frame changes. Fails with `NoTile` if its least width is above its maximum, or its height could overflow |
+| `tile.fit(width, height)` | `:fits`, `:too_low` or `:too_narrow`, each with its limit, or `:too_wide` with the maximum |
+| `tile.narrowest_box(height)`, `tile.lowest_box(width)` | As for a product. They fail with `TileTooLow` and `WrongWidth` |
+| `tile.least_width()`, `tile.least_height()` | As for a product. The least height is that at the maximum width |
+| `TileSplit.best(tiles, width, gutter)` | The widths that make a row lowest, and what sets its height: the tile at `limiting`, by `cause`. The gutter is 0 unless it's given. Fails with `NoTileSplit` if the row is empty, too narrow or too wide |
 
 ## Speed
 bench/day/main.stet times a day's work on 2,000 products in hundredths of a point: 36,000 texts are packed, 6,000 are saved and loaded, and a divider is dragged through 400,000 positions. On one x86-64 core that takes 66 ms, of which 34 are packing, and the whole program needs 2.4 MB.
@@ -66,6 +109,14 @@ bench/main.stet times single calls, on texts of 10 to 60 syllables in tenths of 
 | Packing a text | A line count | A box's fit | The narrowest box | A split of four |
 |-|-|-|-|-|
 | 0.6 µs | 4 ns | 9 ns | 5 ns | 140 ns |
+
+Its tiles have three blocks: such a text, a title and a line of small print.
+
+| Making a tile | A tile's fit | Its narrowest box | A split of four tiles |
+|-|-|-|-|
+| 4 µs | 55 ns | 95 ns | 2 µs |
+
+A tile keeps its blocks, and a table with 16 bytes for each of their steps. So a fit or a split stays fast however many blocks there are, though `narrowest_box` looks through them for one to name.
 
 **Choose a unit in which boxes are less than 65,535 wide,** such as hundredths of a point. Wider ones give the right answers too, but packing is ten times slower or more, and lookups up to five times. bench/odd/main.stet times those, and other unusual input.
 

@@ -1,6 +1,6 @@
 // These see only what a program that imports the package does.
 
-import linesteps { Damaged, Limit, Product, Split, Steps, Word }
+import linesteps { Damaged, Frame, Limit, Product, Split, Steps, Tile, TileSplit, Word }
 
 fn text(widths: [u32]) -> Steps {
   Steps.of(widths.map(width => Word { width, after: :space(3) }))
@@ -20,6 +20,25 @@ test "the README's example" {
   milk = Product { german: text([45]), french: text([30]), italian: text([40]), line_height: 12 }
   split = Split.best([cheese, milk], 160)
   expect split.height == 24 and split.shares.map(share => share.width) == [109, 51]
+}
+
+fn block(line_height: u32, german: [u32], french: [u32], italian: [u32]) -> Product {
+  Product { german: text(german), french: text(french), italian: text(italian), line_height }
+}
+
+test "the README's example of tiles" {
+  title = block(14, [50, 40], [60], [30, 20])
+  description = block(10, [30, 30], [40, 30, 40, 30], [35, 35, 35])
+  cheese = Tile([title, description], Frame { fixed_height: 40, padding: 5 })
+  expect cheese.fit(69, 500) is :too_narrow(limit)
+    and "{limit.cause} needs {limit.size}" == "the French text of block 0 needs 70"
+
+  frame = Frame { fixed_height: 40, padding: 5, min_width: 60, max_width: 70 }
+  milk = Tile([block(10, [45], [30], [20, 20])], frame)
+
+  split = TileSplit.best([cheese, milk], 210, gutter: 8)
+  expect split.shares.map(share => share.width) == [132, 70]
+  expect "{split.height} high, set by {split.cause}" == "74 high, set by the French text"
 }
 
 test "a caller can save steps, and is told what's wrong with damaged ones" {
