@@ -2,8 +2,11 @@
 //
 // Widths and heights are those of the tile, so they include its padding and its fixed height.
 
+part proofs/tile
+
+import ./least { no_width }
 import ./product { Language, Limit, Product, largest }
-import ./stack { Stack, words_width }
+import ./stack { Stack, could_overflow, holds_words, text_height, words_width }
 
 // The fixed height is for all that isn't text, such as a picture, a price and spacing. There's a
 // padding on the left and another on the right, and the two widths include both.
@@ -88,9 +91,34 @@ pub type Tile {
   french: Stack,
   italian: Stack,
 }
+  claim is_least_width(@blocks, @frame, @narrowest) and @frame.allows(@narrowest.size)
+  claim @german.is_of(@blocks, :german, @frame.fixed_height)
+  claim @french.is_of(@blocks, :french, @frame.fixed_height)
+  claim @italian.is_of(@blocks, :italian, @frame.fixed_height)
 
 // Adds up the blocks' steps. Make the tile again when a block or its frame changes.
 pub fn Tile.new(take blocks: List<Product>, frame: Frame = Frame {}) -> Tile fails NoTile {
+  claim never panics
+  claim terminates
+  claim if succeeds {
+    identical(result.blocks, old blocks) and result.frame == frame
+  }
+
+  claim if fails :too_narrow(least) {
+    is_least_width(old blocks, frame, least) and not frame.allows(least.size)
+  }
+
+  claim if fails :too_high {
+    any language: Language { could_overflow(old blocks, language, frame.fixed_height) }
+  }
+
+  // A tile that's too narrow is refused as that, even if it's too high as well.
+  claim if fails :too_high {
+    any width: Int {
+      frame.allows(width) and holds_all_words(old blocks, frame, width)
+    }
+  }
+
   words = largest(
     words_width(blocks, :german),
     words_width(blocks, :french),
@@ -108,6 +136,13 @@ pub fn Tile.new(take blocks: List<Product>, frame: Frame = Frame {}) -> Tile fai
 
 // Says whether a box holds the tile in all three languages, and what sets the limit.
 pub fn Tile.fit(self, width: Int, height: Int) -> TileFit {
+  claim never panics
+  claim terminates
+  claim (result is :fits(_)) == @holds_all(width, height)
+  claim if result is :fits(limit) | :too_low(limit) { @is_tallest(limit, width) }
+  claim if result is :too_narrow(limit) { limit == @least_width() and width < limit.size }
+  claim if result is :too_wide(most) { @frame.is_maximum(most) and width > most }
+
   if width < @narrowest.size { return :too_narrow(@narrowest) }
   if width > @frame.widest() { return :too_wide(@frame.widest()) }
 
@@ -117,6 +152,12 @@ pub fn Tile.fit(self, width: Int, height: Int) -> TileFit {
 
 // Returns the tile's height at this width.
 pub fn Tile.lowest_box(self, width: Int) -> TileLimit fails WrongWidth {
+  claim never panics
+  claim terminates
+  claim if succeeds { @is_tallest(result, width) }
+  claim if fails :too_narrow(limit) { limit == @least_width() and width < limit.size }
+  claim if fails :too_wide(most) { @frame.is_maximum(most) and width > most }
+
   if width < @narrowest.size { fail :too_narrow(@narrowest) }
   if width > @frame.widest() { fail :too_wide(@frame.widest()) }
   @tallest_at(width)
@@ -124,22 +165,54 @@ pub fn Tile.lowest_box(self, width: Int) -> TileLimit fails WrongWidth {
 
 // Returns the least width that holds the tile at this height.
 pub fn Tile.narrowest_box(self, height: Int) -> TileLimit fails TileTooLow {
+  claim never panics
+  claim terminates
+  claim if succeeds {
+    @is_narrowest(result, height) and result.size == @need(height)
+  }
+
+  claim fails == (@need(height) == no_width())
+  claim if fails e {
+    TileLimit { cause: e.cause, size: e.height } == @least_height() and height < e.height
+  }
+
+  proof fits_from_need(self, @frame.widest(), height)
   text = @widest_text(height) else {
     least = @least_height()
     fail TileTooLow { cause: least.cause, height: least.size }
   }
 
-  width_limit(@blocks, @frame, text)
+  box = width_limit(@blocks, @frame, text)
+  proof {
+    fits_from_need(self, box.size, height)
+    holds_meets_need(self, box.size - 1, height)
+  }
+
+  box
 }
 
 // Returns the width below which no box holds the tile.
-pub fn Tile.least_width(self) -> TileLimit { @narrowest }
+pub fn Tile.least_width(self) -> TileLimit {
+  claim is_least_width(@blocks, @frame, result) and @frame.allows(result.size)
+
+  @narrowest
+}
 
 // Returns the height below which no box holds the tile, which is its height at its maximum width.
-pub fn Tile.least_height(self) -> TileLimit { @tallest_at(@frame.widest()) }
+pub fn Tile.least_height(self) -> TileLimit {
+  claim never panics
+  claim terminates
+  claim @is_tallest(result, @frame.widest())
 
-// The width has to be at least the tile's least.
+  @tallest_at(@frame.widest())
+}
+
 internal fn Tile.tallest_at(self, width: Int) -> TileLimit {
+  require @least_width().size <= width <= @frame.widest()
+  claim never panics
+  claim @is_tallest(result, width)
+
+  proof fits_from_least_width(self, width)
   text_width = width - @frame.paddings()
   most = largest(
     @german.height_at(text_width) else panic("the least width has room for every word"),
@@ -153,12 +226,23 @@ internal fn Tile.tallest_at(self, width: Int) -> TileLimit {
 
 // This is `narrowest_box` without the cause.
 internal inline fn Tile.width_for(self, height: Int) -> Int? {
+  claim never panics
+  claim (result else no_width()) == @need(height)
+
   max((try @widest_text(height)).size + @frame.paddings(), @frame.narrowest())
 }
 
 // Returns the language that's furthest from fitting a box, and how much width it lacks. If no width
 // up to the maximum will do, that's the largest Int.
 internal fn Tile.shortfall(self, width: Int, height: Int) -> Limit {
+  require width >= 0
+  claim never panics
+  claim result.size == @lack(result.language, width, height)
+  claim every language: Language {
+    lack = @lack(language, width, height)
+    if Int(language) < Int(result.language) { lack < result.size } else { lack <= result.size }
+  }
+
   largest(
     @missing_width(@german, width, height),
     @missing_width(@french, width, height),
@@ -203,5 +287,117 @@ inline fn Frame.narrowest(self) -> Int { max(Int(@min_width), @paddings()) }
 
 // With no maximum, this is the largest Int.
 internal inline fn Frame.widest(self) -> Int {
+  claim if @max_width is some(most) { result == most } else { result == Int.max_value() }
+
   if @max_width is some(most) { most } else { Int.max_value() }
+}
+
+pub spec fn Frame.allows(self, width: Int) -> Bool {
+  width >= @min_width and if @max_width is some(most) { width <= most }
+}
+
+spec fn Frame.is_maximum(self, width: Int) -> Bool { @max_width is some(most) and most == width }
+
+// The width that a tile needs without any text.
+spec fn Frame.bare_width(self) -> Int { max(Int(@min_width), 2 * @padding) }
+
+// Whether a box holds one language's blocks together with the frame, going by each block's steps.
+pub spec fn Tile.holds(self, language: Language, width: Int, height: Int) -> Bool {
+  inside = width - 2 * @frame.padding
+  holds_words(@blocks, language, inside)
+    and @frame.fixed_height + text_height(@blocks, language, inside) <= height
+}
+
+pub spec fn Tile.holds_all(self, width: Int, height: Int) -> Bool {
+  @frame.allows(width)
+    and @holds(:german, width, height)
+    and @holds(:french, width, height)
+    and @holds(:italian, width, height)
+}
+
+spec fn holds_all_words(blocks: [Product], frame: Frame, width: Int) -> Bool {
+  inside = width - 2 * frame.padding
+  holds_words(blocks, :german, inside)
+    and holds_words(blocks, :french, inside)
+    and holds_words(blocks, :italian, inside)
+}
+
+// Whether the limit's height is enough for the tile, and is either the frame's alone, or just
+// enough for its language and for no earlier one.
+pub spec fn Tile.is_tallest(self, limit: TileLimit, width: Int) -> Bool {
+  @holds_all(width, limit.size) and match limit.cause {
+    :frame => limit.size == @frame.fixed_height
+    :text(named) =>
+      limit.size > @frame.fixed_height and @is_first_misfit(named, width, limit.size - 1)
+    :word(_, _) => false
+  }
+}
+
+// Whether the limit's width is enough for the tile, and is either the frame's alone, or just enough
+// for its language and for no earlier one. A block is named if a word of that language needs it.
+spec fn Tile.is_narrowest(self, limit: TileLimit, height: Int) -> Bool {
+  inside = limit.size - 1 - 2 * @frame.padding
+  @holds_all(limit.size, height) and match limit.cause {
+    :frame => limit.size == @frame.bare_width()
+    :text(named) => limit.size > @frame.bare_width()
+      and @is_first_misfit(named, limit.size - 1, height)
+      and holds_words(@blocks, named, inside)
+    :word(named, block) => limit.size > @frame.bare_width()
+      and @is_first_misfit(named, limit.size - 1, height)
+      and is_first_to_stick_out(@blocks, block, named, inside)
+  }
+}
+
+// Whether the limit's width is enough for the minimum and the words, and is either the frame's
+// alone, or just enough for a word of its language and for none of an earlier one.
+spec fn is_least_width(blocks: [Product], frame: Frame, limit: TileLimit) -> Bool {
+  inside = limit.size - 1 - 2 * frame.padding
+  holds_all_words(blocks, frame, limit.size) and match limit.cause {
+    :frame => limit.size == frame.bare_width()
+    :text(_) => false
+    :word(named, block) => limit.size > frame.bare_width()
+      and is_first_to_stick_out(blocks, block, named, inside)
+      and every language: Language {
+        Int(language) >= Int(named) or holds_words(blocks, language, inside)
+      }
+  }
+}
+
+spec fn Tile.is_first_misfit(self, named: Language, width: Int, height: Int) -> Bool {
+  not @holds(named, width, height) and every language: Language {
+    Int(language) >= Int(named) or @holds(language, width, height)
+  }
+}
+
+spec fn is_first_to_stick_out(blocks: [Product], at: Int, language: Language, width: Int) -> Bool {
+  0 <= at < blocks.size
+    and holds_words(blocks[..at], language, width)
+    and blocks[at].steps(language).lines_at(width) is none
+}
+
+// The tile's least width at this height, or `no_width()` if there's none up to its maximum.
+pub spec fn Tile.need(self, height: Int) -> Int {
+  max(
+    max(@frame.bare_width(), @need_in(:german, height)),
+    max(@need_in(:french, height), @need_in(:italian, height)),
+  )
+}
+
+// The same for one language, whatever the minimum is.
+pub spec fn Tile.need_in(self, language: Language, height: Int) -> Int {
+  inside = match language {
+    :german => @german.need(height)
+    :french => @french.need(height)
+    :italian => @italian.need(height)
+  }
+
+  need = inside + 2 * @frame.padding
+  if need <= @frame.widest() { need } else { no_width() }
+}
+
+// How much wider a box would have to be for one language, or the largest Int if no width up to the
+// maximum will do.
+pub spec fn Tile.lack(self, language: Language, width: Int, height: Int) -> Int {
+  need = @need_in(language, height)
+  if need == no_width() { Int.max_value() } else { need - width }
 }

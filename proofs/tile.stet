@@ -1,0 +1,36 @@
+part of tile
+
+// Up to the maximum, each language fits from its own least width on.
+pub proof fn holds_meets_need(tile: Tile, width: Int, height: Int) {
+  require width <= tile.frame.widest()
+  claim tile.holds(:german, width, height) == (tile.need_in(:german, height) <= width)
+  claim tile.holds(:french, width, height) == (tile.need_in(:french, height) <= width)
+  claim tile.holds(:italian, width, height) == (tile.need_in(:italian, height) <= width)
+
+  inside = width - 2 * tile.frame.padding
+  stack.need_range(tile.german, height)
+  stack.need_range(tile.french, height)
+  stack.need_range(tile.italian, height)
+  if inside >= 0 {
+    stack.height_meets_need(tile.german, inside, height)
+    stack.height_meets_need(tile.french, inside, height)
+    stack.height_meets_need(tile.italian, inside, height)
+  }
+}
+
+pub proof fn fits_from_need(tile: Tile, width: Int, height: Int) {
+  require width <= Int.max_value()
+  claim tile.holds_all(width, height) == (tile.need(height) <= width <= tile.frame.widest())
+
+  if width <= tile.frame.widest() { holds_meets_need(tile, width, height) }
+}
+
+pub proof fn fits_from_least_width(tile: Tile, width: Int) {
+  require width <= Int.max_value()
+  claim (width >= tile.frame.min_width and holds_all_words(tile.blocks, tile.frame, width))
+    == (width >= tile.least_width().size)
+
+  _ = words_width(tile.blocks, :german)
+  _ = words_width(tile.blocks, :french)
+  _ = words_width(tile.blocks, :italian)
+}
