@@ -185,3 +185,8 @@ pub proof fn higher_needs_less(stack: Stack, low: Int, high: Int) {
   require low <= high
   claim stack.need(high) <= stack.need(low)
 }
+
+pub proof fn text_height_is_positive(blocks: [Product], language: Language, width: Int) {
+  require 0 <= width <= Int.max_value()
+  claim text_height(blocks, language, width) >= 0
+}

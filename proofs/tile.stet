@@ -34,3 +34,27 @@ pub proof fn fits_from_least_width(tile: Tile, width: Int) {
   _ = words_width(tile.blocks, :french)
   _ = words_width(tile.blocks, :italian)
 }
+
+pub proof fn need_range(tile: Tile, height: Int) {
+  spec need = tile.need(height)
+  claim 0 <= need <= tile.frame.widest() or need == no_width()
+  claim if height < tile.frame.fixed_height { need == no_width() }
+
+  fits_from_need(tile, tile.frame.widest(), height)
+  prove text_height(tile.blocks, :german, tile.frame.widest() - 2 * tile.frame.padding) >= 0 by {
+    stack.text_height_is_positive(
+      tile.blocks,
+      :german,
+      tile.frame.widest() - 2 * tile.frame.padding,
+    )
+  }
+}
+
+pub proof fn higher_needs_less(tile: Tile, low: Int, high: Int) {
+  require low <= high
+  claim tile.need(high) <= tile.need(low)
+
+  stack.higher_needs_less(tile.german, low, high)
+  stack.higher_needs_less(tile.french, low, high)
+  stack.higher_needs_less(tile.italian, low, high)
+}

@@ -1,0 +1,102 @@
+part of tile_row
+
+// A tile that has no maximum can fill any row by itself.
+proof fn widths_are_positive(tiles: [Tile]) {
+  claim 0 <= least_widths(tiles) <= greatest_widths(tiles)
+  claim greatest_widths(tiles) >= Int.max_value()
+    or every each in tiles { each.frame.max_width is not none }
+}
+
+// A row needs at least what its first tiles do.
+proof fn part_needs_less(tiles: [Tile], count: Int, height: Int) {
+  require 0 <= count <= tiles.size
+  claim 0 <= row_need(tiles[..count], height) <= row_need(tiles, height)
+
+  prove every each in tiles { each.need(height) >= 0 }
+}
+
+pub proof fn one_needs_less(tiles: [Tile], i: Int, height: Int) {
+  require 0 <= i < tiles.size
+  claim tiles[i].need(height) <= row_need(tiles, height)
+
+  part_needs_less(tiles, i + 1, height)
+  part_needs_less(tiles, i, height)
+}
+
+proof fn parts_are_within_sum(widths: [Int]) {
+  require every width in widths { width >= 0 }
+  claim every count in 0..=widths.size { 0 <= widths[..count].sum() <= widths.sum() } by {
+    prove widths[count..].sum() >= 0
+  }
+}
+
+proof fn each_has_room(tiles: [Tile], height: Int) {
+  require row_need(tiles, height) <= Int.max_value()
+  claim every i in 0..tiles.size {
+    tiles[i].least_width().size <= tiles[i].need(height) <= tiles[i].frame.widest()
+  } by {
+    one_needs_less(tiles, i, height)
+    tile.need_range(tiles[i], height)
+    fits_from_need(tiles[i], tiles[i].need(height), height)
+    tile.fits_from_least_width(tiles[i], tiles[i].need(height))
+  }
+}
+
+// No row fits a negative height, and it needs only its least widths where each tile fits at its
+// own.
+proof fn ends_of_search(tiles: [Tile], highest: Int) {
+  require tiles.size > 0
+  require every each in tiles { each.holds_all(each.least_width().size, highest) }
+  claim row_need(tiles, -1) >= no_width()
+  claim 0 <= row_need(tiles, highest) <= least_widths(tiles)
+
+  one_needs_less(tiles, 0, -1)
+  tile.need_range(tiles[0], -1)
+  part_needs_less(tiles, 0, highest)
+  prove every each in tiles { each.need(highest) <= each.least_width().size } by {
+    fits_from_need(each, each.least_width().size, highest)
+  }
+}
+
+// Boxes that hold their tiles are together at least as wide as the row's need.
+pub proof fn boxes_cover_need(tiles: [Tile], widths: [Int], height: Int) {
+  require widths.size == tiles.size
+  require every width in widths { width <= Int.max_value() }
+  require every i in 0..tiles.size { tiles[i].holds_all(widths[i], height) }
+  decreases tiles.size
+  claim row_need(tiles, height) <= widths.sum() <= greatest_widths(tiles)
+  claim least_widths(tiles) <= widths.sum()
+
+  if tiles.size > 0 {
+    fits_from_need(tiles[0], widths[0], height)
+    tile.fits_from_least_width(tiles[0], widths[0])
+    boxes_cover_need(tiles[1..], widths[1..], height)
+  }
+}
+
+// In a row that can't be lower, some text lacks width for that. So the one that lacks most does.
+proof fn most_lacking_is_tallest(
+  tiles: [Tile],
+  shares: [TileShare],
+  height: Int,
+  at: Int,
+  named: Language,
+) {
+  require are_within(tiles, shares, height), lacks_most(tiles, shares, height - 1, at, named)
+  require shares.sum(share => share.width) < row_need(tiles, height - 1)
+  claim shares[at].tallest.size == height
+  claim not tiles[at].holds(named, shares[at].width, height - 1)
+
+  if tiles[at].holds(named, shares[at].width, height - 1) {
+    tile.holds_meets_need(tiles[at], shares[at].width, height - 1)
+    prove tiles[at].lack(named, shares[at].width, height - 1) <= 0
+    prove every i in 0..tiles.size { tiles[i].holds_all(shares[i].width, height - 1) } by {
+      prove tiles[i].lack(:german, shares[i].width, height - 1) <= 0
+      prove tiles[i].lack(:french, shares[i].width, height - 1) <= 0
+      prove tiles[i].lack(:italian, shares[i].width, height - 1) <= 0
+      tile.holds_meets_need(tiles[i], shares[i].width, height - 1)
+    }
+
+    boxes_cover_need(tiles, shares.map(share => share.width), height - 1)
+  }
+}
