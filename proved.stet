@@ -5,8 +5,12 @@ import ./height
 import ./packed
 import ./product { Language, LineHeight, Product, holds_meets_need, need_range }
 import ./proofs/harm
+import ./proofs/bare
 import ./row { Split }
+import ./stack
 import ./steps { Steps }
+import ./tile { Tile }
+import ./tile_row { TileSplit }
 import ./words { Word, max_words }
 
 // A text takes at most this many lines in exactly the boxes that are as wide as `narrowest_for`
@@ -116,6 +120,75 @@ pub proof fn box_fits_as_filled(
       and max(max(de, fr), it) * line_height <= box_height)
 }
 
+// A box fits a tile exactly when it's from its narrowest box for that height up to its maximum.
+pub proof fn narrowest_tile_is_exact(any_tile: Tile, width: Int, box_height: Int) {
+  claim (any_tile.fit(width, box_height) is :fits(_))
+    == (any_tile.narrowest_box(box_height) returns box
+      and box.size <= width
+      and any_tile.frame.allows(width))
+
+  tile.fits_from_need(any_tile, width, box_height)
+}
+
+// Whatever boxes hold the tiles and fill a row with its gutters, the best split isn't refused and
+// is no higher.
+pub proof fn no_tile_split_is_lower(
+  tiles: [Tile],
+  width: Int,
+  gutter: u32,
+  boxes: [Int],
+  row_height: Int,
+) {
+  require tiles.size > 0, boxes.size == tiles.size, boxes.sum() + gutter * (tiles.size - 1) == width
+  require every i in 0..tiles.size { tiles[i].fit(boxes[i], row_height) is :fits(_) }
+  claim TileSplit.best(tiles, width, gutter) returns best and best.height <= row_height
+
+  tile_row.boxes_cover_need(tiles, boxes, row_height)
+  if TileSplit.best(tiles, width, gutter) returns best and best.height > row_height {
+    tile_row.higher_row_needs_less(tiles, row_height, best.height - 1)
+  }
+}
+
+// A product can always be made a tile, with nothing in its frame, and then fits the same boxes.
+pub proof fn bare_tile_is_its_product(product: Product, width: Int, box_height: Int) {
+  claim Tile.new([product]) returns made
+    and bare.is_bare(made, product)
+    and (made.fit(width, box_height) is :fits(_)) == (product.fit(width, box_height) is :fits(_))
+
+  bare.never_overflows(product)
+  if Tile.new([product]) returns made { bare.same_fit(made, product, width, box_height) }
+}
+
+// With no gutter, a row of such tiles gets the same widths and heights as its products.
+pub proof fn bare_tiles_split_as_products(tiles: [Tile], products: [Product], width: Int) {
+  require bare.are_bare(tiles, products)
+  claim (TileSplit.best(tiles, width) fails _) == (Split.best(products, width) fails _)
+  claim if TileSplit.best(tiles, width) returns split and Split.best(products, width) returns same {
+    split.height == same.height and every i in 0..tiles.size {
+      split.shares[i].width == same.shares[i].width
+        and split.shares[i].tallest.size == same.shares[i].tallest.size
+    }
+  }
+
+  bare.same_refusal(tiles, products, width)
+  if TileSplit.best(tiles, width) returns split and Split.best(products, width) returns same {
+    bare.same_height(tiles, products, width, split.height, same.height)
+    bare.same_widths(tiles, products, split.shares, width, split.height)
+    prove every i in 0..tiles.size {
+      split.shares[i].tallest.size == same.shares[i].tallest.size
+    } by {
+      prove split.shares[i].width == same.shares[i].width
+      bare.same_tallest(
+        tiles[i],
+        products[i],
+        same.shares[i].width,
+        split.shares[i].tallest,
+        same.shares[i].tallest,
+      )
+    }
+  }
+}
+
 // The rest are about what would spoil a leaflet, however its lines are filled.
 
 // If a text has a count, no word sticks out, the lines have room for all the words, and each
@@ -172,4 +245,51 @@ pub proof fn no_text_is_wrongly_blamed(
     holds_meets_need(other, language, other.need(best.height) + spare, best.height - 1)
     holds_meets_need(named, best.language, named.need(best.height) + spare, best.height - 1)
   }
+}
+
+// In a box that's said to fit, no block runs into the padding, or into the picture and the price.
+pub proof fn no_block_is_cut_off(any_tile: Tile, width: Int, box_height: Int, i: Int) {
+  require 0 <= i < any_tile.blocks.size
+  claim if any_tile.fit(width, box_height) is :fits(_) {
+    frame = any_tile.frame
+    any_tile.blocks[i].fit(width - 2 * frame.padding, box_height - frame.fixed_height) is :fits(_)
+  }
+
+  inside = width - 2 * any_tile.frame.padding
+  if inside >= 0 {
+    stack.one_block_is_lower(any_tile.blocks, i, :german, inside)
+    stack.one_block_is_lower(any_tile.blocks, i, :french, inside)
+    stack.one_block_is_lower(any_tile.blocks, i, :italian, inside)
+  }
+}
+
+// Nor is a designer sent to the wrong text of a tile. If any text would stay as high as the row
+// with all of the spare width that its tile can take, the named one would too.
+pub proof fn no_tile_is_wrongly_blamed(
+  tiles: [Tile],
+  width: Int,
+  gutter: u32,
+  i: Int,
+  language: Language,
+) {
+  require 0 <= i < tiles.size
+  claim if TileSplit.best(tiles, width, gutter) returns best and best.cause is :text(blamed) {
+    spare = width - gutter * (tiles.size - 1) - tile_row.row_need(tiles, best.height)
+    can_be_lower(tiles[i], language, best.height, spare)
+      or not can_be_lower(tiles[best.limiting], blamed, best.height, spare)
+  }
+
+  if TileSplit.best(tiles, width, gutter) returns best and best.cause is :text(blamed) {
+    spare = width - gutter * (tiles.size - 1) - tile_row.row_need(tiles, best.height)
+    tile_row.most_lacking_is_furthest(
+      tiles, best.shares, best.height, best.limiting, blamed, i, language,
+    )
+    tile.lower_from_need(tiles[i], language, best.height, spare)
+    tile.lower_from_need(tiles[best.limiting], blamed, best.height, spare)
+  }
+}
+
+spec fn can_be_lower(any_tile: Tile, language: Language, row_height: Int, spare: Int) -> Bool {
+  widest = min(any_tile.need(row_height) + spare, any_tile.frame.widest())
+  any_tile.holds(language, widest, row_height - 1)
 }

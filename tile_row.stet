@@ -173,12 +173,12 @@ pub spec fn least_widths(tiles: [Tile]) -> Int { tiles.sum(tile => tile.least_wi
 pub spec fn greatest_widths(tiles: [Tile]) -> Int { tiles.sum(tile => tile.frame.widest()) }
 
 // Whether the tiles fit at this height, and not at a lower one.
-spec fn is_lowest(tiles: [Tile], room: Int, height: Int) -> Bool {
+pub spec fn is_lowest(tiles: [Tile], room: Int, height: Int) -> Bool {
   height >= 0 and row_need(tiles, height) <= room < row_need(tiles, height - 1)
 }
 
 // Whether each tile fits its share, which says how high it is there.
-spec fn are_within(tiles: [Tile], shares: [TileShare], height: Int) -> Bool {
+pub spec fn are_within(tiles: [Tile], shares: [TileShare], height: Int) -> Bool {
   shares.size == tiles.size and every i in 0..tiles.size {
     tiles[i].holds_all(shares[i].width, height)
       and tiles[i].is_tallest(shares[i].tallest, shares[i].width)
@@ -188,7 +188,7 @@ spec fn are_within(tiles: [Tile], shares: [TileShare], height: Int) -> Bool {
 
 // Whether each tile has its narrowest box, and none that's below its maximum was passed over for
 // spare width: only tiles before it have more of that, and only by one.
-spec fn has_even_shares(tiles: [Tile], shares: [TileShare], height: Int) -> Bool {
+pub spec fn has_even_shares(tiles: [Tile], shares: [TileShare], height: Int) -> Bool {
   shares.size == tiles.size and every i in 0..tiles.size {
     extra = shares[i].width - tiles[i].need(height)
     extra >= 0 and every j in 0..tiles.size {

@@ -190,3 +190,12 @@ pub proof fn text_height_is_positive(blocks: [Product], language: Language, widt
   require 0 <= width <= Int.max_value()
   claim text_height(blocks, language, width) >= 0
 }
+
+pub proof fn one_block_is_lower(blocks: [Product], i: Int, language: Language, width: Int) {
+  require 0 <= i < blocks.size, 0 <= width <= Int.max_value()
+  claim (blocks[i].steps(language).lines_at(width) else 0) * blocks[i].line_height
+    <= text_height(blocks, language, width)
+
+  text_height_is_positive(blocks[..i], language, width)
+  text_height_is_positive(blocks[i + 1..], language, width)
+}

@@ -58,3 +58,32 @@ pub proof fn higher_needs_less(tile: Tile, low: Int, high: Int) {
   stack.higher_needs_less(tile.french, low, high)
   stack.higher_needs_less(tile.italian, low, high)
 }
+
+pub proof fn language_need_range(tile: Tile, language: Language, height: Int) {
+  spec need = tile.need_in(language, height)
+  claim 0 <= need < Int.max_value() or need == no_width()
+
+  stack.need_range(tile.german, height)
+  stack.need_range(tile.french, height)
+  stack.need_range(tile.italian, height)
+}
+
+pub proof fn need_at_any_height(tile: Tile) {
+  spec least = tile.least_width().size
+  claim tile.need(Int.max_value()) == least
+
+  _ = tile.tallest_at(least)
+  fits_from_need(tile, least, Int.max_value())
+  need_range(tile, Int.max_value())
+  fits_from_need(tile, least - 1, Int.max_value())
+  fits_from_least_width(tile, least - 1)
+}
+
+// With more width than its narrowest box, a text can be lower if that's as much as it needs.
+pub proof fn lower_from_need(tile: Tile, language: Language, height: Int, more: Int) {
+  spec width = tile.need(height) + more
+  claim tile.holds(language, min(width, tile.frame.widest()), height - 1)
+    == (tile.need_in(language, height - 1) <= min(width, Int.max_value()))
+
+  holds_meets_need(tile, min(width, tile.frame.widest()), height - 1)
+}

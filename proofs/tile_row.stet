@@ -7,6 +7,15 @@ proof fn widths_are_positive(tiles: [Tile]) {
     or every each in tiles { each.frame.max_width is not none }
 }
 
+pub proof fn higher_row_needs_less(tiles: [Tile], low: Int, high: Int) {
+  require low <= high
+  claim row_need(tiles, high) <= row_need(tiles, low)
+
+  prove every each in tiles { each.need(high) <= each.need(low) } by {
+    tile.higher_needs_less(each, low, high)
+  }
+}
+
 // A row needs at least what its first tiles do.
 proof fn part_needs_less(tiles: [Tile], count: Int, height: Int) {
   require 0 <= count <= tiles.size
@@ -99,4 +108,32 @@ proof fn most_lacking_is_tallest(
 
     boxes_cover_need(tiles, shares.map(share => share.width), height - 1)
   }
+}
+
+// Spare width is dealt so evenly that the text that lacks the most also needs the most of it.
+pub proof fn most_lacking_is_furthest(
+  tiles: [Tile],
+  shares: [TileShare],
+  height: Int,
+  at: Int,
+  named: Language,
+  i: Int,
+  language: Language,
+) {
+  require 0 <= i < tiles.size,
+    are_within(tiles, shares, height),
+    has_even_shares(tiles, shares, height)
+  require is_limit(tiles, shares, height, at, :text(named))
+
+  spec most = tiles[at].need_in(named, height - 1)
+  spec other = tiles[i].need_in(language, height - 1)
+  claim most == no_width()
+    or (other < no_width() and other - tiles[i].need(height) <= most - tiles[at].need(height))
+
+  tile.language_need_range(tiles[at], named, height - 1)
+  tile.language_need_range(tiles[i], language, height - 1)
+  tile.holds_meets_need(tiles[at], shares[at].width, height - 1)
+  prove tiles[i].lack(language, shares[i].width, height - 1) + Int(i < at)
+    <= tiles[at].lack(named, shares[at].width, height - 1)
+  prove most == no_width() or shares[at].width < most <= tiles[at].frame.widest()
 }
