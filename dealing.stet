@@ -1,7 +1,5 @@
 // Shares out a row's spare width, where some tiles have room for only so much of it.
 
-part proofs/dealing
-
 // Returns what each gets if `spare` is dealt a unit at a time, first to last and round again,
 // passing over those that have no more room.
 pub fn deal(spare: Int, rooms: [Int]) -> List<Int> {
@@ -11,7 +9,6 @@ pub fn deal(spare: Int, rooms: [Int]) -> List<Int> {
   claim result.sum() == spare and is_dealt(result, rooms)
 
   rounds = spare.partition_point(done => dealt_in(done + 1, rooms) <= spare)
-  proof last_round(spare, rooms, rounds)
 
   // What's left isn't enough for another whole round.
   var left = spare - Int(dealt_in(rounds, rooms)), parts = List<Int>()
@@ -22,8 +19,6 @@ pub fn deal(spare: Int, rooms: [Int]) -> List<Int> {
     invariant every k in 0..i {
       parts[k] == min(rooms[k], rounds + 1) or (parts[k] == rounds < rooms[k] and left == 0)
     }
-
-    invariant is_dealt(parts, rooms[..i])
 
     odd_unit = Int(left > 0 and room > rounds)
     left -= odd_unit
@@ -40,9 +35,11 @@ inline fn dealt_in(rounds: Int, rooms: [Int]) -> i128 {
   rooms.sum(room => i128(min(room, rounds)))
 }
 
+spec fn taken(rooms: [Int], rounds: Int) -> Int { rooms.sum(room => min(room, rounds)) }
+
 // Whether nobody has more than its room, and nobody that has room left was passed over: only those
 // before it have more than it has, and only by one.
-pub spec fn is_dealt(parts: [Int], rooms: [Int]) -> Bool {
+spec fn is_dealt(parts: [Int], rooms: [Int]) -> Bool {
   parts.size == rooms.size
     and (every i in 0..parts.size { 0 <= parts[i] <= rooms[i] })
     and every i in 0..parts.size {

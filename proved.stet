@@ -126,8 +126,6 @@ pub proof fn narrowest_tile_is_exact(any_tile: Tile, width: Int, box_height: Int
     == (any_tile.narrowest_box(box_height) returns box
       and box.size <= width
       and any_tile.frame.allows(width))
-
-  tile.fits_from_need(any_tile, width, box_height)
 }
 
 // Whatever boxes hold the tiles and fill a row with its gutters, the best split isn't refused and

@@ -79,16 +79,11 @@ fn stack_of(wraps: [Wrap], lowest: Int, narrowest: Int) -> Stack? {
   }
 
   count = wraps.partition_point(wrap => wrap.width > narrowest)
-  proof rise_of_first(wraps, count, narrowest)
   var levels = List<Level>(), height = lowest
   levels.reserve_exact(count + 1)
   for i in 0..count {
     invariant levels.size == i and height == lowest + total_rise(wraps[..i])
-    invariant every k in 0..i {
-      levels[k].width == wraps[k].width and levels[k].height == lowest + total_rise(wraps[..k])
-    }
 
-    proof more_rise_more(wraps, i + 1, count)
     levels.push(Level { width: wraps[i].width, height })
     height = try height.checked_add(wraps[i].rise)
   }
@@ -108,10 +103,7 @@ pub fn words_width(blocks: [Product], language: Language) -> Int {
   claim every width: Int { holds_words(blocks, language, width) == (width >= result) }
 
   var widest = 0
-  for i, block in blocks {
-    invariant 0 <= widest <= max_width
-    invariant every box: Int { holds_words(blocks[..i], language, box) == (box >= widest) }
-
+  for block in blocks {
     proof words_fit_from_need(block.steps(language))
     width = block.steps(language).narrowest_for(Int.max_value())
       else panic("every text fits some box that's high enough")

@@ -183,11 +183,7 @@ pub fn Tile.narrowest_box(self, height: Int) -> TileLimit fails TileTooLow {
   }
 
   box = width_limit(@blocks, @frame, text)
-  proof {
-    fits_from_need(self, box.size, height)
-    holds_meets_need(self, box.size - 1, height)
-  }
-
+  proof holds_meets_need(self, box.size - 1, height)
   box
 }
 

@@ -117,7 +117,6 @@ inline fn has_room(tiles: [Tile], room: Int, height: Int) -> Bool {
   for i, tile in tiles {
     invariant 0 <= left <= room and left == room - row_need(tiles[..i], height)
 
-    proof part_needs_less(tiles, i + 1, height)
     left -= tile.width_for(height) else return false
     if left < 0 { return false }
   }
@@ -154,6 +153,7 @@ fn limit_of(tiles: [Tile], shares: [TileShare], height: Int) -> (Int, Cause) {
 
   var limiting = 0, most = tiles[0].shortfall(shares[0].width, height - 1)
   for i in 1..tiles.size {
+    // Of the tiles so far, this text lacks the most.
     invariant lacks_most(tiles[..i], shares[..i], height - 1, limiting, most.language)
     invariant most.size == tiles[limiting].lack(most.language, shares[limiting].width, height - 1)
 

@@ -37,9 +37,12 @@ pub proof fn same_fit(made: Tile, block: Product, width: Int, box_height: Int) {
   require is_bare(made, block), Int.min_value() <= width <= Int.max_value()
   claim made.holds_all(width, box_height) == block.holds_all(width, box_height)
 
-  one_block(made.blocks, :german, width)
-  one_block(made.blocks, :french, width)
-  one_block(made.blocks, :italian, width)
+  // In each language, the tile's height is its one block's.
+  prove every language: Language {
+    made.holds(language, width, box_height) == block.holds(language, width, box_height)
+  } by {
+    one_block(made.blocks, language, width)
+  }
 }
 
 pub proof fn same_tallest(made: Tile, block: Product, width: Int, ours: TileLimit, theirs: Limit) {
@@ -48,7 +51,6 @@ pub proof fn same_tallest(made: Tile, block: Product, width: Int, ours: TileLimi
   claim ours.size == theirs.size
 
   same_fit(made, block, width, ours.size)
-  same_fit(made, block, width, theirs.size)
 }
 
 proof fn same_need(made: Tile, block: Product, box_height: Int) {
@@ -59,7 +61,6 @@ proof fn same_need(made: Tile, block: Product, box_height: Int) {
   product.need_range(block, box_height)
   width = min(min(made.need(box_height), block.need(box_height)), Int.max_value())
   same_fit(made, block, width, box_height)
-  tile.fits_from_need(made, width, box_height)
   product.fits_from_need(block, width, box_height)
 }
 
@@ -155,9 +156,6 @@ pub proof fn same_widths(
 proof fn two_are_within_sum(widths: [Int], i: Int, j: Int) {
   require 0 <= i < widths.size, 0 <= j < widths.size, every width in widths { width >= 0 }
   claim i == j or widths[i] + widths[j] <= widths.sum()
-
-  prove widths.without(i).sum() == widths.sum() - widths[i]
-  prove i == j or widths.without(i)[j - Int(i < j)] == widths[j]
 }
 
 proof fn even_parts(parts: [Int]) {
@@ -174,6 +172,4 @@ proof fn even_parts(parts: [Int]) {
   prove every i in 0..parts.size { parts[i] == last + Int(i < odd) }
   prove parts[..odd].sum() == odd * (last + 1)
   prove parts[odd..].sum() == (parts.size - odd) * last
-  prove total == parts.size * last + odd
-  prove total / parts.size == last and total % parts.size == odd
 }

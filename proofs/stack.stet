@@ -59,16 +59,9 @@ spec fn are_levels_of(levels: [Level], wraps: [Wrap], lowest: Int, narrowest: In
 
 proof fn rise_is_positive(wraps: [Wrap], width: Int) { claim rise_at(wraps, width) >= 0 }
 
-proof fn more_rise_more(wraps: [Wrap], fewer: Int, more: Int) {
-  require 0 <= fewer <= more <= wraps.size
-  claim 0 <= total_rise(wraps[..fewer]) <= total_rise(wraps[..more])
-}
-
 proof fn order_is_ignored(a: [Wrap], b: [Wrap]) {
   require is_permutation(a, b)
-  claim every width: Int { rise_at(a, width) == rise_at(b, width) } by {
-    permutation_sum(a, b, wrap => if wrap.width > width { wrap.rise } else { 0 })
-  }
+  claim every width: Int { rise_at(a, width) == rise_at(b, width) }
 }
 
 // The wraps that count at a width are the first ones.
@@ -77,9 +70,6 @@ proof fn rise_of_first(wraps: [Wrap], count: Int, width: Int) {
   require count == 0 or wraps[count - 1].width > width
   require count == wraps.size or wraps[count].width <= width
   claim rise_at(wraps, width) == total_rise(wraps[..count])
-
-  prove rise_at(wraps[..count], width) == total_rise(wraps[..count])
-  prove rise_at(wraps[count..], width) == 0
 }
 
 proof fn rises_add_up(wraps: [Wrap], steps: [Step], line_height: Int, count: Int) {
@@ -123,28 +113,12 @@ proof fn one_more_block(
 
   spec added = blocks[i].steps(language).fewest_lines() * blocks[i].line_height
   claim adds_up(blocks[..i + 1], language, lowest + added, wraps + more)
-
-  prove every width: Int {
-    if holds_words(blocks[..i + 1], language, width) {
-      text_height(blocks[..i + 1], language, width) == lowest + added + rise_at(wraps + more, width)
-    }
-  } by {
-    prove holds_words(blocks[..i], language, width)
-    prove blocks[i].steps(language).lines_at(width) is not none
-    prove rise_at(wraps + more, width) == rise_at(wraps, width) + rise_at(more, width)
-  }
 }
 
 proof fn levels_are_in_order(levels: [Level], wraps: [Wrap], lowest: Int, narrowest: Int) {
   require are_levels_of(levels, wraps, lowest, narrowest), is_widest_first(wraps)
   require lowest >= 0, 0 <= narrowest <= max_width
   claim are_in_order(levels)
-
-  prove every j in 0..levels.size {
-    every i in 0..=j { 0 <= levels[i].height <= levels[j].height }
-  } by {
-    more_rise_more(wraps, i, j)
-  }
 }
 
 proof fn levels_give_heights(stack: Stack, wraps: [Wrap], lowest: Int, narrowest: Int) {
@@ -177,15 +151,6 @@ pub proof fn height_meets_need(stack: Stack, width: Int, height: Int) {
     == (stack.need(height) <= width)
 }
 
-pub proof fn need_range(stack: Stack, height: Int) {
-  claim 0 <= stack.need(height) <= max_width or stack.need(height) == no_width()
-}
-
-pub proof fn higher_needs_less(stack: Stack, low: Int, high: Int) {
-  require low <= high
-  claim stack.need(high) <= stack.need(low)
-}
-
 pub proof fn text_height_is_positive(blocks: [Product], language: Language, width: Int) {
   require 0 <= width <= Int.max_value()
   claim text_height(blocks, language, width) >= 0
@@ -196,6 +161,5 @@ pub proof fn one_block_is_lower(blocks: [Product], i: Int, language: Language, w
   claim (blocks[i].steps(language).lines_at(width) else 0) * blocks[i].line_height
     <= text_height(blocks, language, width)
 
-  text_height_is_positive(blocks[..i], language, width)
   text_height_is_positive(blocks[i + 1..], language, width)
 }

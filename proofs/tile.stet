@@ -8,9 +8,6 @@ pub proof fn holds_meets_need(tile: Tile, width: Int, height: Int) {
   claim tile.holds(:italian, width, height) == (tile.need_in(:italian, height) <= width)
 
   inside = width - 2 * tile.frame.padding
-  stack.need_range(tile.german, height)
-  stack.need_range(tile.french, height)
-  stack.need_range(tile.italian, height)
   if inside >= 0 {
     stack.height_meets_need(tile.german, inside, height)
     stack.height_meets_need(tile.french, inside, height)
@@ -40,7 +37,6 @@ pub proof fn need_range(tile: Tile, height: Int) {
   claim 0 <= need <= tile.frame.widest() or need == no_width()
   claim if height < tile.frame.fixed_height { need == no_width() }
 
-  fits_from_need(tile, tile.frame.widest(), height)
   prove text_height(tile.blocks, :german, tile.frame.widest() - 2 * tile.frame.padding) >= 0 by {
     stack.text_height_is_positive(
       tile.blocks,
@@ -50,33 +46,11 @@ pub proof fn need_range(tile: Tile, height: Int) {
   }
 }
 
-pub proof fn higher_needs_less(tile: Tile, low: Int, high: Int) {
-  require low <= high
-  claim tile.need(high) <= tile.need(low)
-
-  stack.higher_needs_less(tile.german, low, high)
-  stack.higher_needs_less(tile.french, low, high)
-  stack.higher_needs_less(tile.italian, low, high)
-}
-
-pub proof fn language_need_range(tile: Tile, language: Language, height: Int) {
-  spec need = tile.need_in(language, height)
-  claim 0 <= need < Int.max_value() or need == no_width()
-
-  stack.need_range(tile.german, height)
-  stack.need_range(tile.french, height)
-  stack.need_range(tile.italian, height)
-}
-
 pub proof fn need_at_any_height(tile: Tile) {
   spec least = tile.least_width().size
   claim tile.need(Int.max_value()) == least
 
   _ = tile.tallest_at(least)
-  fits_from_need(tile, least, Int.max_value())
-  need_range(tile, Int.max_value())
-  fits_from_need(tile, least - 1, Int.max_value())
-  fits_from_least_width(tile, least - 1)
 }
 
 // With more width than its narrowest box, a text can be lower if that's as much as it needs.

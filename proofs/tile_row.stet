@@ -11,32 +11,17 @@ pub proof fn higher_row_needs_less(tiles: [Tile], low: Int, high: Int) {
   require low <= high
   claim row_need(tiles, high) <= row_need(tiles, low)
 
-  prove every each in tiles { each.need(high) <= each.need(low) } by {
-    tile.higher_needs_less(each, low, high)
-  }
-}
-
-// A row needs at least what its first tiles do.
-proof fn part_needs_less(tiles: [Tile], count: Int, height: Int) {
-  require 0 <= count <= tiles.size
-  claim 0 <= row_need(tiles[..count], height) <= row_need(tiles, height)
-
-  prove every each in tiles { each.need(height) >= 0 }
+  prove every each in tiles { each.need(high) <= each.need(low) }
 }
 
 pub proof fn one_needs_less(tiles: [Tile], i: Int, height: Int) {
   require 0 <= i < tiles.size
   claim tiles[i].need(height) <= row_need(tiles, height)
-
-  part_needs_less(tiles, i + 1, height)
-  part_needs_less(tiles, i, height)
 }
 
 proof fn parts_are_within_sum(widths: [Int]) {
   require every width in widths { width >= 0 }
-  claim every count in 0..=widths.size { 0 <= widths[..count].sum() <= widths.sum() } by {
-    prove widths[count..].sum() >= 0
-  }
+  claim every count in 0..=widths.size { 0 <= widths[..count].sum() <= widths.sum() }
 }
 
 proof fn each_has_room(tiles: [Tile], height: Int) {
@@ -45,9 +30,6 @@ proof fn each_has_room(tiles: [Tile], height: Int) {
     tiles[i].least_width().size <= tiles[i].need(height) <= tiles[i].frame.widest()
   } by {
     one_needs_less(tiles, i, height)
-    tile.need_range(tiles[i], height)
-    fits_from_need(tiles[i], tiles[i].need(height), height)
-    tile.fits_from_least_width(tiles[i], tiles[i].need(height))
   }
 }
 
@@ -59,12 +41,7 @@ proof fn ends_of_search(tiles: [Tile], highest: Int) {
   claim row_need(tiles, -1) >= no_width()
   claim 0 <= row_need(tiles, highest) <= least_widths(tiles)
 
-  one_needs_less(tiles, 0, -1)
-  tile.need_range(tiles[0], -1)
-  part_needs_less(tiles, 0, highest)
-  prove every each in tiles { each.need(highest) <= each.least_width().size } by {
-    fits_from_need(each, each.least_width().size, highest)
-  }
+  prove every each in tiles { each.need(highest) <= each.least_width().size }
 }
 
 // Boxes that hold their tiles are together at least as wide as the row's need.
@@ -97,7 +74,6 @@ proof fn most_lacking_is_tallest(
   claim not tiles[at].holds(named, shares[at].width, height - 1)
 
   if tiles[at].holds(named, shares[at].width, height - 1) {
-    tile.holds_meets_need(tiles[at], shares[at].width, height - 1)
     prove tiles[at].lack(named, shares[at].width, height - 1) <= 0
     prove every i in 0..tiles.size { tiles[i].holds_all(shares[i].width, height - 1) } by {
       prove tiles[i].lack(:german, shares[i].width, height - 1) <= 0
@@ -130,10 +106,7 @@ pub proof fn most_lacking_is_furthest(
   claim most == no_width()
     or (other < no_width() and other - tiles[i].need(height) <= most - tiles[at].need(height))
 
-  tile.language_need_range(tiles[at], named, height - 1)
-  tile.language_need_range(tiles[i], language, height - 1)
   tile.holds_meets_need(tiles[at], shares[at].width, height - 1)
   prove tiles[i].lack(language, shares[i].width, height - 1) + Int(i < at)
     <= tiles[at].lack(named, shares[at].width, height - 1)
-  prove most == no_width() or shares[at].width < most <= tiles[at].frame.widest()
 }
