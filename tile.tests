@@ -87,6 +87,13 @@ test "the largest sizes overflow nothing, and a tile that could be higher is ref
   expect highest(extra_height: 1) fails :too_high
 }
 
+test "a tile may have any number of blocks" {
+  // Each of these wraps at a width of its own.
+  tile = Tile(List.filled_by(10_000, i => block(1, [], [], [10_000, u32(i)])))
+  expect tile.lowest_box(10_000) == limit(:text(:italian), 20_000)
+  expect tile.narrowest_box(15_000) == limit(:text(:italian), 15_002)
+}
+
 test "a refusal says what needs how much" {
   expect cheese(max_width: 69) fails e
     and "{e}" == "the French text of block 0 needs a width of 70, above the tile's maximum"
