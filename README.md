@@ -1,5 +1,5 @@
 # linesteps
-A Stet package that fits German, French and Italian into one leaflet layout without wrapping them again. Give it a text's word widths and permitted breaks, and it finds the few widths at which the text loses a line, and packs them into a byte or two each. From those it gives line counts, the narrowest box for a height and the best split of a row, fast enough to follow a divider as it's dragged.
+A Stet package that fits German, French and Italian into one leaflet layout without wrapping them again. Give it a text's word widths and permitted breaks, and it finds the few widths at which the text loses a line, and packs them into a byte or two each. From those it gives line counts, the narrowest box for a height and the best split of a row, fast enough to follow a divider as it's dragged. It does the same for whole tiles, which have several blocks of text, a picture and padding.
 
 Add it to your project with `stet add DIR leaflet/linesteps`, where DIR is this folder.
 
@@ -132,16 +132,29 @@ These are proved for every text, width and height, of the code that ships. Filli
 - A text takes at most so many lines in exactly the boxes that are as wide as `narrowest_for` says, or wider. A wider box never takes more lines, and `list` has exactly the widths at which the count changes.
 - If a text has a count, no word is wider than the box, the lines together have room for all the words, and each newline has a line. A box that's as wide as all the words and spaces is never refused.
 
-**Boxes**
+**A product's boxes**
 - A box is said to fit exactly when all three languages fit.
 - The narrowest box fits, and in a box that's one unit narrower the language that's named doesn't. The lowest box's height is enough for all three, and just enough for the one that's named. Each is refused exactly when no box will do.
 - A refusal, `least_width` and `least_height` name the language that needs the most, and the size that it needs. In a tie, the first language is named.
 
-**Rows**
+**Rows of products**
 - A split has a share for each product, the shares add up to the row's width, and each product fits its share.
 - No other split is lower, and a row that has products is refused only if no split fits.
 - Each product gets its narrowest box and an even part of what's left. Each share names its tallest language.
 - The text that's named for the row is as high as the row, and lacks the most width to fit a lower one. If any text would stay that high with all of the row's spare width, the named one would too.
+
+**Tiles**
+- A tile is said to fit exactly when its frame allows the width and, in every language, its blocks' lines and the fixed height fit together. No block then runs into the padding or the fixed height.
+- A box fits exactly when it's from the narrowest box for its height up to the maximum. The narrowest and the lowest box are refused exactly when no box will do, with the least height, the least width or the maximum.
+- Each limit is just enough. It names the frame exactly when the tile would need that size without any text, and otherwise the first language that needs it. Where a word of that language needs the width, it names the first block that has one.
+- Making a tile is refused if its least width is above its maximum, with that limit. Otherwise it's refused only if a language's height would overflow at the least width that its words allow.
+
+**Rows of tiles**
+- Shares and gutters add up to the row's width, each tile fits its share, and each share has its tile's height and what sets it.
+- No other split is lower, and a row that has tiles is refused only if no split fits. A refusal has each tile's least width, or the widest row that they can fill.
+- Each tile gets its narrowest box and some of what's left. If a tile is below its maximum, only those before it get more of that than it does, and only by one unit.
+- The first frame that's as high as the row is named. If there's none, the text that's named is as high as the row, and lacks the most width to fit a lower one. If any text would stay that high with all the spare width that its tile can take, the named one would too.
+- Any product can be made a tile with an empty frame, which fits the same boxes. With no gutter, a row of those gets the same widths and heights as its products.
 
 **Saved bytes**
 - Saved steps always load, and give the same answers. Bytes load exactly when they're in the format that packed.stet defines, so saved steps that are cut short or have more after them are refused.
@@ -154,4 +167,4 @@ These are only tested:
 - That the format is the same as in earlier versions, and that numbers are saved as short as they can be.
 - That loading takes memory only in proportion to the bytes.
 
-The tests also compare the package with a second plain version of filling lines (plain.tests), and with trying every split of small rows. Speed is neither proved nor tested, and is measured by the programs in bench/.
+The tests also compare the package with a second plain version of filling lines (plain.tests), and with trying every split of small rows. They compare tiles with a plain version too (sample_tiles.tests), and their shares with dealing a unit at a time. Speed is neither proved nor tested, and is measured by the programs in bench/.

@@ -189,6 +189,8 @@ pub fn Tile.narrowest_box(self, height: Int) -> TileLimit fails TileTooLow {
 
 // Returns the width below which no box holds the tile.
 pub fn Tile.least_width(self) -> TileLimit {
+  claim never panics
+  claim terminates
   claim is_least_width(@blocks, @frame, result) and @frame.allows(result.size)
 
   @narrowest
