@@ -9,6 +9,7 @@ proof fn table_falls(table: small.Table, steps: [Step]) {
 
 // A text takes at most this many lines in exactly the boxes that are as wide as it needs.
 pub proof fn count_meets_need(steps: Steps, width: Int, lines: Int) {
+  require Int.min_value() <= width <= Int.max_value()
   claim (steps.lines_at(width) is some(count) and count <= lines) == (steps.need(lines) <= width)
 
   all = steps_in(steps.bytes)
@@ -40,6 +41,8 @@ proof fn same_count(steps: Steps, found: CriticalWidths, words: [Word], width: I
 }
 
 pub proof fn count_is_first_that_fits(steps: Steps, width: Int) {
+  require Int.min_value() <= width <= Int.max_value()
+
   spec all = steps_in(steps.bytes)
   claim steps.lines_at(width) == all.first_where(step => step.width <= width)?.lines
 
