@@ -1,17 +1,19 @@
 # Notes
 
 ## Open questions about the spec
-There are none.
+**What should a divider do if its nearest grid line would spoil the row?** The grid's ticket moves each one there. That can leave a tile narrower than its words or its minimum, wider than its maximum, or so narrow that the row gets higher. Two Cheeses in a row of 214 need 103 each to be 74 high, and a step of 10 would leave the first with 102. Rule 5 forbids all of that, and the ticket doesn't lift it. So the rule wins: such a divider takes the line on its other side, or else stays off the grid (see "Grids" below). Would the owner rather have a higher row that's on the grid?
 
 ## Rules that must always hold
 1. A line count is what filling lines word by word gives at that width, at every integer width.
 2. A product's box is said to fit exactly when its German, French and Italian texts all fit.
 3. The language that's named is one that sets the limit. A split never names a text that the row has room to make lower, if there's another that it hasn't room for.
 4. The narrowest box for a height fits, and a box one unit narrower doesn't.
-5. A split's shares and any gutters add up to exactly the row's width, each product or tile fits its share, and no other split makes the row lower.
+5. A split's shares and any gutters add up to exactly the row's width, each product or tile fits its share, and no other split makes the row lower. That holds with a grid too.
 6. Saved steps give the same answers when they're loaded, and bytes that are cut short or malformed are refused without a crash.
 7. A tile is said to fit exactly when its frame allows the width and, in every language, all its blocks fit together with the frame.
-8. Tiles of one block, with nothing in their frames and no gutter, get the same widths and heights as their products.
+8. Tiles of one block, with nothing in their frames, no gutter and no grid, get the same widths and heights as their products.
+9. A grid step of 0 or 1 gives exactly the split that no grid does.
+10. A grid moves no divider by a whole step or more.
 
 ## Other rules
 - Where a word is wider than the box, there's no line count, and the box doesn't fit.
@@ -35,3 +37,9 @@ There are none.
 - A row has a gutter between neighbors, 0 unless it's given, and none at the ends. Each tile gets its narrowest box for the row's height. Spare width goes as if dealt a unit at a time, first tile to last and round again, passing over those at their maximum.
 - A split names the frame of the first tile whose fixed height alone is the row's height. If there's none, it names a tile and a language as a split of products does. One that would have to pass its maximum counts as one that no width makes lower.
 - A row is refused if it's empty; as too narrow, with each tile's least width and what sets it; or as too wide, with the widest row that its tiles and gutters can fill.
+
+### Grids
+- A row of tiles may have a grid step, which is a u32. Its lines are at the multiples of the step from the row's left edge. A step of 0, or none, means no grid.
+- A divider is at the left edge of the tile after it. The row is split or refused as without a grid, and then each divider moves to its nearest line, or to the left one if it's halfway. Gutters keep their width, and the row's ends stay.
+- If a tile then wouldn't fit its share at the row's height, the dividers choose from left to right. Each takes its nearest line, or else the line on its other side, or else stays: the first of those with which the later ones can still choose so that every tile fits. One that's on a line already stays there.
+- A share has its tile's height at its new width, and what sets that. The split names the same tile and cause as without a grid. If that's a text which is now lower than the row, it names the text that lacks the most width from its new share, with the same ties.
