@@ -31,6 +31,8 @@ pub fn photo() -> Tile {
   Tile([], Frame { fixed_height: 90, min_width: 50, max_width: 50 })
 }
 
+pub fn poster() -> Tile { Tile([], Frame { fixed_height: 90, min_width: 50 }) }
+
 pub fn limit(cause: Cause, size: Int) -> TileLimit { TileLimit { cause, size } }
 
 // The plain version wraps every block word by word, and finds a limit by trying each size in turn.

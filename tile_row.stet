@@ -5,6 +5,7 @@
 part proofs/tile_row
 
 import ./dealing { deal }
+import ./grid { Span, moves_to_grid }
 import ./least { no_width }
 import ./product { Language }
 import ./tile { Cause, Tile, TileLimit, fits_from_need }
@@ -14,7 +15,8 @@ pub data TileShare { width: Int, tallest: TileLimit }
 
 // There's a share for each tile, in order. The tile at `limiting` sets the row's height. The cause
 // is its frame if its fixed height alone is the row's height. Otherwise it's the text that, of all
-// the row's texts, lacks the most width to fit a lower row.
+// the row's texts, lacks the most width to fit a lower row. A grid changes that only if it makes
+// that text lower than the row.
 pub data TileSplit { height: Int, shares: List<TileShare>, limiting: Int, cause: Cause }
 
 pub type NoTileSplit =
@@ -39,7 +41,11 @@ NoTileSplit is Shown {
 
 // Returns the split that makes the row lowest. Each tile gets its narrowest box for that height,
 // and what's left is dealt out evenly, from the first tile on and up to each one's maximum.
-pub fn TileSplit.best(tiles: [Tile], width: Int, gutter: u32 = 0) -> TileSplit fails NoTileSplit {
+//
+// With a grid step, each divider then moves to its nearest line. If a tile wouldn't fit its share
+// at the row's height, a divider takes the line on its other side instead, or else stays.
+pub fn TileSplit.best(tiles: [Tile], width: Int, gutter: u32 = 0, grid_step: u32 = 0) -> TileSplit
+    fails NoTileSplit {
   spec between = gutter * (tiles.size - 1)
   spec inside = width - between
 
@@ -52,8 +58,8 @@ pub fn TileSplit.best(tiles: [Tile], width: Int, gutter: u32 = 0) -> TileSplit f
 
   // The row is as low as it can be, and its spare width is dealt out.
   claim if succeeds { is_lowest(tiles, inside, result.height) }
-  claim if succeeds { has_even_shares(tiles, result.shares, result.height) }
-  claim if succeeds {
+  claim if succeeds and grid_step <= 1 { has_even_shares(tiles, result.shares, result.height) }
+  claim if succeeds and grid_step <= 1 {
     is_limit(tiles, result.shares, result.height, result.limiting, result.cause)
   }
 
@@ -85,7 +91,45 @@ pub fn TileSplit.best(tiles: [Tile], width: Int, gutter: u32 = 0) -> TileSplit f
   height = lowest_height(tiles, room)
   shares = shares_at(tiles, room, height)
   (limiting, cause) = limit_of(tiles, shares, height)
-  TileSplit { height, shares, limiting, cause }
+  split = TileSplit { height, shares, limiting, cause }
+  if grid_step > 1 { on_grid(tiles, split, gutter, grid_step) } else { split }
+}
+
+// Moves the dividers of a split that has no grid. The row keeps its height.
+fn on_grid(tiles: [Tile], split: TileSplit, gutter: u32, step: u32) -> TileSplit {
+  moves = moves_to_grid(spans_of(tiles, split, gutter), step)
+  shares = List.filled_by(tiles.size, i => {
+    width = split.shares[i].width + (moves[i + 1] - moves[i])
+    TileShare { width, tallest: tiles[i].tallest_at(width) }
+  })
+
+  is_lower = split.cause is :text(language)
+    and tiles[split.limiting].height_in(language, shares[split.limiting].width) < split.height
+  (limiting, cause) = if is_lower {
+    limit_of(tiles, shares, split.height)
+  } else {
+    (split.limiting, split.cause)
+  }
+
+  TileSplit { height: split.height, shares, limiting, cause }
+}
+
+// A share may have any width from its tile's narrowest box for the row's height to its maximum.
+fn spans_of(tiles: [Tile], split: TileSplit, gutter: u32) -> List<Span> {
+  var spans = List<Span>(), filled = 0
+  spans.reserve_exact(tiles.size)
+  for i, share in split.shares {
+    need = tiles[i].width_for(split.height) else panic("each tile fits its share")
+    spans.push(Span {
+      left: filled + i * gutter,
+      can_lose: share.width - need,
+      can_gain: tiles[i].frame.widest() - share.width,
+    })
+
+    filled += share.width
+  }
+
+  spans
 }
 
 // A higher row never needs more width, and no row has to be higher than its tiles at their least

@@ -2,7 +2,7 @@ import random
 import ./plain
 import ./product { Language, Product }
 import ./row { Split }
-import ./sample_tiles { PlainTile, ample_width, cheese, limit, made_up_tile, milk, photo }
+import ./sample_tiles { PlainTile, ample_width, cheese, limit, made_up_tile, milk, photo, poster }
 import ./samples { made_up_text }
 import ./steps { Steps }
 import ./tile { Frame }
@@ -10,8 +10,8 @@ import ./tile { Frame }
 fn widths(split: TileSplit) -> List<Int> { split.shares.map(share => share.width) }
 
 // A split with a gutter of 8, as its widths, its height, and the tile and cause that set that.
-fn outline(tiles: [Tile], width: Int) -> (List<Int>, Int, Int, Cause) {
-  split = TileSplit.best(tiles, width, 8)
+fn outline(tiles: [Tile], width: Int, step: u32 = 0) -> (List<Int>, Int, Int, Cause) {
+  split = TileSplit.best(tiles, width, 8, step)
   (widths(split), split.height, split.limiting, split.cause)
 }
 
@@ -79,6 +79,73 @@ test "the widest and highest tiles overflow nothing" {
   expect TileSplit.best([widest, widest], Int.max_value(), (1 << 31) - 1).height == 1
   expect TileSplit.best([widest, widest], Int.max_value(), 1 << 31) fails :too_narrow(_)
   expect TileSplit.best(List.filled(each(3, 9), widest), Int.max_value()) fails :too_narrow(_)
+}
+
+// Each share's height and what sets it, with a gutter of 8.
+fn heights_of(tiles: [Tile], width: Int, step: u32) -> List<TileLimit> {
+  TileSplit.best(tiles, width, 8, step).shares.map(share => share.tallest)
+}
+
+test "a divider goes to the nearest grid line, and a step of 0 or 1 changes nothing" {
+  twins = [cheese(), cheese()]
+  expect TileSplit.best(twins, 230, 8, each(0, 1)) == TileSplit.best(twins, 230, 8)
+  expect outline(twins, 230) == ([111, 111], 74, 0, :text(:french))
+  expect outline(twins, 230, step: 10) == ([112, 110], 74, 0, :text(:french))
+  expect outline(twins, 230, step: 25) == ([117, 105], 74, 0, :text(:french))
+}
+
+test "a divider that's halfway goes left, and one that's on a line stays" {
+  expect outline([cheese(), cheese()], 242, step: 10).0 == [112, 122]
+  expect outline([cheese(), cheese()], 232, step: 10).0 == [112, 112]
+}
+
+test "a grid names the same text, even if another now lacks more" {
+  expect outline([cheese(), milk(), cheese()], 321, step: 25)
+    == ([117, 67, 121], 74, 2, :text(:french))
+}
+
+test "a share has its height at its new width, and a frame is still named" {
+  row = [cheese(), poster()]
+  expect outline(row, 177) == ([101, 68], 90, 1, :frame)
+  expect heights_of(row, 177, 0) == [limit(:text(:german), 78), limit(:frame, 90)]
+  expect outline(row, 177, step: 16) == ([104, 65], 90, 1, :frame)
+  expect heights_of(row, 177, 16) == [limit(:text(:french), 74), limit(:frame, 90)]
+}
+
+test "if a grid makes the named text lower than the row, another is named" {
+  twins = [cheese(), cheese()]
+  expect outline(twins, 322) == ([157, 157], 74, 0, :text(:french))
+  expect outline(twins, 322, step: 12) == ([160, 154], 74, 1, :text(:french))
+  expect heights_of(twins, 322, 12) == [limit(:text(:german), 64), limit(:text(:french), 74)]
+}
+
+test "a grid leaves a row's ends and its refusals as they are" {
+  expect outline([cheese()], 97, step: 10).0 == [97]
+  expect outline([cheese(), milk()], 137, step: 10) fails NoTileSplit.too_narrow(least)
+    and least == [limit(:word(:french, 0), 70), limit(:frame, 60)]
+  expect outline([milk(), milk()], 149, step: 10) fails NoTileSplit.too_wide(148)
+  expect outline([], 100, step: 10) fails NoTileSplit.no_tiles
+}
+
+test "a grid never makes a row higher" {
+  // A Cheese needs 103 to be 74 high, and the nearest line would leave the first with 102.
+  expect outline([cheese(), cheese()], 214, step: 10) == ([103, 103], 74, 0, :text(:french))
+  expect outline([cheese(), cheese()], 222, step: 10) == ([107, 107], 74, 0, :text(:french))
+  expect outline([cheese(), cheese()], 223, step: 22) == ([108, 107], 74, 1, :text(:french))
+  expect outline([cheese(), cheese()], 229, step: 18) == ([118, 103], 74, 1, :text(:french))
+}
+
+test "a grid never takes a tile below its least width or above its maximum" {
+  expect outline([cheese(), milk()], 138, step: 25).0 == [70, 60]
+  expect outline([milk(), cheese()], 210, step: 10).0 == [62, 140]
+  expect outline([milk(), milk()], 148, step: 10).0 == [70, 70]
+}
+
+test "the widest row and the largest step overflow nothing" {
+  (most, widest) = (u32.max_value(), Int.max_value())
+  split = TileSplit.best([poster(), poster(), photo()], widest, most, most)
+  expect (split.shares[0].width + most) % most == 0
+  expect widths(split).sum() == widest - 2 * Int(most) and split.shares[2].width == 50
 }
 
 // The plain version of the split that has this height.
