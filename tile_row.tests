@@ -164,6 +164,10 @@ fn plain_split(row: [PlainTile], room: Int, height: Int) -> TileSplit? {
     return TileSplit { height, shares, limiting, cause: :frame }
   }
 
+  naming_most_lacking(row, shares, height)
+}
+
+fn naming_most_lacking(row: [PlainTile], shares: [TileShare], height: Int) -> TileSplit? {
   var lacks = List<Int>()
   for i, tile in row {
     for language in Language.all {
@@ -185,10 +189,7 @@ fn plain_lack(tile: PlainTile, language: Language, share: Int, height: Int) -> I
   Int.max_value()
 }
 
-test "no other split is lower, and the plain version gives the same shares and names" (seed: Int) {
-  var rng = random.new(seed)
-  gutter = u32(rng.below(3))
-  size = 1 + rng.below(3)
+fn made_up_row(size: Int, edit rng: random.Rng) -> List<PlainTile> {
   var row = List<PlainTile>()
   while row.size < size {
     // Twins make ties.
@@ -196,6 +197,14 @@ test "no other split is lower, and the plain version gives the same shares and n
     if not tile.is_above_maximum(tile.least_width().size) { row.push(tile) }
   }
 
+  row
+}
+
+test "no other split is lower, and the plain version gives the same shares and names" (seed: Int) {
+  var rng = random.new(seed)
+  gutter = u32(rng.below(3))
+  size = 1 + rng.below(3)
+  row = made_up_row(size, edit rng)
   tiles = row.map(tile => tile.tile())
   least = row.map(tile => tile.least_width())
   heights = row.map(tile => {
@@ -217,6 +226,62 @@ test "no other split is lower, and the plain version gives the same shares and n
       expect TileSplit.best(tiles, room + gutters, gutter) fails :too_wide(most)
         and most == gutters + row.filter_map(tile => tile.frame.max_width).sum(each => Int(each))
     }
+  }
+}
+
+// The plain version of a grid, given the split without one.
+fn plain_grid(row: [PlainTile], split: TileSplit, gutter: Int, step: Int) -> TileSplit? {
+  ends = List.filled_by(row.size, i => widths(split)[..i + 1].sum() + i * gutter)
+  shares = try first_that_fits(row, 0, ends, split.height, gutter, step)
+  if split.cause is :text(named) {
+    height = try row[split.limiting].height_in(named, shares[split.limiting].width)
+    if height < split.height { return naming_most_lacking(row, shares, split.height) }
+  }
+
+  TileSplit { ..split, shares }
+}
+
+// Tries every way to place the dividers, in order of preference. The first tile begins at `left`,
+// and `ends` has each tile's right edge without a grid.
+fn first_that_fits(
+  row: [PlainTile],
+  left: Int,
+  ends: [Int],
+  height: Int,
+  gutter: Int,
+  step: Int,
+) -> List<TileShare>? {
+  if row.is_empty() { return List<TileShare>() }
+
+  divider = ends[0] + gutter
+  near = List.filled_by(2 * step - 1, i => divider - step + 1 + i)
+  lines = near.filter(at => at % step == 0).sorted_by(at => (at - divider).abs())
+  places: List<Int> = if row.size == 1 { [divider] } else { lines + [divider] }
+  for next in places {
+    width = next - gutter - left
+    tallest = row[0].tallest(width) else continue
+    if tallest.size > height or row[0].is_above_maximum(width) { continue }
+
+    rest = first_that_fits(row[1..], next, ends[1..], height, gutter, step) else continue
+    return [TileShare { width, tallest }] + rest
+  }
+
+  none
+}
+
+test "a grid gives the plain version's shares and names, and refuses the same rows" (seed: Int) {
+  var rng = random.new(seed)
+  gutter = u32(rng.below(3))
+  row = made_up_row(1 + rng.below(5), edit rng)
+  tiles = row.map(tile => tile.tile())
+  for width in 0..=100 {
+    step = u32(1 + rng.below(12))
+    split = TileSplit.best(tiles, width, gutter) catch refusal {
+      expect TileSplit.best(tiles, width, gutter, step) fails same and same == refusal
+      continue
+    }
+
+    expect TileSplit.best(tiles, width, gutter, step) == plain_grid(row, split, gutter, step)
   }
 }
 
