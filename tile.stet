@@ -211,23 +211,15 @@ internal fn Tile.tallest_at(self, width: Int) -> TileLimit {
   claim @is_tallest(result, width)
 
   proof fits_from_least_width(self, width)
-  most =
-    largest(@height_in(:german, width), @height_in(:french, width), @height_in(:italian, width))
+  text_width = width - @frame.paddings()
+  most = largest(
+    @german.height_at(text_width) else panic("the least width has room for every word"),
+    @french.height_at(text_width) else panic("the least width has room for every word"),
+    @italian.height_at(text_width) else panic("the least width has room for every word"),
+  )
 
   cause: Cause = if most.size == @frame.fixed_height { :frame } else { :text(most.language) }
   TileLimit { cause, size: most.size }
-}
-
-// Returns the tile's height in one language, at a width that it can have.
-internal inline fn Tile.height_in(self, language: Language, width: Int) -> Int {
-  text_width = width - @frame.paddings()
-  height = match language {
-    :german => @german.height_at(text_width)
-    :french => @french.height_at(text_width)
-    :italian => @italian.height_at(text_width)
-  }
-
-  height else panic("the least width has room for every word")
 }
 
 // This is `narrowest_box` without the cause.

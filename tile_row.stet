@@ -103,9 +103,8 @@ fn on_grid(tiles: [Tile], split: TileSplit, gutter: u32, step: u32) -> TileSplit
     TileShare { width, tallest: tiles[i].tallest_at(width) }
   })
 
-  is_lower = split.cause is :text(language)
-    and tiles[split.limiting].height_in(language, shares[split.limiting].width) < split.height
-  (limiting, cause) = if is_lower {
+  // The named text needs the most width of its tile's, so it's lower only if the whole tile is.
+  (limiting, cause) = if shares[split.limiting].tallest.size < split.height {
     limit_of(tiles, shares, split.height)
   } else {
     (split.limiting, split.cause)
