@@ -53,6 +53,11 @@ fn main() {
       drags,
       ((i, width)) => TileSplit.best(tiles[i..i + 4], 4000 + width, 110),
     )
+    bench.time(
+      "the same on a grid",
+      drags,
+      ((i, width)) => TileSplit.best(tiles[i..i + 4], 4000 + width, 110, grid_step: 120),
+    )
     bench.time("long: pack", long_texts, words => Steps.of(words).bytes)
     bench.time("long: line count", drags, ((_, width)) => long_steps.lines_at(width))
   })
