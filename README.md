@@ -71,6 +71,9 @@ fn main() {
   split = TileSplit.best([cheese, milk], 210, gutter: 8)
   Console.print("{split.shares.map(share => share.width)}")  // [132, 70]
   Console.print("{split.height} high, set by {split.cause}")  // 74 high, set by the French text
+
+  on_grid = TileSplit.best([cheese, milk], 210, gutter: 8, grid_step: 16)
+  Console.print("{on_grid.shares.map(share => share.width)}")  // [136, 66], so milk begins at 144
 }
 ```
 
@@ -81,6 +84,15 @@ A frame's minimum and maximum include the padding. Unless they're given, there's
 | `:frame` | The tile would need that size without any text |
 | `:text(language)` | That language's blocks together |
 | `:word(language, block)` | A word that needs that width at any height. `block` is the index of the language's first block that needs so much |
+
+## Grids
+Give a row of tiles a `grid_step`, and its dividers line up with those of other rows. Grid lines are at the multiples of the step, counted from the row's left edge. A step of 0, or none, means no grid. A divider's position is the left edge of the tile after it, so its gutter lies just before it.
+
+The row is split or refused as it is without a grid. Then each divider moves to its nearest line, or to the left one if it's halfway. Gutters keep their width, and the row's two ends stay where they are.
+
+**A grid never makes a row higher, or gives a tile a width that it can't have.** If the nearest lines would, the dividers choose from left to right. Each takes its nearest line, or else the line on its other side, or else stays where it is: the first of those that leaves a way for every tile to fit. So in a tight row, or beside a tile of fixed width, a divider can stay off the grid. None moves by a whole step.
+
+Each share has its tile's new width, and its height there. The split names the same tile and cause as without a grid. If that's a text which is now lower than the row, it names the text that lacks the most width from its new share.
 
 ## Calls
 | Call | What it gives |
@@ -99,7 +111,7 @@ A frame's minimum and maximum include the padding. Unless they're given, there's
 | `tile.fit(width, height)` | `:fits`, `:too_low` or `:too_narrow`, each with its limit, or `:too_wide` with the maximum |
 | `tile.narrowest_box(height)`, `tile.lowest_box(width)` | As for a product. They fail with `TileTooLow` and `WrongWidth` |
 | `tile.least_width()`, `tile.least_height()` | As for a product. The least height is that at the maximum width |
-| `TileSplit.best(tiles, width, gutter)` | The widths that make a row lowest, and what sets its height: the tile at `limiting`, by `cause`. The gutter is 0 unless it's given. Fails with `NoTileSplit` if the row is empty, too narrow or too wide |
+| `TileSplit.best(tiles, width, gutter, grid_step)` | The widths that make a row lowest, and what sets its height: the tile at `limiting`, by `cause`. The gutter and the grid step are 0 unless they're given. Fails with `NoTileSplit` if the row is empty, too narrow or too wide |
 
 ## Speed
 bench/day/main.stet times a day's work on 2,000 products in hundredths of a point: 36,000 texts are packed, 6,000 are saved and loaded, and a divider is dragged through 400,000 positions. On one x86-64 core that takes 66 ms, of which 34 are packing, and the whole program needs 2.4 MB.
@@ -115,6 +127,8 @@ Its tiles have three blocks: such a text, a title and a line of small print.
 | Making a tile | A tile's fit | Its narrowest box | A split of four tiles |
 |-|-|-|-|
 | 4 µs | 55 ns | 95 ns | 2 µs |
+
+A grid adds about a sixth to a split's time.
 
 A tile keeps its blocks, and a table with 16 bytes for each of their steps. So a fit or a split stays fast however many blocks there are, though `narrowest_box` looks through them for one to name.
 

@@ -39,6 +39,9 @@ test "the README's example of tiles" {
   split = TileSplit.best([cheese, milk], 210, gutter: 8)
   expect split.shares.map(share => share.width) == [132, 70]
   expect "{split.height} high, set by {split.cause}" == "74 high, set by the French text"
+
+  on_grid = TileSplit.best([cheese, milk], 210, gutter: 8, grid_step: 16)
+  expect on_grid.shares.map(share => share.width) == [136, 66]
 }
 
 test "a caller can save steps, and is told what's wrong with damaged ones" {
