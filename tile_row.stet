@@ -97,11 +97,17 @@ pub fn TileSplit.best(tiles: [Tile], width: Int, gutter: u32 = 0, grid_step: u32
 
 // Moves the dividers of a split that has no grid. The row keeps its height.
 fn on_grid(tiles: [Tile], split: TileSplit, gutter: u32, step: u32) -> TileSplit {
-  moves = moves_to_grid(spans_of(tiles, split, gutter), step)
-  shares = List.filled_by(tiles.size, i => {
-    width = split.shares[i].width + (moves[i + 1] - moves[i])
-    TileShare { width, tallest: tiles[i].tallest_at(width) }
-  })
+  spec room = split.shares.sum(share => share.width)
+
+  proved require step > 0 and room + gutter * (tiles.size - 1) <= Int.max_value()
+  proved require are_within(tiles, split.shares, split.height), is_lowest(tiles, room, split.height)
+  proved require is_limit(tiles, split.shares, split.height, split.limiting, split.cause)
+  claim never panics
+  claim terminates
+  claim result.height == split.height and result.shares.sum(share => share.width) == room
+  claim are_within(tiles, result.shares, result.height)
+
+  shares = shares_on_grid(tiles, split, gutter, step)
 
   // The named text needs the most width of its tile's, so it's lower only if the whole tile is.
   (limiting, cause) = if shares[split.limiting].tallest.size < split.height {
@@ -113,11 +119,55 @@ fn on_grid(tiles: [Tile], split: TileSplit, gutter: u32, step: u32) -> TileSplit
   TileSplit { height: split.height, shares, limiting, cause }
 }
 
+fn shares_on_grid(tiles: [Tile], split: TileSplit, gutter: u32, step: u32) -> List<TileShare> {
+  spec room = split.shares.sum(share => share.width)
+
+  proved require step > 0 and room + gutter * (tiles.size - 1) <= Int.max_value()
+  proved require are_within(tiles, split.shares, split.height)
+  claim never panics
+  claim terminates
+  claim result.sum(share => share.width) == room and are_within(tiles, result, split.height)
+
+  moves = moves_to_grid(spans_of(tiles, split, gutter), step)
+  shares = List.filled_by(tiles.size, i => {
+    width = split.shares[i].width + (moves[i + 1] - moves[i])
+    TileShare { width, tallest: tiles[i].tallest_at(width) }
+  })
+
+  prove every i in 0..tiles.size {
+    tiles[i].holds_all(shares[i].width, split.height)
+      and tiles[i].is_tallest(shares[i].tallest, shares[i].width)
+      and shares[i].tallest.size <= split.height
+  } by {
+    prove shares[i].width == split.shares[i].width + moves[i + 1] - moves[i]
+    prove tiles[i].need(split.height) <= shares[i].width <= tiles[i].frame.widest()
+    fits_from_need(tiles[i], shares[i].width, split.height)
+    prove shares[i].tallest == tiles[i].tallest_at(shares[i].width)
+  }
+
+  proof edges_follow_moves(split.shares, shares, moves, tiles.size)
+  shares
+}
+
 // A share may have any width from its tile's narrowest box for the row's height to its maximum.
 fn spans_of(tiles: [Tile], split: TileSplit, gutter: u32) -> List<Span> {
+  proved require are_within(tiles, split.shares, split.height)
+  proved require split.shares.sum(share => share.width) + gutter * (tiles.size - 1)
+    <= Int.max_value()
+  claim never panics
+  claim result.size == tiles.size
+    and every i, span in result { is_span(span, tiles, split, gutter, i) }
+
   var spans = List<Span>(), filled = 0
   spans.reserve_exact(tiles.size)
   for i, share in split.shares {
+    invariant spans.size == i
+      and filled == split.shares[..i].sum(each => each.width)
+      and filled >= 0
+    invariant every k, span in spans { is_span(span, tiles, split, gutter, k) }
+
+    proof fits_from_need(tiles[i], share.width, split.height)
+    prove split.shares[i + 1..].sum(each => each.width) >= 0
     need = tiles[i].width_for(split.height) else panic("each tile fits its share")
     spans.push(Span {
       left: filled + i * gutter,
@@ -273,4 +323,19 @@ spec fn lacks_most(
       if i < at or (i == at and Int(language) < Int(named)) { lack < most } else { lack <= most }
     }
   }
+}
+
+// The left edge of a share, from that of the row.
+pub spec fn left_edge(shares: [TileShare], gutter: Int, i: Int) -> Int {
+  require 0 <= i <= shares.size
+
+  shares[..i].sum(share => share.width) + i * gutter
+}
+
+spec fn is_span(span: Span, tiles: [Tile], split: TileSplit, gutter: Int, i: Int) -> Bool {
+  0 <= i < tiles.size
+    and split.shares.size == tiles.size
+    and span.left == left_edge(split.shares, gutter, i)
+    and span.can_lose == split.shares[i].width - tiles[i].need(split.height)
+    and span.can_gain == tiles[i].frame.widest() - split.shares[i].width
 }

@@ -110,3 +110,15 @@ pub proof fn most_lacking_is_furthest(
   prove tiles[i].lack(language, shares[i].width, height - 1) + Int(i < at)
     <= tiles[at].lack(named, shares[at].width, height - 1)
 }
+
+// If each share gains its right edge's move and loses its left edge's, the edges move by just that.
+proof fn edges_follow_moves(before: [TileShare], after: [TileShare], moves: [Int], count: Int) {
+  require after.size == before.size, moves.size == before.size + 1, moves[0] == 0
+  require every i in 0..before.size { after[i].width == before[i].width + moves[i + 1] - moves[i] }
+  require 0 <= count <= before.size
+  decreases count
+  claim after[..count].sum(share => share.width)
+    == before[..count].sum(share => share.width) + moves[count]
+
+  if count > 0 { edges_follow_moves(before, after, moves, count - 1) }
+}
