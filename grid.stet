@@ -21,12 +21,20 @@ pub fn moves_to_grid(spans: [Span], step: u32) -> List<Int> {
   claim terminates
   claim are_allowed(spans, result)
   claim every i in 0..spans.size { stays_or_meets_line(spans[i].left, result[i], step) }
+  claim if allow_nearest(spans, step) {
+    every i in 0..=spans.size { result[i] == nearest_move_of(spans, step, i) }
+  }
 
   // A divider may reach a line only if the next one moves too, so this works back from the end.
   var choices = List.filled(spans.size + 1, Choices {})
   for i in reverse 1..spans.size {
     invariant choices.size == spans.size + 1 and choices[spans.size] == Choices {}
     invariant every k in i..spans.size { choices[k] == spans[k].choices(step, choices[k + 1]) }
+    invariant if allow_nearest(spans, step) {
+      every k in i..spans.size {
+        choices[k].nearest is some(move) and move == nearest_move_of(spans, step, k)
+      }
+    }
 
     choices[i] = spans[i].choices(step, choices[i + 1])
   }
@@ -35,6 +43,10 @@ pub fn moves_to_grid(spans: [Span], step: u32) -> List<Int> {
   for i, span in spans {
     invariant moves.size == spans.size + 1 and moves[0] == 0
     invariant moves[i] == 0 or (i > 0 and choices[i].has(moves[i]))
+    invariant if allow_nearest(spans, step) {
+      every k in 0..=i { moves[k] == nearest_move_of(spans, step, k) }
+    }
+
     invariant every k in 0..i {
       spans[k].allows(moves[k + 1] - moves[k])
         and stays_or_meets_line(spans[k].left, moves[k], step)
@@ -60,7 +72,7 @@ fn Span.choices(self, step: u32, right: Choices) -> Choices {
 // Returns the moves to the nearest line and to the one on the other side. Both are 0 on a line.
 fn moves_to_lines(position: Int, step: u32) -> (Move, Move) {
   require position >= 0 and step > 0
-  claim is_to_nearest_line(position, result.0, step)
+  claim result.0 == nearest_move(position, step)
   claim stays_or_meets_line(position, result.1, step)
 
   past = position % step
@@ -91,9 +103,25 @@ pub spec fn stays_or_meets_line(position: Int, move: Int, step: Int) -> Bool {
   step > 0 and -step < move < step and (move == 0 or (position + move) % step == 0)
 }
 
-// Half a step to the left is allowed, and half a step to the right isn't.
-pub spec fn is_to_nearest_line(position: Int, move: Int, step: Int) -> Bool {
-  step > 0 and -step <= 2 * move < step and (position + move) % step == 0
+// The move to the nearest line. It can be half a step to the left, but not to the right.
+pub spec fn nearest_move(position: Int, step: Int) -> Int {
+  require step > 0
+  claim -step <= 2 * result < step and (position + result) % step == 0
+
+  half = (step - 1) / 2
+  half - (position + half).floor_mod(step)
+}
+
+pub spec fn nearest_move_of(spans: [Span], step: Int, edge: Int) -> Int {
+  if step > 0 and 0 < edge < spans.size { nearest_move(spans[edge].left, step) } else { 0 }
+}
+
+// Whether every divider can have its nearest line.
+pub spec fn allow_nearest(spans: [Span], step: Int) -> Bool {
+  every i in 0..spans.size {
+    gain = nearest_move_of(spans, step, i + 1) - nearest_move_of(spans, step, i)
+    -spans[i].can_lose <= gain <= spans[i].can_gain
+  }
 }
 
 spec fn Choices.has(self, move: Int) -> Bool {

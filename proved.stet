@@ -147,6 +147,32 @@ pub proof fn no_tile_split_is_lower(
   }
 }
 
+// A row that's refused without a grid is refused in the same way with one.
+pub proof fn grid_refuses_the_same_rows(tiles: [Tile], width: Int, gutter: u32, step: u32) {
+  claim if TileSplit.best(tiles, width, gutter) fails refusal {
+    TileSplit.best(tiles, width, gutter, step) fails same and same == refusal
+  }
+}
+
+// With a step of 1, every unit is on a line, so nothing changes.
+pub proof fn step_of_one_is_no_grid(tiles: [Tile], width: Int, gutter: u32) {
+  claim if TileSplit.best(tiles, width, gutter) returns plain {
+    TileSplit.best(tiles, width, gutter, 1) returns same and same == plain
+  }
+}
+
+// A row keeps its height on a coarser grid. Its dividers go to their nearest lines if its tiles fit
+// between those, and it names the same tile and cause unless that text has become lower.
+pub proof fn grid_moves_dividers(tiles: [Tile], width: Int, gutter: u32, step: u32) {
+  require step > 1
+  claim if TileSplit.best(tiles, width, gutter) returns plain {
+    TileSplit.best(tiles, width, gutter, step) returns split
+      and split.height == plain.height
+      and tile_row.are_on_grid(tiles, plain, split.shares, gutter, step)
+      and tile_row.keeps_limit(tiles, plain, split)
+  }
+}
+
 // A product can always be made a tile, with nothing in its frame, and then fits the same boxes.
 pub proof fn bare_tile_is_its_product(product: Product, width: Int, box_height: Int) {
   claim Tile.new([product]) returns made

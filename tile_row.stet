@@ -5,7 +5,7 @@
 part proofs/tile_row
 
 import ./dealing { deal }
-import ./grid { Span, moves_to_grid }
+import ./grid { Span, moves_to_grid, nearest_move, stays_or_meets_line }
 import ./least { no_width }
 import ./product { Language }
 import ./tile { Cause, Tile, TileLimit, fits_from_need }
@@ -106,10 +106,13 @@ fn on_grid(tiles: [Tile], split: TileSplit, gutter: u32, step: u32) -> TileSplit
   claim terminates
   claim result.height == split.height and result.shares.sum(share => share.width) == room
   claim are_within(tiles, result.shares, result.height)
+  claim are_on_grid(tiles, split, result.shares, gutter, step)
+  claim keeps_limit(tiles, split, result)
 
   shares = shares_on_grid(tiles, split, gutter, step)
 
   // The named text needs the most width of its tile's, so it's lower only if the whole tile is.
+  proof named_is_last_to_fall(tiles, split, shares)
   (limiting, cause) = if shares[split.limiting].tallest.size < split.height {
     limit_of(tiles, shares, split.height)
   } else {
@@ -127,8 +130,10 @@ fn shares_on_grid(tiles: [Tile], split: TileSplit, gutter: u32, step: u32) -> Li
   claim never panics
   claim terminates
   claim result.sum(share => share.width) == room and are_within(tiles, result, split.height)
+  claim are_on_grid(tiles, split, result, gutter, step)
 
-  moves = moves_to_grid(spans_of(tiles, split, gutter), step)
+  spans = spans_of(tiles, split, gutter)
+  moves = moves_to_grid(spans, step)
   shares = List.filled_by(tiles.size, i => {
     width = split.shares[i].width + (moves[i + 1] - moves[i])
     TileShare { width, tallest: tiles[i].tallest_at(width) }
@@ -145,7 +150,14 @@ fn shares_on_grid(tiles: [Tile], split: TileSplit, gutter: u32, step: u32) -> Li
     prove shares[i].tallest == tiles[i].tallest_at(shares[i].width)
   }
 
+  prove every i in 0..tiles.size {
+    left_edge(shares, gutter, i) == left_edge(split.shares, gutter, i) + moves[i]
+  } by {
+    edges_follow_moves(split.shares, shares, moves, i)
+  }
+
   proof edges_follow_moves(split.shares, shares, moves, tiles.size)
+  proof spans_allow_what_fits(tiles, split, spans, gutter, step)
   shares
 }
 
@@ -330,6 +342,62 @@ pub spec fn left_edge(shares: [TileShare], gutter: Int, i: Int) -> Int {
   require 0 <= i <= shares.size
 
   shares[..i].sum(share => share.width) + i * gutter
+}
+
+// Whether each divider has stayed, or moved to a line by less than a step. If the tiles fit between
+// the nearest lines at the row's height, they have just those widths.
+pub spec fn are_on_grid(
+  tiles: [Tile],
+  plain: TileSplit,
+  shares: [TileShare],
+  gutter: Int,
+  step: Int,
+) -> Bool {
+  step > 0
+    and shares.size == plain.shares.size == tiles.size
+    and (every i in 0..tiles.size {
+      position = left_edge(plain.shares, gutter, i)
+      stays_or_meets_line(position, left_edge(shares, gutter, i) - position, step)
+    })
+    and if fit_nearest_lines(tiles, plain, gutter, step) {
+      every i in 0..tiles.size {
+        shares[i].width == nearest_width(plain.shares, gutter, step, i)
+      }
+    }
+}
+
+spec fn fit_nearest_lines(tiles: [Tile], plain: TileSplit, gutter: Int, step: Int) -> Bool {
+  require step > 0 and plain.shares.size == tiles.size
+
+  every i in 0..tiles.size {
+    width = nearest_width(plain.shares, gutter, step, i)
+    0 <= width <= Int.max_value() and tiles[i].holds_all(width, plain.height)
+  }
+}
+
+// A share's width once the dividers on either side of it are on their nearest lines.
+spec fn nearest_width(shares: [TileShare], gutter: Int, step: Int, i: Int) -> Int {
+  require step > 0 and 0 <= i < shares.size
+
+  left = nearest_move(left_edge(shares, gutter, i), step)
+  right = if i + 1 < shares.size { nearest_move(left_edge(shares, gutter, i + 1), step) } else { 0 }
+  shares[i].width + right - left
+}
+
+// Whether a split names what the one without a grid does, unless that's a text which is now lower
+// than the row. Then it names the text that lacks the most. Either way, that's as high as the row.
+pub spec fn keeps_limit(tiles: [Tile], plain: TileSplit, split: TileSplit) -> Bool {
+  at = plain.limiting
+  0 <= at < tiles.size == split.shares.size
+    and if plain.cause is :text(named)
+        and tiles[at].holds(named, split.shares[at].width, split.height - 1) {
+          split.cause is :text(_)
+            and is_limit(tiles, split.shares, split.height, split.limiting, split.cause)
+        } else {
+          split.limiting == at
+            and split.cause == plain.cause
+            and split.shares[at].tallest.size == split.height
+        }
 }
 
 spec fn is_span(span: Span, tiles: [Tile], split: TileSplit, gutter: Int, i: Int) -> Bool {

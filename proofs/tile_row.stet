@@ -122,3 +122,62 @@ proof fn edges_follow_moves(before: [TileShare], after: [TileShare], moves: [Int
 
   if count > 0 { edges_follow_moves(before, after, moves, count - 1) }
 }
+
+// At any width, the tile that's named is lower than the row exactly when its named text is.
+proof fn named_is_last_to_fall(tiles: [Tile], plain: TileSplit, shares: [TileShare]) {
+  require is_limit(tiles, plain.shares, plain.height, plain.limiting, plain.cause)
+  require are_within(tiles, plain.shares, plain.height), are_within(tiles, shares, plain.height)
+
+  spec at = plain.limiting
+  claim (shares[at].tallest.size < plain.height)
+    == (plain.cause is :text(named) and tiles[at].holds(named, shares[at].width, plain.height - 1))
+
+  tile.holds_meets_need(tiles[at], shares[at].width, plain.height - 1)
+  if plain.cause is :text(named) {
+    prove every language: Language {
+      tiles[at].lack(language, plain.shares[at].width, plain.height - 1)
+        <= tiles[at].lack(named, plain.shares[at].width, plain.height - 1)
+    }
+  }
+}
+
+// If the tiles fit between the nearest lines, their spans allow the moves to those.
+proof fn spans_allow_what_fits(
+  tiles: [Tile],
+  plain: TileSplit,
+  spans: [Span],
+  gutter: Int,
+  step: Int,
+) {
+  require step > 0, spans.size == tiles.size, plain.shares.size == tiles.size
+  require every i, span in spans { is_span(span, tiles, plain, gutter, i) }
+  claim every i in 0..tiles.size {
+    nearest_width(plain.shares, gutter, step, i)
+      == plain.shares[i].width
+        + grid.nearest_move_of(spans, step, i + 1)
+        - grid.nearest_move_of(spans, step, i)
+  }
+
+  claim if fit_nearest_lines(tiles, plain, gutter, step) { grid.allow_nearest(spans, step) }
+
+  prove every i in 0..tiles.size {
+    nearest_width(plain.shares, gutter, step, i)
+      == plain.shares[i].width
+        + grid.nearest_move_of(spans, step, i + 1)
+        - grid.nearest_move_of(spans, step, i)
+  } by {
+    prove is_span(spans[i], tiles, plain, gutter, i)
+    if i + 1 < tiles.size { prove is_span(spans[i + 1], tiles, plain, gutter, i + 1) }
+    prove nearest_move(0, step) == 0
+  }
+
+  if fit_nearest_lines(tiles, plain, gutter, step) {
+    prove every i in 0..tiles.size {
+      tiles[i].need(plain.height)
+        <= nearest_width(plain.shares, gutter, step, i)
+        <= tiles[i].frame.widest()
+    } by {
+      fits_from_need(tiles[i], nearest_width(plain.shares, gutter, step, i), plain.height)
+    }
+  }
+}
