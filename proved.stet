@@ -1,6 +1,7 @@
 // The rules that relate several calls, as a user would make them. Each is proved for all arguments.
 
 import ./filling { filled_lines }
+import ./grid
 import ./height
 import ./packed
 import ./product { Language, LineHeight, Product, holds_meets_need, need_range }
@@ -10,7 +11,7 @@ import ./row { Split }
 import ./stack
 import ./steps { Steps }
 import ./tile { Tile }
-import ./tile_row { TileSplit }
+import ./tile_row { TileSplit, left_edge }
 import ./words { Word, max_words }
 
 // A text takes at most this many lines in exactly the boxes that are as wide as `narrowest_for`
@@ -129,20 +130,21 @@ pub proof fn narrowest_tile_is_exact(any_tile: Tile, width: Int, box_height: Int
 }
 
 // Whatever boxes hold the tiles and fill a row with its gutters, the best split isn't refused and
-// is no higher.
+// is no higher, with or without a grid.
 pub proof fn no_tile_split_is_lower(
   tiles: [Tile],
   width: Int,
   gutter: u32,
+  step: u32,
   boxes: [Int],
   row_height: Int,
 ) {
   require tiles.size > 0, boxes.size == tiles.size, boxes.sum() + gutter * (tiles.size - 1) == width
   require every i in 0..tiles.size { tiles[i].fit(boxes[i], row_height) is :fits(_) }
-  claim TileSplit.best(tiles, width, gutter) returns best and best.height <= row_height
+  claim TileSplit.best(tiles, width, gutter, step) returns best and best.height <= row_height
 
   tile_row.boxes_cover_need(tiles, boxes, row_height)
-  if TileSplit.best(tiles, width, gutter) returns best and best.height > row_height {
+  if TileSplit.best(tiles, width, gutter, step) returns best and best.height > row_height {
     tile_row.higher_row_needs_less(tiles, row_height, best.height - 1)
   }
 }
@@ -287,29 +289,74 @@ pub proof fn no_block_is_cut_off(any_tile: Tile, width: Int, box_height: Int, i:
   }
 }
 
-// Nor is a designer sent to the wrong text of a tile. If any text would stay as high as the row
-// with all of the spare width that its tile can take, the named one would too.
+// Nor is a designer sent to the wrong text of a tile, with or without a grid. The one that's named
+// is as high as the row. If any text would stay that high with all of the spare width that its tile
+// can take, the named one would too.
 pub proof fn no_tile_is_wrongly_blamed(
   tiles: [Tile],
   width: Int,
   gutter: u32,
+  step: u32,
   i: Int,
   language: Language,
 ) {
   require 0 <= i < tiles.size
-  claim if TileSplit.best(tiles, width, gutter) returns best and best.cause is :text(blamed) {
+  claim if TileSplit.best(tiles, width, gutter, step) returns best and best.cause is :text(blamed) {
     spare = width - gutter * (tiles.size - 1) - tile_row.row_need(tiles, best.height)
-    can_be_lower(tiles[i], language, best.height, spare)
-      or not can_be_lower(tiles[best.limiting], blamed, best.height, spare)
+    not tiles[best.limiting].holds(blamed, best.shares[best.limiting].width, best.height - 1)
+      and (can_be_lower(tiles[i], language, best.height, spare)
+        or not can_be_lower(tiles[best.limiting], blamed, best.height, spare))
   }
 
-  if TileSplit.best(tiles, width, gutter) returns best and best.cause is :text(blamed) {
-    spare = width - gutter * (tiles.size - 1) - tile_row.row_need(tiles, best.height)
+  grid_refuses_the_same_rows(tiles, width, gutter, step)
+  if step > 1 {
+    grid_moves_dividers(tiles, width, gutter, step)
+  } else {
+    step_of_one_is_no_grid(tiles, width, gutter)
+  }
+
+  if TileSplit.best(tiles, width, gutter) returns plain and plain.cause is :text(first) {
+    spare = width - gutter * (tiles.size - 1) - tile_row.row_need(tiles, plain.height)
     tile_row.most_lacking_is_furthest(
-      tiles, best.shares, best.height, best.limiting, blamed, i, language,
+      tiles, plain.shares, plain.height, plain.limiting, first, i, language,
     )
-    tile.lower_from_need(tiles[i], language, best.height, spare)
-    tile.lower_from_need(tiles[best.limiting], blamed, best.height, spare)
+    tile.lower_from_need(tiles[i], language, plain.height, spare)
+    tile.lower_from_need(tiles[plain.limiting], first, plain.height, spare)
+    prove can_be_lower(tiles[i], language, plain.height, spare)
+      or not can_be_lower(tiles[plain.limiting], first, plain.height, spare)
+
+    // If the grid has made that text lower, the row has room to do so for any.
+    if TileSplit.best(tiles, width, gutter, step) returns best {
+      tile_row.extra_is_within_spare(tiles, best.shares, plain.height, plain.limiting)
+      tile.holds_meets_need(
+        tiles[plain.limiting],
+        best.shares[plain.limiting].width,
+        plain.height - 1,
+      )
+    }
+  }
+}
+
+// A grid is only a nudge: no tile's left edge moves by a whole step.
+pub proof fn no_divider_moves_far(tiles: [Tile], width: Int, gutter: u32, step: u32, i: Int) {
+  require step > 0, 0 <= i < tiles.size
+  claim if TileSplit.best(tiles, width, gutter) returns plain
+      and TileSplit.best(tiles, width, gutter, step) returns split {
+    move = left_edge(split.shares, gutter, i) - left_edge(plain.shares, gutter, i)
+    -Int(step) < move < step
+  }
+
+  if step > 1 {
+    grid_moves_dividers(tiles, width, gutter, step)
+  } else {
+    step_of_one_is_no_grid(tiles, width, gutter)
+  }
+
+  if step > 1
+      and TileSplit.best(tiles, width, gutter) returns plain
+      and TileSplit.best(tiles, width, gutter, step) returns split {
+    position = left_edge(plain.shares, gutter, i)
+    prove grid.stays_or_meets_line(position, left_edge(split.shares, gutter, i) - position, step)
   }
 }
 

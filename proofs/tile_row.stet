@@ -181,3 +181,13 @@ proof fn spans_allow_what_fits(
     }
   }
 }
+
+// No share has more than its narrowest box and all of the row's spare width.
+pub proof fn extra_is_within_spare(tiles: [Tile], shares: [TileShare], height: Int, at: Int) {
+  require 0 <= at < tiles.size, are_within(tiles, shares, height)
+  claim shares[at].width - tiles[at].need(height)
+    <= shares.sum(share => share.width) - row_need(tiles, height)
+
+  boxes_cover_need(tiles[..at], shares[..at].map(share => share.width), height)
+  boxes_cover_need(tiles[at + 1..], shares[at + 1..].map(share => share.width), height)
+}
