@@ -346,18 +346,7 @@ pub proof fn no_divider_moves_far(tiles: [Tile], width: Int, gutter: u32, step: 
     -Int(step) < move < step
   }
 
-  if step > 1 {
-    grid_moves_dividers(tiles, width, gutter, step)
-  } else {
-    step_of_one_is_no_grid(tiles, width, gutter)
-  }
-
-  if step > 1
-      and TileSplit.best(tiles, width, gutter) returns plain
-      and TileSplit.best(tiles, width, gutter, step) returns split {
-    position = left_edge(plain.shares, gutter, i)
-    prove grid.stays_or_meets_line(position, left_edge(split.shares, gutter, i) - position, step)
-  }
+  if step > 1 { grid_moves_dividers(tiles, width, gutter, step) }
 }
 
 spec fn can_be_lower(any_tile: Tile, language: Language, row_height: Int, spare: Int) -> Bool {

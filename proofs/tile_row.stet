@@ -160,17 +160,6 @@ proof fn spans_allow_what_fits(
 
   claim if fit_nearest_lines(tiles, plain, gutter, step) { grid.allow_nearest(spans, step) }
 
-  prove every i in 0..tiles.size {
-    nearest_width(plain.shares, gutter, step, i)
-      == plain.shares[i].width
-        + grid.nearest_move_of(spans, step, i + 1)
-        - grid.nearest_move_of(spans, step, i)
-  } by {
-    prove is_span(spans[i], tiles, plain, gutter, i)
-    if i + 1 < tiles.size { prove is_span(spans[i + 1], tiles, plain, gutter, i + 1) }
-    prove nearest_move(0, step) == 0
-  }
-
   if fit_nearest_lines(tiles, plain, gutter, step) {
     prove every i in 0..tiles.size {
       tiles[i].need(plain.height)
