@@ -148,6 +148,16 @@ test "the widest row and the largest step overflow nothing" {
   expect widths(split).sum() == widest - 2 * Int(most) and split.shares[2].width == 50
 }
 
+test "10,000 dividers move together, to the lines that the last tile allows" {
+  // A photo and its gutter take two steps. Each divider is 14 past a line, but the last tile is
+  // at its maximum.
+  photos = List.filled(9_999, photo())
+  row = [poster()] + photos + [Tile([], Frame { min_width: 55, max_width: 70 })]
+  width = 93 + 9_999 * 58 + 8 + 70
+  expect outline(row, width).0 == [93] + photos.map(_ => 50) + [70]
+  expect outline(row, width, step: 29).0 == [108] + photos.map(_ => 50) + [55]
+}
+
 // The plain version of the split that has this height.
 fn plain_split(row: [PlainTile], room: Int, height: Int) -> TileSplit? {
   needs = row.filter_map(tile => tile.narrowest(height)?.size)
