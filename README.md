@@ -166,9 +166,16 @@ These are proved for every text, width and height, of the code that ships. Filli
 **Rows of tiles**
 - Shares and gutters add up to the row's width, each tile fits its share, and each share has its tile's height and what sets it.
 - No other split is lower, and a row that has tiles is refused only if no split fits. A refusal has each tile's least width, or the widest row that they can fill.
-- Each tile gets its narrowest box and some of what's left. If a tile is below its maximum, only those before it get more of that than it does, and only by one unit.
-- The first frame that's as high as the row is named. If there's none, the text that's named is as high as the row, and lacks the most width to fit a lower one. If any text would stay that high with all the spare width that its tile can take, the named one would too.
-- Any product can be made a tile with an empty frame, which fits the same boxes. With no gutter, a row of those gets the same widths and heights as its products.
+- Without a grid, each tile gets its narrowest box and some of what's left. If a tile is below its maximum, only those before it get more of that than it does, and only by one unit.
+- Without a grid, the first frame that's as high as the row is named, or else the text that lacks the most width to fit a lower row.
+- A text that's named is as high as the row. If any text would stay that high with all the spare width that its tile can take, the named one would too.
+- Any product can be made a tile with an empty frame, which fits the same boxes. With no gutter and no grid, a row of those gets the same widths and heights as its products.
+
+**Grids**
+- What's said above of rows of tiles holds on a grid too, unless it says otherwise. A grid doesn't change a row's height, or whether and how it's refused. A step of 1 gives the same split as no grid.
+- Each divider stays where it was or moves to a grid line, by less than a step.
+- If every tile fits between the nearest lines at the row's height, every divider goes to its nearest line, or to the left one if it's halfway.
+- The same tile and cause are named as without a grid, unless that's a text which is now lower than the row. Then it's the text that lacks the most width from its new share.
 
 **Saved bytes**
 - Saved steps always load, and give the same answers. Bytes load exactly when they're in the format that packed.stet defines, so saved steps that are cut short or have more after them are refused.
@@ -177,8 +184,9 @@ These are proved for every text, width and height, of the code that ships. Filli
 **No call in the table above can crash or hang,** whatever bytes were loaded. That leaves out running out of memory, and two things in `Steps.of`: it checks on every call that the text has at most 2^29 words, and panics if it has more, and the proof takes it that the stack has room for its recursion, which is at most 30 calls deep.
 
 These are only tested:
+- Which dividers take which line, and which stay, in a row where they can't all have their nearest.
 - Which fault a `Damaged` names and at which byte, the words of each message, and the languages' names.
 - That the format is the same as in earlier versions, and that numbers are saved as short as they can be.
 - That loading takes memory only in proportion to the bytes.
 
-The tests also compare the package with a second plain version of filling lines (plain.tests), and with trying every split of small rows. They compare tiles with a plain version too (sample_tiles.tests), and their shares with dealing a unit at a time. Speed is neither proved nor tested, and is measured by the programs in bench/.
+The tests also compare the package with a second plain version of filling lines (plain.tests), and with trying every split of small rows. They compare tiles with a plain version too (sample_tiles.tests), their shares with dealing a unit at a time, and grids with trying every placing of the dividers. Speed is neither proved nor tested, and is measured by the programs in bench/.
