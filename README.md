@@ -86,11 +86,13 @@ A frame's minimum and maximum include the padding. Unless they're given, there's
 | `:word(language, block)` | A word that needs that width at any height. `block` is the index of the language's first block that needs so much |
 
 ## Grids
-Give a row of tiles a `grid_step`, and its dividers line up with those of other rows. Grid lines are at the multiples of the step, counted from the row's left edge. A step of 0, or none, means no grid. A divider's position is the left edge of the tile after it, so its gutter lies just before it.
+Give a row of tiles a `grid_step`, and its dividers move to grid lines where they can, to line up with those of other rows. Grid lines are at the multiples of the step, counted from the row's left edge. A step of 0, or none, means no grid. A divider's position is the left edge of the tile after it, so its gutter lies just before it.
 
 The row is split or refused as it is without a grid. Then each divider moves to its nearest line, or to the left one if it's halfway. Gutters keep their width, and the row's two ends stay where they are.
 
-**A grid never makes a row higher, or gives a tile a width that it can't have.** If the nearest lines would, the dividers choose from left to right. Each takes its nearest line, or else the line on its other side, or else stays where it is: the first of those that leaves a way for every tile to fit. So in a tight row, or beside a tile of fixed width, a divider can stay off the grid. None moves by a whole step.
+**A grid never makes a row higher, or gives a tile a width that it can't have.** If the nearest lines would, the dividers choose from left to right. Each takes its nearest line, or else the line on its other side, or else stays where it is: the first of those that leaves a way for every tile to fit. None moves by a whole step.
+
+**So a divider often stays off the grid,** since the lowest split leaves little spare width. With the tiles of bench/main.stet and a step of 12 points, three rows in four have one that does.
 
 Each share has its tile's new width, and its height there. The split names the same tile and cause as without a grid. If that's a text which is now lower than the row, it names the text that lacks the most width from its new share.
 
@@ -142,8 +144,8 @@ A lookup stays fast however long the text is, but packing can take time in the s
 These are proved for every text, width and height, of the code that ships. Filling word by word is defined in filling.stet, which is short and worth reading, since the proofs show only that the package agrees with it. The rules that relate several calls are in proved.stet, and the lemmas are in proofs/.
 
 **Texts**
-- A line count is what filling word by word gives, at every integer width, and there's none exactly when that has none. This covers the sweep's 16-bit widths, the search, the packing and both tables.
-- A text takes at most so many lines in exactly the boxes that are as wide as `narrowest_for` says, or wider. A wider box never takes more lines, and `list` has exactly the widths at which the count changes.
+- A line count is what filling word by word gives, at every integer width. There's no count exactly when that leaves something sticking out of the box.
+- A text fits a number of lines at the width that `narrowest_for` gives, and at no narrower one. It gives none only if no width will do. A wider box never takes more lines, and `list` has exactly the widths at which the count changes.
 - If a text has a count, no word is wider than the box, the lines together have room for all the words, and each newline has a line. A box that's as wide as all the words and spaces is never refused.
 
 **A product's boxes**
@@ -155,36 +157,35 @@ These are proved for every text, width and height, of the code that ships. Filli
 - A split has a share for each product, the shares add up to the row's width, and each product fits its share.
 - No other split is lower, and a row that has products is refused only if no split fits.
 - Each product gets its narrowest box and an even part of what's left. Each share names its tallest language.
-- The text that's named for the row is as high as the row, and lacks the most width to fit a lower one. If any text would stay that high with all of the row's spare width, the named one would too.
+- The text that's named for the row is as high as the row, and lacks the most width to fit a lower one. It's never one that the row's spare width could make lower, if there's another that it couldn't.
 
 **Tiles**
 - A tile is said to fit exactly when its frame allows the width and, in every language, its blocks' lines and the fixed height fit together. No block then runs into the padding or the fixed height.
-- A box fits exactly when it's from the narrowest box for its height up to the maximum. The narrowest and the lowest box are refused exactly when no box will do, with the least height, the least width or the maximum.
+- A box fits exactly when it's at least as wide as the narrowest box for its height, and no wider than the maximum. The narrowest and the lowest box are refused exactly when no box will do, and the refusal gives the least height, the least width or the maximum.
 - Each limit is just enough. It names the frame exactly when the tile would need that size without any text, and otherwise the first language that needs it. Where a word of that language needs the width, it names the first block that has one.
 - Making a tile is refused if its least width is above its maximum, with that limit. Otherwise it's refused only if a language's height would overflow at the least width that its words allow.
 
 **Rows of tiles**
 - Shares and gutters add up to the row's width, each tile fits its share, and each share has its tile's height and what sets it.
 - No other split is lower, and a row that has tiles is refused only if no split fits. A refusal has each tile's least width, or the widest row that they can fill.
-- Without a grid, each tile gets its narrowest box and some of what's left. If a tile is below its maximum, only those before it get more of that than it does, and only by one unit.
-- Without a grid, the first frame that's as high as the row is named, or else the text that lacks the most width to fit a lower row.
-- A text that's named is as high as the row. If any text would stay that high with all the spare width that its tile can take, the named one would too.
+- Without a grid, each tile gets its narrowest box and an even part of what's left, up to its maximum. Odd units go to the first tiles that can take them.
+- Without a grid, a split names the first frame whose fixed height alone is the row's height. If there's none, it names the text that lacks the most width to fit a lower row.
+- A text that's named is as high as the row. It's never one that the row's spare width could make lower, within its tile's maximum, if there's another that it couldn't.
 - Any product can be made a tile with an empty frame, which fits the same boxes. With no gutter and no grid, a row of those gets the same widths and heights as its products.
 
 **Grids**
-- What's said above of rows of tiles holds on a grid too, unless it says otherwise. A grid doesn't change a row's height, or whether and how it's refused. A step of 1 gives the same split as no grid.
+- The rules for rows of tiles hold on a grid too, apart from those for rows without one. A grid doesn't change a row's height, or whether and how it's refused. A step of 1 gives the same split as no grid.
 - Each divider stays where it was or moves to a grid line, by less than a step.
-- If every tile fits between the nearest lines at the row's height, every divider goes to its nearest line, or to the left one if it's halfway.
+- If every tile fits between the nearest lines at the row's height, every divider goes to its nearest line, or to the left one if it's halfway. In any other row, it's only tested that a divider moves to a line when it can, and to which.
 - The same tile and cause are named as without a grid, unless that's a text which is now lower than the row. Then it's the text that lacks the most width from its new share.
 
 **Saved bytes**
-- Saved steps always load, and give the same answers. Bytes load exactly when they're in the format that packed.stet defines, so saved steps that are cut short or have more after them are refused.
-- The table that has an entry for each line has at most four for each byte.
+- Saved steps always load, and give the same answers. Bytes load exactly when they're in the format that packed.stet defines, so saved steps that are cut short or have more after them are refused. Other damage, such as a flipped bit, often loads as other steps, and the answers are then wrong for the text.
+- A few bytes that stand for millions of lines don't take memory for each line: a text's table of lines has at most four entries for each byte.
 
-**No call in the table above can crash or hang,** whatever bytes were loaded. That leaves out running out of memory, and two things in `Steps.of`: it checks on every call that the text has at most 2^29 words, and panics if it has more, and the proof takes it that the stack has room for its recursion, which is at most 30 calls deep.
+**No call in the table above can crash or hang,** whatever bytes were loaded. That leaves out running out of memory, and two things in `Steps.of`. It checks on every call that the text has at most 2^29 words, and panics if it has more. It also needs room on the stack for a recursion that's at most 30 calls deep.
 
-These are only tested:
-- Which dividers take which line, and which stay, in a row where they can't all have their nearest.
+These are also only tested:
 - Which fault a `Damaged` names and at which byte, the words of each message, and the languages' names.
 - That the format is the same as in earlier versions, and that numbers are saved as short as they can be.
 - That loading takes memory only in proportion to the bytes.
