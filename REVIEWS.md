@@ -1,5 +1,53 @@
 # Reviews
 
+## 2027-01-09, a second look (89fd449)
+**One bug was found.** No wrong answer was.
+
+### Bug: a program that only asks for narrowest boxes, or only saves steps, can't be released
+**Input.** Make a project with `stet new editor tool empty`, and in it run `stet add DIR leaflet/linesteps`, as README.md says. Put this in src/main.stet, and run `stet release`.
+
+```stet
+import leaflet/linesteps { Product, Steps, Word }
+
+fn main() {
+  text = Steps.of([Word { width: 90, after: :space(3) }, Word { width: 40, after: :newline }])
+  cheese = Product { german: text, french: text, italian: text }
+  Console.print("{cheese.narrowest_box(2).size}")
+}
+```
+
+**The right answer** is a release that prints 90. SPEC.md asks for a package that other programs import, and the narrowest box is one of the three things that it names. The same program does release with the package as it was before tiles (ee52102).
+
+**What it did.** It exits with 1 and builds no release. The errors are in the package, about tiles, which this program doesn't use:
+
+```
+deps/leaflet.linesteps/tile.stet:94: not proved: the prover wasn't run on it, because it assumes a claim that isn't confirmed
+(the same for lines 95, 96 and 97)
+release: FAILED: 4 claims aren't proved
+```
+
+`stet prove --thorough --fresh` fails in the same way, and did at 9346e58 too. `stet build` works, and its program prints 90.
+
+I released one small program for each call, with steps from `Steps.of` and again from `Steps.from_bytes`. That made no difference, and 12 of the 32 failed:
+
+| The program's only lookup | `stet release` |
+|-|-|
+| `steps.bytes`, `steps.list`, `steps.narrowest_for` | fails |
+| A product's `narrowest_box`, `least_width` or `least_height` | fails |
+| `steps.lines_at`, a product's `fit` or `lowest_box`, `Split.best` | passes |
+| Each of a tile's five lookups, `TileSplit.best` | passes |
+
+So it stops a tool that packs a catalog's texts ahead of time, and README.md's first example if it's cut off after the narrowest box. A full editor isn't affected, and nor is the program in test/importer.sh. Adding a call of `lines_at` to the program above gets it released, but nothing tells the user so. `stet prove deps` passes, and doesn't help. I didn't settle whether the package or the toolchain is at fault.
+
+### What else was tried
+The first review's four questions for the owner, below, are still open.
+
+- Other builds of one importer: plain, `--dev`, `--min`, `--no-avx512`, a release, JavaScript and Wasm. All printed the same 50 MB, and valgrind reported nothing. A library that exports a split also releases and runs, as JavaScript and as Wasm. Arm wasn't tried.
+- That output against a separate model, with no difference. It had 3,000 texts of up to 1,100 words, of lengths and widths around those at which packing changes its method, filled at and just below every critical width.
+- It also had 30,000 saved steps that were made by hand and not from a text: padded numbers, widths near 2^62, and jumps of millions of lines. They were looked up, and split in 6,000 rows of products and 6,000 of tiles. On a grid, only the height, the sum, the fit and the size of each move were checked.
+- The message of each kind of refusal, damaged bytes' offsets, a tile on either side of its height's overflow, and splits from several tasks that share a tile.
+- Speed. The benchmarks meet README.md's times and its 2.4 MB. 100,000 products with very different line heights split in under 70 ms. Of nine patterns of words, steadily rising or falling widths packed slowest: 3 ms for 1,000 words, and 27 s for 100,000 in one paragraph. That's question 4 below.
+
 ## 2027-01-09, after the grid (343a58f)
 **No bug was found.**
 
