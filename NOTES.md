@@ -14,6 +14,7 @@
 8. Tiles of one block, with nothing in their frames, no gutter and no grid, get the same widths and heights as their products.
 9. A grid step of 0 or 1 gives exactly the split that no grid does.
 10. A grid moves no divider by a whole step or more.
+11. A program that imports the package can be released, whichever of its calls it uses.
 
 ## Other rules
 - Where a word is wider than the box, there's no line count, and the box doesn't fit.

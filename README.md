@@ -189,5 +189,6 @@ These are also only tested:
 - Which fault a `Damaged` names and at which byte, the words of each message, and the languages' names.
 - That the format is the same as in earlier versions, and that numbers are saved as short as they can be.
 - That loading takes memory only in proportion to the bytes.
+- That a program can be released whichever calls it uses. test/one_call.sh releases one for each call.
 
 The tests also compare the package with a second plain version of filling lines (plain.tests), and with trying every split of small rows. They compare tiles with a plain version too (sample_tiles.tests), their shares with dealing a unit at a time, and grids with trying every placing of the dividers. Speed is neither proved nor tested, and is measured by the programs in bench/.

@@ -91,9 +91,6 @@ pub proof fn steps_are_where_the_count_changes(text: Steps, width: Int) {
   claim (text.lines_at(width) != text.lines_at(width - 1))
     == text.list().any(step => step.width == width)
   claim every step in text.list() { step.width != width or text.lines_at(width) == step.lines }
-
-  steps.count_is_first_that_fits(text, width)
-  steps.count_is_first_that_fits(text, width - 1)
 }
 
 // From the words to the verdict: a box fits exactly when filling all three texts word by word does.

@@ -129,12 +129,12 @@ pub inline fn Stack.narrowest_for(self, height: Int) -> Int? {
 
 // Whether no word sticks out of any block, going by each one's own steps.
 pub spec fn holds_words(blocks: [Product], language: Language, width: Int) -> Bool {
-  width >= 0 and every block in blocks { block.steps(language).lines_at(width) is not none }
+  width >= 0 and every block in blocks { block.steps(language).count(width) is not none }
 }
 
 // The height of the blocks' lines, at a width that holds their words.
 pub spec fn text_height(blocks: [Product], language: Language, width: Int) -> Int {
-  blocks.sum(block => (block.steps(language).lines_at(width) else 0) * block.line_height)
+  blocks.sum(block => (block.steps(language).count(width) else 0) * block.line_height)
 }
 
 pub spec fn could_overflow(blocks: [Product], language: Language, fixed_height: Int) -> Bool {

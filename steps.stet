@@ -60,6 +60,12 @@ spec fn is_by_lines(widths: [u32], first: Int, steps: [Step]) -> Bool {
 // The least width for at most this many lines, going by the bytes.
 pub spec fn Steps.need(self, lines: Int) -> Int { least_width(steps_in(@bytes), lines) }
 
+// The line count at this width, going by the bytes. A type's claims use this and not `lines_at`,
+// since every importer proves them, and can't rely on the claims of a call that it never makes.
+pub spec fn Steps.count(self, width: Int) -> Int? {
+  steps_in(@bytes).first_where(step => step.width <= width)?.lines
+}
+
 // Finds and packs a text's steps. This is the slow call, so make it only when the text or its font
 // changes.
 pub fn Steps.of(words: [Word]) -> Steps {
@@ -122,6 +128,7 @@ pub inline fn Steps.lines_at(self, width: Int) -> Int? {
   claim never panics
   claim terminates
   claim is_count(steps_in(@bytes), width, result)
+  claim result == @count(width) by { least.only_count(steps_in(@bytes), width, result) }
 
   if 0 <= width < small.limit {
     lines = small.lines_at(small.entry(width), k => @table[k])

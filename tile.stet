@@ -128,6 +128,7 @@ pub fn Tile.new(take blocks: List<Product>, frame: Frame = Frame {}) -> Tile fai
   narrowest = width_limit(blocks, frame, words)
   if narrowest.size > frame.widest() { fail :too_narrow(narrowest) }
 
+  prove frame.allows(narrowest.size) and holds_all_words(blocks, frame, narrowest.size)
   german = Stack.of(blocks, :german, frame.fixed_height) else fail :too_high
   french = Stack.of(blocks, :french, frame.fixed_height) else fail :too_high
   italian = Stack.of(blocks, :italian, frame.fixed_height) else fail :too_high
@@ -370,7 +371,7 @@ spec fn Tile.is_first_misfit(self, named: Language, width: Int, height: Int) -> 
 spec fn is_first_to_stick_out(blocks: [Product], at: Int, language: Language, width: Int) -> Bool {
   0 <= at < blocks.size
     and holds_words(blocks[..at], language, width)
-    and blocks[at].steps(language).lines_at(width) is none
+    and blocks[at].steps(language).count(width) is none
 }
 
 // The tile's least width at this height, or `no_width()` if there's none up to its maximum.

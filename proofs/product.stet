@@ -1,6 +1,8 @@
 part of product
 
 pub proof fn holds_meets_need(product: Product, language: Language, width: Int, height: Int) {
+  require Int.min_value() <= width <= Int.max_value()
+
   spec lines = height.floor_div(product.line_height)
   claim product.holds(language, width, height) == (product.steps(language).need(lines) <= width)
 
@@ -8,6 +10,7 @@ pub proof fn holds_meets_need(product: Product, language: Language, width: Int, 
 }
 
 pub proof fn fits_from_need(product: Product, width: Int, height: Int) {
+  require Int.min_value() <= width <= Int.max_value()
   claim product.holds_all(width, height) == (product.need(height) <= width)
 
   // Each language fits from its own least width on.

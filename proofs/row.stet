@@ -2,7 +2,7 @@ part of row
 
 // A product that has the row to itself is as low as its tallest text.
 proof fn alone(products: [Product], width: Int) {
-  require products.size == 1
+  require products.size == 1, Int.min_value() <= width <= Int.max_value()
 
   spec only = products[0]
   claim if only.tallest_at(width) is some(tallest) {

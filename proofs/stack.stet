@@ -25,7 +25,7 @@ spec fn rise_at(wraps: [Wrap], width: Int) -> Int {
 
 spec fn are_wraps_of(wraps: [Wrap], text: Steps, line_height: Int) -> Bool {
   every width: Int {
-    if text.lines_at(width) is some(lines) {
+    if text.count(width) is some(lines) {
       lines * line_height == text.fewest_lines() * line_height + rise_at(wraps, width)
     }
   }
@@ -88,11 +88,10 @@ proof fn wraps_give_lines(wraps: [Wrap], text: Steps, line_height: Int) {
   claim are_wraps_of(wraps, text, line_height)
 
   prove every width: Int {
-    if text.lines_at(width) is some(lines) {
+    if text.count(width) is some(lines) {
       lines * line_height == text.fewest_lines() * line_height + rise_at(wraps, width)
     }
   } by {
-    steps.count_is_first_that_fits(text, width)
     if all.find_where(step => step.width <= width) is some(count) {
       rise_of_first(wraps, count, width)
       rises_add_up(wraps, all, line_height, count)
@@ -138,8 +137,8 @@ proof fn levels_give_heights(stack: Stack, wraps: [Wrap], lowest: Int, narrowest
 proof fn words_fit_from_need(text: Steps) {
   spec need = text.need(Int.max_value())
   claim 0 <= need <= max_width
-  claim every width: Int { (text.lines_at(width) is not none) == (need <= width) } by {
-    steps.count_meets_need(text, width, Int.max_value())
+  claim every width: Int { (text.count(width) is not none) == (need <= width) } by {
+    least.between_ends(steps_in(text.bytes), Int.max_value())
   }
 
   least.between_ends(steps_in(text.bytes), Int.max_value())
@@ -158,7 +157,7 @@ pub proof fn text_height_is_positive(blocks: [Product], language: Language, widt
 
 pub proof fn one_block_is_lower(blocks: [Product], i: Int, language: Language, width: Int) {
   require 0 <= i < blocks.size, 0 <= width <= Int.max_value()
-  claim (blocks[i].steps(language).lines_at(width) else 0) * blocks[i].line_height
+  claim (blocks[i].steps(language).count(width) else 0) * blocks[i].line_height
     <= text_height(blocks, language, width)
 
   text_height_is_positive(blocks[i + 1..], language, width)

@@ -39,20 +39,3 @@ proof fn same_count(steps: Steps, found: CriticalWidths, words: [Word], width: I
 
   if filled_lines(words, width) is some(count) { count_meets_need(steps, width, count) }
 }
-
-pub proof fn count_is_first_that_fits(steps: Steps, width: Int) {
-  require Int.min_value() <= width <= Int.max_value()
-
-  spec all = steps_in(steps.bytes)
-  claim steps.lines_at(width) == all.first_where(step => step.width <= width)?.lines
-
-  i = all.find_where(step => step.width <= width) else all.size
-  least.first_that_fits(all, i, width)
-  if i < all.size { count_meets_need(steps, width, all[i].lines) }
-  if steps.lines_at(width) is some(count) {
-    least.between_ends(all, count)
-    if i < all.size and count < all[i].lines {
-      least.more_lines_need_less(all, count, all[i].lines - 1)
-    }
-  }
-}
