@@ -130,6 +130,7 @@ test "a grid leaves a row's ends and its refusals as they are" {
 test "a grid never makes a row higher" {
   // A Cheese needs 103 to be 74 high, and the nearest line would leave the first with 102.
   expect outline([cheese(), cheese()], 214, step: 10) == ([103, 103], 74, 0, :text(:french))
+  expect dividers([cheese(), cheese()], 214, step: 10) == [111]
   expect outline([cheese(), cheese()], 222, step: 10) == ([107, 107], 74, 0, :text(:french))
   expect outline([cheese(), cheese()], 223, step: 22) == ([108, 107], 74, 1, :text(:french))
   expect outline([cheese(), cheese()], 229, step: 18) == ([118, 103], 74, 1, :text(:french))
@@ -139,6 +140,43 @@ test "a grid never takes a tile below its least width or above its maximum" {
   expect outline([cheese(), milk()], 138, step: 25).0 == [70, 60]
   expect outline([milk(), cheese()], 210, step: 10).0 == [62, 140]
   expect outline([milk(), milk()], 148, step: 10).0 == [70, 70]
+}
+
+// Each divider's position, with a gutter of 8.
+fn dividers(tiles: [Tile], width: Int, step: u32 = 0) -> List<Int> {
+  shares = outline(tiles, width, step).0
+  List.filled_by(tiles.size - 1, i => shares[..=i].sum() + 8 * (i + 1))
+}
+
+test "a divider gives up its nearest line, if that lets the next one onto the grid" {
+  row = [cheese(), milk(), milk()]
+  expect dividers(row, 267) == [121, 198]
+  expect outline(row, 267) == ([113, 69, 69], 74, 0, :text(:french))
+  expect dividers(row, 267, step: 10) == [130, 200]
+  expect outline(row, 267, step: 10) == ([122, 62, 67], 74, 0, :text(:french))
+  expect dividers(row, 267, step: 12) == [132, 204]
+  expect outline(row, 267, step: 12) == ([124, 64, 63], 74, 0, :text(:french))
+}
+
+test "as many dividers as can be are on the grid, though one can't be" {
+  row = [cheese(), milk(), milk(), milk()]
+  expect dividers(row, 344) == [121, 198, 275]
+  expect dividers(row, 344, step: 10) == [130, 200, 275]
+  expect outline(row, 344, step: 10) == ([122, 62, 67, 69], 74, 0, :text(:french))
+}
+
+test "of two placings with as many on the grid, the first divider takes its nearest line" {
+  row = [cheese(), cheese(), milk(), milk()]
+  expect dividers(row, 301) == [83, 165, 237]
+  expect dividers(row, 301, step: 10) == [80, 170, 240]
+  expect outline(row, 301, step: 10) == ([72, 82, 62, 61], 94, 1, :text(:french))
+}
+
+test "a divider stays, if its line would keep two others off the grid" {
+  row = [poster(), poster(), milk(), cheese()]
+  expect dividers(row, 300) == [67, 133, 209]
+  expect dividers(row, 300, step: 25) == [67, 125, 200]
+  expect outline(row, 300, step: 25) == ([59, 50, 67, 100], 90, 0, :frame)
 }
 
 test "the widest row and the largest step overflow nothing" {
