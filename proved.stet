@@ -346,6 +346,36 @@ pub proof fn no_divider_moves_far(tiles: [Tile], width: Int, gutter: u32, step: 
   if step > 1 { grid_moves_dividers(tiles, width, gutter, step) }
 }
 
+// Nor does a designer have to nudge a row that could line up better. Whatever boxes fill the row at
+// its height, with each divider staying or moving to a line by less than a step, they leave at
+// least as many dividers off the grid.
+pub proof fn no_placing_is_more_on_grid(
+  tiles: [Tile],
+  width: Int,
+  gutter: u32,
+  step: u32,
+  boxes: [Int],
+) {
+  require step > 0, Int.min_value() <= width <= Int.max_value()
+  require boxes.size == tiles.size, boxes.sum() + gutter * (tiles.size - 1) == width
+  claim if TileSplit.best(tiles, width, gutter) returns plain
+      and TileSplit.best(tiles, width, gutter, step) returns split
+      and every i in 0..tiles.size {
+        position = left_edge(plain.shares, gutter, i)
+        tiles[i].fit(boxes[i], plain.height) is :fits(_)
+          and grid.stays_or_meets_line(position, boxes[..i].sum() + i * gutter - position, step)
+      } {
+    dividers_off_grid(split.shares.map(share => share.width), gutter, step)
+      <= dividers_off_grid(boxes, gutter, step)
+  }
+}
+
+spec fn dividers_off_grid(widths: [Int], gutter: Int, step: Int) -> Int {
+  require step > 0
+
+  range_list(1, widths.size).count(i => (widths[..i].sum() + i * gutter) % step != 0)
+}
+
 spec fn can_be_lower(any_tile: Tile, language: Language, row_height: Int, spare: Int) -> Bool {
   widest = min(any_tile.need(row_height) + spare, any_tile.frame.widest())
   any_tile.holds(language, widest, row_height - 1)

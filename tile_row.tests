@@ -145,7 +145,7 @@ test "a grid never takes a tile below its least width or above its maximum" {
 // Each divider's position, with a gutter of 8.
 fn dividers(tiles: [Tile], width: Int, step: u32 = 0) -> List<Int> {
   shares = outline(tiles, width, step).0
-  List.filled_by(tiles.size - 1, i => shares[..=i].sum() + 8 * (i + 1))
+  List.filled_by(tiles.size - 1, i => shares[..i + 1].sum() + 8 * (i + 1))
 }
 
 test "a divider gives up its nearest line, if that lets the next one onto the grid" {
@@ -280,7 +280,13 @@ test "no other split is lower, and the plain version gives the same shares and n
 // The plain version of a grid, given the split without one.
 fn plain_grid(row: [PlainTile], split: TileSplit, gutter: Int, step: Int) -> TileSplit? {
   ends = List.filled_by(row.size, i => widths(split)[..i + 1].sum() + i * gutter)
-  shares = try first_that_fits(row, 0, ends, split.height, gutter, step)
+  placings = all_that_fit(row, 0, ends, split.height, gutter, step)
+  off_grid = placings.map(placing => {
+    lefts = List.filled_by(row.size, i => placing[..i].sum(share => share.width) + i * gutter)
+    lefts.count(left => left % step != 0)
+  })
+
+  shares = placings[try off_grid.find(try off_grid.min())]
   if split.cause is :text(named) {
     height = try row[split.limiting].height_in(named, shares[split.limiting].width)
     if height < split.height { return naming_most_lacking(row, shares, split.height) }
@@ -289,32 +295,34 @@ fn plain_grid(row: [PlainTile], split: TileSplit, gutter: Int, step: Int) -> Til
   TileSplit { ..split, shares }
 }
 
-// Tries every way to place the dividers, in order of preference. The first tile begins at `left`,
+// Lists every way to place the dividers, in order of preference. The first tile begins at `left`,
 // and `ends` has each tile's right edge without a grid.
-fn first_that_fits(
+fn all_that_fit(
   row: [PlainTile],
   left: Int,
   ends: [Int],
   height: Int,
   gutter: Int,
   step: Int,
-) -> List<TileShare>? {
-  if row.is_empty() { return List<TileShare>() }
+) -> List<List<TileShare>> {
+  if row.is_empty() { return [List<TileShare>()] }
 
   divider = ends[0] + gutter
   near = List.filled_by(2 * step - 1, i => divider - step + 1 + i)
   lines = near.filter(at => at % step == 0).sorted_by(at => (at - divider).abs())
   places: List<Int> = if row.size == 1 { [divider] } else { lines + [divider] }
+  var placings = List<List<TileShare>>()
   for next in places {
     width = next - gutter - left
     tallest = row[0].tallest(width) else continue
     if tallest.size > height or row[0].is_above_maximum(width) { continue }
 
-    rest = first_that_fits(row[1..], next, ends[1..], height, gutter, step) else continue
-    return [TileShare { width, tallest }] + rest
+    for rest in all_that_fit(row[1..], next, ends[1..], height, gutter, step) {
+      placings.push([TileShare { width, tallest }] + rest)
+    }
   }
 
-  none
+  placings
 }
 
 test "a grid gives the plain version's shares and names, and refuses the same rows" (seed: Int) {
