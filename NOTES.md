@@ -1,20 +1,21 @@
 # Notes
 
 ## Open questions about the spec
-**What should a divider do if its nearest grid line would spoil the row?** The grid's ticket moves each one there. That can leave a tile narrower than its words or its minimum, wider than its maximum, or so narrow that the row gets higher. Two Cheeses in a row of 214 need 103 each to be 74 high, and a step of 10 would leave the first with 102. Rule 5 forbids all of that, and the ticket doesn't lift it. So the rule wins: such a divider takes the line on its other side, or else stays off the grid (see "Grids" below). Would the owner rather have a higher row that's on the grid?
+None.
 
 ## Rules that must always hold
 1. A line count is what filling lines word by word gives at that width, at every integer width.
 2. A product's box is said to fit exactly when its German, French and Italian texts all fit.
 3. The language that's named is one that sets the limit. A split never names a text that the row has room to make lower, if there's another that it hasn't room for.
 4. The narrowest box for a height fits, and a box one unit narrower doesn't.
-5. A split's shares and any gutters add up to exactly the row's width, each product or tile fits its share, and no other split makes the row lower. That holds with a grid too.
+5. A split's shares and any gutters add up to exactly the row's width, each product or tile fits its share, and no other split makes the row lower. That holds with a grid too: a grid never makes a row higher, even if dividers then stay off it.
 6. Saved steps give the same answers when they're loaded, and bytes that are cut short or malformed are refused without a crash.
 7. A tile is said to fit exactly when its frame allows the width and, in every language, all its blocks fit together with the frame.
 8. Tiles of one block, with nothing in their frames, no gutter and no grid, get the same widths and heights as their products.
 9. A grid step of 0 or 1 gives exactly the split that no grid does.
 10. A grid moves no divider by a whole step or more.
 11. A program that imports the package can be released, whichever of its calls it uses.
+12. No other placing that fits at the same height, with each divider staying or moving to a line by less than a step, has more dividers on the grid.
 
 ## Other rules
 - Where a word is wider than the box, there's no line count, and the box doesn't fit.
@@ -41,6 +42,6 @@
 
 ### Grids
 - A row of tiles may have a grid step, which is a u32. Its lines are at the multiples of the step from the row's left edge. A step of 0, or none, means no grid.
-- A divider is at the left edge of the tile after it. The row is split or refused as without a grid, and then each divider moves to its nearest line, or to the left one if it's halfway. Gutters keep their width, and the row's ends stay.
-- If a tile then wouldn't fit its share at the row's height, the dividers choose from left to right. Each takes its nearest line, or else the line on its other side, or else stays: the first of those with which the later ones can still choose so that every tile fits. One that's on a line already stays there.
+- A divider is at the left edge of the tile after it. The row is split or refused as without a grid, and then each divider takes its nearest line, takes the line on its other side, or stays. The left line is the nearest if it's halfway, and one that's on a line already stays there. Gutters keep their width, and the row's ends stay.
+- Of the placings in which every tile fits at the row's height, one with the fewest dividers off the grid is taken. Among those, the dividers choose from left to right: the nearest line, then the other line, then staying.
 - A share has its tile's height at its new width, and what sets that. The split names the same tile and cause as without a grid. If that's a text which is now lower than the row, it names the text that lacks the most width from its new share, with the same ties.

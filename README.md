@@ -90,9 +90,9 @@ Give a row of tiles a `grid_step`, and its dividers move to grid lines where the
 
 The row is split or refused as it is without a grid. Then each divider moves to its nearest line, or to the left one if it's halfway. Gutters keep their width, and the row's two ends stay where they are.
 
-**A grid never makes a row higher, or gives a tile a width that it can't have.** If the nearest lines would, the dividers choose from left to right. Each takes its nearest line, or else the line on its other side, or else stays where it is: the first of those that leaves a way for every tile to fit. None moves by a whole step.
+**A grid never makes a row higher, or gives a tile a width that it can't have.** If the nearest lines would, a divider may take the line on its other side, or stay where it is. Of the placings in which every tile fits, one with the most dividers on the grid is taken. Among those, the dividers choose from left to right: the nearest line, then the other line, then staying. None moves by a whole step, so one that's on a line already stays there.
 
-**So a divider often stays off the grid,** since the lowest split leaves little spare width. With the tiles of bench/main.stet and a step of 12 points, three rows in four have one that does.
+**A divider still often stays off the grid,** since the lowest split leaves little spare width. With the tiles of bench/main.stet and a step of 12 points, three rows in four have one that does.
 
 Each share has its tile's new width, and its height there. The split names the same tile and cause as without a grid. If that's a text which is now lower than the row, it names the text that lacks the most width from its new share.
 

@@ -8,13 +8,16 @@ pub data Span { left: Int, can_lose: Int, can_gain: Int }
 
 type Move = Int where -(1 << 32) < it < 1 << 32
 
-// The moves to the lines on either side of a divider. One is none if the tiles after the divider
-// couldn't all fit. They always can if it stays.
-data Choices { nearest: Move? = none, other: Move? = none }
+// A divider's move, and the fewest dividers that are then off the grid, of it and those after it.
+data Choice { move: Move, off_grid: Size }
 
-// Returns how far each tile's left edge moves, and then the row's right end. The two ends stay.
-// From left to right, each divider takes its nearest line, or else the one on its other side, or
-// else stays: the first of those that leaves a way for every tile to fit.
+// A divider can take the line on either side, or stay. A line is none if the tiles after the
+// divider couldn't all fit. They always can if it stays.
+data Choices { nearest: Choice? = none, other: Choice? = none, off_grid_if_stays: Size = 0 }
+
+// Returns how far each tile's left edge moves, and then the row's right end. The two ends stay, and
+// as few dividers are off the grid as the tiles allow. From left to right, each takes its nearest
+// line, or else the one on its other side, or else stays: the first of those that leaves so few.
 pub fn moves_to_grid(spans: [Span], step: u32) -> List<Int> {
   proved require step > 0
   claim never panics
@@ -25,14 +28,17 @@ pub fn moves_to_grid(spans: [Span], step: u32) -> List<Int> {
     every i in 0..=spans.size { result[i] == nearest_move_of(spans, step, i) }
   }
 
-  // A divider may reach a line only if the next one moves too, so this works back from the end.
+  // What a divider's move costs depends on the dividers after it, so this works back from the end.
   var choices = List.filled(spans.size + 1, Choices {})
   for i in reverse 1..spans.size {
     invariant choices.size == spans.size + 1 and choices[spans.size] == Choices {}
+    invariant choices[i].off_grid_if_stays <= spans.size - i
     invariant every k in i..spans.size { choices[k] == spans[k].choices(step, choices[k + 1]) }
     invariant if allow_nearest(spans, step) {
       every k in i..spans.size {
-        choices[k].nearest is some(move) and move == nearest_move_of(spans, step, k)
+        choices[k].nearest is some(choice)
+          and choice.move == nearest_move_of(spans, step, k)
+          and choice.off_grid == 0
       }
     }
 
@@ -52,7 +58,8 @@ pub fn moves_to_grid(spans: [Span], step: u32) -> List<Int> {
         and stays_or_meets_line(spans[k].left, moves[k], step)
     }
 
-    moves[i + 1] = span.right_move(moves[i], choices[i + 1]) else panic("that move left a way")
+    choice = span.best_right(moves[i], choices[i + 1]) else panic("that move left a way")
+    moves[i + 1] = choice.move
   }
 
   moves
@@ -63,10 +70,16 @@ fn Span.choices(self, step: u32, right: Choices) -> Choices {
   require step > 0
 
   (nearest, other) = moves_to_lines(@left, step)
+  after_staying = @best_right(0, right) else panic("a tile fits if both its edges stay")
   Choices {
-    nearest: if @right_move(nearest, right) is none { none } else { nearest },
-    other: if @right_move(other, right) is none { none } else { other },
+    nearest: @onto_line(nearest, right),
+    other: @onto_line(other, right),
+    off_grid_if_stays: after_staying.off_grid + Int(nearest != 0),
   }
+}
+
+fn Span.onto_line(self, move: Move, right: Choices) -> Choice? {
+  Choice { move, off_grid: (try @best_right(move, right)).off_grid }
 }
 
 // Returns the moves to the nearest line and to the one on the other side. Both are 0 on a line.
@@ -80,11 +93,20 @@ fn moves_to_lines(position: Int, step: u32) -> (Move, Move) {
   if 2 * past <= step { (-past, step - past) } else { (step - past, -past) }
 }
 
-// Returns the best move of the tile's right edge with which it fits, given that of its left edge.
-fn Span.right_move(self, left_move: Move, choices: Choices) -> Move? {
-  if choices.nearest is some(move) and @allows(move - left_move) { return move }
-  if choices.other is some(move) and @allows(move - left_move) { return move }
-  if @allows(-left_move) { 0 } else { none }
+// Returns the best choice of the tile's right edge with which it fits, given its left edge's move.
+fn Span.best_right(self, left_move: Move, right: Choices) -> Choice? {
+  line = better(@if_fits(left_move, right.nearest), @if_fits(left_move, right.other))
+  better(line, @if_fits(left_move, Choice { move: 0, off_grid: right.off_grid_if_stays }))
+}
+
+fn Span.if_fits(self, left_move: Move, right: Choice?) -> Choice? {
+  if @allows((try right).move - left_move) { right } else { none }
+}
+
+// The first wins a tie.
+fn better(first: Choice?, second: Choice?) -> Choice? {
+  best = first else return second
+  if second is some(rival) and rival.off_grid < best.off_grid { rival } else { best }
 }
 
 fn Span.allows(self, gain: Int) -> Bool { -@can_lose <= gain <= @can_gain }
@@ -125,5 +147,6 @@ pub spec fn allow_nearest(spans: [Span], step: Int) -> Bool {
 }
 
 spec fn Choices.has(self, move: Int) -> Bool {
-  (@nearest is some(nearest) and nearest == move) or (@other is some(other) and other == move)
+  (@nearest is some(nearest) and nearest.move == move)
+    or (@other is some(other) and other.move == move)
 }

@@ -42,8 +42,9 @@ NoTileSplit is Shown {
 // Returns the split that makes the row lowest. Each tile gets its narrowest box for that height,
 // and what's left is dealt out evenly, from the first tile on and up to each one's maximum.
 //
-// With a grid step, each divider then moves to its nearest line. If a tile wouldn't fit its share
-// at the row's height, a divider takes the line on its other side instead, or else stays.
+// With a grid step, as many dividers as can then move to a line, by less than a step and with every
+// tile fitting at the row's height. From left to right, each takes its nearest line if that allows
+// so many, or else the line on its other side, or else stays.
 pub fn TileSplit.best(tiles: [Tile], width: Int, gutter: u32 = 0, grid_step: u32 = 0) -> TileSplit
     fails NoTileSplit {
   spec between = gutter * (tiles.size - 1)
