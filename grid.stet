@@ -2,6 +2,8 @@
 //
 // A move is a distance to the right. A position could overflow, at a line beyond the widest row.
 
+part proofs/grid
+
 // Where a tile's left edge is, and how much width it can lose or gain and still fit the row.
 pub data Span { left: Int, can_lose: Int, can_gain: Int }
   where left >= 0 and can_lose >= 0 and can_gain >= 0
@@ -22,18 +24,19 @@ pub fn moves_to_grid(spans: [Span], step: u32) -> List<Int> {
   proved require step > 0
   claim never panics
   claim terminates
-  claim are_allowed(spans, result)
-  claim every i in 0..spans.size { stays_or_meets_line(spans[i].left, result[i], step) }
+  claim is_placing(spans, step, result)
   claim if allow_nearest(spans, step) {
     every i in 0..=spans.size { result[i] == nearest_move_of(spans, step, i) }
   }
+
+  claim has_fewest_off_grid(spans, step, result)
 
   // What a divider's move costs depends on the dividers after it, so this works back from the end.
   var choices = List.filled(spans.size + 1, Choices {})
   for i in reverse 1..spans.size {
     invariant choices.size == spans.size + 1 and choices[spans.size] == Choices {}
     invariant choices[i].off_grid_if_stays <= spans.size - i
-    invariant every k in i..spans.size { choices[k] == spans[k].choices(step, choices[k + 1]) }
+    invariant every k in i..spans.size { spans[k].has_choices(step, choices[k], choices[k + 1]) }
     invariant if allow_nearest(spans, step) {
       every k in i..spans.size {
         choices[k].nearest is some(choice)
@@ -48,11 +51,12 @@ pub fn moves_to_grid(spans: [Span], step: u32) -> List<Int> {
   var moves = List.filled(spans.size + 1, 0)
   for i, span in spans {
     invariant moves.size == spans.size + 1 and moves[0] == 0
-    invariant moves[i] == 0 or (i > 0 and choices[i].has(moves[i]))
+    invariant moves[i] == 0 or (i > 0 and choices[i].cost(moves[i]) is not none)
     invariant if allow_nearest(spans, step) {
       every k in 0..=i { moves[k] == nearest_move_of(spans, step, k) }
     }
 
+    invariant every k in 0..i { spans[k].takes_best(moves[k], choices[k + 1], moves[k + 1]) }
     invariant every k in 0..i {
       spans[k].allows(moves[k + 1] - moves[k])
         and stays_or_meets_line(spans[k].left, moves[k], step)
@@ -62,12 +66,17 @@ pub fn moves_to_grid(spans: [Span], step: u32) -> List<Int> {
     moves[i + 1] = choice.move
   }
 
+  proof best_choices_leave_fewest(spans, step, choices, moves)
   moves
 }
 
 // Returns the choices of the tile's left edge, given those of its right edge.
 fn Span.choices(self, step: u32, right: Choices) -> Choices {
   require step > 0
+  proved require right.off_grid_if_stays < 1 << 56
+  claim never panics
+  claim @has_choices(step, result, right)
+  claim result.off_grid_if_stays <= right.off_grid_if_stays + 1
 
   (nearest, other) = moves_to_lines(@left, step)
   after_staying = @best_right(0, right) else panic("a tile fits if both its edges stay")
@@ -86,7 +95,11 @@ fn Span.onto_line(self, move: Move, right: Choices) -> Choice? {
 fn moves_to_lines(position: Int, step: u32) -> (Move, Move) {
   require position >= 0 and step > 0
   claim result.0 == nearest_move(position, step)
-  claim stays_or_meets_line(position, result.1, step)
+  claim every move: Int {
+    stays_or_meets_line(position, move, step) == (move == result.0 or move == result.1 or move == 0)
+  }
+
+  claim if position % step == 0 { result == (0, 0) } else { result.0 * result.1 < 0 }
 
   past = position % step
   if past == 0 { return (0, 0) }
@@ -111,14 +124,35 @@ fn better(first: Choice?, second: Choice?) -> Choice? {
 
 fn Span.allows(self, gain: Int) -> Bool { -@can_lose <= gain <= @can_gain }
 
-// Whether the row's ends stay, and no tile loses or gains more than it can.
-pub spec fn are_allowed(spans: [Span], moves: [Int]) -> Bool {
+// Whether the row's ends stay, each divider stays or meets a line, and no tile loses or gains more
+// than it can.
+pub spec fn is_placing(spans: [Span], step: Int, moves: [Int]) -> Bool {
   moves.size == spans.size + 1
     and moves[0] == 0
     and moves[spans.size] == 0
     and every i in 0..spans.size {
       -spans[i].can_lose <= moves[i + 1] - moves[i] <= spans[i].can_gain
+        and stays_or_meets_line(spans[i].left, moves[i], step)
     }
+}
+
+pub spec fn has_fewest_off_grid(spans: [Span], step: Int, moves: [Int]) -> Bool {
+  require is_placing(spans, step, moves), step > 0
+
+  every other: [Int] {
+    if is_placing(spans, step, other) {
+      off_grid_from(spans, step, moves, 1) <= off_grid_from(spans, step, other, 1)
+    }
+  }
+}
+
+// How many of the tiles from `first` on have their left edge off the grid.
+pub spec fn off_grid_from(spans: [Span], step: Int, moves: [Int], first: Int) -> Int {
+  require step > 0, first >= 0, moves.size > spans.size
+  decreases spans.size - first
+
+  if first >= spans.size { return 0 }
+  Int((spans[first].left + moves[first]) % step != 0) + off_grid_from(spans, step, moves, first + 1)
 }
 
 pub spec fn stays_or_meets_line(position: Int, move: Int, step: Int) -> Bool {
@@ -144,9 +178,4 @@ pub spec fn allow_nearest(spans: [Span], step: Int) -> Bool {
     gain = nearest_move_of(spans, step, i + 1) - nearest_move_of(spans, step, i)
     -spans[i].can_lose <= gain <= spans[i].can_gain
   }
-}
-
-spec fn Choices.has(self, move: Int) -> Bool {
-  (@nearest is some(nearest) and nearest.move == move)
-    or (@other is some(other) and other.move == move)
 }

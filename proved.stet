@@ -11,7 +11,7 @@ import ./row { Split }
 import ./stack
 import ./steps { Steps }
 import ./tile { Tile }
-import ./tile_row { TileSplit, left_edge }
+import ./tile_row { TileSplit, dividers_off_grid, left_edge }
 import ./words { Word, max_words }
 
 // A text takes at most this many lines in exactly the boxes that are as wide as `narrowest_for`
@@ -160,14 +160,16 @@ pub proof fn step_of_one_is_no_grid(tiles: [Tile], width: Int, gutter: u32) {
   }
 }
 
-// A row keeps its height on a coarser grid. Its dividers go to their nearest lines if its tiles fit
-// between those, and it names the same tile and cause unless that text has become lower.
+// A row keeps its height on a coarser grid. Its dividers take the best placing, which is at their
+// nearest lines if its tiles fit between those. It names the same tile and cause unless that text
+// has become lower.
 pub proof fn grid_moves_dividers(tiles: [Tile], width: Int, gutter: u32, step: u32) {
   require step > 1
   claim if TileSplit.best(tiles, width, gutter) returns plain {
     TileSplit.best(tiles, width, gutter, step) returns split
       and split.height == plain.height
       and tile_row.are_on_grid(tiles, plain, split.shares, gutter, step)
+      and tile_row.is_best_placing(tiles, plain, tile_row.widths_of(split.shares), gutter, step)
       and tile_row.keeps_limit(tiles, plain, split)
   }
 }
@@ -368,12 +370,8 @@ pub proof fn no_placing_is_more_on_grid(
     dividers_off_grid(split.shares.map(share => share.width), gutter, step)
       <= dividers_off_grid(boxes, gutter, step)
   }
-}
 
-spec fn dividers_off_grid(widths: [Int], gutter: Int, step: Int) -> Int {
-  require step > 0
-
-  range_list(1, widths.size).count(i => (widths[..i].sum() + i * gutter) % step != 0)
+  if step > 1 { grid_moves_dividers(tiles, width, gutter, step) }
 }
 
 spec fn can_be_lower(any_tile: Tile, language: Language, row_height: Int, spare: Int) -> Bool {

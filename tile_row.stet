@@ -108,6 +108,7 @@ fn on_grid(tiles: [Tile], split: TileSplit, gutter: u32, step: u32) -> TileSplit
   claim result.height == split.height and result.shares.sum(share => share.width) == room
   claim are_within(tiles, result.shares, result.height)
   claim are_on_grid(tiles, split, result.shares, gutter, step)
+  claim is_best_placing(tiles, split, widths_of(result.shares), gutter, step)
   claim keeps_limit(tiles, split, result)
 
   shares = shares_on_grid(tiles, split, gutter, step)
@@ -132,6 +133,7 @@ fn shares_on_grid(tiles: [Tile], split: TileSplit, gutter: u32, step: u32) -> Li
   claim terminates
   claim result.sum(share => share.width) == room and are_within(tiles, result, split.height)
   claim are_on_grid(tiles, split, result, gutter, step)
+  claim is_best_placing(tiles, split, widths_of(result), gutter, step)
 
   spans = spans_of(tiles, split, gutter)
   moves = moves_to_grid(spans, step)
@@ -159,6 +161,7 @@ fn shares_on_grid(tiles: [Tile], split: TileSplit, gutter: u32, step: u32) -> Li
 
   proof edges_follow_moves(split.shares, shares, moves, tiles.size)
   proof spans_allow_what_fits(tiles, split, spans, gutter, step)
+  proof best_moves_are_best_placing(tiles, split, spans, moves, widths_of(shares), gutter, step)
   shares
 }
 
@@ -383,6 +386,48 @@ spec fn nearest_width(shares: [TileShare], gutter: Int, step: Int, i: Int) -> In
   left = nearest_move(left_edge(shares, gutter, i), step)
   right = if i + 1 < shares.size { nearest_move(left_edge(shares, gutter, i + 1), step) } else { 0 }
   shares[i].width + right - left
+}
+
+pub spec fn widths_of(shares: [TileShare]) -> [Int] { shares.map(share => share.width) }
+
+// Whether boxes of these widths fill the row and hold its tiles at its height, with each divider
+// staying or moving to a line by less than a step.
+pub spec fn is_placing(
+  tiles: [Tile],
+  plain: TileSplit,
+  widths: [Int],
+  gutter: Int,
+  step: Int,
+) -> Bool {
+  widths.size == plain.shares.size == tiles.size
+    and widths.sum() == plain.shares.sum(share => share.width)
+    and every i in 0..tiles.size {
+      position = left_edge(plain.shares, gutter, i)
+      0 <= widths[i] <= Int.max_value()
+        and tiles[i].holds_all(widths[i], plain.height)
+        and stays_or_meets_line(position, widths[..i].sum() + i * gutter - position, step)
+    }
+}
+
+// Whether no other placing has fewer dividers off the grid.
+pub spec fn is_best_placing(
+  tiles: [Tile],
+  plain: TileSplit,
+  widths: [Int],
+  gutter: Int,
+  step: Int,
+) -> Bool {
+  step > 0 and every other: [Int] {
+    if is_placing(tiles, plain, other, gutter, step) {
+      dividers_off_grid(widths, gutter, step) <= dividers_off_grid(other, gutter, step)
+    }
+  }
+}
+
+pub spec fn dividers_off_grid(widths: [Int], gutter: Int, step: Int) -> Int {
+  require step > 0
+
+  range_list(1, widths.size).count(i => (widths[..i].sum() + i * gutter) % step != 0)
 }
 
 // Whether a split names what the one without a grid does, unless that's a text which is now lower

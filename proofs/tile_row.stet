@@ -171,6 +171,89 @@ proof fn spans_allow_what_fits(
   }
 }
 
+// Whether these moves take a split's edges to those of boxes of these widths.
+spec fn are_moves_to(plain: TileSplit, moves: [Int], widths: [Int]) -> Bool {
+  moves.size == widths.size + 1
+    and widths.size == plain.shares.size
+    and every i in 0..=widths.size {
+      moves[i] == widths[..i].sum() - plain.shares[..i].sum(share => share.width)
+    }
+}
+
+// The spans allow every placing of the tiles, so moves that are best for them give the best one.
+proof fn best_moves_are_best_placing(
+  tiles: [Tile],
+  plain: TileSplit,
+  spans: [Span],
+  moves: [Int],
+  widths: [Int],
+  gutter: Int,
+  step: Int,
+) {
+  require step > 0, spans.size == tiles.size == plain.shares.size
+  require every i, span in spans { is_span(span, tiles, plain, gutter, i) }
+  require grid.is_placing(spans, step, moves), grid.has_fewest_off_grid(spans, step, moves)
+  require are_moves_to(plain, moves, widths)
+  claim is_best_placing(tiles, plain, widths, gutter, step)
+
+  same_count(plain, spans, moves, widths, gutter, step, 1)
+  prove every other: [Int] {
+    if is_placing(tiles, plain, other, gutter, step) {
+      dividers_off_grid(widths, gutter, step) <= dividers_off_grid(other, gutter, step)
+    }
+  } by {
+    theirs = range_list(0, other.size + 1)
+      .map(i => other[..i].sum() - plain.shares[..i].sum(share => share.width))
+    spans_allow_placing(tiles, plain, spans, theirs, other, gutter, step)
+    same_count(plain, spans, theirs, other, gutter, step, 1)
+  }
+}
+
+proof fn spans_allow_placing(
+  tiles: [Tile],
+  plain: TileSplit,
+  spans: [Span],
+  moves: [Int],
+  widths: [Int],
+  gutter: Int,
+  step: Int,
+) {
+  require spans.size == tiles.size,
+    every i, span in spans { is_span(span, tiles, plain, gutter, i) }
+  require is_placing(tiles, plain, widths, gutter, step), are_moves_to(plain, moves, widths)
+  claim grid.is_placing(spans, step, moves)
+
+  prove every i in 0..spans.size {
+    -spans[i].can_lose <= moves[i + 1] - moves[i] <= spans[i].can_gain
+      and stays_or_meets_line(spans[i].left, moves[i], step)
+  } by {
+    prove moves[i + 1] - moves[i] == widths[i] - plain.shares[i].width
+    fits_from_need(tiles[i], widths[i], plain.height)
+  }
+}
+
+proof fn same_count(
+  plain: TileSplit,
+  spans: [Span],
+  moves: [Int],
+  widths: [Int],
+  gutter: Int,
+  step: Int,
+  first: Int,
+) {
+  require step > 0, first >= 0, spans.size == widths.size, are_moves_to(plain, moves, widths)
+  require every i, span in spans { span.left == left_edge(plain.shares, gutter, i) }
+  decreases spans.size - first
+  claim grid.off_grid_from(spans, step, moves, first)
+    == range_list(first, widths.size).count(i => (widths[..i].sum() + i * gutter) % step != 0)
+
+  if first < spans.size {
+    same_count(plain, spans, moves, widths, gutter, step, first + 1)
+    prove range_list(first, widths.size) == [first] + range_list(first + 1, widths.size)
+    prove spans[first].left + moves[first] == widths[..first].sum() + first * gutter
+  }
+}
+
 // No share has more than its narrowest box and all of the row's spare width.
 pub proof fn extra_is_within_spare(tiles: [Tile], shares: [TileShare], height: Int, at: Int) {
   require 0 <= at < tiles.size, are_within(tiles, shares, height)
