@@ -176,7 +176,7 @@ These are proved for every text, width and height, of the code that ships. Filli
 **Grids**
 - The rules for rows of tiles hold on a grid too, apart from those for rows without one. A grid doesn't change a row's height, or whether and how it's refused. A step of 1 gives the same split as no grid.
 - Each divider stays where it was or moves to a grid line, by less than a step.
-- No other such placing in which every tile fits at the row's height has more dividers on the grid. Which of those with as many is taken is only tested.
+- No other such placing in which every tile fits at the row's height has more dividers on the grid. If one has as many, the first divider that differs has an earlier choice in the one that's taken: its nearest line, then the other line, then staying.
 - If every tile fits between the nearest lines at the row's height, every divider goes to its nearest line, or to the left one if it's halfway.
 - The same tile and cause are named as without a grid, unless that's a text which is now lower than the row. Then it's the text that lacks the most width from its new share.
 

@@ -24,12 +24,10 @@ pub fn moves_to_grid(spans: [Span], step: u32) -> List<Int> {
   proved require step > 0
   claim never panics
   claim terminates
-  claim is_placing(spans, step, result)
+  claim is_best_placing(spans, step, result)
   claim if allow_nearest(spans, step) {
     every i in 0..=spans.size { result[i] == nearest_move_of(spans, step, i) }
   }
-
-  claim has_fewest_off_grid(spans, step, result)
 
   // What a divider's move costs depends on the dividers after it, so this works back from the end.
   var choices = List.filled(spans.size + 1, Choices {})
@@ -66,7 +64,7 @@ pub fn moves_to_grid(spans: [Span], step: u32) -> List<Int> {
     moves[i + 1] = choice.move
   }
 
-  proof best_choices_leave_fewest(spans, step, choices, moves)
+  proof best_choices_place_best(spans, step, choices, moves)
   moves
 }
 
@@ -136,14 +134,32 @@ pub spec fn is_placing(spans: [Span], step: Int, moves: [Int]) -> Bool {
     }
 }
 
-pub spec fn has_fewest_off_grid(spans: [Span], step: Int, moves: [Int]) -> Bool {
-  require is_placing(spans, step, moves), step > 0
-
-  every other: [Int] {
-    if is_placing(spans, step, other) {
-      off_grid_from(spans, step, moves, 1) <= off_grid_from(spans, step, other, 1)
-    }
+pub spec fn is_best_placing(spans: [Span], step: Int, moves: [Int]) -> Bool {
+  step > 0 and is_placing(spans, step, moves) and every other: [Int] {
+    if is_placing(spans, step, other) { is_as_good(spans, step, moves, other) }
   }
+}
+
+// Whether our moves leave fewer dividers off the grid, or as few, and the first divider that
+// differs has an earlier choice.
+pub spec fn is_as_good(spans: [Span], step: Int, ours: [Int], theirs: [Int]) -> Bool {
+  require step > 0, ours.size == theirs.size == spans.size + 1
+
+  lead = off_grid_from(spans, step, theirs, 1) - off_grid_from(spans, step, ours, 1)
+  lead > 0
+    or (lead == 0 and every i in 1..spans.size {
+      if (every k in 0..i { ours[k] == theirs[k] }) {
+        rank(spans[i].left, ours[i], step) <= rank(spans[i].left, theirs[i], step)
+      }
+    })
+}
+
+// A divider's first choice is its nearest line, its second is the other one, and its third is to
+// stay.
+pub spec fn rank(position: Int, move: Int, step: Int) -> Int {
+  require step > 0
+
+  if move == nearest_move(position, step) { 1 } else if move != 0 { 2 } else { 3 }
 }
 
 // How many of the tiles from `first` on have their left edge off the grid.

@@ -371,7 +371,11 @@ pub proof fn no_placing_is_more_on_grid(
       <= dividers_off_grid(boxes, gutter, step)
   }
 
-  if step > 1 { grid_moves_dividers(tiles, width, gutter, step) }
+  if step > 1 {
+    grid_moves_dividers(tiles, width, gutter, step)
+  } else {
+    prove every widths: [Int] { dividers_off_grid(widths, gutter, 1) == 0 }
+  }
 }
 
 spec fn can_be_lower(any_tile: Tile, language: Language, row_height: Int, spare: Int) -> Bool {

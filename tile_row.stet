@@ -409,7 +409,8 @@ pub spec fn is_placing(
     }
 }
 
-// Whether no other placing has fewer dividers off the grid.
+// Whether no other placing has fewer dividers off the grid. In one that has as few, the first
+// divider that differs has a later choice.
 pub spec fn is_best_placing(
   tiles: [Tile],
   plain: TileSplit,
@@ -417,11 +418,31 @@ pub spec fn is_best_placing(
   gutter: Int,
   step: Int,
 ) -> Bool {
-  step > 0 and every other: [Int] {
+  step > 0 and widths.size == tiles.size and every other: [Int] {
     if is_placing(tiles, plain, other, gutter, step) {
-      dividers_off_grid(widths, gutter, step) <= dividers_off_grid(other, gutter, step)
+      is_as_good(plain.shares, widths, other, gutter, step)
     }
   }
+}
+
+pub spec fn is_as_good(
+  plain: [TileShare],
+  ours: [Int],
+  theirs: [Int],
+  gutter: Int,
+  step: Int,
+) -> Bool {
+  require step > 0, plain.size == ours.size == theirs.size
+
+  lead = dividers_off_grid(theirs, gutter, step) - dividers_off_grid(ours, gutter, step)
+  lead > 0
+    or (lead == 0 and every i in 1..plain.size {
+      position = left_edge(plain, gutter, i)
+      if ours[..i - 1] == theirs[..i - 1] {
+        grid.rank(position, ours[..i].sum() + i * gutter - position, step)
+          <= grid.rank(position, theirs[..i].sum() + i * gutter - position, step)
+      }
+    })
 }
 
 pub spec fn dividers_off_grid(widths: [Int], gutter: Int, step: Int) -> Int {

@@ -8,19 +8,25 @@ spec fn Choices.cost(self, move: Int) -> Int? {
   none
 }
 
-// Whether no two choices have the same move and different costs.
-spec fn Choices.agree(self) -> Bool {
-  (if @nearest is some(choice) { @cost(choice.move) == choice.off_grid })
-    and if @other is some(choice) { @cost(choice.move) == choice.off_grid }
+// Whether the choices' lines are those of a divider at this position. If it's on a line, all three
+// are to stay, at the same cost.
+spec fn Choices.are_at(self, position: Int, step: Int) -> Bool {
+  require step > 0
+
+  if nearest_move(position, step) == 0 {
+    staying = Choice { move: 0, off_grid: @off_grid_if_stays }
+    return @nearest == staying and @other == staying
+  }
+
+  (if @nearest is some(choice) { rank(position, choice.move, step) == 1 })
+    and if @other is some(choice) { rank(position, choice.move, step) == 2 }
 }
 
 // Whether the left edge can choose just those moves with which the right edge has a choice, and
 // each costs what the best of those does, and one more if it leaves the edge off the grid.
 spec fn Span.has_choices(self, step: Int, left: Choices, right: Choices) -> Bool {
-  step > 0 and left.agree() and every move: Int {
-    if stays_or_meets_line(@left, move, step)
-        and -(1 << 32) < move < 1 << 32
-        and @best_right(move, right) is some(next) {
+  0 < step < 1 << 32 and left.are_at(@left, step) and every move: Int {
+    if stays_or_meets_line(@left, move, step) and @best_right(move, right) is some(next) {
       left.cost(move) == next.off_grid + Int((@left + move) % step != 0)
     } else {
       left.cost(move) is none
@@ -68,26 +74,67 @@ proof fn cost_is_met(spans: [Span], step: Int, choices: [Choices], moves: [Int],
   if i < spans.size {
     cost_is_met(spans, step, choices, moves, i + 1)
     prove spans[i].has_choices(step, choices[i], choices[i + 1])
-    prove choices[i + 1].agree()
+    prove i + 1 == spans.size or choices[i + 1].are_at(spans[i + 1].left, step)
     prove spans[i].takes_best(moves[i], choices[i + 1], moves[i + 1])
   }
 }
 
-proof fn best_choices_leave_fewest(spans: [Span], step: Int, choices: [Choices], moves: [Int]) {
+proof fn best_choices_place_best(spans: [Span], step: Int, choices: [Choices], moves: [Int]) {
   require are_choices(spans, step, choices), is_placing(spans, step, moves)
   require are_best(spans, choices, moves)
-  claim has_fewest_off_grid(spans, step, moves)
+  claim is_best_placing(spans, step, moves)
 
   prove every other: [Int] {
-    if is_placing(spans, step, other) {
-      off_grid_from(spans, step, moves, 1) <= off_grid_from(spans, step, other, 1)
-    }
+    if is_placing(spans, step, other) { is_as_good(spans, step, moves, other) }
   } by {
-    if spans.size > 0 {
-      cost_is_least(spans, step, choices, other, 1)
-      cost_is_met(spans, step, choices, moves, 1)
-      prove choices[1].agree()
-      prove spans[0].takes_best(0, choices[1], moves[1])
+    if spans.size > 0 { best_from_here(spans, step, choices, moves, other, 1) }
+    if off_grid_from(spans, step, moves, 1) == off_grid_from(spans, step, other, 1) {
+      prove every i in 1..spans.size {
+        if (every k in 0..i { moves[k] == other[k] }) {
+          rank(spans[i].left, moves[i], step) <= rank(spans[i].left, other[i], step)
+        }
+      } by {
+        same_start(spans, step, moves, other, i)
+        best_from_here(spans, step, choices, moves, other, i)
+      }
     }
   }
+}
+
+// If another placing has the same move just before a divider, its next move was one of that
+// divider's choices. So it's no better than the one that was taken.
+proof fn best_from_here(
+  spans: [Span],
+  step: Int,
+  choices: [Choices],
+  moves: [Int],
+  other: [Int],
+  i: Int,
+) {
+  require are_choices(spans, step, choices), are_best(spans, choices, moves)
+  require is_placing(spans, step, moves), is_placing(spans, step, other)
+  require 1 <= i <= spans.size, moves[i - 1] == other[i - 1]
+
+  spec lead = off_grid_from(spans, step, other, i) - off_grid_from(spans, step, moves, i)
+  claim lead >= 0
+  claim if lead == 0 and i < spans.size {
+    rank(spans[i].left, moves[i], step) <= rank(spans[i].left, other[i], step)
+  }
+
+  cost_is_least(spans, step, choices, other, i)
+  cost_is_met(spans, step, choices, moves, i)
+  prove i == spans.size or choices[i].are_at(spans[i].left, step)
+  prove spans[i - 1].takes_best(other[i - 1], choices[i], moves[i])
+  prove spans[i - 1].allows(other[i] - other[i - 1])
+}
+
+// Placings that begin alike differ only by what comes after that.
+proof fn same_start(spans: [Span], step: Int, moves: [Int], other: [Int], i: Int) {
+  require step > 0, 1 <= i <= spans.size, moves.size == other.size == spans.size + 1
+  require every k in 0..i { moves[k] == other[k] }
+  decreases i
+  claim off_grid_from(spans, step, moves, 1) - off_grid_from(spans, step, moves, i)
+    == off_grid_from(spans, step, other, 1) - off_grid_from(spans, step, other, i)
+
+  if i > 1 { same_start(spans, step, moves, other, i - 1) }
 }

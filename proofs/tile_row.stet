@@ -190,22 +190,76 @@ proof fn best_moves_are_best_placing(
   gutter: Int,
   step: Int,
 ) {
-  require step > 0, spans.size == tiles.size == plain.shares.size
+  // The moves are only known to be the best of those that code could hold.
+  require 0 < step < 1 << 32, moves.size <= 1 << 48
+  require spans.size == tiles.size == plain.shares.size
   require every i, span in spans { is_span(span, tiles, plain, gutter, i) }
-  require grid.is_placing(spans, step, moves), grid.has_fewest_off_grid(spans, step, moves)
-  require are_moves_to(plain, moves, widths)
+  require grid.is_best_placing(spans, step, moves), are_moves_to(plain, moves, widths)
   claim is_best_placing(tiles, plain, widths, gutter, step)
 
-  same_count(plain, spans, moves, widths, gutter, step, 1)
   prove every other: [Int] {
     if is_placing(tiles, plain, other, gutter, step) {
-      dividers_off_grid(widths, gutter, step) <= dividers_off_grid(other, gutter, step)
+      is_as_good(plain.shares, widths, other, gutter, step)
     }
   } by {
-    theirs = range_list(0, other.size + 1)
-      .map(i => other[..i].sum() - plain.shares[..i].sum(share => share.width))
-    spans_allow_placing(tiles, plain, spans, theirs, other, gutter, step)
-    same_count(plain, spans, theirs, other, gutter, step, 1)
+    if is_placing(tiles, plain, other, gutter, step) {
+      theirs = moves_to(plain, other)
+      spans_allow_placing(tiles, plain, spans, theirs, other, gutter, step)
+      prove grid.is_as_good(spans, step, moves, theirs)
+      same_verdict(plain, spans, moves, widths, theirs, other, gutter, step)
+    }
+  }
+}
+
+spec fn moves_to(plain: TileSplit, widths: [Int]) -> [Int] {
+  opaque
+
+  require widths.size == plain.shares.size
+  claim are_moves_to(plain, result, widths)
+
+  range_list(0, widths.size + 1).map(i => {
+    widths[..i].sum() - plain.shares[..i].sum(share => share.width)
+  })
+}
+
+// Two placings compare by their widths as they do by their moves.
+proof fn same_verdict(
+  plain: TileSplit,
+  spans: [Span],
+  moves: [Int],
+  widths: [Int],
+  other_moves: [Int],
+  other_widths: [Int],
+  gutter: Int,
+  step: Int,
+) {
+  require step > 0, spans.size == plain.shares.size
+  require every i, span in spans { span.left == left_edge(plain.shares, gutter, i) }
+  require are_moves_to(plain, moves, widths), are_moves_to(plain, other_moves, other_widths)
+  require grid.is_as_good(spans, step, moves, other_moves)
+  claim is_as_good(plain.shares, widths, other_widths, gutter, step)
+
+  same_off_grid(plain, spans, moves, widths, gutter, step, 1)
+  same_off_grid(plain, spans, other_moves, other_widths, gutter, step, 1)
+  if dividers_off_grid(widths, gutter, step) == dividers_off_grid(other_widths, gutter, step) {
+    prove every i in 1..spans.size {
+      position = left_edge(plain.shares, gutter, i)
+      if widths[..i - 1] == other_widths[..i - 1] {
+        grid.rank(position, widths[..i].sum() + i * gutter - position, step)
+          <= grid.rank(position, other_widths[..i].sum() + i * gutter - position, step)
+      }
+    } by {
+      if widths[..i - 1] == other_widths[..i - 1] {
+        prove every k in 0..i { moves[k] == other_moves[k] } by {
+          prove widths[..k] == other_widths[..k]
+        }
+
+        prove grid.rank(spans[i].left, moves[i], step)
+          <= grid.rank(spans[i].left, other_moves[i], step)
+        prove widths[..i].sum() + i * gutter - spans[i].left == moves[i]
+        prove other_widths[..i].sum() + i * gutter - spans[i].left == other_moves[i]
+      }
+    }
   }
 }
 
@@ -232,7 +286,7 @@ proof fn spans_allow_placing(
   }
 }
 
-proof fn same_count(
+proof fn same_off_grid(
   plain: TileSplit,
   spans: [Span],
   moves: [Int],
@@ -248,7 +302,7 @@ proof fn same_count(
     == range_list(first, widths.size).count(i => (widths[..i].sum() + i * gutter) % step != 0)
 
   if first < spans.size {
-    same_count(plain, spans, moves, widths, gutter, step, first + 1)
+    same_off_grid(plain, spans, moves, widths, gutter, step, first + 1)
     prove range_list(first, widths.size) == [first] + range_list(first + 1, widths.size)
     prove spans[first].left + moves[first] == widths[..first].sum() + first * gutter
   }
