@@ -48,7 +48,6 @@ pub fn moves_to_grid(spans: [Span], step: u32) -> List<Int> {
 
   var moves = List.filled(spans.size + 1, 0)
   for i, span in spans {
-    invariant moves.size == spans.size + 1 and moves[0] == 0
     invariant moves[i] == 0 or (i > 0 and choices[i].cost(moves[i]) is not none)
     invariant if allow_nearest(spans, step) {
       every k in 0..=i { moves[k] == nearest_move_of(spans, step, k) }

@@ -29,8 +29,6 @@ pub proof fn wider_is_never_longer(text: Steps, narrow: Int, wide: Int) {
   claim if text.lines_at(narrow) is some(most) {
     text.lines_at(wide) is some(count) and count <= most
   }
-
-  if text.lines_at(narrow) is some(most) { steps.count_meets_need(text, wide, most) }
 }
 
 // Saved steps always load, and then give the same answers.
@@ -38,11 +36,6 @@ pub proof fn loading_undoes_saving(text: Steps, width: Int, lines: Int) {
   claim Steps.from_bytes(text.bytes).lines_at(width) == text.lines_at(width)
   claim Steps.from_bytes(text.bytes).narrowest_for(lines) == text.narrowest_for(lines)
   claim Steps.from_bytes(text.bytes).list() == text.list()
-
-  loaded = Steps.from_bytes(text.bytes)
-  if text.lines_at(width) is some(count) { steps.count_meets_need(loaded, width, count) }
-
-  if loaded.lines_at(width) is some(count) { steps.count_meets_need(text, width, count) }
 }
 
 // Saved steps that are cut short anywhere, or have anything after them, are refused.
@@ -371,11 +364,7 @@ pub proof fn no_placing_is_more_on_grid(
       <= dividers_off_grid(boxes, gutter, step)
   }
 
-  if step > 1 {
-    grid_moves_dividers(tiles, width, gutter, step)
-  } else {
-    prove every widths: [Int] { dividers_off_grid(widths, gutter, 1) == 0 }
-  }
+  if step > 1 { grid_moves_dividers(tiles, width, gutter, step) }
 }
 
 spec fn can_be_lower(any_tile: Tile, language: Language, row_height: Int, spare: Int) -> Bool {

@@ -82,6 +82,7 @@ fn stack_of(wraps: [Wrap], lowest: Int, narrowest: Int) -> Stack? {
   var levels = List<Level>(), height = lowest
   levels.reserve_exact(count + 1)
   for i in 0..count {
+    // Each level is as high as the wraps before it make the blocks.
     invariant levels.size == i and height == lowest + total_rise(wraps[..i])
 
     levels.push(Level { width: wraps[i].width, height })

@@ -6,7 +6,6 @@ import ../product { Language, Limit, Product }
 import ../stack { could_overflow, holds_words, text_height, words_width }
 import ../tile { Frame, Tile, TileLimit }
 import ../tile_row { TileShare, are_within, greatest_widths, has_even_shares, least_widths }
-import ../words { max_words }
 
 pub spec fn is_bare(made: Tile, block: Product) -> Bool {
   made.blocks.size == 1 and identical(made.blocks[0], block) and made.frame == Frame {}
@@ -16,21 +15,8 @@ pub spec fn are_bare(tiles: [Tile], products: [Product]) -> Bool {
   tiles.size == products.size and every i in 0..tiles.size { is_bare(tiles[i], products[i]) }
 }
 
-proof fn one_block(blocks: [Product], language: Language, width: Int) {
-  require blocks.size == 1, Int.min_value() <= width <= Int.max_value()
-  claim if blocks[0].steps(language).lines_at(width) is some(lines) {
-    holds_words(blocks, language, width)
-      and text_height(blocks, language, width) == lines * blocks[0].line_height
-      and lines <= max_words
-  } else {
-    not holds_words(blocks, language, width)
-  }
-}
-
 pub proof fn never_overflows(block: Product) {
-  claim every language: Language { not could_overflow([block], language, 0) } by {
-    one_block([block], language, words_width([block], language))
-  }
+  claim every language: Language { not could_overflow([block], language, 0) }
 }
 
 pub proof fn same_fit(made: Tile, block: Product, width: Int, box_height: Int) {
@@ -40,8 +26,6 @@ pub proof fn same_fit(made: Tile, block: Product, width: Int, box_height: Int) {
   // In each language, the tile's height is its one block's.
   prove every language: Language {
     made.holds(language, width, box_height) == block.holds(language, width, box_height)
-  } by {
-    one_block(made.blocks, language, width)
   }
 }
 
@@ -57,7 +41,6 @@ proof fn same_need(made: Tile, block: Product, box_height: Int) {
   require is_bare(made, block)
   claim made.need(box_height) == block.need(box_height)
 
-  tile.need_range(made, box_height)
   product.need_range(block, box_height)
   width = min(min(made.need(box_height), block.need(box_height)), Int.max_value())
   same_fit(made, block, width, box_height)
@@ -135,7 +118,6 @@ pub proof fn same_widths(
     same_need(tiles[i], products[i], row_height)
   }
 
-  same_row_need(tiles, products, row_height)
   extras = range_list(0, tiles.size).map(i => shares[i].width - tiles[i].need(row_height))
   prove extras.sum() == spare
   prove every i in 0..tiles.size { 0 <= products[i].need(row_height) < Int.max_value() } by {

@@ -75,7 +75,6 @@ proof fn cost_is_met(spans: [Span], step: Int, choices: [Choices], moves: [Int],
     cost_is_met(spans, step, choices, moves, i + 1)
     prove spans[i].has_choices(step, choices[i], choices[i + 1])
     prove i + 1 == spans.size or choices[i + 1].are_at(spans[i + 1].left, step)
-    prove spans[i].takes_best(moves[i], choices[i + 1], moves[i + 1])
   }
 }
 
@@ -125,7 +124,6 @@ proof fn best_from_here(
   cost_is_met(spans, step, choices, moves, i)
   prove i == spans.size or choices[i].are_at(spans[i].left, step)
   prove spans[i - 1].takes_best(other[i - 1], choices[i], moves[i])
-  prove spans[i - 1].allows(other[i] - other[i - 1])
 }
 
 // Placings that begin alike differ only by what comes after that.

@@ -44,13 +44,4 @@ pub proof fn first_that_fits(steps: [Step], i: Int, width: Int) {
 pub proof fn only_count(steps: [Step], width: Int, count: Int?) {
   require is_falling(steps), width < no_width(), is_count(steps, width, count)
   claim count == steps.first_where(step => step.width <= width)?.lines
-
-  i = steps.find_where(step => step.width <= width) else steps.size
-  first_that_fits(steps, i, width)
-  if count is some(lines) and i < steps.size {
-    if lines < steps[i].lines { more_lines_need_less(steps, lines, steps[i].lines - 1) }
-    if lines > steps[i].lines { more_lines_need_less(steps, steps[i].lines, lines - 1) }
-  }
-
-  if count is some(lines) { between_ends(steps, lines) }
 }

@@ -140,8 +140,6 @@ proof fn words_fit_from_need(text: Steps) {
   claim every width: Int { (text.count(width) is not none) == (need <= width) } by {
     least.between_ends(steps_in(text.bytes), Int.max_value())
   }
-
-  least.between_ends(steps_in(text.bytes), Int.max_value())
 }
 
 // A stack is at most this high in exactly the boxes that are as wide as it needs.

@@ -79,7 +79,6 @@ proof fn most_lacking_is_tallest(
       prove tiles[i].lack(:german, shares[i].width, height - 1) <= 0
       prove tiles[i].lack(:french, shares[i].width, height - 1) <= 0
       prove tiles[i].lack(:italian, shares[i].width, height - 1) <= 0
-      tile.holds_meets_need(tiles[i], shares[i].width, height - 1)
     }
 
     boxes_cover_need(tiles, shares.map(share => share.width), height - 1)
@@ -205,7 +204,6 @@ proof fn best_moves_are_best_placing(
     if is_placing(tiles, plain, other, gutter, step) {
       theirs = moves_to(plain, other)
       spans_allow_placing(tiles, plain, spans, theirs, other, gutter, step)
-      prove grid.is_as_good(spans, step, moves, theirs)
       same_verdict(plain, spans, moves, widths, theirs, other, gutter, step)
     }
   }
@@ -248,17 +246,6 @@ proof fn same_verdict(
         grid.rank(position, widths[..i].sum() + i * gutter - position, step)
           <= grid.rank(position, other_widths[..i].sum() + i * gutter - position, step)
       }
-    } by {
-      if widths[..i - 1] == other_widths[..i - 1] {
-        prove every k in 0..i { moves[k] == other_moves[k] } by {
-          prove widths[..k] == other_widths[..k]
-        }
-
-        prove grid.rank(spans[i].left, moves[i], step)
-          <= grid.rank(spans[i].left, other_moves[i], step)
-        prove widths[..i].sum() + i * gutter - spans[i].left == moves[i]
-        prove other_widths[..i].sum() + i * gutter - spans[i].left == other_moves[i]
-      }
     }
   }
 }
@@ -281,7 +268,6 @@ proof fn spans_allow_placing(
     -spans[i].can_lose <= moves[i + 1] - moves[i] <= spans[i].can_gain
       and stays_or_meets_line(spans[i].left, moves[i], step)
   } by {
-    prove moves[i + 1] - moves[i] == widths[i] - plain.shares[i].width
     fits_from_need(tiles[i], widths[i], plain.height)
   }
 }
@@ -303,8 +289,6 @@ proof fn same_off_grid(
 
   if first < spans.size {
     same_off_grid(plain, spans, moves, widths, gutter, step, first + 1)
-    prove range_list(first, widths.size) == [first] + range_list(first + 1, widths.size)
-    prove spans[first].left + moves[first] == widths[..first].sum() + first * gutter
   }
 }
 
