@@ -133,7 +133,10 @@ pub spec fn is_placing(spans: [Span], step: Int, moves: [Int]) -> Bool {
     }
 }
 
+// Whether no other placing is better. This is opaque, or it would slow an importer's proofs.
 pub spec fn is_best_placing(spans: [Span], step: Int, moves: [Int]) -> Bool {
+  opaque
+
   step > 0 and is_placing(spans, step, moves) and every other: [Int] {
     if is_placing(spans, step, other) { is_as_good(spans, step, moves, other) }
   }

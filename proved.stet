@@ -364,7 +364,13 @@ pub proof fn no_placing_is_more_on_grid(
       <= dividers_off_grid(boxes, gutter, step)
   }
 
-  if step > 1 { grid_moves_dividers(tiles, width, gutter, step) }
+  // The boxes are one of the placings that the split's is as good as.
+  if step > 1
+      and TileSplit.best(tiles, width, gutter) returns plain
+      and TileSplit.best(tiles, width, gutter, step) returns split {
+    grid_moves_dividers(tiles, width, gutter, step)
+    tile_row.best_beats_any(tiles, plain, tile_row.widths_of(split.shares), boxes, gutter, step)
+  }
 }
 
 spec fn can_be_lower(any_tile: Tile, language: Language, row_height: Int, spare: Int) -> Bool {

@@ -410,7 +410,7 @@ pub spec fn is_placing(
 }
 
 // Whether no other placing has fewer dividers off the grid. In one that has as few, the first
-// divider that differs has a later choice.
+// divider that differs has a later choice. This is opaque, or it would slow an importer's proofs.
 pub spec fn is_best_placing(
   tiles: [Tile],
   plain: TileSplit,
@@ -418,6 +418,8 @@ pub spec fn is_best_placing(
   gutter: Int,
   step: Int,
 ) -> Bool {
+  opaque
+
   step > 0 and widths.size == tiles.size and every other: [Int] {
     if is_placing(tiles, plain, other, gutter, step) {
       is_as_good(plain.shares, widths, other, gutter, step)

@@ -292,6 +292,23 @@ proof fn same_off_grid(
   }
 }
 
+pub proof fn best_beats_any(
+  tiles: [Tile],
+  plain: TileSplit,
+  best: [Int],
+  other: [Int],
+  gutter: Int,
+  step: Int,
+) {
+  require is_best_placing(tiles, plain, best, gutter, step), step > 0, other.size <= 1 << 48
+  claim if is_placing(tiles, plain, other, gutter, step) {
+    dividers_off_grid(best, gutter, step) <= dividers_off_grid(other, gutter, step)
+  }
+
+  // Without this, the prover only looks inside as a last resort.
+  unfold is_best_placing(tiles, plain, best, gutter, step)
+}
+
 // No share has more than its narrowest box and all of the row's spare width.
 pub proof fn extra_is_within_spare(tiles: [Tile], shares: [TileShare], height: Int, at: Int) {
   require 0 <= at < tiles.size, are_within(tiles, shares, height)
