@@ -138,7 +138,9 @@ A tile keeps its blocks, and a table with 16 bytes for each of their steps. So a
 
 In memory, a text takes 96 bytes and its packed ones. If it can run to 32 lines or more, or its unit is very fine, it also takes up to 4 bytes for each line or 16 for each step.
 
-A lookup stays fast however long the text is, but packing can take time in the square of a paragraph's length, and more so in fine units. In tenths of a point, 10,000 syllables take 12 ms, 100,000 take a second and a million take half a minute. A text may have at most 2^29 words, so that sums fit in 64 bits.
+A lookup stays fast however long the text is, but packing can take time in the square of a paragraph's length, and more so in fine units. With ordinary syllables in tenths of a point, 10,000 take 12 ms, 100,000 take a second and a million take half a minute. Other words can be far slower. One paragraph of 100,000 words, whose widths rise by 1 from 70, with spaces of 27, takes 30 to 45 seconds. As many random words in 65,536ths of a point take about a minute, which is the worst that's been measured at that length.
+
+**If you take text from strangers, limit a paragraph's length yourself,** by counting the `Word`s between newlines before you call `Steps.of`. The package only requires that a text has at most 2^29 words, so that sums fit in 64 bits. In paragraphs of 1,000, both of those texts take about half a second or less.
 
 ## What's proved, and what's tested
 These are proved for every text, width and height, of the code that ships. Filling word by word is defined in filling.stet, which is short and worth reading, since the proofs show only that the package agrees with it. The rules that relate several calls are in proved.stet, and the lemmas are in proofs/.
@@ -185,6 +187,31 @@ These are proved for every text, width and height, of the code that ships. Filli
 - A few bytes that stand for millions of lines don't take memory for each line: a text's table of lines has at most four entries for each byte.
 
 **No call in the table above can crash or hang,** whatever bytes were loaded. That leaves out running out of memory, and two things in `Steps.of`. It checks on every call that the text has at most 2^29 words, and panics if it has more. It also needs room on the stack for a recursion that's at most 30 calls deep.
+
+**Even so, a release is refused if your code says `must not panic` and splits a row of tiles.** The same goes for making or loading steps, making a tile and splitting products. That line counts the package's own guards and calls of `panic`, and doesn't use the claims that rule them out. Instead, write `claim never panics` in your function that calls the package. Your release proves that, of your code and the package's together. You can also write `must only panic explicitly`, which covers only your own code.
+
+```stet
+must only panic explicitly
+
+import leaflet/linesteps { Steps, Tile, TileSplit, Word }
+
+fn pack(words: [Word]) -> Steps? {
+  claim never panics except ["deep recursion"]
+
+  if words.size > 1000 { none } else { Steps.of(words) }
+}
+
+fn widths(tiles: [Tile], width: Int) -> List<Int> {
+  claim never panics
+
+  TileSplit.best(tiles, width, gutter: 8, grid_step: 10).shares.map(share => share.width)
+}
+
+fn main() {
+  if pack([]) is some(text) { Console.print("{text.bytes.size} bytes") }  // 3 bytes
+  Console.print("{widths([Tile([]), Tile([])], 100)}")  // [42, 50]
+}
+```
 
 These are also only tested:
 - Which fault a `Damaged` names and at which byte, the words of each message, and the languages' names.
