@@ -130,7 +130,7 @@ Its tiles have three blocks: such a text, a title and a line of small print.
 |-|-|-|-|
 | 4 µs | 55 ns | 95 ns | 2 µs |
 
-A grid adds about a sixth to a split's time.
+A grid adds about a fifth to a split's time. A row of 100,000 such tiles is split in under a second, with or without one.
 
 A tile keeps its blocks, and a table with 16 bytes for each of their steps. So a fit or a split stays fast however many blocks there are, though `narrowest_box` looks through them for one to name.
 

@@ -186,12 +186,12 @@ test "the widest row and the largest step overflow nothing" {
   expect widths(split).sum() == widest - 2 * Int(most) and split.shares[2].width == 50
 }
 
-test "10,000 dividers move together, to the lines that the last tile allows" {
+test "100,000 dividers move together, to the lines that the last tile allows" {
   // A photo and its gutter take two steps. Each divider is 14 past a line, but the last tile is
   // at its maximum.
-  photos = List.filled(9_999, photo())
+  photos = List.filled(99_999, photo())
   row = [poster()] + photos + [Tile([], Frame { min_width: 55, max_width: 70 })]
-  width = 93 + 9_999 * 58 + 8 + 70
+  width = 93 + 99_999 * 58 + 8 + 70
   expect outline(row, width).0 == [93] + photos.map(_ => 50) + [70]
   expect outline(row, width, step: 29).0 == [108] + photos.map(_ => 50) + [55]
 }
