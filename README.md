@@ -188,7 +188,7 @@ These are proved for every text, width and height, of the code that ships. Filli
 
 **No call in the table above can crash or hang,** whatever bytes were loaded. That leaves out running out of memory, and two things in `Steps.of`. It checks on every call that the text has at most 2^29 words, and panics if it has more. It also needs room on the stack for a recursion that's at most 30 calls deep.
 
-**Even so, a release is refused if your code says `must not panic` and splits a row of tiles.** The same goes for making or loading steps, making a tile and splitting products. That line counts the package's own guards and calls of `panic`, and doesn't use the claims that rule them out. Instead, write `claim never panics` in your function that calls the package. Your release proves that, of your code and the package's together. You can also write `must only panic explicitly`, which covers only your own code.
+**Even so, a release is refused if your code says `must not panic` and splits a row of tiles.** The same goes for other calls, such as making or loading steps, or splitting products. That line counts the package's own guards and calls of `panic`, and doesn't use the claims that rule them out. Instead, write `claim never panics` in your function that calls the package. Your release proves that, of your code and the package's together. You can also write `must only panic explicitly`, which covers only your own code.
 
 ```stet
 must only panic explicitly
