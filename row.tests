@@ -1,5 +1,6 @@
 import random
 import ./plain
+import ./sample_tiles
 import ./samples { Sample, made_up_text }
 import ./steps { Steps }
 import ./words { Word }
@@ -74,6 +75,15 @@ test "a tie names the first product that's as high as the row, and its first lan
 
   empty = samples.of_widths([], [], [])
   expect Split.best([empty, empty], 0) is Split { height: 0, limiting: 0, language: :german, .. }
+}
+
+test "a product that's alone gets the whole row, and the split needn't name its tallest language" {
+  cheese = sample_tiles.block(12, [90, 40], [60, 20, 80], [50, 50, 50])
+  share = Share { width: 110, tallest: Limit { language: :german, size: 24 } }
+  expect Split.best([cheese], 110)
+    == Split { height: 24, shares: [share], limiting: 0, language: :french }
+  expect Split.best([cheese], 89) fails :too_narrow(limits)
+    and limits == [Limit { language: :german, size: 90 }]
 }
 
 test "a row that's too narrow names each product's widest language" {

@@ -12,6 +12,24 @@ test "the format, worked by hand" {
   expect Steps.of([]).bytes == [0, 0, 0]
 }
 
+test "a hyphen that's wider than the rest of its word leaves only one step" {
+  steps = Steps.of([Word { width: 40, after: :hyphen(30) }, Word { width: 10, after: :newline }])
+  expect steps.list() == [Step { width: 50, lines: 1 }]
+  expect steps.lines_at(49) is none
+  expect steps.bytes == [0, 1, 50]
+}
+
+test "a blank line counts at every width, and a hyphen after the last word doesn't" {
+  steps = Steps.of([
+    Word { width: 30, after: :newline },
+    Word { width: 0, after: :newline },
+    Word { width: 20, after: :hyphen(50) },
+  ])
+
+  expect steps.list() == [Step { width: 30, lines: 3 }]
+  expect steps.lines_at(29) is none and steps.narrowest_for(2) is none
+}
+
 test "packing keeps every step" (words: List<Word>) {
   found = find_critical_widths(words)
   steps = Steps.of(words).list()
@@ -137,6 +155,13 @@ test "bytes that are cut short anywhere, or go on too long, are refused" (words:
   bytes = Steps.of(words).bytes
   for size in 0..bytes.size { expect Steps.from_bytes(bytes[..size]) fails :truncated }
   expect Steps.from_bytes(bytes + [0]) fails :trailing_bytes(at) and at == bytes.size
+}
+
+test "bytes with a flipped bit can load as other steps" {
+  words = [Word { width: 90, after: :space(3) }, Word { width: 40, after: :space(3) }]
+  expect Steps.of(words).bytes == [1, 1, 133, 1, 84]
+  expect Steps.from_bytes([1, 1, 129, 1, 84]).list()
+    == [Step { width: 129, lines: 1 }, Step { width: 86, lines: 2 }]
 }
 
 test "a width can fall to zero, but not below it" {

@@ -44,6 +44,12 @@ test "a narrowest box is never below the least width, and then names what sets t
   expect cheese().narrowest_box(Int.max_value()) == limit(:word(:french, 0), 70)
 }
 
+test "a narrowest box names a later block's word, and a lower one is refused for the first language" {
+  tile = Tile([block(10, [20], [20], [20]), block(10, [20], [20], [50])], Frame { padding: 5 })
+  expect tile.narrowest_box(20) == limit(:word(:italian, 1), 60)
+  expect tile.narrowest_box(19) fails TileTooLow { cause: :text(:german), height: 20 }
+}
+
 test "the least height is that at the maximum width" {
   expect cheese(max_width: 100).least_height() == limit(:text(:german), 78)
   expect cheese(max_width: 100).narrowest_box(74) fails TileTooLow {

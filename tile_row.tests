@@ -94,6 +94,18 @@ test "a divider goes to the nearest grid line, and a step of 0 or 1 changes noth
   expect outline(twins, 230, step: 25) == ([117, 105], 74, 0, :text(:french))
 }
 
+test "with no gutter, a divider is where its two tiles meet" {
+  (step, expected) = each((u32(0), [115, 115]), (u32(10), [110, 120]), (u32(12), [120, 110]))
+  split = TileSplit.best([cheese(), cheese()], 230, grid_step: step)
+  expect widths(split) == expected
+  expect split is TileSplit { height: 74, limiting: 0, cause: :text(:french), .. }
+}
+
+test "a step may be wider than the row, whose left edge is a line" {
+  expect outline([cheese(), cheese()], 230, step: 1000).0 == [111, 111]
+  expect widths(TileSplit.best([Tile([]), Tile([])], 100, grid_step: 1000)) == [0, 100]
+}
+
 test "a divider that's halfway goes left, and one that's on a line stays" {
   expect outline([cheese(), cheese()], 242, step: 10).0 == [112, 122]
   expect outline([cheese(), cheese()], 232, step: 10).0 == [112, 112]
