@@ -25,9 +25,6 @@ pub fn moves_to_grid(spans: [Span], step: u32) -> List<Int> {
   claim never panics
   claim terminates
   claim is_best_placing(spans, step, result)
-  claim if allow_nearest(spans, step) {
-    every i in 0..=spans.size { result[i] == nearest_move_of(spans, step, i) }
-  }
 
   // What a divider's move costs depends on the dividers after it, so this works back from the end.
   var choices = List.filled(spans.size + 1, Choices {})
@@ -35,13 +32,6 @@ pub fn moves_to_grid(spans: [Span], step: u32) -> List<Int> {
     invariant choices.size == spans.size + 1 and choices[spans.size] == Choices {}
     invariant choices[i].off_grid_if_stays <= spans.size - i
     invariant every k in i..spans.size { spans[k].has_choices(step, choices[k], choices[k + 1]) }
-    invariant if allow_nearest(spans, step) {
-      every k in i..spans.size {
-        choices[k].nearest is some(choice)
-          and choice.move == nearest_move_of(spans, step, k)
-          and choice.off_grid == 0
-      }
-    }
 
     choices[i] = spans[i].choices(step, choices[i + 1])
   }
@@ -49,10 +39,6 @@ pub fn moves_to_grid(spans: [Span], step: u32) -> List<Int> {
   var moves = List.filled(spans.size + 1, 0)
   for i, span in spans {
     invariant moves[i] == 0 or (i > 0 and choices[i].cost(moves[i]) is not none)
-    invariant if allow_nearest(spans, step) {
-      every k in 0..=i { moves[k] == nearest_move_of(spans, step, k) }
-    }
-
     invariant every k in 0..i { spans[k].takes_best(moves[k], choices[k + 1], moves[k + 1]) }
     invariant every k in 0..i {
       spans[k].allows(moves[k + 1] - moves[k])
@@ -184,16 +170,4 @@ pub spec fn nearest_move(position: Int, step: Int) -> Int {
 
   half = (step - 1) / 2
   half - (position + half).floor_mod(step)
-}
-
-pub spec fn nearest_move_of(spans: [Span], step: Int, edge: Int) -> Int {
-  if step > 0 and 0 < edge < spans.size { nearest_move(spans[edge].left, step) } else { 0 }
-}
-
-// Whether every divider can have its nearest line.
-pub spec fn allow_nearest(spans: [Span], step: Int) -> Bool {
-  every i in 0..spans.size {
-    gain = nearest_move_of(spans, step, i + 1) - nearest_move_of(spans, step, i)
-    -spans[i].can_lose <= gain <= spans[i].can_gain
-  }
 }

@@ -153,17 +153,43 @@ pub proof fn step_of_one_is_no_grid(tiles: [Tile], width: Int, gutter: u32) {
   }
 }
 
-// A row keeps its height on a coarser grid. Its dividers take the best placing, which is at their
-// nearest lines if its tiles fit between those. It names the same tile and cause unless that text
-// has become lower.
+// A row keeps its height on a coarser grid, and its dividers take the best placing. It names the
+// same tile and cause unless that text has become lower.
 pub proof fn grid_moves_dividers(tiles: [Tile], width: Int, gutter: u32, step: u32) {
   require step > 1
   claim if TileSplit.best(tiles, width, gutter) returns plain {
     TileSplit.best(tiles, width, gutter, step) returns split
       and split.height == plain.height
-      and tile_row.are_on_grid(tiles, plain, split.shares, gutter, step)
+      and tile_row.is_placing(tiles, plain, tile_row.widths_of(split.shares), gutter, step)
       and tile_row.is_best_placing(tiles, plain, tile_row.widths_of(split.shares), gutter, step)
       and tile_row.keeps_limit(tiles, plain, split)
+  }
+}
+
+// If every tile fits between the nearest lines at the row's height, the dividers go to those. The
+// code has no case for this, since it follows from taking the best placing.
+pub proof fn nearest_lines_are_taken(
+  tiles: [Tile],
+  width: Int,
+  gutter: u32,
+  step: u32,
+  boxes: [Int],
+) {
+  require step > 1, Int.min_value() <= width <= Int.max_value()
+  require boxes.size == tiles.size, boxes.sum() + gutter * (tiles.size - 1) == width
+  claim if TileSplit.best(tiles, width, gutter) returns plain
+      and tile_row.are_on_nearest_lines(plain.shares, boxes, gutter, step)
+      and every i in 0..tiles.size { tiles[i].fit(boxes[i], plain.height) is :fits(_) } {
+    TileSplit.best(tiles, width, gutter, step) returns split
+      and tile_row.widths_of(split.shares) == boxes
+  }
+
+  grid_moves_dividers(tiles, width, gutter, step)
+  if TileSplit.best(tiles, width, gutter) returns plain
+      and TileSplit.best(tiles, width, gutter, step) returns split
+      and tile_row.are_on_nearest_lines(plain.shares, boxes, gutter, step)
+      and every i in 0..tiles.size { tiles[i].fit(boxes[i], plain.height) is :fits(_) } {
+    tile_row.nearest_is_best(tiles, plain, tile_row.widths_of(split.shares), boxes, gutter, step)
   }
 }
 

@@ -5,7 +5,7 @@
 part proofs/tile_row
 
 import ./dealing { deal }
-import ./grid { Span, moves_to_grid, nearest_move, stays_or_meets_line }
+import ./grid { Span, moves_to_grid, stays_or_meets_line }
 import ./least { no_width }
 import ./product { Language }
 import ./tile { Cause, Tile, TileLimit, fits_from_need }
@@ -107,7 +107,7 @@ fn on_grid(tiles: [Tile], split: TileSplit, gutter: u32, step: u32) -> TileSplit
   claim terminates
   claim result.height == split.height and result.shares.sum(share => share.width) == room
   claim are_within(tiles, result.shares, result.height)
-  claim are_on_grid(tiles, split, result.shares, gutter, step)
+  claim is_placing(tiles, split, widths_of(result.shares), gutter, step)
   claim is_best_placing(tiles, split, widths_of(result.shares), gutter, step)
   claim keeps_limit(tiles, split, result)
 
@@ -132,7 +132,7 @@ fn shares_on_grid(tiles: [Tile], split: TileSplit, gutter: u32, step: u32) -> Li
   claim never panics
   claim terminates
   claim result.sum(share => share.width) == room and are_within(tiles, result, split.height)
-  claim are_on_grid(tiles, split, result, gutter, step)
+  claim is_placing(tiles, split, widths_of(result), gutter, step)
   claim is_best_placing(tiles, split, widths_of(result), gutter, step)
 
   spans = spans_of(tiles, split, gutter)
@@ -160,7 +160,6 @@ fn shares_on_grid(tiles: [Tile], split: TileSplit, gutter: u32, step: u32) -> Li
   }
 
   proof edges_follow_moves(split.shares, shares, moves, tiles.size)
-  proof spans_allow_what_fits(tiles, split, spans, gutter, step)
   proof best_moves_are_best_placing(tiles, split, spans, moves, widths_of(shares), gutter, step)
   shares
 }
@@ -348,46 +347,6 @@ pub spec fn left_edge(shares: [TileShare], gutter: Int, i: Int) -> Int {
   shares[..i].sum(share => share.width) + i * gutter
 }
 
-// Whether each divider has stayed, or moved to a line by less than a step. If the tiles fit between
-// the nearest lines at the row's height, they have just those widths.
-pub spec fn are_on_grid(
-  tiles: [Tile],
-  plain: TileSplit,
-  shares: [TileShare],
-  gutter: Int,
-  step: Int,
-) -> Bool {
-  step > 0
-    and shares.size == plain.shares.size == tiles.size
-    and (every i in 0..tiles.size {
-      position = left_edge(plain.shares, gutter, i)
-      stays_or_meets_line(position, left_edge(shares, gutter, i) - position, step)
-    })
-    and if fit_nearest_lines(tiles, plain, gutter, step) {
-      every i in 0..tiles.size {
-        shares[i].width == nearest_width(plain.shares, gutter, step, i)
-      }
-    }
-}
-
-spec fn fit_nearest_lines(tiles: [Tile], plain: TileSplit, gutter: Int, step: Int) -> Bool {
-  require step > 0 and plain.shares.size == tiles.size
-
-  every i in 0..tiles.size {
-    width = nearest_width(plain.shares, gutter, step, i)
-    0 <= width <= Int.max_value() and tiles[i].holds_all(width, plain.height)
-  }
-}
-
-// A share's width once the dividers on either side of it are on their nearest lines.
-spec fn nearest_width(shares: [TileShare], gutter: Int, step: Int, i: Int) -> Int {
-  require step > 0 and 0 <= i < shares.size
-
-  left = nearest_move(left_edge(shares, gutter, i), step)
-  right = if i + 1 < shares.size { nearest_move(left_edge(shares, gutter, i + 1), step) } else { 0 }
-  shares[i].width + right - left
-}
-
 pub spec fn widths_of(shares: [TileShare]) -> [Int] { shares.map(share => share.width) }
 
 // Whether boxes of these widths fill the row and hold its tiles at its height, with each divider
@@ -451,6 +410,19 @@ pub spec fn dividers_off_grid(widths: [Int], gutter: Int, step: Int) -> Int {
   require step > 0
 
   range_list(1, widths.size).count(i => (widths[..i].sum() + i * gutter) % step != 0)
+}
+
+// Whether boxes of these widths have each divider on the line that was nearest to it.
+pub spec fn are_on_nearest_lines(
+  plain: [TileShare],
+  widths: [Int],
+  gutter: Int,
+  step: Int,
+) -> Bool {
+  step > 0 and widths.size == plain.size and every i in 0..plain.size {
+    position = left_edge(plain, gutter, i)
+    widths[..i].sum() + i * gutter == position + grid.nearest_move(position, step)
+  }
 }
 
 // Whether a split names what the one without a grid does, unless that's a text which is now lower

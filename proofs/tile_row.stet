@@ -140,36 +140,6 @@ proof fn named_is_last_to_fall(tiles: [Tile], plain: TileSplit, shares: [TileSha
   }
 }
 
-// If the tiles fit between the nearest lines, their spans allow the moves to those.
-proof fn spans_allow_what_fits(
-  tiles: [Tile],
-  plain: TileSplit,
-  spans: [Span],
-  gutter: Int,
-  step: Int,
-) {
-  require step > 0, spans.size == tiles.size, plain.shares.size == tiles.size
-  require every i, span in spans { is_span(span, tiles, plain, gutter, i) }
-  claim every i in 0..tiles.size {
-    nearest_width(plain.shares, gutter, step, i)
-      == plain.shares[i].width
-        + grid.nearest_move_of(spans, step, i + 1)
-        - grid.nearest_move_of(spans, step, i)
-  }
-
-  claim if fit_nearest_lines(tiles, plain, gutter, step) { grid.allow_nearest(spans, step) }
-
-  if fit_nearest_lines(tiles, plain, gutter, step) {
-    prove every i in 0..tiles.size {
-      tiles[i].need(plain.height)
-        <= nearest_width(plain.shares, gutter, step, i)
-        <= tiles[i].frame.widest()
-    } by {
-      fits_from_need(tiles[i], nearest_width(plain.shares, gutter, step, i), plain.height)
-    }
-  }
-}
-
 // Whether these moves take a split's edges to those of boxes of these widths.
 spec fn are_moves_to(plain: TileSplit, moves: [Int], widths: [Int]) -> Bool {
   moves.size == widths.size + 1
@@ -307,6 +277,54 @@ pub proof fn best_beats_any(
 
   // Without this, the prover only looks inside as a last resort.
   unfold is_best_placing(tiles, plain, best, gutter, step)
+}
+
+// A placing on the nearest lines has no divider off the grid, and each has its first choice. So the
+// best placing can't differ from it.
+pub proof fn nearest_is_best(
+  tiles: [Tile],
+  plain: TileSplit,
+  best: [Int],
+  nearest: [Int],
+  gutter: Int,
+  step: Int,
+) {
+  require is_best_placing(tiles, plain, best, gutter, step), step > 0, nearest.size <= 1 << 48
+  require is_placing(tiles, plain, nearest, gutter, step), best.sum() == nearest.sum()
+  require are_on_nearest_lines(plain.shares, nearest, gutter, step)
+  claim best == nearest
+
+  unfold is_best_placing(tiles, plain, best, gutter, step)
+  prove dividers_off_grid(nearest, gutter, step) == 0
+  if best.size > 0 {
+    same_up_to(plain.shares, best, nearest, gutter, step, best.size - 1)
+  }
+}
+
+proof fn same_up_to(
+  plain: [TileShare],
+  best: [Int],
+  nearest: [Int],
+  gutter: Int,
+  step: Int,
+  count: Int,
+) {
+  require step > 0, 0 <= count < plain.size, plain.size == best.size == nearest.size
+  require is_as_good(plain, best, nearest, gutter, step)
+  require are_on_nearest_lines(plain, nearest, gutter, step)
+  require dividers_off_grid(nearest, gutter, step) == 0
+  decreases count
+  claim best[..count] == nearest[..count]
+
+  if count > 0 {
+    same_up_to(plain, best, nearest, gutter, step, count - 1)
+    position = left_edge(plain, gutter, count)
+    move = best[..count].sum() + count * gutter - position
+    prove nearest[..count].sum() + count * gutter - position == grid.nearest_move(position, step)
+    prove dividers_off_grid(best, gutter, step) >= 0
+    prove grid.rank(position, move, step) <= 1
+    prove best[..count].sum() == nearest[..count].sum()
+  }
 }
 
 // No share has more than its narrowest box and all of the row's spare width.
