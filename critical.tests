@@ -8,7 +8,7 @@ import ./words { Break }
 // Wraps the text at each width in turn, and notes where the count changes.
 fn steps_by_trying(words: [Word]) -> List<Step> {
   var steps = List<Step>()
-  for width in reverse 0..plain.ample_width(words) {
+  for width in reverse 0..plain.settled_width(words) {
     lines = plain.count_lines(words, width) else continue
     if plain.count_lines(words, width - 1) != lines { steps.push(Step { width, lines }) }
   }

@@ -99,7 +99,7 @@ pub fn shrunk(words: [Word]) -> List<Word> {
 }
 
 // A width beyond which a shrunk text no longer changes.
-pub fn ample_width(words: [Word]) -> Int { 10 * words.size + 1 }
+pub fn settled_width(words: [Word]) -> Int { 10 * words.size + 1 }
 
 test "a space counts inside a line, but not at its end" {
   words = spaced([3, 4, 2])

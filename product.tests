@@ -1,25 +1,25 @@
 import random
 import ./plain
-import ./samples { Sample, ample_height, ample_width, made_up_text }
+import ./samples { PlainProduct, ample_product_height, ample_product_width, made_up_text }
 
 // German has the longest word, French the longest text, and Italian the worst breaks.
-fn cheese() -> Product {
+fn uneven() -> Product {
   Product { ..samples.of_widths([9, 4], [6, 2, 8], [5, 5, 5]), line_height: 12 }
 }
 
 fn limit(language: Language, size: Int) -> Limit { Limit { language, size } }
 
 test "different languages set the limit at different heights" {
-  expect cheese().narrowest_box(12) == limit(:french, 18)
-  expect cheese().narrowest_box(35) == limit(:italian, 11)
-  expect cheese().narrowest_box(36) == limit(:german, 9)
-  expect cheese().narrowest_box(11) fails TooLow { language: :german, height: 12 }
+  expect uneven().narrowest_box(12) == limit(:french, 18)
+  expect uneven().narrowest_box(35) == limit(:italian, 11)
+  expect uneven().narrowest_box(36) == limit(:german, 9)
+  expect uneven().narrowest_box(11) fails TooLow { language: :german, height: 12 }
 }
 
 test "a box that holds two languages doesn't fit" {
-  expect cheese().fit(10, 36) == :fits(limit(:italian, 36))
-  expect cheese().fit(10, 35) == :too_low(limit(:italian, 36))
-  expect cheese().fit(8, 1000) == :too_narrow(limit(:german, 9))
+  expect uneven().fit(10, 36) == :fits(limit(:italian, 36))
+  expect uneven().fit(10, 35) == :too_low(limit(:italian, 36))
+  expect uneven().fit(8, 1000) == :too_narrow(limit(:german, 9))
 }
 
 test "a tie names German, and then French" {
@@ -35,7 +35,7 @@ test "empty texts fit an empty box, and nothing fits a negative one" {
 }
 
 test "the most extreme boxes" {
-  tall = Product { ..cheese(), line_height: u32.max_value() }
+  tall = Product { ..uneven(), line_height: u32.max_value() }
   expect tall.fit(Int.max_value(), Int.max_value()) is :fits(_)
   expect tall.fit(Int.min_value(), Int.min_value()) is :too_narrow(_)
   expect tall.narrowest_box(Int.max_value()) == limit(:german, 9)
@@ -43,18 +43,18 @@ test "the most extreme boxes" {
 }
 
 test "a refusal names the language" {
-  expect cheese().lowest_box(8) fails e and "{e}" == "the German text needs a width of at least 9"
-  expect cheese().narrowest_box(0) fails e
+  expect uneven().lowest_box(8) fails e and "{e}" == "the German text needs a width of at least 9"
+  expect uneven().narrowest_box(0) fails e
     and "{e}" == "the German text needs a height of at least 12"
 }
 
 test "a box fits exactly when the plain version fits all three texts in it" (
-  sample: Sample,
+  sample: PlainProduct,
   any_height: u8,
 ) {
   product = sample.product()
-  height = Int(any_height) % (ample_height + 1)
-  for width in -1..=ample_width {
+  height = Int(any_height) % (ample_product_height + 1)
+  for width in -1..=ample_product_width {
     fit = product.fit(width, height)
     expect (fit is :fits(_)) == sample.holds_all(width, height)
     match fit {
@@ -64,7 +64,7 @@ test "a box fits exactly when the plain version fits all three texts in it" (
         expect product.lowest_box(width) == tallest
       }
       :too_narrow(widest) => {
-        expect width < widest.size and sample.holds_all(widest.size, ample_height)
+        expect width < widest.size and sample.holds_all(widest.size, ample_product_height)
         expect sample.height(widest.language, widest.size - 1) is none
         expect product.lowest_box(width) fails TooNarrow { language, width: needed }
           and limit(language, needed) == widest
@@ -74,13 +74,13 @@ test "a box fits exactly when the plain version fits all three texts in it" (
 }
 
 test "the narrowest box holds all three texts, and one unit less loses the one named" (
-  sample: Sample,
+  sample: PlainProduct,
 ) {
   product = sample.product()
-  for height in -1..=ample_height {
+  for height in -1..=ample_product_height {
     widest = product.narrowest_box(height) catch e {
-      expect height < e.height and sample.holds_all(ample_width, e.height)
-      expect sample.height(e.language, ample_width) == e.height
+      expect height < e.height and sample.holds_all(ample_product_width, e.height)
+      expect sample.height(e.language, ample_product_width) == e.height
       continue
     }
 

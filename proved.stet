@@ -148,8 +148,8 @@ pub proof fn grid_refuses_the_same_rows(tiles: [Tile], width: Int, gutter: u32, 
 
 // With a step of 1, every unit is on a line, so nothing changes.
 pub proof fn step_of_one_is_no_grid(tiles: [Tile], width: Int, gutter: u32) {
-  claim if TileSplit.best(tiles, width, gutter) returns plain {
-    TileSplit.best(tiles, width, gutter, 1) returns same and same == plain
+  claim if TileSplit.best(tiles, width, gutter) returns gridless {
+    TileSplit.best(tiles, width, gutter, 1) returns same and same == gridless
   }
 }
 
@@ -157,12 +157,12 @@ pub proof fn step_of_one_is_no_grid(tiles: [Tile], width: Int, gutter: u32) {
 // same tile and cause unless that text has become lower.
 pub proof fn grid_moves_dividers(tiles: [Tile], width: Int, gutter: u32, step: u32) {
   require step > 1
-  claim if TileSplit.best(tiles, width, gutter) returns plain {
+  claim if TileSplit.best(tiles, width, gutter) returns gridless {
     TileSplit.best(tiles, width, gutter, step) returns split
-      and split.height == plain.height
-      and tile_row.is_placing(tiles, plain, tile_row.widths_of(split.shares), gutter, step)
-      and tile_row.is_best_placing(tiles, plain, tile_row.widths_of(split.shares), gutter, step)
-      and tile_row.keeps_limit(tiles, plain, split)
+      and split.height == gridless.height
+      and tile_row.is_placing(tiles, gridless, tile_row.widths_of(split.shares), gutter, step)
+      and tile_row.is_best_placing(tiles, gridless, tile_row.widths_of(split.shares), gutter, step)
+      and tile_row.keeps_limit(tiles, gridless, split)
   }
 }
 
@@ -177,19 +177,19 @@ pub proof fn nearest_lines_are_taken(
 ) {
   require step > 1, Int.min_value() <= width <= Int.max_value()
   require boxes.size == tiles.size, boxes.sum() + gutter * (tiles.size - 1) == width
-  claim if TileSplit.best(tiles, width, gutter) returns plain
-      and tile_row.are_on_nearest_lines(plain.shares, boxes, gutter, step)
-      and every i in 0..tiles.size { tiles[i].fit(boxes[i], plain.height) is :fits(_) } {
+  claim if TileSplit.best(tiles, width, gutter) returns gridless
+      and tile_row.are_on_nearest_lines(gridless.shares, boxes, gutter, step)
+      and every i in 0..tiles.size { tiles[i].fit(boxes[i], gridless.height) is :fits(_) } {
     TileSplit.best(tiles, width, gutter, step) returns split
       and tile_row.widths_of(split.shares) == boxes
   }
 
   grid_moves_dividers(tiles, width, gutter, step)
-  if TileSplit.best(tiles, width, gutter) returns plain
+  if TileSplit.best(tiles, width, gutter) returns gridless
       and TileSplit.best(tiles, width, gutter, step) returns split
-      and tile_row.are_on_nearest_lines(plain.shares, boxes, gutter, step)
-      and every i in 0..tiles.size { tiles[i].fit(boxes[i], plain.height) is :fits(_) } {
-    tile_row.nearest_is_best(tiles, plain, tile_row.widths_of(split.shares), boxes, gutter, step)
+      and tile_row.are_on_nearest_lines(gridless.shares, boxes, gutter, step)
+      and every i in 0..tiles.size { tiles[i].fit(boxes[i], gridless.height) is :fits(_) } {
+    tile_row.nearest_is_best(tiles, gridless, tile_row.widths_of(split.shares), boxes, gutter, step)
   }
 }
 
@@ -333,23 +333,23 @@ pub proof fn no_tile_is_wrongly_blamed(
     step_of_one_is_no_grid(tiles, width, gutter)
   }
 
-  if TileSplit.best(tiles, width, gutter) returns plain and plain.cause is :text(first) {
-    spare = width - gutter * (tiles.size - 1) - tile_row.row_need(tiles, plain.height)
+  if TileSplit.best(tiles, width, gutter) returns gridless and gridless.cause is :text(first) {
+    spare = width - gutter * (tiles.size - 1) - tile_row.row_need(tiles, gridless.height)
     tile_row.most_lacking_is_furthest(
-      tiles, plain.shares, plain.height, plain.limiting, first, i, language,
+      tiles, gridless.shares, gridless.height, gridless.limiting, first, i, language,
     )
-    tile.lower_from_need(tiles[i], language, plain.height, spare)
-    tile.lower_from_need(tiles[plain.limiting], first, plain.height, spare)
-    prove can_be_lower(tiles[i], language, plain.height, spare)
-      or not can_be_lower(tiles[plain.limiting], first, plain.height, spare)
+    tile.lower_from_need(tiles[i], language, gridless.height, spare)
+    tile.lower_from_need(tiles[gridless.limiting], first, gridless.height, spare)
+    prove can_be_lower(tiles[i], language, gridless.height, spare)
+      or not can_be_lower(tiles[gridless.limiting], first, gridless.height, spare)
 
     // If the grid has made that text lower, the row has room to do so for any.
     if TileSplit.best(tiles, width, gutter, step) returns best {
-      tile_row.extra_is_within_spare(tiles, best.shares, plain.height, plain.limiting)
+      tile_row.extra_is_within_spare(tiles, best.shares, gridless.height, gridless.limiting)
       tile.holds_meets_need(
-        tiles[plain.limiting],
-        best.shares[plain.limiting].width,
-        plain.height - 1,
+        tiles[gridless.limiting],
+        best.shares[gridless.limiting].width,
+        gridless.height - 1,
       )
     }
   }
@@ -358,9 +358,9 @@ pub proof fn no_tile_is_wrongly_blamed(
 // A grid is only a nudge: no tile's left edge moves by a whole step.
 pub proof fn no_divider_moves_far(tiles: [Tile], width: Int, gutter: u32, step: u32, i: Int) {
   require step > 0, 0 <= i < tiles.size
-  claim if TileSplit.best(tiles, width, gutter) returns plain
+  claim if TileSplit.best(tiles, width, gutter) returns gridless
       and TileSplit.best(tiles, width, gutter, step) returns split {
-    move = left_edge(split.shares, gutter, i) - left_edge(plain.shares, gutter, i)
+    move = left_edge(split.shares, gutter, i) - left_edge(gridless.shares, gutter, i)
     -Int(step) < move < step
   }
 
@@ -379,11 +379,11 @@ pub proof fn no_placing_is_more_on_grid(
 ) {
   require step > 0, Int.min_value() <= width <= Int.max_value()
   require boxes.size == tiles.size, boxes.sum() + gutter * (tiles.size - 1) == width
-  claim if TileSplit.best(tiles, width, gutter) returns plain
+  claim if TileSplit.best(tiles, width, gutter) returns gridless
       and TileSplit.best(tiles, width, gutter, step) returns split
       and every i in 0..tiles.size {
-        position = left_edge(plain.shares, gutter, i)
-        tiles[i].fit(boxes[i], plain.height) is :fits(_)
+        position = left_edge(gridless.shares, gutter, i)
+        tiles[i].fit(boxes[i], gridless.height) is :fits(_)
           and grid.stays_or_meets_line(position, boxes[..i].sum() + i * gutter - position, step)
       } {
     dividers_off_grid(split.shares.map(share => share.width), gutter, step)
@@ -392,10 +392,10 @@ pub proof fn no_placing_is_more_on_grid(
 
   // The boxes are one of the placings that the split's is as good as.
   if step > 1
-      and TileSplit.best(tiles, width, gutter) returns plain
+      and TileSplit.best(tiles, width, gutter) returns gridless
       and TileSplit.best(tiles, width, gutter, step) returns split {
     grid_moves_dividers(tiles, width, gutter, step)
-    tile_row.best_beats_any(tiles, plain, tile_row.widths_of(split.shares), boxes, gutter, step)
+    tile_row.best_beats_any(tiles, gridless, tile_row.widths_of(split.shares), boxes, gutter, step)
   }
 }
 

@@ -1,11 +1,11 @@
 import random
 import ./plain
 import ./sample_tiles
-import ./samples { Sample, made_up_text }
+import ./samples { PlainProduct, made_up_text }
 import ./steps { Steps }
 import ./words { Word }
 
-type Row = List<Sample> where 1 <= it.size <= 3
+type Row = List<PlainProduct> where 1 <= it.size <= 3
 
 // French sets the limit for the first of these, and Italian for the second.
 fn long_and_short() -> List<Product> {
@@ -14,7 +14,7 @@ fn long_and_short() -> List<Product> {
 
 fn widths(split: Split) -> List<Int> { split.shares.map(share => share.width) }
 
-fn plain_height(sample: Sample, width: Int) -> Int? {
+fn plain_height(sample: PlainProduct, width: Int) -> Int? {
   var tallest = 0
   for language in Language.all { tallest = max(tallest, try sample.height(language, width)) }
   tallest

@@ -23,13 +23,13 @@ test "a filling says how far the box can shrink and grow before a word moves" {
 
 test "a filling agrees with the plain version, over all of its range" (generated: List<Word>) {
   words = plain.shrunk(generated)
-  for width in 0..=plain.ample_width(words) {
+  for width in 0..=plain.settled_width(words) {
     expect lines_at(words, width) == plain.count_lines(words, width)
   }
 
   for paragraph in plain.paragraphs(words) {
     ruler = Ruler.new(paragraph)
-    for width in ruler.least_width..=plain.ample_width(paragraph) {
+    for width in ruler.least_width..=plain.settled_width(paragraph) {
       filling = ruler.paragraph(0).fill(width)
       expect filling.from <= width <= filling.to
       for same in [filling.from, width, filling.to] {

@@ -2,7 +2,7 @@
 
 import random
 import ./product { Language, Product }
-import ./samples { Sample }
+import ./samples { PlainProduct }
 import ./steps { Steps }
 import ./tile { Cause, Frame, Tile, TileLimit }
 import ./words { Break, Word }
@@ -33,18 +33,18 @@ pub fn photo() -> Tile {
 
 pub fn poster() -> Tile { Tile([], Frame { fixed_height: 90, min_width: 50 }) }
 
-pub fn limit(cause: Cause, size: Int) -> TileLimit { TileLimit { cause, size } }
+pub fn tile_limit(cause: Cause, size: Int) -> TileLimit { TileLimit { cause, size } }
 
 // The plain version wraps every block word by word, and finds a limit by trying each size in turn.
-pub data PlainTile { blocks: List<Sample>, frame: Frame }
+pub data PlainTile { blocks: List<PlainProduct>, frame: Frame }
 
 // No made-up tile needs a box that's wider or higher than this.
-pub const ample_width = 45
-pub const ample_height = 45
+pub const ample_tile_width = 45
+pub const ample_tile_height = 45
 
 // The sizes are small, so that the frame, the languages and the blocks often tie.
 pub fn made_up_tile(edit rng: random.Rng) -> PlainTile {
-  blocks = List.filled_by(rng.below(4), _ => Sample {
+  blocks = List.filled_by(rng.below(4), _ => PlainProduct {
     german: made_up_words(edit rng),
     french: made_up_words(edit rng),
     italian: made_up_words(edit rng),
@@ -81,10 +81,10 @@ pub fn PlainTile.height_in(self, language: Language, width: Int) -> Int? {
 pub fn PlainTile.tallest(self, width: Int) -> TileLimit? {
   if width < @frame.min_width { return none }
 
-  var tallest = limit(:frame, @frame.fixed_height)
+  var tallest = tile_limit(:frame, @frame.fixed_height)
   for language in Language.all {
     height = try @height_in(language, width)
-    if height > tallest.size { tallest = limit(:text(language), height) }
+    if height > tallest.size { tallest = tile_limit(:text(language), height) }
   }
 
   tallest
@@ -92,9 +92,9 @@ pub fn PlainTile.tallest(self, width: Int) -> TileLimit? {
 
 // The narrowest box for a height, whatever the maximum is.
 pub fn PlainTile.narrowest(self, height: Int) -> TileLimit? {
-  for width in 0..=ample_width {
+  for width in 0..=ample_tile_width {
     if @tallest(width) is some(tallest) and tallest.size <= height {
-      return limit(@misfit(width - 1, height), width)
+      return tile_limit(@misfit(width - 1, height), width)
     }
   }
 
@@ -102,7 +102,7 @@ pub fn PlainTile.narrowest(self, height: Int) -> TileLimit? {
 }
 
 pub fn PlainTile.least_width(self) -> TileLimit {
-  @narrowest(ample_height) else panic("that's ample")
+  @narrowest(ample_tile_height) else panic("that's ample")
 }
 
 // What doesn't fit a box that's too narrow.

@@ -10,13 +10,13 @@ import ./words { Break, Word }
 pub type Words = List<Word> where it.size <= 6
 pub type SmallLineHeight = u32 where 1 <= it <= 3
 
-pub data Sample { german: Words, french: Words, italian: Words, line_height: SmallLineHeight }
+pub data PlainProduct { german: Words, french: Words, italian: Words, line_height: SmallLineHeight }
 
-// No sample needs a box that's wider or higher than this.
-pub const ample_width = 60
-pub const ample_height = 18
+// No generated product needs a box that's wider or higher than this.
+pub const ample_product_width = 60
+pub const ample_product_height = 18
 
-pub fn Sample.words(self, language: Language) -> List<Word> {
+pub fn PlainProduct.words(self, language: Language) -> List<Word> {
   plain.shrunk(match language {
     :german => @german
     :french => @french
@@ -24,7 +24,7 @@ pub fn Sample.words(self, language: Language) -> List<Word> {
   })
 }
 
-pub fn Sample.product(self) -> Product {
+pub fn PlainProduct.product(self) -> Product {
   Product {
     german: Steps.of(@words(:german)),
     french: Steps.of(@words(:french)),
@@ -34,20 +34,20 @@ pub fn Sample.product(self) -> Product {
 }
 
 // The height of a text, as the plain version wraps it.
-pub fn Sample.height(self, language: Language, width: Int) -> Int? {
+pub fn PlainProduct.height(self, language: Language, width: Int) -> Int? {
   (try plain.count_lines(@words(language), width)) * @line_height
 }
 
-pub fn Sample.holds(self, language: Language, width: Int, height: Int) -> Bool {
+pub fn PlainProduct.holds(self, language: Language, width: Int, height: Int) -> Bool {
   @height(language, width) is some(needed) and needed <= height
 }
 
-pub fn Sample.holds_all(self, width: Int, height: Int) -> Bool {
+pub fn PlainProduct.holds_all(self, width: Int, height: Int) -> Bool {
   Language.all.all(language => @holds(language, width, height))
 }
 
 // The height of several samples' texts, one above another.
-pub fn stacked(blocks: [Sample], language: Language, width: Int) -> Int? {
+pub fn stacked(blocks: [PlainProduct], language: Language, width: Int) -> Int? {
   if width < 0 { return none }
 
   var height = 0

@@ -1,6 +1,6 @@
-import ./samples { Sample, ample_height, ample_width }
+import ./samples { PlainProduct, ample_product_height, ample_product_width }
 
-type Blocks = List<Sample> where it.size <= 3
+type Blocks = List<PlainProduct> where it.size <= 3
 
 test "blocks that wrap at the same width add up" {
   title = Product { ..samples.of_widths([4, 4], [], []), line_height: 14 }
@@ -13,10 +13,11 @@ test "blocks that wrap at the same width add up" {
 test "a stack is as high as its blocks together, as the plain version wraps them" (blocks: Blocks) {
   language = each(Language.all)
   stack = Stack.of(blocks.map(block => block.product()), language, 0) else panic("these are low")
-  heights = List.filled_by(ample_width + 1, width => samples.stacked(blocks, language, width))
+  heights =
+    List.filled_by(ample_product_width + 1, width => samples.stacked(blocks, language, width))
   expect stack.height_at(-1) is none
   for width, height in heights { expect stack.height_at(width) == height }
-  for height in -1..=3 * ample_height {
+  for height in -1..=3 * ample_product_height {
     expect stack.narrowest_for(height)
       == heights.find_where(at_width => at_width is some(needed) and needed <= height)
   }

@@ -42,7 +42,7 @@ test "packing keeps every step" (words: List<Word>) {
 test "the count at every width is the plain version's" (generated: List<Word>) {
   words = plain.shrunk(generated)
   steps = Steps.of(words)
-  for width in -1..=plain.ample_width(words) {
+  for width in -1..=plain.settled_width(words) {
     expect steps.lines_at(width) == plain.count_lines(words, width)
   }
 }
@@ -52,7 +52,7 @@ test "the narrowest width is the first at which the plain count is low enough" (
 ) {
   words = plain.shrunk(generated)
   steps = Steps.of(words)
-  counts = List.filled_by(plain.ample_width(words), width => plain.count_lines(words, width))
+  counts = List.filled_by(plain.settled_width(words), width => plain.count_lines(words, width))
   for lines in -1..=words.size + 1 {
     expect steps.narrowest_for(lines) == counts.find_where(count => count is some(n) and n <= lines)
   }

@@ -353,17 +353,17 @@ pub spec fn widths_of(shares: [TileShare]) -> [Int] { shares.map(share => share.
 // staying or moving to a line by less than a step.
 pub spec fn is_placing(
   tiles: [Tile],
-  plain: TileSplit,
+  gridless: TileSplit,
   widths: [Int],
   gutter: Int,
   step: Int,
 ) -> Bool {
-  widths.size == plain.shares.size == tiles.size
-    and widths.sum() == plain.shares.sum(share => share.width)
+  widths.size == gridless.shares.size == tiles.size
+    and widths.sum() == gridless.shares.sum(share => share.width)
     and every i in 0..tiles.size {
-      position = left_edge(plain.shares, gutter, i)
+      position = left_edge(gridless.shares, gutter, i)
       0 <= widths[i] <= Int.max_value()
-        and tiles[i].holds_all(widths[i], plain.height)
+        and tiles[i].holds_all(widths[i], gridless.height)
         and stays_or_meets_line(position, widths[..i].sum() + i * gutter - position, step)
     }
 }
@@ -372,7 +372,7 @@ pub spec fn is_placing(
 // divider that differs has a later choice. This is opaque, or it would slow an importer's proofs.
 pub spec fn is_best_placing(
   tiles: [Tile],
-  plain: TileSplit,
+  gridless: TileSplit,
   widths: [Int],
   gutter: Int,
   step: Int,
@@ -380,25 +380,25 @@ pub spec fn is_best_placing(
   opaque
 
   step > 0 and widths.size == tiles.size and every other: [Int] {
-    if is_placing(tiles, plain, other, gutter, step) {
-      is_as_good(plain.shares, widths, other, gutter, step)
+    if is_placing(tiles, gridless, other, gutter, step) {
+      is_as_good(gridless.shares, widths, other, gutter, step)
     }
   }
 }
 
 pub spec fn is_as_good(
-  plain: [TileShare],
+  gridless: [TileShare],
   ours: [Int],
   theirs: [Int],
   gutter: Int,
   step: Int,
 ) -> Bool {
-  require step > 0, plain.size == ours.size == theirs.size
+  require step > 0, gridless.size == ours.size == theirs.size
 
   lead = dividers_off_grid(theirs, gutter, step) - dividers_off_grid(ours, gutter, step)
   lead > 0
-    or (lead == 0 and every i in 1..plain.size {
-      position = left_edge(plain, gutter, i)
+    or (lead == 0 and every i in 1..gridless.size {
+      position = left_edge(gridless, gutter, i)
       if ours[..i - 1] == theirs[..i - 1] {
         grid.rank(position, ours[..i].sum() + i * gutter - position, step)
           <= grid.rank(position, theirs[..i].sum() + i * gutter - position, step)
@@ -414,29 +414,29 @@ pub spec fn dividers_off_grid(widths: [Int], gutter: Int, step: Int) -> Int {
 
 // Whether boxes of these widths have each divider on the line that was nearest to it.
 pub spec fn are_on_nearest_lines(
-  plain: [TileShare],
+  gridless: [TileShare],
   widths: [Int],
   gutter: Int,
   step: Int,
 ) -> Bool {
-  step > 0 and widths.size == plain.size and every i in 0..plain.size {
-    position = left_edge(plain, gutter, i)
+  step > 0 and widths.size == gridless.size and every i in 0..gridless.size {
+    position = left_edge(gridless, gutter, i)
     widths[..i].sum() + i * gutter == position + grid.nearest_move(position, step)
   }
 }
 
 // Whether a split names what the one without a grid does, unless that's a text which is now lower
 // than the row. Then it names the text that lacks the most. Either way, that's as high as the row.
-pub spec fn keeps_limit(tiles: [Tile], plain: TileSplit, split: TileSplit) -> Bool {
-  at = plain.limiting
+pub spec fn keeps_limit(tiles: [Tile], gridless: TileSplit, split: TileSplit) -> Bool {
+  at = gridless.limiting
   0 <= at < tiles.size == split.shares.size
-    and if plain.cause is :text(named)
+    and if gridless.cause is :text(named)
         and tiles[at].holds(named, split.shares[at].width, split.height - 1) {
           split.cause is :text(_)
             and is_limit(tiles, split.shares, split.height, split.limiting, split.cause)
         } else {
           split.limiting == at
-            and split.cause == plain.cause
+            and split.cause == gridless.cause
             and split.shares[at].tallest.size == split.height
         }
 }

@@ -2,7 +2,9 @@ import random
 import ./plain
 import ./product { Language, Product }
 import ./row { Split }
-import ./sample_tiles { PlainTile, ample_width, cheese, limit, made_up_tile, milk, photo, poster }
+import ./sample_tiles {
+  PlainTile, ample_tile_width, cheese, tile_limit, made_up_tile, milk, photo, poster,
+}
 import ./samples { made_up_text }
 import ./steps { Steps }
 import ./tile { Frame }
@@ -28,7 +30,7 @@ test "the odd unit goes to the first tile, so its twin lacks more" {
 test "a frame sets the row's height once the texts are no higher" {
   expect outline([cheese(), photo()], 141) == ([83, 50], 90, 1, :frame)
   expect TileSplit.best([cheese(), photo()], 141, 8).shares.map(share => share.tallest)
-    == [limit(:text(:german), 78), limit(:frame, 90)]
+    == [tile_limit(:text(:german), 78), tile_limit(:frame, 90)]
   expect outline([cheese(), photo()], 140) == ([82, 50], 94, 0, :text(:french))
 }
 
@@ -45,7 +47,7 @@ test "a text that would have to pass its tile's maximum is one that no width mak
 test "a row that's too narrow names each tile's least width" {
   expect outline([cheese(), milk()], 138) == ([70, 60], 94, 0, :text(:french))
   expect outline([cheese(), milk()], each(137, Int.min_value())) fails NoTileSplit.too_narrow(least)
-    and least == [limit(:word(:french, 0), 70), limit(:frame, 60)]
+    and least == [tile_limit(:word(:french, 0), 70), tile_limit(:frame, 60)]
 }
 
 test "a row that's too wide says how much its tiles and gutters can fill" {
@@ -119,22 +121,23 @@ test "a grid names the same text, even if another now lacks more" {
 test "a share has its height at its new width, and a frame is still named" {
   row = [cheese(), poster()]
   expect outline(row, 177) == ([101, 68], 90, 1, :frame)
-  expect heights_of(row, 177, 0) == [limit(:text(:german), 78), limit(:frame, 90)]
+  expect heights_of(row, 177, 0) == [tile_limit(:text(:german), 78), tile_limit(:frame, 90)]
   expect outline(row, 177, step: 16) == ([104, 65], 90, 1, :frame)
-  expect heights_of(row, 177, 16) == [limit(:text(:french), 74), limit(:frame, 90)]
+  expect heights_of(row, 177, 16) == [tile_limit(:text(:french), 74), tile_limit(:frame, 90)]
 }
 
 test "if a grid makes the named text lower than the row, another is named" {
   twins = [cheese(), cheese()]
   expect outline(twins, 322) == ([157, 157], 74, 0, :text(:french))
   expect outline(twins, 322, step: 12) == ([160, 154], 74, 1, :text(:french))
-  expect heights_of(twins, 322, 12) == [limit(:text(:german), 64), limit(:text(:french), 74)]
+  expect heights_of(twins, 322, 12)
+    == [tile_limit(:text(:german), 64), tile_limit(:text(:french), 74)]
 }
 
 test "a grid leaves a row's ends and its refusals as they are" {
   expect outline([cheese()], 97, step: 10).0 == [97]
   expect outline([cheese(), milk()], 137, step: 10) fails NoTileSplit.too_narrow(least)
-    and least == [limit(:word(:french, 0), 70), limit(:frame, 60)]
+    and least == [tile_limit(:word(:french, 0), 70), tile_limit(:frame, 60)]
   expect outline([milk(), milk()], 149, step: 10) fails NoTileSplit.too_wide(148)
   expect outline([], 100, step: 10) fails NoTileSplit.no_tiles
 }
@@ -241,7 +244,7 @@ fn naming_most_lacking(row: [PlainTile], shares: [TileShare], height: Int) -> Ti
 
 // How much a share would have to grow for one language to be lower than this height.
 fn plain_lack(tile: PlainTile, language: Language, share: Int, height: Int) -> Int {
-  for growth in 0..=ample_width {
+  for growth in 0..=ample_tile_width {
     if tile.is_above_maximum(share + growth) { break }
     if tile.height_in(language, share + growth) is some(lower) and lower < height { return growth }
   }
