@@ -5,17 +5,6 @@ import ./format { Step }
 import ./steps { Steps }
 import ./words { Break }
 
-// Wraps the text at each width in turn, and notes where the count changes.
-fn steps_by_trying(words: [Word]) -> List<Step> {
-  var steps = List<Step>()
-  for width in reverse 0..plain.settled_width(words) {
-    lines = plain.count_lines(words, width) else continue
-    if plain.count_lines(words, width - 1) != lines { steps.push(Step { width, lines }) }
-  }
-
-  steps
-}
-
 fn find_steps(words: [Word]) -> List<Step> { Steps.of(words).list() }
 
 fn pairs(words: [Word]) -> List<(Int, Int)> {
@@ -35,7 +24,7 @@ test "a text can lose several lines at one width" {
 
 test "the steps are where the plain count changes" (generated: List<Word>) {
   words = plain.shrunk(generated)
-  expect find_steps(words) == steps_by_trying(words)
+  expect find_steps(words) == plain.steps_by_trying(words)
 }
 
 test "the steps are right for every text of three words from a small set" {
@@ -48,7 +37,7 @@ test "the steps are right for every text of three words from a small set" {
   for first in choices {
     for second in choices {
       for third in choices {
-        expect find_steps([first, second, third]) == steps_by_trying([first, second, third])
+        expect find_steps([first, second, third]) == plain.steps_by_trying([first, second, third])
       }
     }
   }

@@ -1,4 +1,5 @@
 import random
+import ./plain
 
 // The moves of a row's dividers alone, on a grid of 10.
 fn divider_moves(spans: [Span]) -> List<Int> { copy moves_to_grid(spans, 10)[1..spans.size] }
@@ -46,26 +47,6 @@ test "a line beyond the widest row overflows nothing" {
   expect divider_moves([span(0), span(Int.max_value(), can_lose: 0)]) == [-7]
 }
 
-// Every way to move the edges so that the tiles fit, in the order that the dividers prefer.
-fn placings(spans: [Span], step: Int) -> List<List<Int>> {
-  var begun: List<List<Int>> = [[0]]
-  for i, tile in spans {
-    var places: List<Int> = [0]
-    if spans.get(i + 1) is some(next) and next.left % step != 0 {
-      near = List.filled_by(2 * step - 1, k => k - step + 1)
-      lines = near.filter(move => (next.left + move) % step == 0)
-      places = lines.sorted_by(move => move.abs()) + [0]
-    }
-
-    begun = begun.flat_map(moves => {
-      allowed = places.filter(move => -tile.can_lose <= move - moves[i] <= tile.can_gain)
-      allowed.map(move => moves + [move])
-    })
-  }
-
-  begun
-}
-
 // The tiles have little to spare, so that dividers are often in each other's way.
 test "of the placings with the most dividers on the grid, the first is taken" (seed: Int) {
   var rng = random.new(seed)
@@ -76,7 +57,7 @@ test "of the placings with the most dividers on the grid, the first is taken" (s
     left += rng.below(30)
   }
 
-  all = placings(spans, step)
+  all = plain.moves_that_fit(spans, step)
   counts = all.map(moves => {
     List.filled_by(spans.size, i => spans[i].left + moves[i]).count(edge => edge % step == 0)
   })

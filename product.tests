@@ -1,6 +1,6 @@
 import random
-import ./plain
-import ./samples { PlainProduct, ample_product_height, ample_product_width, made_up_text }
+import ./plain { PlainProduct, ample_product_height, ample_product_width }
+import ./samples { made_up_text }
 
 // German has the longest word, French the longest text, and Italian the worst breaks.
 fn uneven() -> Product {

@@ -1,7 +1,6 @@
 import random
-import ./plain
-import ./sample_tiles
-import ./samples { PlainProduct, made_up_text }
+import ./plain { PlainProduct }
+import ./samples
 import ./steps { Steps }
 import ./words { Word }
 
@@ -13,12 +12,6 @@ fn long_and_short() -> List<Product> {
 }
 
 fn widths(split: Split) -> List<Int> { split.shares.map(share => share.width) }
-
-fn plain_height(sample: PlainProduct, width: Int) -> Int? {
-  var tallest = 0
-  for language in Language.all { tallest = max(tallest, try sample.height(language, width)) }
-  tallest
-}
 
 test "the longer product gets the wider box" {
   split = Split.best(long_and_short(), 12)
@@ -78,7 +71,7 @@ test "a tie names the first product that's as high as the row, and its first lan
 }
 
 test "a product that's alone gets the whole row, and the split needn't name its tallest language" {
-  cheese = sample_tiles.block(12, [90, 40], [60, 20, 80], [50, 50, 50])
+  cheese = samples.block(12, [90, 40], [60, 20, 80], [50, 50, 50])
   share = Share { width: 110, tallest: Limit { language: :german, size: 24 } }
   expect Split.best([cheese], 110)
     == Split { height: 24, shares: [share], limiting: 0, language: :french }
@@ -102,7 +95,7 @@ test "the widest and highest products that can be loaded overflow nothing" {
 
 test "no other split is lower, and each product fits its share" (row: Row) {
   products = row.map(sample => sample.product())
-  heights = row.map(sample => List.filled_by(61, width => plain_height(sample, width)))
+  heights = row.map(sample => List.filled_by(61, width => sample.tallest(width)))
   for width in -1..=60 {
     split = Split.best(products, width) catch e {
       expect plain.height_by_trying(heights, width) is none
@@ -123,60 +116,17 @@ test "no other split is lower, and each product fits its share" (row: Row) {
   }
 }
 
-// The plain version halves its way to the least height, asking each product for its narrowest box.
-fn plain_split(products: [Product], width: Int) -> Split? {
-  var low = 0, high = Int.max_value()
-  _ = try plain_needs(products, width, high)
-  while low < high {
-    middle = low + (high - low) / 2
-    if plain_needs(products, width, middle) is none { low = middle + 1 } else { high = middle }
-  }
-
-  needs = try plain_needs(products, width, high)
-  var spare = width - needs.sum(), shares = List<Share>()
-  for i, product in products {
-    extra = spare.ceil_div(products.size - i)
-    spare -= extra
-    tallest = product.lowest_box(needs[i] + extra) catch e { panic("{e}") }
-    shares.push(Share { width: needs[i] + extra, tallest })
-  }
-
-  // How much wider each text's share would have to be in a lower row.
-  var lacks = List<Int>()
-  for i, product in products {
-    for language in Language.all {
-      lower =
-        product.steps(language).list().last_where(step => step.lines * product.line_height < high)
-      lacks.push(lower.map(step => step.width - shares[i].width) else Int.max_value())
-    }
-  }
-
-  text = try lacks.find(try lacks.max())
-  Split { height: high, shares, limiting: text / 3, language: Language.all[text % 3] }
-}
-
-fn plain_needs(products: [Product], width: Int, height: Int) -> List<Int>? {
-  var needs = List<Int>()
-  for product in products {
-    needs.push(product.narrowest_box(height).size catch _ { return none })
-  }
-
-  if needs.sum(need => i128(need)) <= i128(width) { needs } else { none }
-}
-
 fn has_the_plain_split(products: [Product], width: Int) -> Bool {
-  split = Split.best(products, width) catch _ { return plain_split(products, width) is none }
-  split == plain_split(products, width)
+  split = Split.best(products, width) catch _ {
+    return plain.product_split(products, width) is none
+  }
+
+  split == plain.product_split(products, width)
 }
 
 test "rows of made-up texts of any size are split as the plain version splits them" (seed: Int) {
   var rng = random.new(seed)
-  products = List.filled_by(1 + rng.below(6), _ => {
-    steps = List.filled_by(3, _ => Steps.of(made_up_text(rng.below(60), edit rng)))
-    line_height = [u32(1), 7, 900, 1400, u32.max_value()][rng.below(5)]
-    Product { german: steps[0], french: steps[1], italian: steps[2], line_height }
-  })
-
+  products = samples.made_up_products(edit rng)
   least = products.sum(product => product.least_width().size)
   for width in [0, least - 1, least, least + 1, 2 * least, 9 * least, Int.max_value()] {
     expect has_the_plain_split(products, width)

@@ -1,59 +1,50 @@
-// Products for the tests, with the words that they're made from.
+// What the tests share, other than the plain versions in plain.tests.
 
 import random
-import ./plain
-import ./product { Language, Product }
+import ./plain { PlainProduct, PlainTile }
+import ./product { Product }
 import ./steps { Steps }
+import ./tile { Cause, Frame, Tile, TileLimit }
+import ./tile_row { TileSplit }
 import ./words { Break, Word }
 
-// A generated text is kept short, since the tests try it in every box.
-pub type Words = List<Word> where it.size <= 6
-pub type SmallLineHeight = u32 where 1 <= it <= 3
+// ---- Worked examples
 
-pub data PlainProduct { german: Words, french: Words, italian: Words, line_height: SmallLineHeight }
-
-// No generated product needs a box that's wider or higher than this.
-pub const ample_product_width = 60
-pub const ample_product_height = 18
-
-pub fn PlainProduct.words(self, language: Language) -> List<Word> {
-  plain.shrunk(match language {
-    :german => @german
-    :french => @french
-    :italian => @italian
-  })
-}
-
-pub fn PlainProduct.product(self) -> Product {
+// A product whose texts have words of these widths, with a space of 1 between them.
+pub fn of_widths(german: [u32], french: [u32], italian: [u32]) -> Product {
   Product {
-    german: Steps.of(@words(:german)),
-    french: Steps.of(@words(:french)),
-    italian: Steps.of(@words(:italian)),
-    line_height: @line_height,
+    german: Steps.of(plain.spaced(german)),
+    french: Steps.of(plain.spaced(french)),
+    italian: Steps.of(plain.spaced(italian)),
   }
 }
 
-// The height of a text, as the plain version wraps it.
-pub fn PlainProduct.height(self, language: Language, width: Int) -> Int? {
-  (try plain.count_lines(@words(language), width)) * @line_height
+// A block whose texts have words of these widths, with a space of 3 between them.
+pub fn block(line_height: u32, german: [u32], french: [u32], italian: [u32]) -> Product {
+  Product { german: text(german), french: text(french), italian: text(italian), line_height }
 }
 
-pub fn PlainProduct.holds(self, language: Language, width: Int, height: Int) -> Bool {
-  @height(language, width) is some(needed) and needed <= height
+fn text(widths: [u32]) -> Steps {
+  Steps.of(widths.map(width => Word { width, after: :space(3) }))
 }
 
-pub fn PlainProduct.holds_all(self, width: Int, height: Int) -> Bool {
-  Language.all.all(language => @holds(language, width, height))
+// This and `milk` are the tiles of the README's example.
+pub fn cheese(min_width: u32 = 0, max_width: u32? = none) -> Tile {
+  title = block(14, [50, 40], [60], [30, 20])
+  description = block(10, [30, 30], [40, 30, 40, 30], [35, 35, 35])
+  Tile([title, description], Frame { fixed_height: 40, padding: 5, min_width, max_width })
 }
 
-// The height of several samples' texts, one above another.
-pub fn stacked(blocks: [PlainProduct], language: Language, width: Int) -> Int? {
-  if width < 0 { return none }
-
-  var height = 0
-  for block in blocks { height += try block.height(language, width) }
-  height
+pub fn milk() -> Tile {
+  frame = Frame { fixed_height: 40, padding: 5, min_width: 60, max_width: 70 }
+  Tile([block(10, [45], [30], [20, 20])], frame)
 }
+
+pub fn photo() -> Tile {
+  Tile([], Frame { fixed_height: 90, min_width: 50, max_width: 50 })
+}
+
+pub fn poster() -> Tile { Tile([], Frame { fixed_height: 90, min_width: 50 }) }
 
 // Each text is one line at the greatest width, and the greatest number of lines at width 0.
 pub fn huge() -> Product {
@@ -70,14 +61,7 @@ pub fn widest() -> Product {
   Product { german: steps, french: steps, italian: steps }
 }
 
-// A product whose texts have words of these widths, with a space of 1 between them.
-pub fn of_widths(german: [u32], french: [u32], italian: [u32]) -> Product {
-  Product {
-    german: Steps.of(plain.spaced(german)),
-    french: Steps.of(plain.spaced(french)),
-    italian: Steps.of(plain.spaced(italian)),
-  }
-}
+// ---- Made-up input
 
 // The units put the least width on each side of what the sweep can take. Some texts have ties, runs
 // of tiny words, or hyphens and spaces that are wider than their words.
@@ -100,4 +84,60 @@ pub fn made_up_text(size: Size, edit rng: random.Rng) -> List<Word> {
 
     Word { width, after }
   })
+}
+
+// A row of products with such texts, and line heights of any size.
+pub fn made_up_products(edit rng: random.Rng) -> List<Product> {
+  List.filled_by(1 + rng.below(6), _ => {
+    steps = List.filled_by(3, _ => Steps.of(made_up_text(rng.below(60), edit rng)))
+    line_height = [u32(1), 7, 900, 1400, u32.max_value()][rng.below(5)]
+    Product { german: steps[0], french: steps[1], italian: steps[2], line_height }
+  })
+}
+
+// The sizes are small, so that the frame, the languages and the blocks often tie.
+pub fn made_up_tile(edit rng: random.Rng) -> PlainTile {
+  blocks = List.filled_by(rng.below(4), _ => PlainProduct {
+    german: made_up_words(edit rng),
+    french: made_up_words(edit rng),
+    italian: made_up_words(edit rng),
+    line_height: u32(1 + rng.below(3)),
+  })
+
+  frame = Frame {
+    fixed_height: u32(rng.below(3) * rng.below(5)),
+    padding: u32(rng.below(3)),
+    min_width: u32(rng.below(2) * rng.below(14)),
+    max_width: if rng.below(2) == 0 { none } else { u32(rng.below(25)) },
+  }
+
+  PlainTile { blocks, frame }
+}
+
+fn made_up_words(edit rng: random.Rng) -> List<Word> {
+  breaks: [Break; 6] = [:space(1), :space(1), :space(0), :hyphen(2), :no_break(1), :newline]
+  List.filled_by(rng.below(5), _ => Word { width: u32(rng.below(6)), after: breaks[rng.below(6)] })
+}
+
+pub fn made_up_tiles(size: Int, edit rng: random.Rng) -> List<PlainTile> {
+  var row = List<PlainTile>()
+  while row.size < size {
+    // Twins make ties.
+    tile = if row.size > 0 and rng.below(4) == 0 { copy row[0] } else { made_up_tile(edit rng) }
+    if not tile.is_above_maximum(tile.least_width().size) { row.push(tile) }
+  }
+
+  row
+}
+
+// ---- Short forms of answers
+
+pub fn tile_limit(cause: Cause, size: Int) -> TileLimit { TileLimit { cause, size } }
+
+pub fn tile_widths(split: TileSplit) -> List<Int> { split.shares.map(share => share.width) }
+
+// A split with a gutter of 8, as its widths, its height, and the tile and cause that set that.
+pub fn outline(tiles: [Tile], width: Int, step: u32 = 0) -> (List<Int>, Int, Int, Cause) {
+  split = TileSplit.best(tiles, width, 8, step)
+  (tile_widths(split), split.height, split.limiting, split.cause)
 }

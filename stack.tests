@@ -1,4 +1,5 @@
-import ./samples { PlainProduct, ample_product_height, ample_product_width }
+import ./plain { PlainProduct, ample_product_height, ample_product_width }
+import ./samples
 
 type Blocks = List<PlainProduct> where it.size <= 3
 
@@ -13,8 +14,7 @@ test "blocks that wrap at the same width add up" {
 test "a stack is as high as its blocks together, as the plain version wraps them" (blocks: Blocks) {
   language = each(Language.all)
   stack = Stack.of(blocks.map(block => block.product()), language, 0) else panic("these are low")
-  heights =
-    List.filled_by(ample_product_width + 1, width => samples.stacked(blocks, language, width))
+  heights = List.filled_by(ample_product_width + 1, width => plain.stacked(blocks, language, width))
   expect stack.height_at(-1) is none
   for width, height in heights { expect stack.height_at(width) == height }
   for height in -1..=3 * ample_product_height {

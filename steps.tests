@@ -1,7 +1,6 @@
-import leb128
 import random
 import sim
-import ./plain
+import ./plain { encoded }
 import ./samples { made_up_text }
 import ./words { Break, max_width }
 
@@ -70,7 +69,7 @@ test "lookups are right at every step, whichever table has it" {
     Step { width: least + left * left, lines: fewest + i * gain_in_3_steps / 3 }
   })
 
-  steps = Steps.from_bytes(plain_bytes(listed))
+  steps = Steps.from_bytes(plain.bytes_of(listed))
   expect steps.list() == listed
   for i, step in listed {
     expect steps.lines_at(step.width) == step.lines
@@ -112,31 +111,12 @@ test "the largest words and the most extreme questions" {
   expect steps.lines_at(Int.max_value()) == 1 and steps.lines_at(Int.min_value()) is none
 }
 
-fn encoded(numbers: [Int]) -> List<u8> {
-  var bytes = List<u8>()
-  for number in numbers { leb128.put(edit bytes, u64(number)) }
-  bytes
-}
-
-// Writes the format a number at a time.
-fn plain_bytes(steps: [Step]) -> List<u8> {
-  var numbers: List<Int> = [steps.size - 1, steps[0].lines, steps[0].width]
-  for i in 1..steps.size {
-    gap = steps[i - 1].width - steps[i].width
-    gain = steps[i].lines - steps[i - 1].lines
-    numbers.push((gap - 1) * 2 + Int(gain > 1))
-    if gain > 1 { numbers.push(gain - 2) }
-  }
-
-  encoded(numbers)
-}
-
 test "a made-up text packs to the plain version's bytes, and loads with the same tables" (
   seed: Int,
 ) {
   var rng = random.new(seed)
   steps = Steps.of(made_up_text(rng.below(400), edit rng))
-  expect steps.bytes == plain_bytes(steps.list())
+  expect steps.bytes == plain.bytes_of(steps.list())
   expect Steps.from_bytes(steps.bytes) == steps
 }
 
@@ -201,7 +181,7 @@ test "a few bytes that stand for many lines don't take memory for each" {
   gain = each(2, 20, 40, 1000, 100_000, 100_000_002, max_words - 100)
   step_count = each(2, 3, 40)
   least = each(0, small.limit)
-  bytes = plain_bytes(List.filled_by(step_count, i => {
+  bytes = plain.bytes_of(List.filled_by(step_count, i => {
     Step { width: least + step_count - i, lines: 1 + i + if i > 0 { gain - 1 } else { 0 } }
   }))
 

@@ -1,8 +1,6 @@
 import random
-import ./sample_tiles {
-  ample_tile_height, ample_tile_width, block, cheese, tile_limit, made_up_tile, milk, photo,
-}
-import ./samples
+import ./plain { ample_tile_height, ample_tile_width }
+import ./samples { block, cheese, made_up_tile, milk, photo, tile_limit }
 
 test "each language's blocks are added up before the tallest is chosen" {
   expect cheese().fit(90, 78) == :fits(tile_limit(:text(:german), 78))

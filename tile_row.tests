@@ -1,21 +1,8 @@
 import random
 import ./plain
-import ./product { Language, Product }
 import ./row { Split }
-import ./sample_tiles {
-  PlainTile, ample_tile_width, cheese, tile_limit, made_up_tile, milk, photo, poster,
-}
-import ./samples { made_up_text }
-import ./steps { Steps }
+import ./samples { cheese, made_up_tiles, milk, outline, photo, poster, tile_limit, tile_widths }
 import ./tile { Frame }
-
-fn widths(split: TileSplit) -> List<Int> { split.shares.map(share => share.width) }
-
-// A split with a gutter of 8, as its widths, its height, and the tile and cause that set that.
-fn outline(tiles: [Tile], width: Int, step: u32 = 0) -> (List<Int>, Int, Int, Cause) {
-  split = TileSplit.best(tiles, width, 8, step)
-  (widths(split), split.height, split.limiting, split.cause)
-}
 
 test "each tile gets its narrowest box, and spare width up to its maximum" {
   expect outline([cheese(), milk()], 171) == ([103, 60], 74, 0, :text(:french))
@@ -57,7 +44,7 @@ test "a row that's too wide says how much its tiles and gutters can fill" {
 
 test "there's no gutter at the ends, or unless one is given" {
   expect outline([photo()], 50).0 == [50]
-  expect widths(TileSplit.best([photo(), photo()], 100)) == [50, 50]
+  expect tile_widths(TileSplit.best([photo(), photo()], 100)) == [50, 50]
 }
 
 test "a refusal of a row says why" {
@@ -74,7 +61,7 @@ test "the widest and highest tiles overflow nothing" {
   huge = Tile(List.filled(4, samples.huge()), Frame { fixed_height: (1 << 31) - 1, padding: most })
   split = TileSplit.best(List.filled(3, huge), Int.max_value(), most)
   expect split.height == Int.max_value()
-  expect widths(split).sum() == Int.max_value() - 2 * Int(most)
+  expect tile_widths(split).sum() == Int.max_value() - 2 * Int(most)
 
   // Two of these leave just under 2^31 for a gutter.
   widest = Tile([samples.widest()])
@@ -99,13 +86,13 @@ test "a divider goes to the nearest grid line, and a step of 0 or 1 changes noth
 test "with no gutter, a divider is where its two tiles meet" {
   (step, expected) = each((u32(0), [115, 115]), (u32(10), [110, 120]), (u32(12), [120, 110]))
   split = TileSplit.best([cheese(), cheese()], 230, grid_step: step)
-  expect widths(split) == expected
+  expect tile_widths(split) == expected
   expect split is TileSplit { height: 74, limiting: 0, cause: :text(:french), .. }
 }
 
 test "a step may be wider than the row, whose left edge is a line" {
   expect outline([cheese(), cheese()], 230, step: 1000).0 == [111, 111]
-  expect widths(TileSplit.best([Tile([]), Tile([])], 100, grid_step: 1000)) == [0, 100]
+  expect tile_widths(TileSplit.best([Tile([]), Tile([])], 100, grid_step: 1000)) == [0, 100]
 }
 
 test "a divider that's halfway goes left, and one that's on a line stays" {
@@ -198,7 +185,7 @@ test "the widest row and the largest step overflow nothing" {
   (most, widest) = (u32.max_value(), Int.max_value())
   split = TileSplit.best([poster(), poster(), photo()], widest, most, most)
   expect (split.shares[0].width + most) % most == 0
-  expect widths(split).sum() == widest - 2 * Int(most) and split.shares[2].width == 50
+  expect tile_widths(split).sum() == widest - 2 * Int(most) and split.shares[2].width == 50
 }
 
 test "100,000 dividers move together, to the lines that the last tile allows" {
@@ -211,63 +198,11 @@ test "100,000 dividers move together, to the lines that the last tile allows" {
   expect outline(row, width, step: 29).0 == [108] + photos.map(_ => 50) + [55]
 }
 
-// The plain version of the split that has this height.
-fn plain_split(row: [PlainTile], room: Int, height: Int) -> TileSplit? {
-  needs = row.filter_map(tile => tile.narrowest(height)?.size)
-  rooms = List.filled_by(row.size, i => Int(row[i].frame.max_width else u32(room)) - needs[i])
-  var shares = List<TileShare>()
-  for i, extra in plain.deal(room - needs.sum(), rooms) {
-    shares.push(TileShare {
-      width: needs[i] + extra,
-      tallest: try row[i].tallest(needs[i] + extra),
-    })
-  }
-
-  if row.find_where(tile => tile.frame.fixed_height == height) is some(limiting) {
-    return TileSplit { height, shares, limiting, cause: :frame }
-  }
-
-  naming_most_lacking(row, shares, height)
-}
-
-fn naming_most_lacking(row: [PlainTile], shares: [TileShare], height: Int) -> TileSplit? {
-  var lacks = List<Int>()
-  for i, tile in row {
-    for language in Language.all {
-      lacks.push(plain_lack(tile, language, shares[i].width, height))
-    }
-  }
-
-  text = try lacks.find(try lacks.max())
-  TileSplit { height, shares, limiting: text / 3, cause: :text(Language.all[text % 3]) }
-}
-
-// How much a share would have to grow for one language to be lower than this height.
-fn plain_lack(tile: PlainTile, language: Language, share: Int, height: Int) -> Int {
-  for growth in 0..=ample_tile_width {
-    if tile.is_above_maximum(share + growth) { break }
-    if tile.height_in(language, share + growth) is some(lower) and lower < height { return growth }
-  }
-
-  Int.max_value()
-}
-
-fn made_up_row(size: Int, edit rng: random.Rng) -> List<PlainTile> {
-  var row = List<PlainTile>()
-  while row.size < size {
-    // Twins make ties.
-    tile = if row.size > 0 and rng.below(4) == 0 { copy row[0] } else { made_up_tile(edit rng) }
-    if not tile.is_above_maximum(tile.least_width().size) { row.push(tile) }
-  }
-
-  row
-}
-
 test "no other split is lower, and the plain version gives the same shares and names" (seed: Int) {
   var rng = random.new(seed)
   gutter = u32(rng.below(3))
   size = 1 + rng.below(3)
-  row = made_up_row(size, edit rng)
+  row = made_up_tiles(size, edit rng)
   tiles = row.map(tile => tile.tile())
   least = row.map(tile => tile.least_width())
   heights = row.map(tile => {
@@ -281,7 +216,7 @@ test "no other split is lower, and the plain version gives the same shares and n
   gutters = gutter * (size - 1)
   for room in -1..=60 {
     if plain.height_by_trying(heights, room) is some(height) {
-      expect TileSplit.best(tiles, room + gutters, gutter) == plain_split(row, room, height)
+      expect TileSplit.best(tiles, room + gutters, gutter) == plain.tile_split(row, room, height)
     } else if room < least.sum(each => each.size) {
       expect TileSplit.best(tiles, room + gutters, gutter) fails :too_narrow(limits)
         and limits == least
@@ -292,58 +227,10 @@ test "no other split is lower, and the plain version gives the same shares and n
   }
 }
 
-// The plain version of a grid, given the split without one.
-fn plain_grid(row: [PlainTile], split: TileSplit, gutter: Int, step: Int) -> TileSplit? {
-  ends = List.filled_by(row.size, i => widths(split)[..i + 1].sum() + i * gutter)
-  placings = all_that_fit(row, 0, ends, split.height, gutter, step)
-  off_grid = placings.map(placing => {
-    lefts = List.filled_by(row.size, i => placing[..i].sum(share => share.width) + i * gutter)
-    lefts.count(left => left % step != 0)
-  })
-
-  shares = placings[try off_grid.find(try off_grid.min())]
-  if split.cause is :text(named) {
-    height = try row[split.limiting].height_in(named, shares[split.limiting].width)
-    if height < split.height { return naming_most_lacking(row, shares, split.height) }
-  }
-
-  TileSplit { ..split, shares }
-}
-
-// Lists every way to place the dividers, in order of preference. The first tile begins at `left`,
-// and `ends` has each tile's right edge without a grid.
-fn all_that_fit(
-  row: [PlainTile],
-  left: Int,
-  ends: [Int],
-  height: Int,
-  gutter: Int,
-  step: Int,
-) -> List<List<TileShare>> {
-  if row.is_empty() { return [List<TileShare>()] }
-
-  divider = ends[0] + gutter
-  near = List.filled_by(2 * step - 1, i => divider - step + 1 + i)
-  lines = near.filter(at => at % step == 0).sorted_by(at => (at - divider).abs())
-  places: List<Int> = if row.size == 1 { [divider] } else { lines + [divider] }
-  var placings = List<List<TileShare>>()
-  for next in places {
-    width = next - gutter - left
-    tallest = row[0].tallest(width) else continue
-    if tallest.size > height or row[0].is_above_maximum(width) { continue }
-
-    for rest in all_that_fit(row[1..], next, ends[1..], height, gutter, step) {
-      placings.push([TileShare { width, tallest }] + rest)
-    }
-  }
-
-  placings
-}
-
 test "a grid gives the plain version's shares and names, and refuses the same rows" (seed: Int) {
   var rng = random.new(seed)
   gutter = u32(rng.below(3))
-  row = made_up_row(1 + rng.below(5), edit rng)
+  row = made_up_tiles(1 + rng.below(5), edit rng)
   tiles = row.map(tile => tile.tile())
   for width in 0..=100 {
     step = u32(1 + rng.below(12))
@@ -352,18 +239,14 @@ test "a grid gives the plain version's shares and names, and refuses the same ro
       continue
     }
 
-    expect TileSplit.best(tiles, width, gutter, step) == plain_grid(row, split, gutter, step)
+    expect TileSplit.best(tiles, width, gutter, step)
+      == plain.split_on_grid(row, split, gutter, step)
   }
 }
 
 test "bare tiles of one block are split as their products are" (seed: Int) {
   var rng = random.new(seed)
-  products = List.filled_by(1 + rng.below(6), _ => {
-    steps = List.filled_by(3, _ => Steps.of(made_up_text(rng.below(60), edit rng)))
-    line_height = [u32(1), 7, 900, 1400, u32.max_value()][rng.below(5)]
-    Product { german: steps[0], french: steps[1], italian: steps[2], line_height }
-  })
-
+  products = samples.made_up_products(edit rng)
   tiles = products.map(product => Tile([product]))
   least = products.sum(product => product.least_width().size)
   expect TileSplit.best(tiles, least - 1) fails :too_narrow(_)
