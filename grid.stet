@@ -1,8 +1,14 @@
-// Moves a row's dividers to the lines of a grid, as far as its tiles allow.
+// Chooses how far each of a row's dividers moves on a grid. It knows a tile only as a `Span`.
 //
-// A move is a distance to the right. A position could overflow, at a line beyond the widest row.
+// The user's rule is in placing.stet, and is about the tiles' widths. The spec functions here say
+// the same of moves, only as a step in proving that.
+//
+// A move is a distance to the right. The code never adds one to a divider's position, since the
+// line beyond a divider in the widest row could be past the largest Int.
 
 part proofs/grid
+
+import ./placing { nearest_move, rank, stays_or_meets_line }
 
 // Where a tile's left edge is, and how much width it can lose or gain and still fit the row.
 pub data Span { left: Int, can_lose: Int, can_gain: Int }
@@ -24,7 +30,7 @@ pub fn moves_to_grid(spans: [Span], step: u32) -> List<Int> {
   proved require step > 0
   claim never panics
   claim terminates
-  claim is_best_placing(spans, step, result)
+  claim are_best_moves(spans, step, result)
 
   // What a divider's move costs depends on the dividers after it, so this works back from the end.
   var choices = List.filled(spans.size + 1, Choices {})
@@ -49,7 +55,7 @@ pub fn moves_to_grid(spans: [Span], step: u32) -> List<Int> {
     moves[i + 1] = choice.move
   }
 
-  proof best_choices_place_best(spans, step, choices, moves)
+  proof best_choices_move_best(spans, step, choices, moves)
   moves
 }
 
@@ -109,7 +115,7 @@ fn Span.allows(self, gain: Int) -> Bool { -@can_lose <= gain <= @can_gain }
 
 // Whether the row's ends stay, each divider stays or meets a line, and no tile loses or gains more
 // than it can.
-pub spec fn is_placing(spans: [Span], step: Int, moves: [Int]) -> Bool {
+pub spec fn are_allowed_moves(spans: [Span], step: Int, moves: [Int]) -> Bool {
   moves.size == spans.size + 1
     and moves[0] == 0
     and moves[spans.size] == 0
@@ -119,18 +125,18 @@ pub spec fn is_placing(spans: [Span], step: Int, moves: [Int]) -> Bool {
     }
 }
 
-// Whether no other placing is better. This is opaque, or it would slow an importer's proofs.
-pub spec fn is_best_placing(spans: [Span], step: Int, moves: [Int]) -> Bool {
+// Whether no other allowed moves are better. This is opaque, or it would slow an importer's proofs.
+pub spec fn are_best_moves(spans: [Span], step: Int, moves: [Int]) -> Bool {
   opaque
 
-  step > 0 and is_placing(spans, step, moves) and every other: [Int] {
-    if is_placing(spans, step, other) { is_as_good(spans, step, moves, other) }
+  step > 0 and are_allowed_moves(spans, step, moves) and every other: [Int] {
+    if are_allowed_moves(spans, step, other) { are_as_good_moves(spans, step, moves, other) }
   }
 }
 
 // Whether our moves leave fewer dividers off the grid, or as few, and the first divider that
 // differs has an earlier choice.
-pub spec fn is_as_good(spans: [Span], step: Int, ours: [Int], theirs: [Int]) -> Bool {
+pub spec fn are_as_good_moves(spans: [Span], step: Int, ours: [Int], theirs: [Int]) -> Bool {
   require step > 0, ours.size == theirs.size == spans.size + 1
 
   lead = off_grid_from(spans, step, theirs, 1) - off_grid_from(spans, step, ours, 1)
@@ -142,14 +148,6 @@ pub spec fn is_as_good(spans: [Span], step: Int, ours: [Int], theirs: [Int]) -> 
     })
 }
 
-// A divider's first choice is its nearest line, its second is the other one, and its third is to
-// stay.
-pub spec fn rank(position: Int, move: Int, step: Int) -> Int {
-  require step > 0
-
-  if move == nearest_move(position, step) { 1 } else if move != 0 { 2 } else { 3 }
-}
-
 // How many of the tiles from `first` on have their left edge off the grid.
 pub spec fn off_grid_from(spans: [Span], step: Int, moves: [Int], first: Int) -> Int {
   require step > 0, first >= 0, moves.size > spans.size
@@ -157,17 +155,4 @@ pub spec fn off_grid_from(spans: [Span], step: Int, moves: [Int], first: Int) ->
 
   if first >= spans.size { return 0 }
   Int((spans[first].left + moves[first]) % step != 0) + off_grid_from(spans, step, moves, first + 1)
-}
-
-pub spec fn stays_or_meets_line(position: Int, move: Int, step: Int) -> Bool {
-  step > 0 and -step < move < step and (move == 0 or (position + move) % step == 0)
-}
-
-// The move to the nearest line. It can be half a step to the left, but not to the right.
-pub spec fn nearest_move(position: Int, step: Int) -> Int {
-  require step > 0
-  claim -step <= 2 * result < step and (position + result) % step == 0
-
-  half = (step - 1) / 2
-  half - (position + half).floor_mod(step)
 }

@@ -1,9 +1,9 @@
 // The rules that relate several calls, as a user would make them. Each is proved for all arguments.
 
 import ./filling { filled_lines }
-import ./grid
 import ./height
 import ./packed
+import ./placing { dividers_off_grid, left_edge, widths_of }
 import ./product { Language, LineHeight, Product, holds_meets_need, need_range }
 import ./proofs/harm
 import ./proofs/bare
@@ -11,7 +11,8 @@ import ./row { Split }
 import ./stack
 import ./steps { Steps }
 import ./tile { Tile }
-import ./tile_row { TileSplit, dividers_off_grid, left_edge }
+import ./tile_grid
+import ./tile_row { TileSplit }
 import ./words { Word, max_words }
 
 // A text takes at most this many lines in exactly the boxes that are as wide as `narrowest_for`
@@ -160,9 +161,9 @@ pub proof fn grid_moves_dividers(tiles: [Tile], width: Int, gutter: u32, step: u
   claim if TileSplit.best(tiles, width, gutter) returns gridless {
     TileSplit.best(tiles, width, gutter, step) returns split
       and split.height == gridless.height
-      and tile_row.is_placing(tiles, gridless, tile_row.widths_of(split.shares), gutter, step)
-      and tile_row.is_best_placing(tiles, gridless, tile_row.widths_of(split.shares), gutter, step)
-      and tile_row.keeps_limit(tiles, gridless, split)
+      and placing.is_placing(tiles, gridless, widths_of(split.shares), gutter, step)
+      and placing.is_best_placing(tiles, gridless, widths_of(split.shares), gutter, step)
+      and tile_grid.keeps_limit(tiles, gridless, split)
   }
 }
 
@@ -178,18 +179,17 @@ pub proof fn nearest_lines_are_taken(
   require step > 1, Int.min_value() <= width <= Int.max_value()
   require boxes.size == tiles.size, boxes.sum() + gutter * (tiles.size - 1) == width
   claim if TileSplit.best(tiles, width, gutter) returns gridless
-      and tile_row.are_on_nearest_lines(gridless.shares, boxes, gutter, step)
+      and placing.are_on_nearest_lines(gridless.shares, boxes, gutter, step)
       and every i in 0..tiles.size { tiles[i].fit(boxes[i], gridless.height) is :fits(_) } {
-    TileSplit.best(tiles, width, gutter, step) returns split
-      and tile_row.widths_of(split.shares) == boxes
+    TileSplit.best(tiles, width, gutter, step) returns split and widths_of(split.shares) == boxes
   }
 
   grid_moves_dividers(tiles, width, gutter, step)
   if TileSplit.best(tiles, width, gutter) returns gridless
       and TileSplit.best(tiles, width, gutter, step) returns split
-      and tile_row.are_on_nearest_lines(gridless.shares, boxes, gutter, step)
+      and placing.are_on_nearest_lines(gridless.shares, boxes, gutter, step)
       and every i in 0..tiles.size { tiles[i].fit(boxes[i], gridless.height) is :fits(_) } {
-    tile_row.nearest_is_best(tiles, gridless, tile_row.widths_of(split.shares), boxes, gutter, step)
+    placing.nearest_is_best(tiles, gridless, widths_of(split.shares), boxes, gutter, step)
   }
 }
 
@@ -384,7 +384,7 @@ pub proof fn no_placing_is_more_on_grid(
       and every i in 0..tiles.size {
         position = left_edge(gridless.shares, gutter, i)
         tiles[i].fit(boxes[i], gridless.height) is :fits(_)
-          and grid.stays_or_meets_line(position, boxes[..i].sum() + i * gutter - position, step)
+          and placing.stays_or_meets_line(position, boxes[..i].sum() + i * gutter - position, step)
       } {
     dividers_off_grid(split.shares.map(share => share.width), gutter, step)
       <= dividers_off_grid(boxes, gutter, step)
@@ -395,7 +395,7 @@ pub proof fn no_placing_is_more_on_grid(
       and TileSplit.best(tiles, width, gutter) returns gridless
       and TileSplit.best(tiles, width, gutter, step) returns split {
     grid_moves_dividers(tiles, width, gutter, step)
-    tile_row.best_beats_any(tiles, gridless, tile_row.widths_of(split.shares), boxes, gutter, step)
+    placing.best_beats_any(tiles, gridless, widths_of(split.shares), boxes, gutter, step)
   }
 }
 

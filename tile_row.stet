@@ -1,14 +1,15 @@
-// Splits a row's width between tiles, with a gutter between neighbors.
+// Splits a row's width between tiles, with a gutter between neighbors. If there's a grid,
+// tile_grid.stet then moves the split onto it.
 //
 // Widths are added up in 128 bits, since a few of the widest tiles would overflow an Int.
 
 part proofs/tile_row
 
 import ./dealing { deal }
-import ./grid { Span, moves_to_grid, stays_or_meets_line }
 import ./least { no_width }
 import ./product { Language }
 import ./tile { Cause, Tile, TileLimit, fits_from_need }
+import ./tile_grid { on_grid }
 
 // One tile's part of a row, with its height at that width and what sets it.
 pub data TileShare { width: Int, tallest: TileLimit }
@@ -96,106 +97,6 @@ pub fn TileSplit.best(tiles: [Tile], width: Int, gutter: u32 = 0, grid_step: u32
   if grid_step > 1 { on_grid(tiles, split, gutter, grid_step) } else { split }
 }
 
-// Moves the dividers of a split that has no grid. The row keeps its height.
-fn on_grid(tiles: [Tile], split: TileSplit, gutter: u32, step: u32) -> TileSplit {
-  spec room = split.shares.sum(share => share.width)
-
-  proved require step > 0 and room + gutter * (tiles.size - 1) <= Int.max_value()
-  proved require are_within(tiles, split.shares, split.height), is_lowest(tiles, room, split.height)
-  proved require is_limit(tiles, split.shares, split.height, split.limiting, split.cause)
-  claim never panics
-  claim terminates
-  claim result.height == split.height and result.shares.sum(share => share.width) == room
-  claim are_within(tiles, result.shares, result.height)
-  claim is_placing(tiles, split, widths_of(result.shares), gutter, step)
-  claim is_best_placing(tiles, split, widths_of(result.shares), gutter, step)
-  claim keeps_limit(tiles, split, result)
-
-  shares = shares_on_grid(tiles, split, gutter, step)
-
-  // The named text needs the most width of its tile's, so it's lower only if the whole tile is.
-  proof named_is_last_to_fall(tiles, split, shares)
-  (limiting, cause) = if shares[split.limiting].tallest.size < split.height {
-    limit_of(tiles, shares, split.height)
-  } else {
-    (split.limiting, split.cause)
-  }
-
-  TileSplit { height: split.height, shares, limiting, cause }
-}
-
-fn shares_on_grid(tiles: [Tile], split: TileSplit, gutter: u32, step: u32) -> List<TileShare> {
-  spec room = split.shares.sum(share => share.width)
-
-  proved require step > 0 and room + gutter * (tiles.size - 1) <= Int.max_value()
-  proved require are_within(tiles, split.shares, split.height)
-  claim never panics
-  claim terminates
-  claim result.sum(share => share.width) == room and are_within(tiles, result, split.height)
-  claim is_placing(tiles, split, widths_of(result), gutter, step)
-  claim is_best_placing(tiles, split, widths_of(result), gutter, step)
-
-  spans = spans_of(tiles, split, gutter)
-  moves = moves_to_grid(spans, step)
-  shares = List.filled_by(tiles.size, i => {
-    width = split.shares[i].width + (moves[i + 1] - moves[i])
-    TileShare { width, tallest: tiles[i].tallest_at(width) }
-  })
-
-  prove every i in 0..tiles.size {
-    tiles[i].holds_all(shares[i].width, split.height)
-      and tiles[i].is_tallest(shares[i].tallest, shares[i].width)
-      and shares[i].tallest.size <= split.height
-  } by {
-    prove shares[i].width == split.shares[i].width + moves[i + 1] - moves[i]
-    prove tiles[i].need(split.height) <= shares[i].width <= tiles[i].frame.widest()
-    fits_from_need(tiles[i], shares[i].width, split.height)
-    prove shares[i].tallest == tiles[i].tallest_at(shares[i].width)
-  }
-
-  prove every i in 0..tiles.size {
-    left_edge(shares, gutter, i) == left_edge(split.shares, gutter, i) + moves[i]
-  } by {
-    edges_follow_moves(split.shares, shares, moves, i)
-  }
-
-  proof edges_follow_moves(split.shares, shares, moves, tiles.size)
-  proof best_moves_are_best_placing(tiles, split, spans, moves, widths_of(shares), gutter, step)
-  shares
-}
-
-// A share may have any width from its tile's narrowest box for the row's height to its maximum.
-fn spans_of(tiles: [Tile], split: TileSplit, gutter: u32) -> List<Span> {
-  proved require are_within(tiles, split.shares, split.height)
-  proved require split.shares.sum(share => share.width) + gutter * (tiles.size - 1)
-    <= Int.max_value()
-  claim never panics
-  claim result.size == tiles.size
-    and every i, span in result { is_span(span, tiles, split, gutter, i) }
-
-  var spans = List<Span>(), filled = 0
-  spans.reserve_exact(tiles.size)
-  for i, share in split.shares {
-    invariant spans.size == i
-      and filled == split.shares[..i].sum(each => each.width)
-      and filled >= 0
-    invariant every k, span in spans { is_span(span, tiles, split, gutter, k) }
-
-    proof fits_from_need(tiles[i], share.width, split.height)
-    prove split.shares[i + 1..].sum(each => each.width) >= 0
-    need = tiles[i].width_for(split.height) else panic("each tile fits its share")
-    spans.push(Span {
-      left: filled + i * gutter,
-      can_lose: share.width - need,
-      can_gain: tiles[i].frame.widest() - share.width,
-    })
-
-    filled += share.width
-  }
-
-  spans
-}
-
 // A higher row never needs more width, and no row has to be higher than its tiles at their least
 // widths.
 fn lowest_height(tiles: [Tile], room: Int) -> Int {
@@ -251,7 +152,7 @@ fn shares_at(tiles: [Tile], room: Int, height: Int) -> List<TileShare> {
 }
 
 // Names the tile that sets the height of a row that can't be lower, and the cause.
-fn limit_of(tiles: [Tile], shares: [TileShare], height: Int) -> (Int, Cause) {
+pub fn limit_of(tiles: [Tile], shares: [TileShare], height: Int) -> (Int, Cause) {
   proved require tiles.size > 0 and height >= 0 and are_within(tiles, shares, height)
   proved require shares.sum(share => share.width) < row_need(tiles, height - 1)
   claim never panics
@@ -308,7 +209,13 @@ pub spec fn has_even_shares(tiles: [Tile], shares: [TileShare], height: Int) -> 
 
 // Whether this is the first frame that's as high as the row, or there's none and this text is as
 // high as the row, and the furthest from fitting a lower one.
-spec fn is_limit(tiles: [Tile], shares: [TileShare], height: Int, at: Int, cause: Cause) -> Bool {
+pub spec fn is_limit(
+  tiles: [Tile],
+  shares: [TileShare],
+  height: Int,
+  at: Int,
+  cause: Cause,
+) -> Bool {
   0 <= at < tiles.size
     and shares.size == tiles.size
     and shares[at].tallest.size == height
@@ -338,113 +245,4 @@ spec fn lacks_most(
       if i < at or (i == at and Int(language) < Int(named)) { lack < most } else { lack <= most }
     }
   }
-}
-
-// The left edge of a share, from that of the row.
-pub spec fn left_edge(shares: [TileShare], gutter: Int, i: Int) -> Int {
-  require 0 <= i <= shares.size
-
-  shares[..i].sum(share => share.width) + i * gutter
-}
-
-pub spec fn widths_of(shares: [TileShare]) -> [Int] { shares.map(share => share.width) }
-
-// Whether boxes of these widths fill the row and hold its tiles at its height, with each divider
-// staying or moving to a line by less than a step.
-pub spec fn is_placing(
-  tiles: [Tile],
-  gridless: TileSplit,
-  widths: [Int],
-  gutter: Int,
-  step: Int,
-) -> Bool {
-  widths.size == gridless.shares.size == tiles.size
-    and widths.sum() == gridless.shares.sum(share => share.width)
-    and every i in 0..tiles.size {
-      position = left_edge(gridless.shares, gutter, i)
-      0 <= widths[i] <= Int.max_value()
-        and tiles[i].holds_all(widths[i], gridless.height)
-        and stays_or_meets_line(position, widths[..i].sum() + i * gutter - position, step)
-    }
-}
-
-// Whether no other placing has fewer dividers off the grid. In one that has as few, the first
-// divider that differs has a later choice. This is opaque, or it would slow an importer's proofs.
-pub spec fn is_best_placing(
-  tiles: [Tile],
-  gridless: TileSplit,
-  widths: [Int],
-  gutter: Int,
-  step: Int,
-) -> Bool {
-  opaque
-
-  step > 0 and widths.size == tiles.size and every other: [Int] {
-    if is_placing(tiles, gridless, other, gutter, step) {
-      is_as_good(gridless.shares, widths, other, gutter, step)
-    }
-  }
-}
-
-pub spec fn is_as_good(
-  gridless: [TileShare],
-  ours: [Int],
-  theirs: [Int],
-  gutter: Int,
-  step: Int,
-) -> Bool {
-  require step > 0, gridless.size == ours.size == theirs.size
-
-  lead = dividers_off_grid(theirs, gutter, step) - dividers_off_grid(ours, gutter, step)
-  lead > 0
-    or (lead == 0 and every i in 1..gridless.size {
-      position = left_edge(gridless, gutter, i)
-      if ours[..i - 1] == theirs[..i - 1] {
-        grid.rank(position, ours[..i].sum() + i * gutter - position, step)
-          <= grid.rank(position, theirs[..i].sum() + i * gutter - position, step)
-      }
-    })
-}
-
-pub spec fn dividers_off_grid(widths: [Int], gutter: Int, step: Int) -> Int {
-  require step > 0
-
-  range_list(1, widths.size).count(i => (widths[..i].sum() + i * gutter) % step != 0)
-}
-
-// Whether boxes of these widths have each divider on the line that was nearest to it.
-pub spec fn are_on_nearest_lines(
-  gridless: [TileShare],
-  widths: [Int],
-  gutter: Int,
-  step: Int,
-) -> Bool {
-  step > 0 and widths.size == gridless.size and every i in 0..gridless.size {
-    position = left_edge(gridless, gutter, i)
-    widths[..i].sum() + i * gutter == position + grid.nearest_move(position, step)
-  }
-}
-
-// Whether a split names what the one without a grid does, unless that's a text which is now lower
-// than the row. Then it names the text that lacks the most. Either way, that's as high as the row.
-pub spec fn keeps_limit(tiles: [Tile], gridless: TileSplit, split: TileSplit) -> Bool {
-  at = gridless.limiting
-  0 <= at < tiles.size == split.shares.size
-    and if gridless.cause is :text(named)
-        and tiles[at].holds(named, split.shares[at].width, split.height - 1) {
-          split.cause is :text(_)
-            and is_limit(tiles, split.shares, split.height, split.limiting, split.cause)
-        } else {
-          split.limiting == at
-            and split.cause == gridless.cause
-            and split.shares[at].tallest.size == split.height
-        }
-}
-
-spec fn is_span(span: Span, tiles: [Tile], split: TileSplit, gutter: Int, i: Int) -> Bool {
-  0 <= i < tiles.size
-    and split.shares.size == tiles.size
-    and span.left == left_edge(split.shares, gutter, i)
-    and span.can_lose == split.shares[i].width - tiles[i].need(split.height)
-    and span.can_gain == tiles[i].frame.widest() - split.shares[i].width
 }

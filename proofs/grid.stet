@@ -47,14 +47,16 @@ spec fn are_choices(spans: [Span], step: Int, choices: [Choices]) -> Bool {
     and every k in 1..spans.size { spans[k].has_choices(step, choices[k], choices[k + 1]) }
 }
 
-spec fn are_best(spans: [Span], choices: [Choices], moves: [Int]) -> Bool {
+spec fn follow_choices(spans: [Span], choices: [Choices], moves: [Int]) -> Bool {
   moves.size == choices.size == spans.size + 1
     and every k in 0..spans.size { spans[k].takes_best(moves[k], choices[k + 1], moves[k + 1]) }
 }
 
 // Any placing's move is one of the choices, and leaves at least as many off the grid as that says.
 proof fn cost_is_least(spans: [Span], step: Int, choices: [Choices], moves: [Int], i: Int) {
-  require are_choices(spans, step, choices), is_placing(spans, step, moves), 1 <= i <= spans.size
+  require are_choices(spans, step, choices),
+    are_allowed_moves(spans, step, moves),
+    1 <= i <= spans.size
   decreases spans.size - i
   claim choices[i].cost(moves[i]) is some(cost) and cost <= off_grid_from(spans, step, moves, i)
 
@@ -66,8 +68,10 @@ proof fn cost_is_least(spans: [Span], step: Int, choices: [Choices], moves: [Int
 
 // The best choices leave just that many.
 proof fn cost_is_met(spans: [Span], step: Int, choices: [Choices], moves: [Int], i: Int) {
-  require are_choices(spans, step, choices), is_placing(spans, step, moves), 1 <= i <= spans.size
-  require are_best(spans, choices, moves)
+  require are_choices(spans, step, choices),
+    are_allowed_moves(spans, step, moves),
+    1 <= i <= spans.size
+  require follow_choices(spans, choices, moves)
   decreases spans.size - i
   claim choices[i].cost(moves[i]) == off_grid_from(spans, step, moves, i)
 
@@ -78,13 +82,13 @@ proof fn cost_is_met(spans: [Span], step: Int, choices: [Choices], moves: [Int],
   }
 }
 
-proof fn best_choices_place_best(spans: [Span], step: Int, choices: [Choices], moves: [Int]) {
-  require are_choices(spans, step, choices), is_placing(spans, step, moves)
-  require are_best(spans, choices, moves)
-  claim is_best_placing(spans, step, moves)
+proof fn best_choices_move_best(spans: [Span], step: Int, choices: [Choices], moves: [Int]) {
+  require are_choices(spans, step, choices), are_allowed_moves(spans, step, moves)
+  require follow_choices(spans, choices, moves)
+  claim are_best_moves(spans, step, moves)
 
   prove every other: [Int] {
-    if is_placing(spans, step, other) { is_as_good(spans, step, moves, other) }
+    if are_allowed_moves(spans, step, other) { are_as_good_moves(spans, step, moves, other) }
   } by {
     if spans.size > 0 { best_from_here(spans, step, choices, moves, other, 1) }
     if off_grid_from(spans, step, moves, 1) == off_grid_from(spans, step, other, 1) {
@@ -110,8 +114,8 @@ proof fn best_from_here(
   other: [Int],
   i: Int,
 ) {
-  require are_choices(spans, step, choices), are_best(spans, choices, moves)
-  require is_placing(spans, step, moves), is_placing(spans, step, other)
+  require are_choices(spans, step, choices), follow_choices(spans, choices, moves)
+  require are_allowed_moves(spans, step, moves), are_allowed_moves(spans, step, other)
   require 1 <= i <= spans.size, moves[i - 1] == other[i - 1]
 
   spec lead = off_grid_from(spans, step, other, i) - off_grid_from(spans, step, moves, i)

@@ -110,225 +110,6 @@ pub proof fn most_lacking_is_furthest(
     <= tiles[at].lack(named, shares[at].width, height - 1)
 }
 
-// If each share gains its right edge's move and loses its left edge's, the edges move by just that.
-proof fn edges_follow_moves(before: [TileShare], after: [TileShare], moves: [Int], count: Int) {
-  require after.size == before.size, moves.size == before.size + 1, moves[0] == 0
-  require every i in 0..before.size { after[i].width == before[i].width + moves[i + 1] - moves[i] }
-  require 0 <= count <= before.size
-  decreases count
-  claim after[..count].sum(share => share.width)
-    == before[..count].sum(share => share.width) + moves[count]
-
-  if count > 0 { edges_follow_moves(before, after, moves, count - 1) }
-}
-
-// At any width, the tile that's named is lower than the row exactly when its named text is.
-proof fn named_is_last_to_fall(tiles: [Tile], gridless: TileSplit, shares: [TileShare]) {
-  require is_limit(tiles, gridless.shares, gridless.height, gridless.limiting, gridless.cause)
-  require are_within(tiles, gridless.shares, gridless.height),
-    are_within(tiles, shares, gridless.height)
-
-  spec at = gridless.limiting
-  claim (shares[at].tallest.size < gridless.height)
-    == (gridless.cause is :text(named)
-      and tiles[at].holds(named, shares[at].width, gridless.height - 1))
-
-  tile.holds_meets_need(tiles[at], shares[at].width, gridless.height - 1)
-  if gridless.cause is :text(named) {
-    prove every language: Language {
-      tiles[at].lack(language, gridless.shares[at].width, gridless.height - 1)
-        <= tiles[at].lack(named, gridless.shares[at].width, gridless.height - 1)
-    }
-  }
-}
-
-// Whether these moves take a split's edges to those of boxes of these widths.
-spec fn are_moves_to(gridless: TileSplit, moves: [Int], widths: [Int]) -> Bool {
-  moves.size == widths.size + 1
-    and widths.size == gridless.shares.size
-    and every i in 0..=widths.size {
-      moves[i] == widths[..i].sum() - gridless.shares[..i].sum(share => share.width)
-    }
-}
-
-// The spans allow every placing of the tiles, so moves that are best for them give the best one.
-proof fn best_moves_are_best_placing(
-  tiles: [Tile],
-  gridless: TileSplit,
-  spans: [Span],
-  moves: [Int],
-  widths: [Int],
-  gutter: Int,
-  step: Int,
-) {
-  // The moves are only known to be the best of those that code could hold.
-  require 0 < step < 1 << 32, moves.size <= 1 << 48
-  require spans.size == tiles.size == gridless.shares.size
-  require every i, span in spans { is_span(span, tiles, gridless, gutter, i) }
-  require grid.is_best_placing(spans, step, moves), are_moves_to(gridless, moves, widths)
-  claim is_best_placing(tiles, gridless, widths, gutter, step)
-
-  prove every other: [Int] {
-    if is_placing(tiles, gridless, other, gutter, step) {
-      is_as_good(gridless.shares, widths, other, gutter, step)
-    }
-  } by {
-    if is_placing(tiles, gridless, other, gutter, step) {
-      theirs = moves_to(gridless, other)
-      spans_allow_placing(tiles, gridless, spans, theirs, other, gutter, step)
-      same_verdict(gridless, spans, moves, widths, theirs, other, gutter, step)
-    }
-  }
-}
-
-spec fn moves_to(gridless: TileSplit, widths: [Int]) -> [Int] {
-  opaque
-
-  require widths.size == gridless.shares.size
-  claim are_moves_to(gridless, result, widths)
-
-  range_list(0, widths.size + 1).map(i => {
-    widths[..i].sum() - gridless.shares[..i].sum(share => share.width)
-  })
-}
-
-// Two placings compare by their widths as they do by their moves.
-proof fn same_verdict(
-  gridless: TileSplit,
-  spans: [Span],
-  moves: [Int],
-  widths: [Int],
-  other_moves: [Int],
-  other_widths: [Int],
-  gutter: Int,
-  step: Int,
-) {
-  require step > 0, spans.size == gridless.shares.size
-  require every i, span in spans { span.left == left_edge(gridless.shares, gutter, i) }
-  require are_moves_to(gridless, moves, widths), are_moves_to(gridless, other_moves, other_widths)
-  require grid.is_as_good(spans, step, moves, other_moves)
-  claim is_as_good(gridless.shares, widths, other_widths, gutter, step)
-
-  same_off_grid(gridless, spans, moves, widths, gutter, step, 1)
-  same_off_grid(gridless, spans, other_moves, other_widths, gutter, step, 1)
-  if dividers_off_grid(widths, gutter, step) == dividers_off_grid(other_widths, gutter, step) {
-    prove every i in 1..spans.size {
-      position = left_edge(gridless.shares, gutter, i)
-      if widths[..i - 1] == other_widths[..i - 1] {
-        grid.rank(position, widths[..i].sum() + i * gutter - position, step)
-          <= grid.rank(position, other_widths[..i].sum() + i * gutter - position, step)
-      }
-    }
-  }
-}
-
-proof fn spans_allow_placing(
-  tiles: [Tile],
-  gridless: TileSplit,
-  spans: [Span],
-  moves: [Int],
-  widths: [Int],
-  gutter: Int,
-  step: Int,
-) {
-  require spans.size == tiles.size,
-    every i, span in spans { is_span(span, tiles, gridless, gutter, i) }
-  require is_placing(tiles, gridless, widths, gutter, step), are_moves_to(gridless, moves, widths)
-  claim grid.is_placing(spans, step, moves)
-
-  prove every i in 0..spans.size {
-    -spans[i].can_lose <= moves[i + 1] - moves[i] <= spans[i].can_gain
-      and stays_or_meets_line(spans[i].left, moves[i], step)
-  } by {
-    fits_from_need(tiles[i], widths[i], gridless.height)
-  }
-}
-
-proof fn same_off_grid(
-  gridless: TileSplit,
-  spans: [Span],
-  moves: [Int],
-  widths: [Int],
-  gutter: Int,
-  step: Int,
-  first: Int,
-) {
-  require step > 0, first >= 0, spans.size == widths.size, are_moves_to(gridless, moves, widths)
-  require every i, span in spans { span.left == left_edge(gridless.shares, gutter, i) }
-  decreases spans.size - first
-  claim grid.off_grid_from(spans, step, moves, first)
-    == range_list(first, widths.size).count(i => (widths[..i].sum() + i * gutter) % step != 0)
-
-  if first < spans.size {
-    same_off_grid(gridless, spans, moves, widths, gutter, step, first + 1)
-  }
-}
-
-pub proof fn best_beats_any(
-  tiles: [Tile],
-  gridless: TileSplit,
-  best: [Int],
-  other: [Int],
-  gutter: Int,
-  step: Int,
-) {
-  require is_best_placing(tiles, gridless, best, gutter, step), step > 0, other.size <= 1 << 48
-  claim if is_placing(tiles, gridless, other, gutter, step) {
-    dividers_off_grid(best, gutter, step) <= dividers_off_grid(other, gutter, step)
-  }
-
-  // Without this, the prover only looks inside as a last resort.
-  unfold is_best_placing(tiles, gridless, best, gutter, step)
-}
-
-// A placing on the nearest lines has no divider off the grid, and each has its first choice. So the
-// best placing can't differ from it.
-pub proof fn nearest_is_best(
-  tiles: [Tile],
-  gridless: TileSplit,
-  best: [Int],
-  nearest: [Int],
-  gutter: Int,
-  step: Int,
-) {
-  require is_best_placing(tiles, gridless, best, gutter, step), step > 0, nearest.size <= 1 << 48
-  require is_placing(tiles, gridless, nearest, gutter, step), best.sum() == nearest.sum()
-  require are_on_nearest_lines(gridless.shares, nearest, gutter, step)
-  claim best == nearest
-
-  unfold is_best_placing(tiles, gridless, best, gutter, step)
-  prove dividers_off_grid(nearest, gutter, step) == 0
-  if best.size > 0 {
-    same_up_to(gridless.shares, best, nearest, gutter, step, best.size - 1)
-  }
-}
-
-proof fn same_up_to(
-  gridless: [TileShare],
-  best: [Int],
-  nearest: [Int],
-  gutter: Int,
-  step: Int,
-  count: Int,
-) {
-  require step > 0, 0 <= count < gridless.size, gridless.size == best.size == nearest.size
-  require is_as_good(gridless, best, nearest, gutter, step)
-  require are_on_nearest_lines(gridless, nearest, gutter, step)
-  require dividers_off_grid(nearest, gutter, step) == 0
-  decreases count
-  claim best[..count] == nearest[..count]
-
-  if count > 0 {
-    same_up_to(gridless, best, nearest, gutter, step, count - 1)
-    position = left_edge(gridless, gutter, count)
-    move = best[..count].sum() + count * gutter - position
-    prove nearest[..count].sum() + count * gutter - position == grid.nearest_move(position, step)
-    prove dividers_off_grid(best, gutter, step) >= 0
-    prove grid.rank(position, move, step) <= 1
-    prove best[..count].sum() == nearest[..count].sum()
-  }
-}
-
 // No share has more than its narrowest box and all of the row's spare width.
 pub proof fn extra_is_within_spare(tiles: [Tile], shares: [TileShare], height: Int, at: Int) {
   require 0 <= at < tiles.size, are_within(tiles, shares, height)
