@@ -7,7 +7,7 @@
 part proofs/critical
 
 import ./filling { filled_lines }
-import ./least { no_width }
+import ./needs { no_width }
 import ./proofs/greedy
 import ./ruler { Filling, Paragraph, Ruler }
 import ./sweep
@@ -37,7 +37,7 @@ pub spec fn is_descending(widths: [Int]) -> Bool {
   }
 }
 
-pub spec fn CriticalWidths.least_width(self, lines: Int) -> Int {
+pub spec fn CriticalWidths.need_for_lines(self, lines: Int) -> Int {
   require @widths.size > 0
 
   if lines < @fewest_lines {
@@ -52,7 +52,8 @@ pub spec fn CriticalWidths.least_width(self, lines: Int) -> Int {
 pub spec fn CriticalWidths.agrees_with(self, words: [Word], width: Int, lines: Int) -> Bool {
   require @widths.size > 0
 
-  (filled_lines(words, width) is some(count) and count <= lines) == (@least_width(lines) <= width)
+  (filled_lines(words, width) is some(count) and count <= lines)
+    == (@need_for_lines(lines) <= width)
 }
 
 pub fn find_critical_widths(words: [Word]) -> CriticalWidths {

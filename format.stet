@@ -12,7 +12,7 @@ part proofs/format
 
 import leb128
 import ./critical { CriticalWidths }
-import ./least { least_width, no_width }
+import ./needs { need_for_lines, no_width }
 import ./packed { are_steps, is_packed, numbers, steps_from, steps_in }
 import ./words { max_width, max_words }
 
@@ -41,7 +41,7 @@ pub spec fn is_packing_of(bytes: [u8], found: CriticalWidths) -> Bool {
     and steps.size > 0
     and steps[0].lines == found.fewest_lines
     and steps[steps.size - 1].lines == found.fewest_lines + found.widths.size - 1
-    and every lines: Int { least_width(steps, lines) == found.least_width(lines) }
+    and every lines: Int { need_for_lines(steps, lines) == found.need_for_lines(lines) }
 }
 
 // Returns the bytes, in a list that has no room to spare.

@@ -82,7 +82,7 @@ inline fn walk(products: [Product], width: Int) -> Trial? {
   proved require 0 <= width < small.limit and 1 <= products.size <= max_small_row
   claim if result is some(trial) { trial.is_best(products, width) }
 
-  guess = first_guess(products, width, product => product.small_width_for(typical_lines))
+  guess = first_guess(products, width, product => product.small_narrowest_for_lines(typical_lines))
   var trial = try try_small(products, width, guess)
   for _ in 0..max_walked {
     invariant if trial.spare >= 0 {
@@ -126,7 +126,7 @@ inline fn try_small(products: [Product], width: Int, any_height: Int) -> Trial? 
 
     lines = height / product.line_height
     if lines >= small.size { return none }
-    trial.add(product.small_width_for(lines), lines, product.line_height)
+    trial.add(product.small_narrowest_for_lines(lines), lines, product.line_height)
   }
 
   proof level_need(products, trial.height, height, trial.next_height)
@@ -148,7 +148,8 @@ fn search(products: [Product], width: Int) -> Trial? {
 
   // No height below `low` has room, and `best` does unless it's above every height.
   var low = 0, best = Trial { height: max_height + 1, next_height: 0, spare: 0 }
-  var height = first_guess(products, width, product => product.width_for(typical_lines) else 0)
+  var height =
+    first_guess(products, width, product => product.narrowest_width_for_lines(typical_lines) else 0)
   var previous = Trial { height: max_height, next_height: max_height, spare: width }, trials = 0
   loop {
     invariant 0 <= low <= height < best.height <= max_height + 1
@@ -196,7 +197,7 @@ inline fn try_any(products: [Product], width: Int, height: Height) -> Trial {
     }
 
     lines = height / product.line_height
-    need = product.width_for(lines)
+    need = product.narrowest_width_for_lines(lines)
       else return Trial { height, next_height: product.least_height().size, spare: -1 }
 
     // It's plain by now that they don't fit, and more could overflow.

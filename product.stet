@@ -4,7 +4,7 @@
 
 part proofs/product
 
-import ./least { no_width }
+import ./needs { no_width }
 import ./packed { steps_in }
 import ./small
 import ./steps { Steps }
@@ -67,7 +67,7 @@ pub inline fn Product.fit(self, width: Int, height: Int) -> Fit {
   claim (result is :fits(_)) == @holds_all(width, height)
   claim if result is :fits(limit) | :too_low(limit) { @is_tallest(limit, width) }
   claim if result is :too_narrow(limit) {
-    @is_widest(limit, Int.max_value())
+    @is_narrowest(limit, Int.max_value())
       and any language: Language { @steps(language).lines_at(width) is none }
   }
 
@@ -85,7 +85,7 @@ pub inline fn Product.lowest_box(self, width: Int) -> Limit fails TooNarrow {
   claim fails == any language: Language { @steps(language).lines_at(width) is none }
   claim if succeeds { @is_tallest(result, width) }
   claim if fails e {
-    @is_widest(Limit { language: e.language, size: e.width }, Int.max_value())
+    @is_narrowest(Limit { language: e.language, size: e.width }, Int.max_value())
   }
 
   @tallest_at(width) else {
@@ -98,13 +98,13 @@ pub inline fn Product.lowest_box(self, width: Int) -> Limit fails TooNarrow {
 pub inline fn Product.narrowest_box(self, height: Int) -> Limit fails TooLow {
   claim never panics
   claim terminates
-  claim fails == any language: Language { @width_needed(language, height) is none }
-  claim if succeeds { @is_widest(result, height) }
+  claim fails == any language: Language { @need_in(language, height) == no_width() }
+  claim if succeeds { @is_narrowest(result, height) }
   claim if fails e {
     @is_tallest(Limit { language: e.language, size: e.height }, Int.max_value())
   }
 
-  @widest_at(height) else {
+  @narrowest_at(height) else {
     least = @least_height()
     fail TooLow { language: least.language, height: least.size }
   }
@@ -114,9 +114,9 @@ pub inline fn Product.narrowest_box(self, height: Int) -> Limit fails TooLow {
 pub fn Product.least_width(self) -> Limit {
   claim never panics
   claim terminates
-  claim @is_widest(result, Int.max_value())
+  claim @is_narrowest(result, Int.max_value())
 
-  @widest_at(Int.max_value()) else panic("every text fits some box that's high enough")
+  @narrowest_at(Int.max_value()) else panic("every text fits some box that's high enough")
 }
 
 // Returns the height below which no box holds all three texts.
@@ -135,7 +135,7 @@ internal inline fn Product.tallest_at(self, width: Int) -> Limit? {
 
   if 0 <= width < small.limit {
     box = small.entry(width)
-    lines = small.lines_at(box, k => @widest_entry(k))
+    lines = small.lines_at(box, k => @entry_for_lines(k))
     if 0 < lines < small.size {
       proof {
         steps.count_meets_table(@german, width, lines)
@@ -158,7 +158,8 @@ internal inline fn Product.tallest_at(self, width: Int) -> Limit? {
   @tallest_of_each(width)
 }
 
-// This and `widest_of_each` are seldom called, and `simd` keeps them from being inlined.
+// This and `narrowest_of_each_for_lines` are seldom called, and `simd` keeps them from being
+// inlined.
 simd fn Product.tallest_of_each(self, width: Int) -> Limit? {
   most =
     largest(try @german.lines_at(width), try @french.lines_at(width), try @italian.lines_at(width))
@@ -166,41 +167,41 @@ simd fn Product.tallest_of_each(self, width: Int) -> Limit? {
   Limit { ..most, size: most.size * @line_height }
 }
 
-inline fn Product.widest_at(self, height: Int) -> Limit? {
-  if height < 0 { none } else { @widest_for(height / @line_height) }
+inline fn Product.narrowest_at(self, height: Int) -> Limit? {
+  if height < 0 { none } else { @narrowest_for_lines(height / @line_height) }
 }
 
-inline fn Product.widest_for(self, lines: Int) -> Limit? {
-  claim result == @widest_of_each(lines)
+inline fn Product.narrowest_for_lines(self, lines: Int) -> Limit? {
+  claim result == @narrowest_of_each_for_lines(lines)
 
   if 0 <= lines < small.size {
     most = largest(@german.table[lines], @french.table[lines], @italian.table[lines])
     if most.size != small.beyond { return Limit { ..most, size: small.width(i16(most.size)) } }
   }
 
-  @widest_of_each(lines)
+  @narrowest_of_each_for_lines(lines)
 }
 
-// This is `widest_for` without the language.
-internal inline fn Product.width_for(self, lines: Int) -> Int? {
-  claim (result else no_width()) == @need_for(lines)
+// This is `narrowest_for_lines` without the language.
+internal inline fn Product.narrowest_width_for_lines(self, lines: Int) -> Int? {
+  claim (result else no_width()) == @need_for_lines(lines)
 
-  if 0 <= lines < small.size and @widest_entry(lines) != small.beyond {
-    return small.width(@widest_entry(lines))
+  if 0 <= lines < small.size and @entry_for_lines(lines) != small.beyond {
+    return small.width(@entry_for_lines(lines))
   }
 
-  @widest_of_each(lines)?.size
+  @narrowest_of_each_for_lines(lines)?.size
 }
 
 // The same from the small tables alone, with their limit in place of any wider width or none.
-internal inline fn Product.small_width_for(self, lines: Int) -> Int {
+internal inline fn Product.small_narrowest_for_lines(self, lines: Int) -> Int {
   proved require 0 <= lines < small.size
-  claim result == min(@need_for(lines), small.limit)
+  claim result == min(@need_for_lines(lines), small.limit)
 
-  small.width(@widest_entry(lines))
+  small.width(@entry_for_lines(lines))
 }
 
-simd fn Product.widest_of_each(self, lines: Int) -> Limit? {
+simd fn Product.narrowest_of_each_for_lines(self, lines: Int) -> Limit? {
   largest(
     try @german.narrowest_for(lines),
     try @french.narrowest_for(lines),
@@ -228,12 +229,13 @@ internal inline fn Product.shortfall(self, width: Int, height: Int) -> Limit {
 }
 
 inline fn missing_width(text: Steps, width: Int, lines: Int) -> Int {
-  proof least.between_ends(steps_in(text.bytes), lines)
+  proof needs.between_ends(steps_in(text.bytes), lines)
   needed = text.narrowest_for(lines) else return Int.max_value()
   needed - width
 }
 
-inline fn Product.widest_entry(self, lines: Int) -> i16 {
+// The small tables' entry for all three texts together.
+inline fn Product.entry_for_lines(self, lines: Int) -> i16 {
   max(max(@german.table[lines], @french.table[lines]), @italian.table[lines])
 }
 
@@ -256,19 +258,25 @@ pub spec fn Product.holds_all(self, width: Int, height: Int) -> Bool {
 }
 
 // The least width for all three texts at this height, or `no_width()` if there's none.
-pub spec fn Product.need(self, height: Int) -> Int { @need_for(height.floor_div(@line_height)) }
-
-pub spec fn Product.need_for(self, lines: Int) -> Int {
-  max(max(@german.need(lines), @french.need(lines)), @italian.need(lines))
+pub spec fn Product.need(self, height: Int) -> Int {
+  @need_for_lines(height.floor_div(@line_height))
 }
 
-spec fn Product.width_needed(self, language: Language, height: Int) -> Int? {
-  @steps(language).narrowest_for(height.floor_div(@line_height))
+pub spec fn Product.need_for_lines(self, lines: Int) -> Int {
+  max(
+    max(@german.need_for_lines(lines), @french.need_for_lines(lines)),
+    @italian.need_for_lines(lines),
+  )
+}
+
+// The least width for one language at this height.
+pub spec fn Product.need_in(self, language: Language, height: Int) -> Int {
+  @steps(language).need_for_lines(height.floor_div(@line_height))
 }
 
 // How much wider a box would have to be for one text, or the largest Int if no width will do.
 pub spec fn Product.lack(self, language: Language, width: Int, height: Int) -> Int {
-  need = @steps(language).need(height.floor_div(@line_height))
+  need = @need_in(language, height)
   if need == no_width() { Int.max_value() } else { need - width }
 }
 
@@ -284,10 +292,9 @@ pub spec fn Product.is_tallest(self, limit: Limit, width: Int) -> Bool {
 
 // Whether the limit's width is what its own text needs, no text needs more, and each earlier
 // language needs less.
-pub spec fn Product.is_widest(self, limit: Limit, height: Int) -> Bool {
-  @width_needed(limit.language, height) == limit.size and every language: Language {
-    @width_needed(language, height) is some(width)
-      and width <= limit.size
-      and (Int(language) >= Int(limit.language) or width < limit.size)
+pub spec fn Product.is_narrowest(self, limit: Limit, height: Int) -> Bool {
+  @need_in(limit.language, height) == limit.size and every language: Language {
+    need = @need_in(language, height)
+    need <= limit.size and (Int(language) >= Int(limit.language) or need < limit.size)
   }
 }

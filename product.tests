@@ -111,7 +111,7 @@ test "long and wide texts, which the small tables don't cover, set the right lim
 
     for height in [7 * step.lines - 1, 7 * step.lines] {
       needs = lists.map(list => list.last_where(other => 7 * other.lines <= height)?.width)
-      expect product.widest_at(height) == most_of(needs)
+      expect product.narrowest_at(height) == most_of(needs)
     }
   }
 }

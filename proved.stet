@@ -58,8 +58,7 @@ pub proof fn narrowest_box_is_exact(product: Product, width: Int, height: Int) {
 
   // Each language fits from its own least width on.
   prove every language: Language {
-    product.holds(language, width, height)
-      == (product.steps(language).need(height.floor_div(product.line_height)) <= width)
+    product.holds(language, width, height) == (product.need_in(language, height) <= width)
   } by {
     holds_meets_need(product, language, width, height)
   }
@@ -400,6 +399,6 @@ pub proof fn no_placing_is_more_on_grid(
 }
 
 spec fn can_be_lower(any_tile: Tile, language: Language, row_height: Int, spare: Int) -> Bool {
-  widest = min(any_tile.need(row_height) + spare, any_tile.frame.widest())
+  widest = min(any_tile.need(row_height) + spare, any_tile.frame.maximum())
   any_tile.holds(language, widest, row_height - 1)
 }

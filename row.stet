@@ -50,7 +50,7 @@ pub fn Split.best(products: [Product], width: Int) -> Split fails NoSplit {
   claim if fails :too_narrow(limits) {
     width < row_need(products, Int.max_value())
       and limits.size == products.size
-      and every i, limit in limits { products[i].is_widest(limit, Int.max_value()) }
+      and every i, limit in limits { products[i].is_narrowest(limit, Int.max_value()) }
   }
 
   claim if succeeds {
@@ -81,8 +81,8 @@ pub fn Split.best(products: [Product], width: Int) -> Split fails NoSplit {
     share_width = if i == products.size - 1 {
       left
     } else {
-      need =
-        product.width_for(lowest.height / product.line_height) else panic("the search found room")
+      need = product.narrowest_width_for_lines(lowest.height / product.line_height)
+        else panic("the search found room")
       need + even_part + Int(i < odd_units)
     }
 
@@ -119,7 +119,7 @@ inline fn split_of(products: [Product], take shares: List<Share>, height: Int) -
 fn too_narrow(products: [Product]) -> NoSplit {
   claim result is :too_narrow(limits)
     and limits.size == products.size
-    and every i, limit in limits { products[i].is_widest(limit, Int.max_value()) }
+    and every i, limit in limits { products[i].is_narrowest(limit, Int.max_value()) }
 
   :too_narrow(products.map(product => product.least_width()))
 }

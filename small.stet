@@ -5,7 +5,7 @@
 import masks
 import ./critical { CriticalWidths }
 import ./format { Step }
-import ./least { least_width }
+import ./needs { need_for_lines }
 import ./packed { is_falling }
 
 pub const size = 32
@@ -30,7 +30,7 @@ pub inline fn width(entry: i16) -> Int { Int(entry) + (1 << 15) }
 // Whether the table has the steps' least widths.
 pub spec fn is_table_of(table: Table, steps: [Step]) -> Bool {
   every lines in 0..size {
-    Int(table[lines]) + (1 << 15) == min(least_width(steps, lines), limit)
+    Int(table[lines]) + (1 << 15) == min(need_for_lines(steps, lines), limit)
   }
 }
 
@@ -55,7 +55,9 @@ proof fn low_bits_count(mask: u32) {
 
 pub inline fn table_of_widths(found: CriticalWidths) -> Table {
   proved require found.is_sound()
-  claim every lines in 0..size { width(result[lines]) == min(found.least_width(lines), limit) }
+  claim every lines in 0..size {
+    width(result[lines]) == min(found.need_for_lines(lines), limit)
+  }
 
   narrowest = entry(min(found.widths[found.widths.size - 1], limit))
   fewest = i16(min(found.fewest_lines, size))
@@ -84,9 +86,9 @@ pub inline fn table_of_steps(steps: [Step]) -> Table {
 
     while lines < min(step.lines, size) {
       proof if i == 0 {
-        least.before_first(steps, lines)
+        needs.before_first(steps, lines)
       } else {
-        least.at_step(steps, i - 1, lines)
+        needs.at_step(steps, i - 1, lines)
       }
 
       table[lines] = wider
@@ -96,8 +98,8 @@ pub inline fn table_of_steps(steps: [Step]) -> Table {
     wider = entry(min(step.width, limit))
   }
 
-  prove every k in lines..size { least_width(steps, k) == steps[steps.size - 1].width } by {
-    least.between_ends(steps, k)
+  prove every k in lines..size { need_for_lines(steps, k) == steps[steps.size - 1].width } by {
+    needs.between_ends(steps, k)
   }
 
   table
@@ -109,6 +111,6 @@ spec fn is_filled_up_to(table: Table, steps: [Step], lines: Int) -> Bool {
 
   every k in 0..size {
     width(table[k])
-      == min(if k < lines { least_width(steps, k) } else { steps[steps.size - 1].width }, limit)
+      == min(if k < lines { need_for_lines(steps, k) } else { steps[steps.size - 1].width }, limit)
   }
 }

@@ -6,7 +6,7 @@
 part proofs/stack
 
 import ./format { Step }
-import ./least { no_width }
+import ./needs { no_width }
 import ./packed { is_falling, steps_in }
 import ./product { Language, Product }
 import ./steps { Steps }
@@ -121,7 +121,7 @@ pub inline fn Stack.height_at(self, width: Int) -> Int? {
 }
 
 // Returns the least width at which the blocks are at most this high, or none if there isn't one.
-pub inline fn Stack.narrowest_for(self, height: Int) -> Int? {
+pub inline fn Stack.narrowest_width(self, height: Int) -> Int? {
   claim (result else no_width()) == @need(height)
 
   low_enough = @levels.partition_point(level => level.height <= height)

@@ -8,7 +8,7 @@ test "blocks that wrap at the same width add up" {
   description = Product { ..samples.of_widths([2, 6], [], []), line_height: 10 }
   stack = Stack.of([title, description], :german, 0) else panic("these are low")
   expect [5, 6, 8, 9].map(width => stack.height_at(width)) == [none, 48, 48, 24]
-  expect [23, 24, 47, 48].map(height => stack.narrowest_for(height)) == [none, 9, 9, 6]
+  expect [23, 24, 47, 48].map(height => stack.narrowest_width(height)) == [none, 9, 9, 6]
 }
 
 test "a stack is as high as its blocks together, as the plain version wraps them" (blocks: Blocks) {
@@ -18,7 +18,7 @@ test "a stack is as high as its blocks together, as the plain version wraps them
   expect stack.height_at(-1) is none
   for width, height in heights { expect stack.height_at(width) == height }
   for height in -1..=3 * ample_product_height {
-    expect stack.narrowest_for(height)
+    expect stack.narrowest_width(height)
       == heights.find_where(at_width => at_width is some(needed) and needed <= height)
   }
 }

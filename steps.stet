@@ -5,7 +5,7 @@ part proofs/steps
 import ./critical { CriticalWidths, find_critical_widths }
 import ./filling { filled_lines }
 import ./format { Damaged, Reader, Step }
-import ./least { is_count, least_width, no_width }
+import ./needs { is_count, need_for_lines, no_width }
 import ./packed { is_falling, is_packed, steps_in }
 import ./small
 import ./words { Word, max_words }
@@ -54,11 +54,13 @@ spec fn is_by_lines(widths: [u32], first: Int, steps: [Step]) -> Bool {
   widths.size > 0
     and steps.size > 0
     and first + widths.size - 1 == steps[steps.size - 1].lines
-    and every i in 0..widths.size { widths[i] == least_width(steps, first + i) }
+    and every i in 0..widths.size { widths[i] == need_for_lines(steps, first + i) }
 }
 
 // The least width for at most this many lines, going by the bytes.
-pub spec fn Steps.need(self, lines: Int) -> Int { least_width(steps_in(@bytes), lines) }
+pub spec fn Steps.need_for_lines(self, lines: Int) -> Int {
+  need_for_lines(steps_in(@bytes), lines)
+}
 
 // The line count at this width, going by the bytes. A type's claims use this and not `lines_at`,
 // since every importer proves them, and can't rely on the claims of a call that it never makes.
@@ -85,7 +87,7 @@ pub fn Steps.of(words: [Word]) -> Steps {
   }
 
   proof packed.packed_steps_fall(bytes)
-  proof least.between_ends(steps_in(bytes), narrowest.lines)
+  proof needs.between_ends(steps_in(bytes), narrowest.lines)
   table = small.table_of_widths(found)
   large: Box<LargeTable>? = match large_kind(bytes, widest, narrowest) {
     :not_needed => none
@@ -113,7 +115,7 @@ pub fn Steps.from_bytes(bytes: [u8]) -> Steps fails Damaged {
   shortest = format.shortest(bytes)
   table = small.table_of_steps(steps)
   proof table_falls(table, steps)
-  proof least.between_ends(steps, steps[0].lines + few_steps)
+  proof needs.between_ends(steps, steps[0].lines + few_steps)
   large: Box<LargeTable>? = match large_kind(shortest, steps[0], steps[steps.size - 1]) {
     :not_needed => none
     :by_lines => table_by_lines(table, steps[0].lines, widths_by_lines(steps))
@@ -128,12 +130,12 @@ pub inline fn Steps.lines_at(self, width: Int) -> Int? {
   claim never panics
   claim terminates
   claim is_count(steps_in(@bytes), width, result)
-  claim result == @count(width) by { least.only_count(steps_in(@bytes), width, result) }
+  claim result == @count(width) by { needs.only_count(steps_in(@bytes), width, result) }
 
   if 0 <= width < small.limit {
     lines = small.lines_at(small.entry(width), k => @table[k])
-    proof least.between_ends(steps_in(@bytes), lines)
-    proof least.between_ends(steps_in(@bytes), lines - 1)
+    proof needs.between_ends(steps_in(@bytes), lines)
+    proof needs.between_ends(steps_in(@bytes), lines - 1)
     if lines < small.size { return lines }
   }
 
@@ -142,26 +144,26 @@ pub inline fn Steps.lines_at(self, width: Int) -> Int? {
 
 fn Steps.lines_beyond_table(self, width: Int) -> Int? {
   spec all = steps_in(@bytes)
-  proved require not 0 <= width < small.limit or width < @need(small.size - 1)
+  proved require not 0 <= width < small.limit or width < @need_for_lines(small.size - 1)
   claim is_count(all, width, result)
 
-  proof least.between_ends(all, small.size - 1)
+  proof needs.between_ends(all, small.size - 1)
   match @large?.value {
     none => if width < small.limit { return none }
     some(:by_lines(first, widths)) => {
       too_wide = widths.partition_point(needed => needed > width)
-      proof least.between_ends(all, first + too_wide - 1)
+      proof needs.between_ends(all, first + too_wide - 1)
       if too_wide == widths.size { return none }
       if too_wide > 0 { return first + too_wide }
     }
     some(:by_steps(steps)) => {
       too_wide = steps.partition_point(step => step.width > width)
-      proof least.first_that_fits(all, too_wide, width)
+      proof needs.first_that_fits(all, too_wide, width)
       return steps.get(too_wide)?.lines
     }
   }
 
-  proof least.first_that_fits(all, all.find_where(step => step.width <= width) else all.size, width)
+  proof needs.first_that_fits(all, all.find_where(step => step.width <= width) else all.size, width)
   Reader.new(@bytes).first_where(step => step.width <= width)?.lines
 }
 
@@ -170,16 +172,16 @@ fn Steps.lines_beyond_table(self, width: Int) -> Int? {
 pub inline fn Steps.narrowest_for(self, lines: Int) -> Int? {
   claim never panics
   claim terminates
-  claim (result else no_width()) == @need(lines)
+  claim (result else no_width()) == @need_for_lines(lines)
 
-  proof least.between_ends(steps_in(@bytes), lines)
-  proof least.between_ends(steps_in(@bytes), small.size - 1)
+  proof needs.between_ends(steps_in(@bytes), lines)
+  proof needs.between_ends(steps_in(@bytes), small.size - 1)
   if lines < 0 { return none }
 
   entry = @table[min(lines, small.size - 1)]
   if entry != small.beyond and (lines < small.size or @large is none) { return small.width(entry) }
   if @large is some(large) and large.value is :by_lines(first, widths) and lines >= first {
-    proof least.between_ends(steps_in(@bytes), first + widths.size - 1)
+    proof needs.between_ends(steps_in(@bytes), first + widths.size - 1)
     return Int(widths[min(lines - first, widths.size - 1)])
   }
 
@@ -188,11 +190,11 @@ pub inline fn Steps.narrowest_for(self, lines: Int) -> Int? {
 
 fn Steps.narrowest_by_steps(self, lines: Int) -> Int? {
   spec all = steps_in(@bytes)
-  claim (result else no_width()) == @need(lines)
+  claim (result else no_width()) == @need_for_lines(lines)
 
   if @large is some(large) and large.value is :by_steps(steps) {
     low_enough = steps.partition_point(step => step.lines <= lines)
-    proof if low_enough > 0 { least.at_step(all, low_enough - 1, lines) }
+    proof if low_enough > 0 { needs.at_step(all, low_enough - 1, lines) }
     return steps.get(low_enough - 1)?.width
   }
 
@@ -209,7 +211,7 @@ fn Steps.narrowest_by_steps(self, lines: Int) -> Int? {
     spec done += 1
   }
 
-  proof least.at_step(all, done - 1, lines)
+  proof needs.at_step(all, done - 1, lines)
   narrowest
 }
 
@@ -269,7 +271,7 @@ fn widths_by_lines(steps: [Step]) -> List<u32> {
   for i in 1..steps.size {
     spec done = steps[i - 1].lines - fewest
 
-    invariant every k in 0..done { widths[k] == least_width(steps, fewest + k) }
+    invariant every k in 0..done { widths[k] == need_for_lines(steps, fewest + k) }
     invariant widths[widths.size - 1] == narrowest.width
 
     (wider, end) = (steps[i - 1], steps[i].lines - fewest)

@@ -4,7 +4,7 @@
 
 part proofs/tile
 
-import ./least { no_width }
+import ./needs { no_width }
 import ./product { Language, Limit, Product, largest }
 import ./stack { Stack, could_overflow, holds_words, text_height, words_width }
 
@@ -86,12 +86,13 @@ TileTooLow is Shown {
 pub type Tile {
   pub readonly blocks: List<Product>,
   pub readonly frame: Frame,
-  narrowest: TileLimit,
+  // The least width, and what sets it.
+  least: TileLimit,
   german: Stack,
   french: Stack,
   italian: Stack,
 }
-  claim is_least_width(@blocks, @frame, @narrowest) and @frame.allows(@narrowest.size)
+  claim is_least_width(@blocks, @frame, @least) and @frame.allows(@least.size)
   claim @german.is_of(@blocks, :german, @frame.fixed_height)
   claim @french.is_of(@blocks, :french, @frame.fixed_height)
   claim @italian.is_of(@blocks, :italian, @frame.fixed_height)
@@ -104,8 +105,8 @@ pub fn Tile.new(take blocks: List<Product>, frame: Frame = Frame {}) -> Tile fai
     identical(result.blocks, old blocks) and result.frame == frame
   }
 
-  claim if fails :too_narrow(least) {
-    is_least_width(old blocks, frame, least) and not frame.allows(least.size)
+  claim if fails :too_narrow(limit) {
+    is_least_width(old blocks, frame, limit) and not frame.allows(limit.size)
   }
 
   claim if fails :too_high {
@@ -125,14 +126,14 @@ pub fn Tile.new(take blocks: List<Product>, frame: Frame = Frame {}) -> Tile fai
     words_width(blocks, :italian),
   )
 
-  narrowest = width_limit(blocks, frame, words)
-  if narrowest.size > frame.widest() { fail :too_narrow(narrowest) }
+  least = width_limit(blocks, frame, words)
+  if least.size > frame.maximum() { fail :too_narrow(least) }
 
-  prove frame.allows(narrowest.size) and holds_all_words(blocks, frame, narrowest.size)
+  prove frame.allows(least.size) and holds_all_words(blocks, frame, least.size)
   german = Stack.of(blocks, :german, frame.fixed_height) else fail :too_high
   french = Stack.of(blocks, :french, frame.fixed_height) else fail :too_high
   italian = Stack.of(blocks, :italian, frame.fixed_height) else fail :too_high
-  Tile { blocks, frame, narrowest, german, french, italian }
+  Tile { blocks, frame, least, german, french, italian }
 }
 
 // Says whether a box holds the tile in all three languages, and what sets the limit.
@@ -144,8 +145,8 @@ pub fn Tile.fit(self, width: Int, height: Int) -> TileFit {
   claim if result is :too_narrow(limit) { limit == @least_width() and width < limit.size }
   claim if result is :too_wide(most) { @frame.is_maximum(most) and width > most }
 
-  if width < @narrowest.size { return :too_narrow(@narrowest) }
-  if width > @frame.widest() { return :too_wide(@frame.widest()) }
+  if width < @least.size { return :too_narrow(@least) }
+  if width > @frame.maximum() { return :too_wide(@frame.maximum()) }
 
   tallest = @tallest_at(width)
   if tallest.size <= height { :fits(tallest) } else { :too_low(tallest) }
@@ -159,8 +160,8 @@ pub fn Tile.lowest_box(self, width: Int) -> TileLimit fails WrongWidth {
   claim if fails :too_narrow(limit) { limit == @least_width() and width < limit.size }
   claim if fails :too_wide(most) { @frame.is_maximum(most) and width > most }
 
-  if width < @narrowest.size { fail :too_narrow(@narrowest) }
-  if width > @frame.widest() { fail :too_wide(@frame.widest()) }
+  if width < @least.size { fail :too_narrow(@least) }
+  if width > @frame.maximum() { fail :too_wide(@frame.maximum()) }
   @tallest_at(width)
 }
 
@@ -177,8 +178,8 @@ pub fn Tile.narrowest_box(self, height: Int) -> TileLimit fails TileTooLow {
     TileLimit { cause: e.cause, size: e.height } == @least_height() and height < e.height
   }
 
-  proof fits_from_need(self, @frame.widest(), height)
-  text = @widest_text(height) else {
+  proof fits_from_need(self, @frame.maximum(), height)
+  text = @narrowest_inside(height) else {
     least = @least_height()
     fail TileTooLow { cause: least.cause, height: least.size }
   }
@@ -194,20 +195,20 @@ pub fn Tile.least_width(self) -> TileLimit {
   claim terminates
   claim is_least_width(@blocks, @frame, result) and @frame.allows(result.size)
 
-  @narrowest
+  @least
 }
 
 // Returns the height below which no box holds the tile, which is its height at its maximum width.
 pub fn Tile.least_height(self) -> TileLimit {
   claim never panics
   claim terminates
-  claim @is_tallest(result, @frame.widest())
+  claim @is_tallest(result, @frame.maximum())
 
-  @tallest_at(@frame.widest())
+  @tallest_at(@frame.maximum())
 }
 
 internal fn Tile.tallest_at(self, width: Int) -> TileLimit {
-  require @least_width().size <= width <= @frame.widest()
+  require @least_width().size <= width <= @frame.maximum()
   claim never panics
   claim @is_tallest(result, width)
 
@@ -224,11 +225,11 @@ internal fn Tile.tallest_at(self, width: Int) -> TileLimit {
 }
 
 // This is `narrowest_box` without the cause.
-internal inline fn Tile.width_for(self, height: Int) -> Int? {
+internal inline fn Tile.narrowest_width(self, height: Int) -> Int? {
   claim never panics
   claim (result else no_width()) == @need(height)
 
-  max((try @widest_text(height)).size + @frame.paddings(), @frame.narrowest())
+  max((try @narrowest_inside(height)).size + @frame.paddings(), @frame.width_without_text())
 }
 
 // Returns the language that's furthest from fitting a box, and how much width it lacks. If no width
@@ -250,29 +251,31 @@ internal fn Tile.shortfall(self, width: Int, height: Int) -> Limit {
 }
 
 inline fn Tile.missing_width(self, stack: Stack, width: Int, height: Int) -> Int {
-  needed = @text_width(stack, height) else return Int.max_value()
+  needed = @narrowest_inside_of(stack, height) else return Int.max_value()
   needed + @frame.paddings() - width
 }
 
-inline fn Tile.widest_text(self, height: Int) -> Limit? {
+inline fn Tile.narrowest_inside(self, height: Int) -> Limit? {
   largest(
-    try @text_width(@german, height),
-    try @text_width(@french, height),
-    try @text_width(@italian, height),
+    try @narrowest_inside_of(@german, height),
+    try @narrowest_inside_of(@french, height),
+    try @narrowest_inside_of(@italian, height),
   )
 }
 
 // Returns the width that one language needs between the paddings, or none if it's too high even at
 // the maximum.
-inline fn Tile.text_width(self, stack: Stack, height: Int) -> Int? {
-  width = try stack.narrowest_for(height)
-  if width + @frame.paddings() <= @frame.widest() { width } else { none }
+inline fn Tile.narrowest_inside_of(self, stack: Stack, height: Int) -> Int? {
+  width = try stack.narrowest_width(height)
+  if width + @frame.paddings() <= @frame.maximum() { width } else { none }
 }
 
 // Returns a tile's width and what sets it, given the language whose text needs the most.
 fn width_limit(blocks: [Product], frame: Frame, text: Limit) -> TileLimit {
   size = text.size + frame.paddings()
-  if size <= frame.narrowest() { return TileLimit { cause: :frame, size: frame.narrowest() } }
+  if size <= frame.width_without_text() {
+    return TileLimit { cause: :frame, size: frame.width_without_text() }
+  }
 
   match blocks.find_where(block => block.steps(text.language).lines_at(text.size - 1) is none) {
     some(block) => TileLimit { cause: :word(text.language, block), size }
@@ -282,10 +285,10 @@ fn width_limit(blocks: [Product], frame: Frame, text: Limit) -> TileLimit {
 
 inline fn Frame.paddings(self) -> Int { 2 * Int(@padding) }
 
-inline fn Frame.narrowest(self) -> Int { max(Int(@min_width), @paddings()) }
+inline fn Frame.width_without_text(self) -> Int { max(Int(@min_width), @paddings()) }
 
 // With no maximum, this is the largest Int.
-internal inline fn Frame.widest(self) -> Int {
+internal inline fn Frame.maximum(self) -> Int {
   claim if @max_width is some(most) { result == most } else { result == Int.max_value() }
 
   if @max_width is some(most) { most } else { Int.max_value() }
@@ -297,7 +300,7 @@ pub spec fn Frame.allows(self, width: Int) -> Bool {
 
 spec fn Frame.is_maximum(self, width: Int) -> Bool { @max_width is some(most) and most == width }
 
-// The width that a tile needs without any text.
+// The width that a tile needs without any text. The code has its own, in `width_without_text`.
 spec fn Frame.bare_width(self) -> Int { max(Int(@min_width), 2 * @padding) }
 
 // Whether a box holds one language's blocks together with the frame, going by each block's steps.
@@ -391,7 +394,7 @@ pub spec fn Tile.need_in(self, language: Language, height: Int) -> Int {
   }
 
   need = inside + 2 * @frame.padding
-  if need <= @frame.widest() { need } else { no_width() }
+  if need <= @frame.maximum() { need } else { no_width() }
 }
 
 // How much wider a box would have to be for one language, or the largest Int if no width up to the

@@ -82,11 +82,11 @@ fn spans_of(tiles: [Tile], gridless: TileSplit, gutter: u32) -> List<Span> {
 
     proof fits_from_need(tiles[i], share.width, gridless.height)
     prove gridless.shares[i + 1..].sum(each => each.width) >= 0
-    need = tiles[i].width_for(gridless.height) else panic("each tile fits its share")
+    need = tiles[i].narrowest_width(gridless.height) else panic("each tile fits its share")
     spans.push(Span {
       left: filled + i * gutter,
       can_lose: share.width - need,
-      can_gain: tiles[i].frame.widest() - share.width,
+      can_gain: tiles[i].frame.maximum() - share.width,
     })
 
     filled += share.width

@@ -6,7 +6,7 @@
 part proofs/tile_row
 
 import ./dealing { deal }
-import ./least { no_width }
+import ./needs { no_width }
 import ./product { Language }
 import ./tile { Cause, Tile, TileLimit, fits_from_need }
 import ./tile_grid { on_grid }
@@ -85,7 +85,7 @@ pub fn TileSplit.best(tiles: [Tile], width: Int, gutter: u32 = 0, grid_step: u32
     fail :too_narrow(tiles.map(tile => tile.least_width()))
   }
 
-  widest = gutters + tiles.sum(tile => i128(tile.frame.widest()))
+  widest = gutters + tiles.sum(tile => i128(tile.frame.maximum()))
   proof widths_are_positive(tiles)
   if width > widest { fail :too_wide(Int(widest)) }
 
@@ -126,7 +126,7 @@ inline fn has_room(tiles: [Tile], room: Int, height: Int) -> Bool {
   for i, tile in tiles {
     invariant 0 <= left <= room and left == room - row_need(tiles[..i], height)
 
-    left -= tile.width_for(height) else return false
+    left -= tile.narrowest_width(height) else return false
     if left < 0 { return false }
   }
 
@@ -141,9 +141,9 @@ fn shares_at(tiles: [Tile], room: Int, height: Int) -> List<TileShare> {
   claim are_within(tiles, result, height) and has_even_shares(tiles, result, height)
 
   proof each_has_room(tiles, height)
-  needs = tiles.map(tile => tile.width_for(height) else panic("the search found room"))
+  needs = tiles.map(tile => tile.narrowest_width(height) else panic("the search found room"))
   proof parts_are_within_sum(needs)
-  rooms = List.filled_by(tiles.size, i => tiles[i].frame.widest() - needs[i])
+  rooms = List.filled_by(tiles.size, i => tiles[i].frame.maximum() - needs[i])
   extras = deal(room - needs.sum(), rooms)
   List.filled_by(tiles.size, i => {
     width = needs[i] + extras[i]
@@ -179,7 +179,7 @@ pub spec fn row_need(tiles: [Tile], height: Int) -> Int { tiles.sum(tile => tile
 
 pub spec fn least_widths(tiles: [Tile]) -> Int { tiles.sum(tile => tile.least_width().size) }
 
-pub spec fn greatest_widths(tiles: [Tile]) -> Int { tiles.sum(tile => tile.frame.widest()) }
+pub spec fn greatest_widths(tiles: [Tile]) -> Int { tiles.sum(tile => tile.frame.maximum()) }
 
 // Whether the tiles fit at this height, and not at a lower one.
 pub spec fn is_lowest(tiles: [Tile], room: Int, height: Int) -> Bool {
@@ -201,7 +201,7 @@ pub spec fn has_even_shares(tiles: [Tile], shares: [TileShare], height: Int) -> 
   shares.size == tiles.size and every i in 0..tiles.size {
     extra = shares[i].width - tiles[i].need(height)
     extra >= 0 and every j in 0..tiles.size {
-      shares[j].width == tiles[j].frame.widest()
+      shares[j].width == tiles[j].frame.maximum()
         or extra <= shares[j].width - tiles[j].need(height) + Int(i < j)
     }
   }

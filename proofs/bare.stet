@@ -1,7 +1,7 @@
 // The lemmas that compare a product with a tile that has it as its only block, and an empty frame.
 
 import ../height
-import ../least { no_width }
+import ../needs { no_width }
 import ../product { Language, Limit, Product }
 import ../stack { could_overflow, holds_words, text_height, words_width }
 import ../tile { Frame, Tile, TileLimit }

@@ -88,7 +88,7 @@ proof fn found_is_filling(
     found.fewest_lines == ruler.newlines.size + 1
   require found.widths == above + [ruler.least_width], Int.min_value() <= width <= Int.max_value()
   claim (ruler.lines_at_width(width) is some(count) and count <= lines)
-    == (found.least_width(lines) <= width)
+    == (found.need_for_lines(lines) <= width)
 
   above_come_first(above, width)
 }

@@ -40,8 +40,8 @@ proof fn codes_read_back(found: CriticalWidths, last_step: Int, i: Int) {
   claim are_steps(codes, steps_after(widths, last_step, i), widths[last_step], first_lines)
   claim steps.size > 0 and steps[steps.size - 1].lines == found.fewest_lines + widths.size - 1
   claim every lines: Int {
-    least_width(steps, lines)
-      == if lines < first_lines { no_width() } else { found.least_width(lines) }
+    need_for_lines(steps, lines)
+      == if lines < first_lines { no_width() } else { found.need_for_lines(lines) }
   }
 
   if i < widths.size {

@@ -2,11 +2,9 @@ part of product
 
 pub proof fn holds_meets_need(product: Product, language: Language, width: Int, height: Int) {
   require Int.min_value() <= width <= Int.max_value()
+  claim product.holds(language, width, height) == (product.need_in(language, height) <= width)
 
-  spec lines = height.floor_div(product.line_height)
-  claim product.holds(language, width, height) == (product.steps(language).need(lines) <= width)
-
-  steps.count_meets_need(product.steps(language), width, lines)
+  steps.count_meets_need(product.steps(language), width, height.floor_div(product.line_height))
 }
 
 pub proof fn fits_from_need(product: Product, width: Int, height: Int) {
@@ -15,8 +13,7 @@ pub proof fn fits_from_need(product: Product, width: Int, height: Int) {
 
   // Each language fits from its own least width on.
   prove every language: Language {
-    product.holds(language, width, height)
-      == (product.steps(language).need(height.floor_div(product.line_height)) <= width)
+    product.holds(language, width, height) == (product.need_in(language, height) <= width)
   } by {
     holds_meets_need(product, language, width, height)
   }
@@ -31,12 +28,12 @@ pub proof fn need_range(product: Product, height: Int) {
   lines = height.floor_div(product.line_height)
   most = Int.max_value() / product.line_height
   prove most >= max_words
-  least.between_ends(steps_in(product.german.bytes), lines)
-  least.between_ends(steps_in(product.french.bytes), lines)
-  least.between_ends(steps_in(product.italian.bytes), lines)
-  least.between_ends(steps_in(product.german.bytes), most)
-  least.between_ends(steps_in(product.french.bytes), most)
-  least.between_ends(steps_in(product.italian.bytes), most)
+  needs.between_ends(steps_in(product.german.bytes), lines)
+  needs.between_ends(steps_in(product.french.bytes), lines)
+  needs.between_ends(steps_in(product.italian.bytes), lines)
+  needs.between_ends(steps_in(product.german.bytes), most)
+  needs.between_ends(steps_in(product.french.bytes), most)
+  needs.between_ends(steps_in(product.italian.bytes), most)
 }
 
 pub proof fn higher_needs_less(product: Product, low: Int, high: Int) {
@@ -44,9 +41,9 @@ pub proof fn higher_needs_less(product: Product, low: Int, high: Int) {
   claim product.need(high) <= product.need(low)
 
   (fewer, more) = (low.floor_div(product.line_height), high.floor_div(product.line_height))
-  least.more_lines_need_less(steps_in(product.german.bytes), fewer, more)
-  least.more_lines_need_less(steps_in(product.french.bytes), fewer, more)
-  least.more_lines_need_less(steps_in(product.italian.bytes), fewer, more)
+  needs.more_lines_need_less(steps_in(product.german.bytes), fewer, more)
+  needs.more_lines_need_less(steps_in(product.french.bytes), fewer, more)
+  needs.more_lines_need_less(steps_in(product.italian.bytes), fewer, more)
 }
 
 // No width is enough below the least height, and some width is from there on.

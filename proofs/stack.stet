@@ -135,10 +135,10 @@ proof fn levels_give_heights(stack: Stack, wraps: [Wrap], lowest: Int, narrowest
 }
 
 proof fn words_fit_from_need(text: Steps) {
-  spec need = text.need(Int.max_value())
+  spec need = text.need_for_lines(Int.max_value())
   claim 0 <= need <= max_width
   claim every width: Int { (text.count(width) is not none) == (need <= width) } by {
-    least.between_ends(steps_in(text.bytes), Int.max_value())
+    needs.between_ends(steps_in(text.bytes), Int.max_value())
   }
 }
 

@@ -2,7 +2,7 @@ part of tile
 
 // Up to the maximum, each language fits from its own least width on.
 pub proof fn holds_meets_need(tile: Tile, width: Int, height: Int) {
-  require width <= tile.frame.widest()
+  require width <= tile.frame.maximum()
   claim tile.holds(:german, width, height) == (tile.need_in(:german, height) <= width)
   claim tile.holds(:french, width, height) == (tile.need_in(:french, height) <= width)
   claim tile.holds(:italian, width, height) == (tile.need_in(:italian, height) <= width)
@@ -17,9 +17,9 @@ pub proof fn holds_meets_need(tile: Tile, width: Int, height: Int) {
 
 pub proof fn fits_from_need(tile: Tile, width: Int, height: Int) {
   require width <= Int.max_value()
-  claim tile.holds_all(width, height) == (tile.need(height) <= width <= tile.frame.widest())
+  claim tile.holds_all(width, height) == (tile.need(height) <= width <= tile.frame.maximum())
 
-  if width <= tile.frame.widest() { holds_meets_need(tile, width, height) }
+  if width <= tile.frame.maximum() { holds_meets_need(tile, width, height) }
 }
 
 pub proof fn fits_from_least_width(tile: Tile, width: Int) {
@@ -34,14 +34,14 @@ pub proof fn fits_from_least_width(tile: Tile, width: Int) {
 
 pub proof fn need_range(tile: Tile, height: Int) {
   spec need = tile.need(height)
-  claim 0 <= need <= tile.frame.widest() or need == no_width()
+  claim 0 <= need <= tile.frame.maximum() or need == no_width()
   claim if height < tile.frame.fixed_height { need == no_width() }
 
-  prove text_height(tile.blocks, :german, tile.frame.widest() - 2 * tile.frame.padding) >= 0 by {
+  prove text_height(tile.blocks, :german, tile.frame.maximum() - 2 * tile.frame.padding) >= 0 by {
     stack.text_height_is_positive(
       tile.blocks,
       :german,
-      tile.frame.widest() - 2 * tile.frame.padding,
+      tile.frame.maximum() - 2 * tile.frame.padding,
     )
   }
 }
@@ -56,8 +56,8 @@ pub proof fn need_at_any_height(tile: Tile) {
 // With more width than its narrowest box, a text can be lower if that's as much as it needs.
 pub proof fn lower_from_need(tile: Tile, language: Language, height: Int, more: Int) {
   spec width = tile.need(height) + more
-  claim tile.holds(language, min(width, tile.frame.widest()), height - 1)
+  claim tile.holds(language, min(width, tile.frame.maximum()), height - 1)
     == (tile.need_in(language, height - 1) <= min(width, Int.max_value()))
 
-  holds_meets_need(tile, min(width, tile.frame.widest()), height - 1)
+  holds_meets_need(tile, min(width, tile.frame.maximum()), height - 1)
 }

@@ -7,7 +7,7 @@ spec fn is_span(span: Span, tiles: [Tile], gridless: TileSplit, gutter: Int, i: 
     and gridless.shares.size == tiles.size
     and span.left == left_edge(gridless.shares, gutter, i)
     and span.can_lose == gridless.shares[i].width - tiles[i].need(gridless.height)
-    and span.can_gain == tiles[i].frame.widest() - gridless.shares[i].width
+    and span.can_gain == tiles[i].frame.maximum() - gridless.shares[i].width
 }
 
 // At any width, the tile that's named is lower than the row exactly when its named text is.
@@ -60,7 +60,7 @@ proof fn best_moves_give_best_shares(
     tiles[i].holds_all(shares[i].width, gridless.height)
       and shares[i].tallest.size <= gridless.height
   } by {
-    prove tiles[i].need(gridless.height) <= shares[i].width <= tiles[i].frame.widest()
+    prove tiles[i].need(gridless.height) <= shares[i].width <= tiles[i].frame.maximum()
     fits_from_need(tiles[i], shares[i].width, gridless.height)
     prove tiles[i].is_tallest(shares[i].tallest, shares[i].width)
   }

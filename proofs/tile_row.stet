@@ -27,7 +27,7 @@ proof fn parts_are_within_sum(widths: [Int]) {
 proof fn each_has_room(tiles: [Tile], height: Int) {
   require row_need(tiles, height) <= Int.max_value()
   claim every i in 0..tiles.size {
-    tiles[i].least_width().size <= tiles[i].need(height) <= tiles[i].frame.widest()
+    tiles[i].least_width().size <= tiles[i].need(height) <= tiles[i].frame.maximum()
   } by {
     one_needs_less(tiles, i, height)
   }

@@ -1,22 +1,22 @@
-part of least
+part of needs
 
 pub proof fn more_lines_need_less(steps: [Step], fewer: Int, more: Int) {
   require fewer <= more
-  claim least_width(steps, more) <= least_width(steps, fewer)
+  claim need_for_lines(steps, more) <= need_for_lines(steps, fewer)
 }
 
 // The step at `i` gives the least width for its own lines, and on until the next step's.
 pub proof fn at_step(steps: [Step], i: Int, lines: Int) {
   require is_falling(steps), 0 <= i < steps.size, steps[i].lines <= lines
   require i == steps.size - 1 or lines < steps[i + 1].lines
-  claim least_width(steps, lines) == steps[i].width
+  claim need_for_lines(steps, lines) == steps[i].width
 
   if i > 0 { at_step(steps[1..], i - 1, lines) }
 }
 
 pub proof fn before_first(steps: [Step], lines: Int) {
   require is_falling(steps), lines < steps[0].lines
-  claim least_width(steps, lines) == no_width()
+  claim need_for_lines(steps, lines) == no_width()
 
   if steps.size > 1 { before_first(steps[1..], lines) }
 }
@@ -24,7 +24,7 @@ pub proof fn before_first(steps: [Step], lines: Int) {
 pub proof fn between_ends(steps: [Step], lines: Int) {
   require is_falling(steps)
 
-  spec least = least_width(steps, lines)
+  spec least = need_for_lines(steps, lines)
   spec narrowest = steps[steps.size - 1]
   claim if lines < steps[0].lines { least == no_width() } else { least <= steps[0].width }
   claim 0 <= narrowest.width <= least and steps[0].width <= max_width
