@@ -18,8 +18,9 @@ import ./proofs/greedy { are_in_order, line_width, lines_after }
 import ./ruler { Paragraph, Ruler, Stop }
 import ./words { max_words }
 
-// A pass works on this many stops together, so that they share the loads of earlier rows.
-const tile = 4
+// A pass works on a batch of this many stops together, so that they share the loads of earlier
+// rows.
+const batch = 4
 
 // No line below the ceiling has more stops than this, which limits the work for each row.
 const max_stops_in_line = 32
@@ -38,9 +39,9 @@ pub fn ceiling_for(ruler: Ruler, paragraph: Paragraph) -> Int {
   // Any step beyond 16 bits leaves no room, and three of the widest would overflow an Int.
   widest_step = min(ruler.least_width + ruler.widest_space, Int(u16.max_value()))
 
-  // A line to a tile's first stop is below the ceiling, and those to its others have to fit 16
+  // A line to a batch's first stop is below the ceiling, and those to its others have to fit 16
   // bits.
-  var ceiling = Int(u16.max_value()) - (tile - 1) * widest_step
+  var ceiling = Int(u16.max_value()) - (batch - 1) * widest_step
   for first in 0..paragraph.last - max_stops_in_line {
     ceiling = min(
       ceiling,
@@ -49,17 +50,17 @@ pub fn ceiling_for(ruler: Ruler, paragraph: Paragraph) -> Int {
   }
 
   // From one stop's end to the next is at most a space and a piece.
-  prove every i in 1..paragraph.last + tile {
+  prove every i in 1..paragraph.last + batch {
     paragraph.stops[i].end - paragraph.stops[i - 1].end <= ruler.least_width + ruler.widest_space
   }
 
   ceiling
 }
 
-// Whether a line that's as wide as the ceiling can take the rest of a tile, and still fit 16 bits.
+// Whether a line that's as wide as the ceiling can take the rest of a batch, and still fit 16 bits.
 pub spec fn leaves_room(paragraph: Paragraph, ceiling: Int) -> Bool {
-  ceiling <= u16.max_value() and every i in 1..paragraph.last + tile {
-    ceiling + (tile - 1) * (paragraph.stops[i].end - paragraph.stops[i - 1].end) <= u16.max_value()
+  ceiling <= u16.max_value() and every i in 1..paragraph.last + batch {
+    ceiling + (batch - 1) * (paragraph.stops[i].end - paragraph.stops[i - 1].end) <= u16.max_value()
   }
 }
 
@@ -92,48 +93,52 @@ pub inline fn sweep(paragraph: Paragraph, floor: u16, ceiling: u16, edit widths:
   claim (old widths).is_prefix_of(widths)
     and is_swept(paragraph, floor, ceiling, widths[old widths.size..])
 
-  stops = paragraph.stops[..paragraph.last + tile]
+  stops = paragraph.stops[..paragraph.last + batch]
   if paragraph.last <= short {
     sweep_by<16>(stops, floor, ceiling, edit widths)
   } else {
     sweep_by<max_lanes>(stops, floor, ceiling, edit widths)
   }
 
-  proof swept_are_critical(Grid { stops, floor, ceiling }, paragraph, widths[old widths.size..])
+  proof swept_are_critical(
+    Recurrence { stops, floor, ceiling },
+    paragraph,
+    widths[old widths.size..],
+  )
 }
 
 simd fn sweep_by<lanes>(stops: [Stop], floor: u16, ceiling: u16, edit widths: List<Int>) {
-  spec grid = Grid { stops, floor, ceiling }
-  require stops.size > tile
-  proved require grid.is_sound() and widths.size + grid.last() <= max_words
+  spec recurrence = Recurrence { stops, floor, ceiling }
+  require stops.size > batch
+  proved require recurrence.is_sound() and widths.size + recurrence.last() <= max_words
   claim never panics
   claim terminates
-  claim (old widths).is_prefix_of(widths) and grid.are_least(widths[old widths.size..])
-  claim grid.least(widths.size - old widths.size + 1, grid.last()) == floor
+  claim (old widths).is_prefix_of(widths) and recurrence.are_least(widths[old widths.size..])
+  claim recurrence.least(widths.size - old widths.size + 1, recurrence.last()) == floor
 
-  last = stops.size - tile
+  last = stops.size - batch
   var rows = List<[u16; lanes]>(), done: Size = 0
   rows.reserve_exact(stops.size)
   rows.push([floor; lanes])
-  proof floor_row(grid, 1, 0, rows[0])
-  pass(stops, edit rows, 0, ceiling, is_first: true, proof_only(grid), proof_only(1))
+  proof floor_row(recurrence, 1, 0, rows[0])
+  pass(stops, edit rows, 0, ceiling, is_first: true, proof_only(recurrence), proof_only(1))
   loop {
     // This is the number of lines that the first lane is for.
     spec base = widths.size - old widths.size + 1
 
     // The widths for fewer lines than that have been appended.
-    invariant (old widths).is_prefix_of(widths) and grid.are_least(widths[old widths.size..])
+    invariant (old widths).is_prefix_of(widths) and recurrence.are_least(widths[old widths.size..])
     invariant done < last < rows.size <= stops.size
       and base <= last
-      and grid.least(base, done) == floor
-    invariant every stop in done..last + 1 { grid.is_row(base, stop, rows[stop]) }
+      and recurrence.least(base, done) == floor
+    invariant every stop in done..last + 1 { recurrence.is_row(base, stop, rows[stop]) }
     decreases last - base
 
     row = rows[last]
     prove every j in 0..lanes {
       every k in 0..j { row[j] <= floor or row[k] > floor }
     } by {
-      least_falls(grid, base + k, last, base + j, last)
+      least_falls(recurrence, base + k, last, base + j, last)
     }
 
     var above_floor = 0, wide = [0; lanes]
@@ -151,20 +156,28 @@ simd fn sweep_by<lanes>(stops: [Stop], floor: u16, ceiling: u16, edit widths: Li
     if above_floor < lanes { return }
 
     spec next_base = base + lanes - 1
-    proof least_falls(grid, next_base, last, next_base, last)
-    proof least_falls(grid, base, done, next_base, done)
+    proof least_falls(recurrence, next_base, last, next_base, last)
+    proof least_falls(recurrence, base, done, next_base, done)
     spec was_done = done
 
     // The text up to these stops has no more lines to lose.
     while rows[done + 1][lanes - 1] <= floor {
-      invariant was_done <= done < last and grid.least(next_base, done) == floor
+      invariant was_done <= done < last and recurrence.least(next_base, done) == floor
 
       done += 1
     }
 
     rows[done] = [floor; lanes]
     rows.grow_to(stops.size, row)
-    pass(stops, edit rows, done, ceiling, is_first: false, proof_only(grid), proof_only(next_base))
+    pass(
+      stops,
+      edit rows,
+      done,
+      ceiling,
+      is_first: false,
+      proof_only(recurrence),
+      proof_only(next_base),
+    )
   }
 }
 
@@ -177,91 +190,95 @@ inline fn pass<lanes>(
   done: Size,
   ceiling: u16,
   is_first: Bool,
-  grid: ProofOnly<Grid>,
+  recurrence: ProofOnly<Recurrence>,
   base: ProofOnly<Int>,
 ) {
-  proved require grid.is_sound() and grid.stops == stops and grid.ceiling == ceiling
-  proved require base >= 1 and done < grid.last() and stops.size <= max_words + tile
+  proved require recurrence.is_sound()
+    and recurrence.stops == stops
+    and recurrence.ceiling == ceiling
+  proved require base >= 1 and done < recurrence.last() and stops.size <= max_words + batch
   proved require if is_first {
     base == 1 and done == 0 and rows.size == 1
   } else {
     rows.size == stops.size
   }
 
-  proved require grid.least(base, done) == grid.floor and grid.is_row(base, done, rows[done])
-  proved require is_first or every stop in done + 1..grid.last() + 1 {
-    max(Int(rows[stop][lanes - 1]), grid.floor) == grid.least(base, stop)
+  proved require recurrence.least(base, done) == recurrence.floor
+    and recurrence.is_row(base, done, rows[done])
+  proved require is_first or every stop in done + 1..recurrence.last() + 1 {
+    max(Int(rows[stop][lanes - 1]), recurrence.floor) == recurrence.least(base, stop)
   }
 
   claim never panics
   claim terminates
-  claim grid.last() < rows.size <= stops.size
-  claim every stop in done..grid.last() + 1 { grid.is_row(base, stop, rows[stop]) }
+  claim recurrence.last() < rows.size <= stops.size
+  claim every stop in done..recurrence.last() + 1 { recurrence.is_row(base, stop, rows[stop]) }
 
-  // The lines that matter to the tile after `at` start at `from` or later.
+  // The lines that matter to the batch after `at` start at `from` or later.
   var at = done, from = done, previous = rows[done]
   var one_line = [u16(0); lanes], last_end = [u16.wrap(stops[0].next_start); lanes]
-  while at + tile < stops.size {
+  while at + batch < stops.size {
     invariant done <= from <= at < stops.size
       and rows.size == if is_first { at + 1 } else { stops.size }
     invariant previous == rows[at]
-      and every stop in done..at + 1 { grid.is_row(base, stop, rows[stop]) }
+      and every stop in done..at + 1 { recurrence.is_row(base, stop, rows[stop]) }
     invariant every stop in at + 1..rows.size { rows[stop] == (old rows)[stop] }
-    invariant not is_first or every k in 0..lanes { grid.is_one_line(at, one_line[k], last_end[k]) }
+    invariant not is_first
+      or every k in 0..lanes { recurrence.is_one_line(at, one_line[k], last_end[k]) }
 
-    near = stops[at..at + tile + 1]
+    near = stops[at..at + batch + 1]
 
     // A line is no use if it's as wide as all that's before the next stop, which could start it.
     while from > done and near[1].end - stops[from - 1].next_start < Int(rows[from][0]) {
       from -= 1
     }
 
-    prove line_width(stops, at, at + 1) <= grid.floor
+    prove line_width(stops, at, at + 1) <= recurrence.floor
     while near[1].end - stops[from].next_start > Int(ceiling) {
-      invariant done <= from and grid.can_skip_to(base, at, from)
+      invariant done <= from and recurrence.can_skip_to(base, at, from)
       decreases at - from
 
       from += 1
     }
 
-    var ends = [[u16(0); lanes]; tile], best = [[ceiling; lanes]; tile]
-    for i in 0..tile { ends[i] = [u16.wrap(near[i + 1].end); lanes] }
+    var ends = [[u16(0); lanes]; batch], best = [[ceiling; lanes]; batch]
+    for i in 0..batch { ends[i] = [u16.wrap(near[i + 1].end); lanes] }
 
     far = stops[from..at]
     for earlier, row in rows[from..at] {
       // `best` has the recurrence's minimum over the lines that have been tried.
-      invariant has_tried(grid, base, at, from, from + earlier, best)
+      invariant has_tried(recurrence, base, at, from, from + earlier, best)
 
       spec tried = best
       try_lines(edit best, row, far[earlier].next_start, ends, first: 0)
-      proof one_more_tried(grid, base, at, from, from + earlier, tried, row, ends, best)
+      proof one_more_tried(recurrence, base, at, from, from + earlier, tried, row, ends, best)
     }
 
-    for earlier in 0..tile {
+    for earlier in 0..batch {
       spec stop = at + earlier
 
       invariant rows.size == if is_first { stop + 1 } else { stops.size }
       invariant previous == rows[stop]
-        and every j in done..stop + 1 { grid.is_row(base, j, rows[j]) }
+        and every j in done..stop + 1 { recurrence.is_row(base, j, rows[j]) }
       invariant every j in stop + 1..rows.size { rows[j] == (old rows)[j] }
       invariant not is_first
-        or every k in 0..lanes { grid.is_one_line(stop, one_line[k], last_end[k]) }
+        or every k in 0..lanes { recurrence.is_one_line(stop, one_line[k], last_end[k]) }
 
-      // The lines from the tile's own earlier stops have been tried too.
-      invariant has_tried(grid, base, at, from, stop, best)
+      // The lines from the batch's own earlier stops have been tried too.
+      invariant has_tried(recurrence, base, at, from, stop, best)
 
       spec tried = best
       try_lines(edit best, previous, near[earlier].next_start, ends, first: earlier)
-      proof one_more_tried(grid, base, at, from, stop, tried, previous, ends, best)
+      proof one_more_tried(recurrence, base, at, from, stop, tried, previous, ends, best)
 
       if is_first {
         for k in 0..lanes {
           invariant every j in 0..k {
-            grid.is_one_line(stop + 1, one_line[j], ends[earlier][j])
-              and max(Int(one_line[j]), grid.floor) == grid.least(1, stop + 1)
+            recurrence.is_one_line(stop + 1, one_line[j], ends[earlier][j])
+              and max(Int(one_line[j]), recurrence.floor) == recurrence.least(1, stop + 1)
           }
 
-          proof one_line_grows(grid, stop, one_line[k], last_end[k])
+          proof one_line_grows(recurrence, stop, one_line[k], last_end[k])
           one_line[k] = min(one_line[k] +% ends[earlier][k] -% last_end[k], ceiling)
         }
 
@@ -273,33 +290,33 @@ inline fn pass<lanes>(
         rows[at + earlier + 1] = previous
       }
 
-      proof row_is_done(grid, base, at, from, stop + 1, best[earlier], previous)
+      proof row_is_done(recurrence, base, at, from, stop + 1, best[earlier], previous)
     }
 
-    // A second line starts about halfway, so the first pass looks back further at each tile.
-    at += tile
-    from += if is_first { tile / 2 } else { tile }
+    // A second line starts about halfway, so the first pass looks back further at each batch.
+    at += batch
+    from += if is_first { batch / 2 } else { batch }
   }
 }
 
-// Tries a line from `start` to each of a tile's stops, from the one at `first` on.
+// Tries a line from `start` to each of a batch's stops, from the one at `first` on.
 inline fn try_lines<lanes>(
-  edit best: [[u16; lanes]; tile],
+  edit best: [[u16; lanes]; batch],
   before: [u16; lanes],
   start: Int,
-  ends: [[u16; lanes]; tile],
+  ends: [[u16; lanes]; batch],
   first: Int,
 ) {
   claim is_tried(old best, before, start, ends, first, best)
 
   starts = [u16.wrap(start); lanes]
-  for i in 0..tile {
+  for i in 0..batch {
     if i >= first { try_line(edit best[i], before, starts, ends[i]) }
   }
 }
 
 // Only the low 16 bits of each position are here, which is enough for a line's width. The lemma
-// `width_does_not_wrap` shows that.
+// `one_more_tried` shows that.
 inline fn try_line<lanes>(
   edit best: [u16; lanes],
   before: [u16; lanes],

@@ -45,7 +45,7 @@ test "a narrowest box is never below the least width, and then names what sets t
   expect cheese().narrowest_box(Int.max_value()) == tile_limit(:word(:french, 0), 70)
 }
 
-test "a narrowest box names a later block's word, and a lower one is refused for the first language" {
+test "a narrowest box can name a later block's word, and a refusal the first language" {
   tile = Tile([block(10, [20], [20], [20]), block(10, [20], [20], [50])], Frame { padding: 5 })
   expect tile.narrowest_box(20) == tile_limit(:word(:italian, 1), 60)
   expect tile.narrowest_box(19) fails TileTooLow { cause: :text(:german), height: 20 }
