@@ -1,4 +1,8 @@
-// Finds the least height at which a row's products fit side by side.
+// Finds the least height at which a row's products fit side by side. It serves only row.stet.
+//
+// A product's need changes only at whole lines of its one line height, so this can step from one
+// line to the next, and guess from the products' areas. A tile adds up blocks with different line
+// heights and a fixed height, so `lowest_height` in tile_row.stet just halves a range of heights.
 //
 // A higher row never needs more width, so trying one height rules out all those on one side of it.
 // The first guess is close, and most rows take two trials: one that fits, and one just below it

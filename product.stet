@@ -280,6 +280,23 @@ pub spec fn Product.lack(self, language: Language, width: Int, height: Int) -> I
   if need == no_width() { Int.max_value() } else { need - width }
 }
 
+// Whether, of a row of `count` products or tiles, this text lacks the most width, and is the first
+// that does.
+pub spec fn lacks_most(
+  count: Int,
+  at: Int,
+  named: Language,
+  lack_of: fn(Int, Language) -> Int,
+) -> Bool {
+  0 <= at < count and every i in 0..count {
+    every language: Language {
+      most = lack_of(at, named)
+      lack = lack_of(i, language)
+      if i < at or (i == at and Int(language) < Int(named)) { lack < most } else { lack <= most }
+    }
+  }
+}
+
 // Whether the limit's height is enough for all three texts, and just enough for its own and for no
 // earlier language's.
 pub spec fn Product.is_tallest(self, limit: Limit, width: Int) -> Bool {

@@ -1,9 +1,14 @@
 // Splits a row's width between products.
+//
+// tile_row.stet does the same for tiles, and uses the same names, but the two share no code. This
+// one is over ten times as fast, since it can look in a product's small tables and has no maximum
+// to respect. Even `limit_of` is in both: sharing its loop through a closure made a drag slower,
+// and added seconds to an importer's proof. They do share its rule, which is `lacks_most`.
 
 part proofs/row
 
 import ./height { is_lowest, lowest_row, row_need }
-import ./product { Language, Limit, Product, fits_from_need }
+import ./product { Language, Limit, Product, fits_from_need, lacks_most }
 
 // One product's part of a row, with its tallest language at that width.
 pub data Share { width: Int, tallest: Limit }
@@ -36,13 +41,11 @@ pub fn Split.best(products: [Product], width: Int) -> Split fails NoSplit {
   claim terminates
 
   // The shares add up to the row, and none runs over its height in any language.
-  claim if succeeds { result.shares.size == products.size }
   claim if succeeds { result.shares.sum(share => share.width) == width }
+  claim if succeeds { are_within(products, result.shares, result.height) }
   claim if succeeds {
-    every i, share in result.shares { is_within(products[i], share, result.height) }
+    is_limit(products, result.shares, result.height, result.limiting, result.language)
   }
-
-  claim if succeeds { result.names_its_limit(products) }
 
   // The row is as low as it can be, and is refused only if it fits at no height.
   claim if succeeds { is_lowest(products, width, result.height) }
@@ -61,7 +64,9 @@ pub fn Split.best(products: [Product], width: Int) -> Split fails NoSplit {
   if products is [only] {
     proof alone(products, width)
     tallest = only.tallest_at(width) else fail too_narrow(products)
-    return split_of(products, [Share { width, tallest }], tallest.size)
+    shares: List<Share> = [Share { width, tallest }]
+    (limiting, language) = limit_of(products, shares, tallest.size)
+    return Split { height: tallest.size, shares, limiting, language }
   }
 
   lowest = lowest_row(products, width) else fail too_narrow(products)
@@ -90,21 +95,21 @@ pub fn Split.best(products: [Product], width: Int) -> Split fails NoSplit {
     shares.push(share_of(product, share_width, lowest.height))
   }
 
-  split_of(products, shares, lowest.height)
+  (limiting, language) = limit_of(products, shares, lowest.height)
+  Split { height: lowest.height, shares, limiting, language }
 }
 
-// Names the text that sets the height of a row that can't be lower.
-inline fn split_of(products: [Product], take shares: List<Share>, height: Int) -> Split {
-  proved require shares.size == products.size > 0 and height >= 0
-  proved require every i, share in shares { is_within(products[i], share, height) }
+// Names the product that sets the height of a row that can't be lower, and the language.
+inline fn limit_of(products: [Product], shares: [Share], height: Int) -> (Int, Language) {
+  proved require products.size > 0 and height >= 0 and are_within(products, shares, height)
   proved require shares.sum(share => share.width) < row_need(products, height - 1)
   claim never panics
-  claim result.height == height and result.shares == old shares
-  claim result.names_its_limit(products)
+  claim is_limit(products, shares, height, result.0, result.1)
 
   var limiting = 0, most = products[0].shortfall(shares[0].width, height - 1)
   for i in 1..products.size {
-    invariant lacks_most(products[..i], shares[..i], height - 1, limiting, most.language)
+    // Of the products so far, this text lacks the most.
+    invariant is_most_lacking(products[..i], shares[..i], height - 1, limiting, most.language)
     invariant most.size
       == products[limiting].lack(most.language, shares[limiting].width, height - 1)
 
@@ -113,7 +118,7 @@ inline fn split_of(products: [Product], take shares: List<Share>, height: Int) -
   }
 
   proof most_lacking_is_tallest(products, shares, height, limiting, most.language)
-  Split { height, shares, limiting, language: most.language }
+  (limiting, most.language)
 }
 
 fn too_narrow(products: [Product]) -> NoSplit {
@@ -134,6 +139,12 @@ inline fn share_of(product: Product, width: Int, height: Int) -> Share {
   Share { width, tallest }
 }
 
+// Whether each product fits its share, which says how high it is there.
+spec fn are_within(products: [Product], shares: [Share], height: Int) -> Bool {
+  shares.size == products.size
+    and every i in 0..products.size { is_within(products[i], shares[i], height) }
+}
+
 spec fn is_within(product: Product, share: Share, height: Int) -> Bool {
   share.width >= 0
     and product.holds_all(share.width, height)
@@ -149,28 +160,32 @@ spec fn even_share(products: [Product], width: Int, height: Int, i: Int) -> Int 
   products[i].need(height) + spare / products.size + Int(i < spare % products.size)
 }
 
-// Whether the text that's named is as high as the row, and is the furthest from fitting a lower
-// one.
-spec fn Split.names_its_limit(self, products: [Product]) -> Bool {
-  lacks_most(products, @shares, @height - 1, @limiting, @language)
-    and @shares[@limiting].tallest.size == @height
-    and not products[@limiting].holds(@language, @shares[@limiting].width, @height - 1)
-}
-
-// Whether this text lacks the most width to fit its share at this height, and is the first that
-// does.
-spec fn lacks_most(
+// Whether this text is as high as the row, and the furthest from fitting a lower one.
+spec fn is_limit(
   products: [Product],
   shares: [Share],
   height: Int,
   at: Int,
   named: Language,
 ) -> Bool {
-  0 <= at < products.size and shares.size == products.size and every i in 0..products.size {
-    every language: Language {
-      most = products[at].lack(named, shares[at].width, height)
-      lack = products[i].lack(language, shares[i].width, height)
-      if i < at or (i == at and Int(language) < Int(named)) { lack < most } else { lack <= most }
-    }
-  }
+  is_most_lacking(products, shares, height - 1, at, named)
+    and shares[at].tallest.size == height
+    and not products[at].holds(named, shares[at].width, height - 1)
+}
+
+// Whether this text is the first that lacks the most width to fit its share at this height.
+spec fn is_most_lacking(
+  products: [Product],
+  shares: [Share],
+  height: Int,
+  at: Int,
+  named: Language,
+) -> Bool {
+  shares.size == products.size
+    and lacks_most(
+      products.size,
+      at,
+      named,
+      (i, language) => products[i].lack(language, shares[i].width, height),
+    )
 }

@@ -1,13 +1,15 @@
 // Splits a row's width between tiles, with a gutter between neighbors. If there's a grid,
 // tile_grid.stet then moves the split onto it.
 //
+// Its names match those of row.stet, which says why the two stay apart.
+//
 // Widths are added up in 128 bits, since a few of the widest tiles would overflow an Int.
 
 part proofs/tile_row
 
 import ./dealing { deal }
 import ./needs { no_width }
-import ./product { Language }
+import ./product { Language, lacks_most }
 import ./tile { Cause, Tile, TileLimit, fits_from_need }
 import ./tile_grid { on_grid }
 
@@ -98,7 +100,7 @@ pub fn TileSplit.best(tiles: [Tile], width: Int, gutter: u32 = 0, grid_step: u32
 }
 
 // A higher row never needs more width, and no row has to be higher than its tiles at their least
-// widths.
+// widths. So this halves the range between. The quicker search in height.stet only suits products.
 fn lowest_height(tiles: [Tile], room: Int) -> Int {
   proved require tiles.size > 0 and least_widths(tiles) <= room
   claim never panics
@@ -163,7 +165,7 @@ pub fn limit_of(tiles: [Tile], shares: [TileShare], height: Int) -> (Int, Cause)
   var limiting = 0, most = tiles[0].shortfall(shares[0].width, height - 1)
   for i in 1..tiles.size {
     // Of the tiles so far, this text lacks the most.
-    invariant lacks_most(tiles[..i], shares[..i], height - 1, limiting, most.language)
+    invariant is_most_lacking(tiles[..i], shares[..i], height - 1, limiting, most.language)
     invariant most.size == tiles[limiting].lack(most.language, shares[limiting].width, height - 1)
 
     shortfall = tiles[i].shortfall(shares[i].width, height - 1)
@@ -188,11 +190,13 @@ pub spec fn is_lowest(tiles: [Tile], room: Int, height: Int) -> Bool {
 
 // Whether each tile fits its share, which says how high it is there.
 pub spec fn are_within(tiles: [Tile], shares: [TileShare], height: Int) -> Bool {
-  shares.size == tiles.size and every i in 0..tiles.size {
-    tiles[i].holds_all(shares[i].width, height)
-      and tiles[i].is_tallest(shares[i].tallest, shares[i].width)
-      and shares[i].tallest.size <= height
-  }
+  shares.size == tiles.size and every i in 0..tiles.size { is_within(tiles[i], shares[i], height) }
+}
+
+spec fn is_within(tile: Tile, share: TileShare, height: Int) -> Bool {
+  tile.holds_all(share.width, height)
+    and tile.is_tallest(share.tallest, share.width)
+    and share.tallest.size <= height
 }
 
 // Whether each tile has its narrowest box, and none that's below its maximum was passed over for
@@ -223,26 +227,25 @@ pub spec fn is_limit(
       :frame => tiles[at].frame.fixed_height == height
         and every i in 0..at { tiles[i].frame.fixed_height < height }
       :text(named) => (every tile in tiles { tile.frame.fixed_height < height })
-        and lacks_most(tiles, shares, height - 1, at, named)
+        and is_most_lacking(tiles, shares, height - 1, at, named)
         and not tiles[at].holds(named, shares[at].width, height - 1)
       :word(_, _) => false
     }
 }
 
-// Whether this text lacks the most width to fit its share at this height, and is the first that
-// does.
-spec fn lacks_most(
+// Whether this text is the first that lacks the most width to fit its share at this height.
+spec fn is_most_lacking(
   tiles: [Tile],
   shares: [TileShare],
   height: Int,
   at: Int,
   named: Language,
 ) -> Bool {
-  0 <= at < tiles.size and shares.size == tiles.size and every i in 0..tiles.size {
-    every language: Language {
-      most = tiles[at].lack(named, shares[at].width, height)
-      lack = tiles[i].lack(language, shares[i].width, height)
-      if i < at or (i == at and Int(language) < Int(named)) { lack < most } else { lack <= most }
-    }
-  }
+  shares.size == tiles.size
+    and lacks_most(
+      tiles.size,
+      at,
+      named,
+      (i, language) => tiles[i].lack(language, shares[i].width, height),
+    )
 }

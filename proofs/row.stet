@@ -45,8 +45,8 @@ proof fn most_lacking_is_tallest(
   named: Language,
 ) {
   require 0 <= row_height <= Int.max_value(),
-    lacks_most(products, shares, row_height - 1, at, named)
-  require every i, share in shares { is_within(products[i], share, row_height) }
+    is_most_lacking(products, shares, row_height - 1, at, named)
+  require are_within(products, shares, row_height)
   require shares.sum(share => share.width) < row_need(products, row_height - 1)
   claim shares[at].tallest.size == row_height
   claim not products[at].holds(named, shares[at].width, row_height - 1)

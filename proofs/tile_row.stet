@@ -68,7 +68,7 @@ proof fn most_lacking_is_tallest(
   at: Int,
   named: Language,
 ) {
-  require are_within(tiles, shares, height), lacks_most(tiles, shares, height - 1, at, named)
+  require are_within(tiles, shares, height), is_most_lacking(tiles, shares, height - 1, at, named)
   require shares.sum(share => share.width) < row_need(tiles, height - 1)
   claim shares[at].tallest.size == height
   claim not tiles[at].holds(named, shares[at].width, height - 1)
