@@ -16,6 +16,14 @@ import ./words { Word, max_width, max_words }
 // A search halves what's left after this many guesses, so that no text can make it slow.
 const guesses_per_width = 5
 
+// These two choose between the sweep and the search, so they change only the speed, and both come
+// from timing. Up to this many stops the sweep is as quick, even if each character is a unit wide.
+const max_stops_always_swept = 1024
+
+// For each stop, the sweep's time grows with the number of stops, and the search's with the number
+// of fillings per stop. One of those fillings costs about as much as this many stops.
+const filling_cost = 256
+
 // `widths` has the least width for `fewest_lines`, for one line more, and so on down to the least
 // width of all. A width is repeated where the text loses several lines at once.
 pub data CriticalWidths { fewest_lines: Int, widths: List<Int> }
@@ -109,7 +117,7 @@ fn add_paragraphs(ruler: Ruler, first: Size, end: Size, edit widths: List<Int>) 
 
 inline fn add_paragraph(ruler: Ruler, paragraph: Paragraph, edit widths: List<Int>) {
   proved require paragraph.is_sound(ruler.least_width)
-    and paragraph.has_spaces_within(ruler.widest_space)
+    and paragraph.has_spaces_within(ruler.space_bound)
   proved require widths.size + paragraph.last <= max_words
   claim never panics
   claim terminates
@@ -142,12 +150,12 @@ fn is_quicker_to_search(paragraph: Paragraph, floor: Int) -> Bool {
   proved require paragraph.is_sound(floor) and floor <= u16.max_value()
   claim never panics
 
-  if paragraph.last <= 1024 { return false }
+  if paragraph.last <= max_stops_always_swept { return false }
 
   sample = paragraph.fill(2 * floor)
   fillings_per_stop =
     paragraph.width() / paragraph.last / (min(sample.to, 3 * floor) - sample.from + 1)
-  256 * fillings_per_stop < paragraph.last
+  filling_cost * fillings_per_stop < paragraph.last
 }
 
 // Whether this is the least width at which the paragraph takes at most this many lines.

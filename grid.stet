@@ -14,6 +14,7 @@ import ./placing { nearest_move, rank, stays_or_meets_line }
 pub data Span { left: Int, can_lose: Int, can_gain: Int }
   where left >= 0 and can_lose >= 0 and can_gain >= 0
 
+// A move is less than a step, which is a u32.
 type Move = Int where -(1 << 32) < it < 1 << 32
 
 // A divider's move, and the fewest dividers that are then off the grid, of it and those after it.
@@ -62,7 +63,9 @@ pub fn moves_to_grid(spans: [Span], step: u32) -> List<Int> {
 // Returns the choices of the tile's left edge, given those of its right edge.
 fn Span.choices(self, step: u32, right: Choices) -> Choices {
   require step > 0
-  proved require right.off_grid_if_stays < 1 << 56
+
+  // There has to be room to count one more divider.
+  proved require right.off_grid_if_stays < Size.largest()
   claim never panics
   claim @has_choices(step, result, right)
   claim result.off_grid_if_stays <= right.off_grid_if_stays + 1

@@ -61,6 +61,9 @@ pub fn Split.best(products: [Product], width: Int) -> Split fails NoSplit {
   }
 
   if products.is_empty() { fail :no_products }
+
+  // The search would give the same answer, but one lookup is quicker. Dragging a row's last divider
+  // asks this at every position.
   if products is [only] {
     proof alone(products, width)
     tallest = only.tallest_at(width) else fail too_narrow(products)

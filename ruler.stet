@@ -26,13 +26,13 @@ pub data Ruler {
   last: Size,
   // Below this width, something sticks out of the box.
   least_width: Position,
-  // No space at a stop is wider than this.
-  widest_space: u32,
+  // No space at a stop is wider than this, though none need be this wide.
+  space_bound: u32,
 }
 
 pub spec fn Ruler.is_sound(self) -> Bool {
   are_in_order(@stops, @last + window, @least_width)
-    and (every i in 0..@last + window { @stops[i].next_start - @stops[i].end <= @widest_space })
+    and (every i in 0..@last + window { @stops[i].next_start - @stops[i].end <= @space_bound })
     and every k in 0..@newlines.size + 1 { @first_stop(k) < @first_stop(k + 1) <= @last }
 }
 
@@ -91,7 +91,7 @@ pub fn Ruler.new(words: [Word]) -> Ruler {
 
   start = Stop { end: 0, next_start: 0 }
   var stops = List.filled(words.size + window, start), newlines = List<u32>()
-  var layer = Layer { stop: start }, position = 0, widest_space = u32(0)
+  var layer = Layer { stop: start }, position = 0, space_bound = u32(0)
   spec var cuts: [Int] = [0]
   for done, word in words[..words.size - 1] {
     invariant stops.size == words.size + window and layer.is_at(words, stops, cuts, done)
@@ -99,7 +99,7 @@ pub fn Ruler.new(words: [Word]) -> Ruler {
     // The ruler measures what filling word by word would add up.
     invariant position == start_of(words, done)
     invariant are_newlines_at(words, newlines, cuts) and newlines.size == paragraphs_by(words, done)
-    invariant every i in 0..layer.last + 1 { stops[i].next_start - stops[i].end <= widest_space }
+    invariant every i in 0..layer.last + 1 { stops[i].next_start - stops[i].end <= space_bound }
 
     position += word.width
     if word.after is :no_break(width) {
@@ -115,7 +115,10 @@ pub fn Ruler.new(words: [Word]) -> Ruler {
     proof one_more_stop(words, before, cuts, newlines, done + 1, layer.stop, stops, layer.last)
     spec cuts = cuts[..layer.last] + [done + 1]
     position += space
-    widest_space |= space
+
+    // Only a bound is needed. This gives one that's less than twice the widest space, and takes
+    // fewer instructions than `max`.
+    space_bound |= space
     if word.after is :newline { newlines.push(u32(layer.last)) }
   }
 
@@ -143,7 +146,7 @@ pub fn Ruler.new(words: [Word]) -> Ruler {
     }
   }
 
-  ruler = Ruler { stops, newlines, last, least_width, widest_space }
+  ruler = Ruler { stops, newlines, last, least_width, space_bound }
   proof ruler_is_sound(ruler, words, cuts)
   prove every width: Int { filled_lines(words, width) == ruler.lines_at_width(width) } by {
     ruler_fills(ruler, words, cuts, width)
@@ -180,7 +183,7 @@ pub fn Ruler.paragraph_count(self) -> Int { @newlines.size + 1 }
 pub fn Ruler.paragraph(self, i: Size) -> Paragraph {
   require i <= @newlines.size
   claim if @is_sound() {
-    result.is_sound(@least_width) and result.has_spaces_within(@widest_space)
+    result.is_sound(@least_width) and result.has_spaces_within(@space_bound)
   }
 
   first = if i == 0 { 0 } else { Int(@newlines[i - 1]) }

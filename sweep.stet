@@ -32,12 +32,12 @@ pub const max_lanes = 32
 // Returns a width below which the sweep can find a paragraph's critical widths.
 pub fn ceiling_for(ruler: Ruler, paragraph: Paragraph) -> Int {
   proved require paragraph.is_sound(ruler.least_width)
-    and paragraph.has_spaces_within(ruler.widest_space)
+    and paragraph.has_spaces_within(ruler.space_bound)
   claim never panics
   claim result <= ruler.least_width or leaves_room(paragraph, result)
 
   // Any step beyond 16 bits leaves no room, and three of the widest would overflow an Int.
-  widest_step = min(ruler.least_width + ruler.widest_space, Int(u16.max_value()))
+  widest_step = min(ruler.least_width + ruler.space_bound, Int(u16.max_value()))
 
   // A line to a batch's first stop is below the ceiling, and those to its others have to fit 16
   // bits.
@@ -51,7 +51,7 @@ pub fn ceiling_for(ruler: Ruler, paragraph: Paragraph) -> Int {
 
   // From one stop's end to the next is at most a space and a piece.
   prove every i in 1..paragraph.last + batch {
-    paragraph.stops[i].end - paragraph.stops[i - 1].end <= ruler.least_width + ruler.widest_space
+    paragraph.stops[i].end - paragraph.stops[i - 1].end <= ruler.least_width + ruler.space_bound
   }
 
   ceiling

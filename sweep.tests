@@ -6,7 +6,7 @@ test "a text with the widest piece that's allowed has no room for a sweep" {
   end = Stop { end: max_width, next_start: max_width }
   stops = [Stop { end: 0, next_start: 0 }, Stop { end: piece, next_start: piece + 1 }]
     + List.filled(8, end)
-  ruler = Ruler { stops, newlines: [], last: 2, least_width: piece, widest_space: 1 }
+  ruler = Ruler { stops, newlines: [], last: 2, least_width: piece, space_bound: 1 }
   expect ceiling_for(ruler, ruler.paragraph(0)) <= ruler.least_width
 }
 

@@ -1,5 +1,7 @@
 part of placing
 
+// A lemma's lists may be of any size, but an `every` covers only those that a program could hold.
+// So these lemmas have to know that theirs is one of them.
 pub proof fn best_beats_any(
   tiles: [Tile],
   gridless: TileSplit,
@@ -8,7 +10,9 @@ pub proof fn best_beats_any(
   gutter: Int,
   step: Int,
 ) {
-  require is_best_placing(tiles, gridless, best, gutter, step), step > 0, other.size <= 1 << 48
+  require is_best_placing(tiles, gridless, best, gutter, step),
+    step > 0,
+    other.size <= Size.max_items()
   claim if is_placing(tiles, gridless, other, gutter, step) {
     dividers_off_grid(best, gutter, step) <= dividers_off_grid(other, gutter, step)
   }
@@ -27,7 +31,9 @@ pub proof fn nearest_is_best(
   gutter: Int,
   step: Int,
 ) {
-  require is_best_placing(tiles, gridless, best, gutter, step), step > 0, nearest.size <= 1 << 48
+  require is_best_placing(tiles, gridless, best, gutter, step),
+    step > 0,
+    nearest.size <= Size.max_items()
   require is_placing(tiles, gridless, nearest, gutter, step), best.sum() == nearest.sum()
   require are_on_nearest_lines(gridless.shares, nearest, gutter, step)
   claim best == nearest

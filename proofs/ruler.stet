@@ -211,7 +211,7 @@ proof fn ruler_is_sound(ruler: Ruler, words: [Word], cuts: [Int]) {
 
   require ruler.is_at(words, cuts), ruler.last + window <= stops.size
   require every i in ruler.last..ruler.last + window { stops[i] == stops[ruler.last] }
-  require every i in 0..ruler.last + 1 { stops[i].next_start - stops[i].end <= ruler.widest_space }
+  require every i in 0..ruler.last + 1 { stops[i].next_start - stops[i].end <= ruler.space_bound }
 
   claim ruler.is_sound()
 

@@ -40,7 +40,7 @@ proof fn best_moves_give_best_shares(
   gutter: Int,
   step: Int,
 ) {
-  require 0 < step < 1 << 32, moves.size <= 1 << 48
+  require 0 < step < 1 << 32, moves.size <= Size.max_items()
   require spans.size == tiles.size == shares.size == gridless.shares.size
   require every i, span in spans { is_span(span, tiles, gridless, gutter, i) }
   require grid.are_best_moves(spans, step, moves), moves.size == spans.size + 1
@@ -107,7 +107,7 @@ proof fn best_moves_are_best_placing(
   step: Int,
 ) {
   // The moves are only known to be the best of those that code could hold.
-  require 0 < step < 1 << 32, moves.size <= 1 << 48
+  require 0 < step < 1 << 32, moves.size <= Size.max_items()
   require spans.size == tiles.size == gridless.shares.size
   require every i, span in spans { is_span(span, tiles, gridless, gutter, i) }
   require grid.are_best_moves(spans, step, moves), are_moves_to(gridless, moves, widths)
