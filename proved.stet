@@ -129,6 +129,7 @@ pub proof fn no_tile_split_is_lower(
   boxes: [Int],
   row_height: Int,
 ) {
+  require Int.min_value() <= width <= Int.max_value()
   require tiles.size > 0, boxes.size == tiles.size, boxes.sum() + gutter * (tiles.size - 1) == width
   require every i in 0..tiles.size { tiles[i].fit(boxes[i], row_height) is :fits(_) }
   claim TileSplit.best(tiles, width, gutter, step) returns best and best.height <= row_height
