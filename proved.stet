@@ -1,10 +1,17 @@
 // The rules that relate several calls, as a user would make them. Each is proved for all arguments.
+//
+// A rule is its comment, its `require`s and its `claim`s. Any lines after those only guide the
+// prover. The rules whose names begin with `no_` are about what would spoil a leaflet.
+
+part proofs/proved
 
 import ./filling { filled_lines }
 import ./height
 import ./packed
 import ./placing { dividers_off_grid, left_edge, widths_of }
-import ./product { Language, LineHeight, Product, holds_meets_need, need_range }
+import ./product {
+  Language, LineHeight, Product, each_holds_from_need, holds_meets_need, need_range,
+}
 import ./proofs/harm
 import ./proofs/bare
 import ./row { Split }
@@ -14,6 +21,8 @@ import ./tile { Tile }
 import ./tile_grid
 import ./tile_row { TileSplit }
 import ./words { Word, max_words }
+
+// ---- Texts
 
 // A text takes at most this many lines in exactly the boxes that are as wide as `narrowest_for`
 // says, or wider. So the narrowest box fits, and one that's a unit narrower doesn't.
@@ -32,6 +41,39 @@ pub proof fn wider_is_never_longer(text: Steps, narrow: Int, wide: Int) {
   }
 }
 
+// The listed steps are exactly the widths at which the count changes, each with its count.
+pub proof fn steps_are_where_the_count_changes(text: Steps, width: Int) {
+  require width > Int.min_value()
+  claim (text.lines_at(width) != text.lines_at(width - 1))
+    == text.list().any(step => step.width == width)
+  claim every step in text.list() { step.width != width or text.lines_at(width) == step.lines }
+}
+
+// If a text has a count, no word sticks out, the lines have room for all the words, and each
+// paragraph has a line.
+pub proof fn no_text_is_cut_off(words: [Word], width: Int) {
+  require words.size <= max_words
+  claim if Steps.of(words).lines_at(width) is some(lines) {
+    words.all(word => word.width <= width)
+      and words.sum(word => Int(word.width)) <= lines * width
+      and words.count(word => word.after is :newline) <= lines
+  }
+
+  if width >= 0 { harm.lines_have_room(words, width, 0) }
+}
+
+// No text is refused a box that's wider than all of its words and spaces, or given lines that its
+// newlines don't call for there.
+pub proof fn no_room_is_wasted(words: [Word], width: Int) {
+  require words.size <= max_words, width >= words.sum(word => harm.width_with_space(word))
+  claim Steps.of(words).lines_at(width) is some(lines)
+    and lines <= 1 + words.count(word => word.after is :newline)
+
+  harm.wide_box_has_room(words, width, 0)
+}
+
+// ---- Saved bytes
+
 // Saved steps always load, and then give the same answers.
 pub proof fn loading_undoes_saving(text: Steps, width: Int, lines: Int) {
   claim Steps.from_bytes(text.bytes).lines_at(width) == text.lines_at(width)
@@ -47,44 +89,7 @@ pub proof fn only_whole_steps_load(bytes: [u8], size: Int) {
   if packed.is_packed(bytes[..size]) { packed.nothing_can_follow(bytes[..size], bytes[size..]) }
 }
 
-// A box fits exactly when it's as wide as the narrowest box for its height, or wider. So that box
-// holds all three texts, and one that's a unit narrower doesn't hold the one that's named.
-pub proof fn narrowest_box_is_exact(product: Product, width: Int, height: Int) {
-  claim (product.fit(width, height) is :fits(_))
-    == (product.narrowest_box(height) returns box and box.size <= width)
-  claim if product.narrowest_box(height) returns box {
-    width >= box.size or not product.holds(box.language, width, height)
-  }
-
-  // Each language fits from its own least width on.
-  prove every language: Language {
-    product.holds(language, width, height) == (product.need_in(language, height) <= width)
-  } by {
-    holds_meets_need(product, language, width, height)
-  }
-}
-
-// Whatever boxes hold the products side by side within a row, the best split isn't refused and is
-// no higher.
-pub proof fn no_split_is_lower(products: [Product], width: Int, boxes: [Int], row_height: Int) {
-  require products.size > 0, boxes.size == products.size, boxes.sum() <= width
-  require every i in 0..products.size { products[i].fit(boxes[i], row_height) is :fits(_) }
-  claim Split.best(products, width) returns best and best.height <= row_height
-
-  row.boxes_cover_need(products, boxes, row_height)
-  height.higher_row_needs_less(products, row_height, Int.max_value())
-  if Split.best(products, width) returns best and best.height > row_height {
-    height.higher_row_needs_less(products, row_height, best.height - 1)
-  }
-}
-
-// The listed steps are exactly the widths at which the count changes, each with its count.
-pub proof fn steps_are_where_the_count_changes(text: Steps, width: Int) {
-  require width > Int.min_value()
-  claim (text.lines_at(width) != text.lines_at(width - 1))
-    == text.list().any(step => step.width == width)
-  claim every step in text.list() { step.width != width or text.lines_at(width) == step.lines }
-}
+// ---- A product's boxes
 
 // From the words to the verdict: a box fits exactly when filling all three texts word by word does.
 pub proof fn box_fits_as_filled(
@@ -111,6 +116,60 @@ pub proof fn box_fits_as_filled(
       and max(max(de, fr), it) * line_height <= box_height)
 }
 
+// A box fits exactly when it's as wide as the narrowest box for its height, or wider. So that box
+// holds all three texts, and one that's a unit narrower doesn't hold the one that's named.
+pub proof fn narrowest_box_is_exact(product: Product, width: Int, height: Int) {
+  claim (product.fit(width, height) is :fits(_))
+    == (product.narrowest_box(height) returns box and box.size <= width)
+  claim if product.narrowest_box(height) returns box {
+    width >= box.size or not product.holds(box.language, width, height)
+  }
+
+  each_holds_from_need(product, width, height)
+}
+
+// ---- Rows of products
+
+// Whatever boxes hold the products side by side within a row, the best split isn't refused and is
+// no higher.
+pub proof fn no_split_is_lower(products: [Product], width: Int, boxes: [Int], row_height: Int) {
+  require products.size > 0, boxes.size == products.size, boxes.sum() <= width
+  require every i in 0..products.size { products[i].fit(boxes[i], row_height) is :fits(_) }
+  claim Split.best(products, width) returns best and best.height <= row_height
+
+  row.boxes_cover_need(products, boxes, row_height)
+  height.higher_row_needs_less(products, row_height, Int.max_value())
+  if Split.best(products, width) returns best and best.height > row_height {
+    height.higher_row_needs_less(products, row_height, best.height - 1)
+  }
+}
+
+// A designer isn't sent to shorten the wrong text. The one that a split names is as high as the
+// row. And if any text would stay that high with all of the row's spare width, the named one would
+// too.
+pub proof fn no_text_is_wrongly_blamed(
+  products: [Product],
+  width: Int,
+  i: Int,
+  language: Language,
+) {
+  require 0 <= i < products.size
+  claim if Split.best(products, width) returns best {
+    named = products[best.limiting]
+    other = products[i]
+    spare = width - height.row_need(products, best.height)
+    lower = best.height - 1
+
+    not named.holds(best.language, best.shares[best.limiting].width, lower)
+      and (other.holds(language, other.need(best.height) + spare, lower)
+        or not named.holds(best.language, named.need(best.height) + spare, lower))
+  }
+
+  named_text_is_furthest(products, width, i, language)
+}
+
+// ---- Tiles
+
 // A box fits a tile exactly when it's from its narrowest box for that height up to its maximum.
 pub proof fn narrowest_tile_is_exact(any_tile: Tile, width: Int, box_height: Int) {
   claim (any_tile.fit(width, box_height) is :fits(_))
@@ -118,6 +177,29 @@ pub proof fn narrowest_tile_is_exact(any_tile: Tile, width: Int, box_height: Int
       and box.size <= width
       and any_tile.frame.allows(width))
 }
+
+// In a box that's said to fit, no block runs into the padding, or into the picture and the price.
+pub proof fn no_block_is_cut_off(any_tile: Tile, width: Int, box_height: Int, i: Int) {
+  require 0 <= i < any_tile.blocks.size
+  claim if any_tile.fit(width, box_height) is :fits(_) {
+    frame = any_tile.frame
+    any_tile.blocks[i].fit(width - 2 * frame.padding, box_height - frame.fixed_height) is :fits(_)
+  }
+
+  one_block_is_lower_in_each(any_tile.blocks, i, width - 2 * any_tile.frame.padding)
+}
+
+// A product can always be made a tile, with nothing in its frame, and then fits the same boxes.
+pub proof fn bare_tile_is_its_product(product: Product, width: Int, box_height: Int) {
+  claim Tile.new([product]) returns made
+    and bare.is_bare(made, product)
+    and (made.fit(width, box_height) is :fits(_)) == (product.fit(width, box_height) is :fits(_))
+
+  bare.never_overflows(product)
+  if Tile.new([product]) returns made { bare.same_fit(made, product, width, box_height) }
+}
+
+// ---- Rows of tiles
 
 // Whatever boxes hold the tiles and fill a row with its gutters, the best split isn't refused and
 // is no higher, with or without a grid.
@@ -139,6 +221,51 @@ pub proof fn no_tile_split_is_lower(
     tile_row.higher_row_needs_less(tiles, row_height, best.height - 1)
   }
 }
+
+// Nor is a designer sent to the wrong text of a tile, with or without a grid. The one that's named
+// is as high as the row. If any text would stay that high with all of the spare width that its tile
+// can take, the named one would too.
+pub proof fn no_tile_is_wrongly_blamed(
+  tiles: [Tile],
+  width: Int,
+  gutter: u32,
+  step: u32,
+  i: Int,
+  language: Language,
+) {
+  require 0 <= i < tiles.size
+  claim if TileSplit.best(tiles, width, gutter, step) returns best and best.cause is :text(blamed) {
+    spare = width - gutter * (tiles.size - 1) - tile_row.row_need(tiles, best.height)
+    not tiles[best.limiting].holds(blamed, best.shares[best.limiting].width, best.height - 1)
+      and (can_be_lower(tiles[i], language, best.height, spare)
+        or not can_be_lower(tiles[best.limiting], blamed, best.height, spare))
+  }
+
+  named_tile_is_furthest(tiles, width, gutter, step, i, language)
+}
+
+// Whether a text would be lower than the row, with all the spare width that its tile can take.
+spec fn can_be_lower(any_tile: Tile, language: Language, row_height: Int, spare: Int) -> Bool {
+  widest = min(any_tile.need(row_height) + spare, any_tile.frame.maximum())
+  any_tile.holds(language, widest, row_height - 1)
+}
+
+// With no gutter, a row of such tiles gets the same widths and heights as its products.
+pub proof fn bare_tiles_split_as_products(tiles: [Tile], products: [Product], width: Int) {
+  require bare.are_bare(tiles, products)
+  claim (TileSplit.best(tiles, width) fails _) == (Split.best(products, width) fails _)
+  claim if TileSplit.best(tiles, width) returns split and Split.best(products, width) returns same {
+    split.height == same.height and every i in 0..tiles.size {
+      split.shares[i].width == same.shares[i].width
+        and split.shares[i].tallest.size == same.shares[i].tallest.size
+    }
+  }
+
+  bare.same_refusal(tiles, products, width)
+  bare_shares_are_the_same(tiles, products, width)
+}
+
+// ---- Grids
 
 // A row that's refused without a grid is refused in the same way with one.
 pub proof fn grid_refuses_the_same_rows(tiles: [Tile], width: Int, gutter: u32, step: u32) {
@@ -186,172 +313,8 @@ pub proof fn nearest_lines_are_taken(
 
   grid_moves_dividers(tiles, width, gutter, step)
   if TileSplit.best(tiles, width, gutter) returns gridless
-      and TileSplit.best(tiles, width, gutter, step) returns split
-      and placing.are_on_nearest_lines(gridless.shares, boxes, gutter, step)
-      and every i in 0..tiles.size { tiles[i].fit(boxes[i], gridless.height) is :fits(_) } {
+      and TileSplit.best(tiles, width, gutter, step) returns split {
     placing.nearest_is_best(tiles, gridless, widths_of(split.shares), boxes, gutter, step)
-  }
-}
-
-// A product can always be made a tile, with nothing in its frame, and then fits the same boxes.
-pub proof fn bare_tile_is_its_product(product: Product, width: Int, box_height: Int) {
-  claim Tile.new([product]) returns made
-    and bare.is_bare(made, product)
-    and (made.fit(width, box_height) is :fits(_)) == (product.fit(width, box_height) is :fits(_))
-
-  bare.never_overflows(product)
-  if Tile.new([product]) returns made { bare.same_fit(made, product, width, box_height) }
-}
-
-// With no gutter, a row of such tiles gets the same widths and heights as its products.
-pub proof fn bare_tiles_split_as_products(tiles: [Tile], products: [Product], width: Int) {
-  require bare.are_bare(tiles, products)
-  claim (TileSplit.best(tiles, width) fails _) == (Split.best(products, width) fails _)
-  claim if TileSplit.best(tiles, width) returns split and Split.best(products, width) returns same {
-    split.height == same.height and every i in 0..tiles.size {
-      split.shares[i].width == same.shares[i].width
-        and split.shares[i].tallest.size == same.shares[i].tallest.size
-    }
-  }
-
-  bare.same_refusal(tiles, products, width)
-  if TileSplit.best(tiles, width) returns split and Split.best(products, width) returns same {
-    bare.same_height(tiles, products, width, split.height, same.height)
-    bare.same_widths(tiles, products, split.shares, width, split.height)
-    prove every i in 0..tiles.size {
-      split.shares[i].tallest.size == same.shares[i].tallest.size
-    } by {
-      prove split.shares[i].width == same.shares[i].width
-      bare.same_tallest(
-        tiles[i],
-        products[i],
-        same.shares[i].width,
-        split.shares[i].tallest,
-        same.shares[i].tallest,
-      )
-    }
-  }
-}
-
-// The rest are about what would spoil a leaflet, however its lines are filled.
-
-// If a text has a count, no word sticks out, the lines have room for all the words, and each
-// paragraph has a line.
-pub proof fn no_text_is_cut_off(words: [Word], width: Int) {
-  require words.size <= max_words
-  claim if Steps.of(words).lines_at(width) is some(lines) {
-    words.all(word => word.width <= width)
-      and words.sum(word => Int(word.width)) <= lines * width
-      and words.count(word => word.after is :newline) <= lines
-  }
-
-  if width >= 0 { harm.lines_have_room(words, width, 0) }
-}
-
-// No text is refused a box that's wider than all of its words and spaces, or given lines that its
-// newlines don't call for there.
-pub proof fn no_room_is_wasted(words: [Word], width: Int) {
-  require words.size <= max_words, width >= words.sum(word => harm.width_with_space(word))
-  claim Steps.of(words).lines_at(width) is some(lines)
-    and lines <= 1 + words.count(word => word.after is :newline)
-
-  harm.wide_box_has_room(words, width, 0)
-}
-
-// A designer isn't sent to shorten the wrong text. The one that a split names is as high as the
-// row. And if any text would stay that high with all of the row's spare width, the named one would
-// too.
-pub proof fn no_text_is_wrongly_blamed(
-  products: [Product],
-  width: Int,
-  i: Int,
-  language: Language,
-) {
-  require 0 <= i < products.size
-  claim if Split.best(products, width) returns best {
-    named = products[best.limiting]
-    other = products[i]
-    spare = width - height.row_need(products, best.height)
-    lower = best.height - 1
-
-    not named.holds(best.language, best.shares[best.limiting].width, lower)
-      and (other.holds(language, other.need(best.height) + spare, lower)
-        or not named.holds(best.language, named.need(best.height) + spare, lower))
-  }
-
-  if Split.best(products, width) returns best {
-    (named, other) = (products[best.limiting], products[i])
-    spare = width - height.row_need(products, best.height)
-    height.one_needs_less(products, i, best.height)
-    height.one_needs_less(products, best.limiting, best.height)
-    need_range(other, best.height)
-    need_range(named, best.height)
-    holds_meets_need(other, language, other.need(best.height) + spare, best.height - 1)
-    holds_meets_need(named, best.language, named.need(best.height) + spare, best.height - 1)
-  }
-}
-
-// In a box that's said to fit, no block runs into the padding, or into the picture and the price.
-pub proof fn no_block_is_cut_off(any_tile: Tile, width: Int, box_height: Int, i: Int) {
-  require 0 <= i < any_tile.blocks.size
-  claim if any_tile.fit(width, box_height) is :fits(_) {
-    frame = any_tile.frame
-    any_tile.blocks[i].fit(width - 2 * frame.padding, box_height - frame.fixed_height) is :fits(_)
-  }
-
-  inside = width - 2 * any_tile.frame.padding
-  if inside >= 0 {
-    stack.one_block_is_lower(any_tile.blocks, i, :german, inside)
-    stack.one_block_is_lower(any_tile.blocks, i, :french, inside)
-    stack.one_block_is_lower(any_tile.blocks, i, :italian, inside)
-  }
-}
-
-// Nor is a designer sent to the wrong text of a tile, with or without a grid. The one that's named
-// is as high as the row. If any text would stay that high with all of the spare width that its tile
-// can take, the named one would too.
-pub proof fn no_tile_is_wrongly_blamed(
-  tiles: [Tile],
-  width: Int,
-  gutter: u32,
-  step: u32,
-  i: Int,
-  language: Language,
-) {
-  require 0 <= i < tiles.size
-  claim if TileSplit.best(tiles, width, gutter, step) returns best and best.cause is :text(blamed) {
-    spare = width - gutter * (tiles.size - 1) - tile_row.row_need(tiles, best.height)
-    not tiles[best.limiting].holds(blamed, best.shares[best.limiting].width, best.height - 1)
-      and (can_be_lower(tiles[i], language, best.height, spare)
-        or not can_be_lower(tiles[best.limiting], blamed, best.height, spare))
-  }
-
-  grid_refuses_the_same_rows(tiles, width, gutter, step)
-  if step > 1 {
-    grid_moves_dividers(tiles, width, gutter, step)
-  } else {
-    step_of_one_is_no_grid(tiles, width, gutter)
-  }
-
-  if TileSplit.best(tiles, width, gutter) returns gridless and gridless.cause is :text(first) {
-    spare = width - gutter * (tiles.size - 1) - tile_row.row_need(tiles, gridless.height)
-    tile_row.most_lacking_is_furthest(
-      tiles, gridless.shares, gridless.height, gridless.limiting, first, i, language,
-    )
-    tile.lower_from_need(tiles[i], language, gridless.height, spare)
-    tile.lower_from_need(tiles[gridless.limiting], first, gridless.height, spare)
-    prove can_be_lower(tiles[i], language, gridless.height, spare)
-      or not can_be_lower(tiles[gridless.limiting], first, gridless.height, spare)
-
-    // If the grid has made that text lower, the row has room to do so for any.
-    if TileSplit.best(tiles, width, gutter, step) returns best {
-      tile_row.extra_is_within_spare(tiles, best.shares, gridless.height, gridless.limiting)
-      tile.holds_meets_need(
-        tiles[gridless.limiting],
-        best.shares[gridless.limiting].width,
-        gridless.height - 1,
-      )
-    }
   }
 }
 
@@ -397,9 +360,4 @@ pub proof fn no_placing_is_more_on_grid(
     grid_moves_dividers(tiles, width, gutter, step)
     placing.best_beats_any(tiles, gridless, widths_of(split.shares), boxes, gutter, step)
   }
-}
-
-spec fn can_be_lower(any_tile: Tile, language: Language, row_height: Int, spare: Int) -> Bool {
-  widest = min(any_tile.need(row_height) + spare, any_tile.frame.maximum())
-  any_tile.holds(language, widest, row_height - 1)
 }

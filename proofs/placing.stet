@@ -34,13 +34,15 @@ pub proof fn nearest_is_best(
   require is_best_placing(tiles, gridless, best, gutter, step),
     step > 0,
     nearest.size <= Size.max_items()
-  require is_placing(tiles, gridless, nearest, gutter, step), best.sum() == nearest.sum()
-  require are_on_nearest_lines(gridless.shares, nearest, gutter, step)
-  claim best == nearest
+  require best.sum() == nearest.sum()
+
+  spec applies = is_placing(tiles, gridless, nearest, gutter, step)
+    and are_on_nearest_lines(gridless.shares, nearest, gutter, step)
+  claim if applies { best == nearest }
 
   unfold is_best_placing(tiles, gridless, best, gutter, step)
-  prove dividers_off_grid(nearest, gutter, step) == 0
-  if best.size > 0 {
+  if applies and best.size > 0 {
+    prove dividers_off_grid(nearest, gutter, step) == 0
     same_up_to(gridless.shares, best, nearest, gutter, step, best.size - 1)
   }
 }

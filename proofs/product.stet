@@ -7,16 +7,21 @@ pub proof fn holds_meets_need(product: Product, language: Language, width: Int, 
   steps.count_meets_need(product.steps(language), width, height.floor_div(product.line_height))
 }
 
-pub proof fn fits_from_need(product: Product, width: Int, height: Int) {
+// Each language fits from its own least width on.
+pub proof fn each_holds_from_need(product: Product, width: Int, height: Int) {
   require Int.min_value() <= width <= Int.max_value()
-  claim product.holds_all(width, height) == (product.need(height) <= width)
-
-  // Each language fits from its own least width on.
-  prove every language: Language {
+  claim every language: Language {
     product.holds(language, width, height) == (product.need_in(language, height) <= width)
   } by {
     holds_meets_need(product, language, width, height)
   }
+}
+
+pub proof fn fits_from_need(product: Product, width: Int, height: Int) {
+  require Int.min_value() <= width <= Int.max_value()
+  claim product.holds_all(width, height) == (product.need(height) <= width)
+
+  each_holds_from_need(product, width, height)
 }
 
 pub proof fn need_range(product: Product, height: Int) {
