@@ -1,7 +1,18 @@
 # linesteps
-A Stet package that fits German, French and Italian into one leaflet layout without wrapping them again. Give it a text's word widths and permitted breaks, and it finds the few widths at which the text loses a line, and packs them into a byte or two each. From those it gives line counts, the narrowest box for a height and the best split of a row, fast enough to follow a divider as it's dragged. It does the same for whole tiles, which have several blocks of text, a picture and padding.
+This is a Stet package for a leaflet editor that has to fit German, French and Italian into one layout. You give it each text's word widths and permitted breaks once. It finds the few widths at which the text loses a line, which are its *steps*, and packs them into a byte or two each.
 
-Add it to your project with `stet add DIR leaflet/linesteps`, where DIR is this folder.
+From the steps it gives line counts, the narrowest box for a height and the best split of a row between products, without wrapping the text again. That's fast enough to follow a divider as it's dragged. It does the same for whole tiles, which have several blocks of text, a picture and padding.
+
+## Getting started
+You need `stet` on your PATH. Set the shell variable `LINESTEPS` to the full path of the folder that this README is in. Then go to an empty folder, and run these commands to make a program and add the package to it.
+
+```sh
+stet new editor tool empty
+cd editor
+stet add "$LINESTEPS" leaflet/linesteps
+```
+
+Replace the contents of src/main.stet with this example. It asks how a cheese's three texts fit a box, and then splits a row between the cheese and a milk.
 
 ```stet
 import leaflet/linesteps { Product, Split, Steps, Word }
@@ -30,7 +41,21 @@ fn main() {
 }
 ```
 
-demo/main.stet starts from real sentences, with hyphens and prices. Build and run it with `stet build demo/main.stet -o tmp/demo && tmp/demo`.
+Run it.
+
+```sh
+stet run
+```
+
+It prints these lines.
+
+```text
+103 wide, set by Italian
+Italian needs 36
+24 high, [109, 51]
+```
+
+The other examples below run in the same way, and print what their comments show. demo/main.stet starts from real sentences, with hyphens and prices. In the package's folder, build and run it with `stet build demo/main.stet -o tmp/demo && tmp/demo`.
 
 ## Texts
 A `Word` is a word, or a part of one, with its width in any integer unit and the break that comes after it.
@@ -72,8 +97,9 @@ fn main() {
   Console.print("{split.shares.map(share => share.width)}")  // [132, 70]
   Console.print("{split.height} high, set by {split.cause}")  // 74 high, set by the French text
 
+  // On a grid of 16, the milk begins at 144.
   on_grid = TileSplit.best([cheese, milk], 210, gutter: 8, grid_step: 16)
-  Console.print("{on_grid.shares.map(share => share.width)}")  // [136, 66], so milk begins at 144
+  Console.print("{on_grid.shares.map(share => share.width)}")  // [136, 66]
 }
 ```
 
