@@ -3,6 +3,8 @@ This is a Stet package for a leaflet editor that has to fit German, French and I
 
 From the steps it gives line counts, the narrowest box for a height and the best split of a row between products, without wrapping the text again. That's fast enough to follow a divider as it's dragged. It does the same for whole tiles, which have several blocks of text, a picture and padding.
 
+Its line counts, fits and splits are [proved right](#whats-proved-and-whats-tested) for every text and size. Read the [limits and warnings](#limits-and-warnings) before you rely on it.
+
 ## Getting started
 You need `stet` on your PATH. Set the shell variable `LINESTEPS` to the full path of the folder that this README is in. Then go to an empty folder, and run these commands to make a program and add the package to it.
 
@@ -118,8 +120,6 @@ The row is split or refused as it is without a grid. Then each divider moves to 
 
 **A grid never makes a row higher, or gives a tile a width that it can't have.** If the nearest lines would, a divider may take the line on its other side, or stay where it is. Of the placings in which every tile fits, one with the most dividers on the grid is taken. Among those, the dividers choose from left to right: the nearest line, then the other line, then staying. None moves by a whole step, so one that's on a line already stays there.
 
-**A divider still often stays off the grid,** since the lowest split leaves little spare width. With the tiles of bench/main.stet and a step of 12 points, three rows in four have one that does.
-
 Each share has its tile's new width, and its height there. The split names the same tile and cause as without a grid. If that's a text which is now lower than the row, it names the text that lacks the most width from its new share.
 
 ## Calls
@@ -160,61 +160,71 @@ A grid adds about a fifth to a split's time. A row of 100,000 such tiles is spli
 
 A tile keeps its blocks, and a table with 16 bytes for each of their steps. So a fit or a split stays fast however many blocks there are, though `narrowest_box` looks through them for one to name.
 
-**Choose a unit in which boxes are less than 65,535 wide,** such as hundredths of a point. Wider ones give the right answers too, but packing is ten times slower or more, and lookups up to five times. bench/odd/main.stet times those, and other unusual input.
-
 In memory, a text takes 96 bytes and its packed ones. If it can run to 32 lines or more, or its unit is very fine, it also takes up to 4 bytes for each line or 16 for each step.
 
-A lookup stays fast however long the text is, but packing can take time in the square of a paragraph's length, and more so in fine units. With ordinary syllables in tenths of a point, 10,000 take 12 ms, 100,000 take a second and a million take half a minute. Other words can be far slower. One paragraph of 100,000 words, whose widths rise by 1 from 70, with spaces of 27, takes 30 to 45 seconds. As many random words in 65,536ths of a point take about a minute, which is the worst that's been measured at that length.
+## What's proved, and what's tested
+These six promises are proved of the code that ships, for every text, width and height.
+
+1. **Every line count is right.** It's what filling lines word by word gives, at every integer width. There's no count exactly when that leaves something sticking out of the box.
+2. **A box is said to fit exactly when all three languages fit.** For a tile, the frame has to allow the width, and each language's blocks have to fit together with the padding and the fixed height.
+3. **The narrowest box is exact.** It fits, and a box that's one unit narrower doesn't.
+4. **A split is as low as it can be.** Its shares and any gutters add up to the row's width, each product or tile fits its share, and no other split is lower. A grid doesn't change that.
+5. **Saved steps always load,** and then give the same answers.
+6. **No call in the table of calls can crash or hang,** whatever bytes were loaded. The three exceptions are under [Limits and warnings](#limits-and-warnings).
+
+Filling word by word is defined in filling.stet, and the rule for grids in placing.stet. Both are short and worth reading, since the proofs show only that the package agrees with them. The rules that relate several calls are in proved.stet.
+
+### What's only tested
+- Tests check which fault a `Damaged` names and at which byte, the words of each message, and the languages' names.
+- They check that the format is the same as in earlier versions, that numbers are saved as short as they can be, and that loading takes memory only in proportion to the bytes.
+- test/one_call.sh checks that a program can be released whichever calls it uses, by releasing one for each call.
+- test/readme.sh checks that the steps and examples on this page run as shown.
+
+The tests also compare the package with the plain versions in plain.tests, which fill lines word by word, try every split of small rows, deal spare width a unit at a time and try every placing of the dividers. Speed is neither proved nor tested, and is measured by the programs in bench/.
+
+### The finer points that are proved
+**Texts.** A text fits a number of lines at the width that `narrowest_for` gives, and at no narrower one. That gives none only if no width will do. A wider box never takes more lines, and `list` has exactly the widths at which the count changes.
+
+If a text has a count, no word is wider than the box, the lines together have room for all the words, and each newline has a line. A box that's as wide as all the words and spaces is never refused.
+
+**Saved bytes.** Bytes load exactly when they're in the format that packed.stet defines, so saved steps that are cut short or have more after them are refused. A text's table of lines has at most four entries for each byte, even if a few bytes stand for millions of lines.
+
+**A product's boxes.** The language that a narrowest box names doesn't fit one that's a unit narrower. The lowest box's height is enough for all three languages, and just enough for the one that's named. Either box is refused exactly when none will do. A refusal, `least_width` and `least_height` name the language that needs the most, or the first in a tie, and the size that it needs.
+
+**Rows of products.** A row that has products is refused only if no split fits. Each product gets its narrowest box and an even part of what's left, and its share names its tallest language.
+
+The text that's named for the row is as high as the row, and lacks the most width to fit a lower one. It's never one that the row's spare width could make lower, if there's another that it couldn't.
+
+**Tiles.** A box fits exactly when it's at least as wide as the narrowest box for its height, and no wider than the maximum. No block then runs into the padding or the fixed height. The narrowest and the lowest box are refused exactly when no box will do, and the refusal gives the least height, the least width or the maximum.
+
+Each limit is just enough. It names the frame exactly when the tile would need that size without any text, and otherwise the first language that needs it. Where a word of that language needs the width, it names the first block that has one.
+
+Making a tile is refused if its least width is above its maximum, with that limit. Otherwise it's refused only if a language's height would overflow at the least width that its words allow.
+
+**Rows of tiles.** A row that has tiles is refused only if no split fits, and the refusal has each tile's least width, or the widest row that they can fill. Each share has its tile's height and what sets it. A text that's named is as high as the row. It's never one that the row's spare width could make lower, within its tile's maximum, if there's another that it couldn't.
+
+Without a grid, each tile gets its narrowest box and an even part of what's left, up to its maximum. Odd units go to the first tiles that can take them. The split then names the first frame whose fixed height alone is the row's height. If there's none, it names the text that lacks the most width to fit a lower row.
+
+Any product can be made a tile with an empty frame, which fits the same boxes. With no gutter and no grid, a row of those gets the same widths and heights as its products.
+
+**Grids.** A grid doesn't change a row's height, or whether and how it's refused, and a step of 1 gives the same split as no grid. The same tile and cause are named, unless that's a text which is now lower than the row. Then it's the text that lacks the most width from its new share.
+
+Each divider stays where it was or moves to a grid line, by less than a step. No other such placing in which every tile fits at the row's height has more dividers on the grid. If one has as many, the first divider that differs has an earlier choice in the one that's taken: its nearest line, then the other line, then staying. If every tile fits between the nearest lines at the row's height, every divider goes to its nearest line, or to the left one if it's halfway.
+
+## Limits and warnings
+**A divider often stays off the grid,** since the lowest split leaves little spare width. With the tiles of bench/main.stet and a step of 12 points, three rows in four have one that does.
+
+**Saved steps have no checksum.** Damage such as a flipped bit often loads as other steps, and the answers are then wrong for the text.
+
+**Choose a unit in which boxes are less than 65,535 wide,** such as hundredths of a point. Wider ones give the right answers too, but packing is ten times slower or more, and lookups up to five times. bench/odd/main.stet times those, and other unusual input.
+
+**A very long paragraph is slow to pack.** A lookup stays fast however long the text is, but packing can take time in the square of a paragraph's length, and more so in fine units. With ordinary syllables in tenths of a point, 10,000 take 12 ms, 100,000 take a second and a million take half a minute. Other words can be far slower. One paragraph of 100,000 words, whose widths rise by 1 from 70, with spaces of 27, takes 30 to 45 seconds. As many random words in 65,536ths of a point take about a minute, which is the worst that's been measured at that length.
 
 **If you take text from strangers, limit a paragraph's length yourself,** by counting the `Word`s between newlines before you call `Steps.of`. The package only requires that a text has at most 2^29 words, so that sums fit in 64 bits. In paragraphs of 1,000, both of those texts take about half a second or less.
 
-## What's proved, and what's tested
-These are proved for every text, width and height, of the code that ships. Filling word by word is defined in filling.stet, which is short and worth reading, since the proofs show only that the package agrees with it. The rules that relate several calls are in proved.stet, and the lemmas are in proofs/.
+**Three things can still crash a call.** Any call that allocates can run out of memory. `Steps.of` checks on every call that the text has at most 2^29 words, and panics if it has more. It also needs room on the stack for a recursion that's at most 30 calls deep.
 
-**Texts**
-- A line count is what filling word by word gives, at every integer width. There's no count exactly when that leaves something sticking out of the box.
-- A text fits a number of lines at the width that `narrowest_for` gives, and at no narrower one. It gives none only if no width will do. A wider box never takes more lines, and `list` has exactly the widths at which the count changes.
-- If a text has a count, no word is wider than the box, the lines together have room for all the words, and each newline has a line. A box that's as wide as all the words and spaces is never refused.
-
-**A product's boxes**
-- A box is said to fit exactly when all three languages fit.
-- The narrowest box fits, and in a box that's one unit narrower the language that's named doesn't. The lowest box's height is enough for all three, and just enough for the one that's named. Each is refused exactly when no box will do.
-- A refusal, `least_width` and `least_height` name the language that needs the most, and the size that it needs. In a tie, the first language is named.
-
-**Rows of products**
-- A split has a share for each product, the shares add up to the row's width, and each product fits its share.
-- No other split is lower, and a row that has products is refused only if no split fits.
-- Each product gets its narrowest box and an even part of what's left. Each share names its tallest language.
-- The text that's named for the row is as high as the row, and lacks the most width to fit a lower one. It's never one that the row's spare width could make lower, if there's another that it couldn't.
-
-**Tiles**
-- A tile is said to fit exactly when its frame allows the width and, in every language, its blocks' lines and the fixed height fit together. No block then runs into the padding or the fixed height.
-- A box fits exactly when it's at least as wide as the narrowest box for its height, and no wider than the maximum. The narrowest and the lowest box are refused exactly when no box will do, and the refusal gives the least height, the least width or the maximum.
-- Each limit is just enough. It names the frame exactly when the tile would need that size without any text, and otherwise the first language that needs it. Where a word of that language needs the width, it names the first block that has one.
-- Making a tile is refused if its least width is above its maximum, with that limit. Otherwise it's refused only if a language's height would overflow at the least width that its words allow.
-
-**Rows of tiles**
-- Shares and gutters add up to the row's width, each tile fits its share, and each share has its tile's height and what sets it.
-- No other split is lower, and a row that has tiles is refused only if no split fits. A refusal has each tile's least width, or the widest row that they can fill.
-- Without a grid, each tile gets its narrowest box and an even part of what's left, up to its maximum. Odd units go to the first tiles that can take them.
-- Without a grid, a split names the first frame whose fixed height alone is the row's height. If there's none, it names the text that lacks the most width to fit a lower row.
-- A text that's named is as high as the row. It's never one that the row's spare width could make lower, within its tile's maximum, if there's another that it couldn't.
-- Any product can be made a tile with an empty frame, which fits the same boxes. With no gutter and no grid, a row of those gets the same widths and heights as its products.
-
-**Grids**
-- The rules for rows of tiles hold on a grid too, apart from those for rows without one. A grid doesn't change a row's height, or whether and how it's refused. A step of 1 gives the same split as no grid.
-- Each divider stays where it was or moves to a grid line, by less than a step.
-- No other such placing in which every tile fits at the row's height has more dividers on the grid. If one has as many, the first divider that differs has an earlier choice in the one that's taken: its nearest line, then the other line, then staying.
-- If every tile fits between the nearest lines at the row's height, every divider goes to its nearest line, or to the left one if it's halfway.
-- The same tile and cause are named as without a grid, unless that's a text which is now lower than the row. Then it's the text that lacks the most width from its new share.
-
-**Saved bytes**
-- Saved steps always load, and give the same answers. Bytes load exactly when they're in the format that packed.stet defines, so saved steps that are cut short or have more after them are refused. Other damage, such as a flipped bit, often loads as other steps, and the answers are then wrong for the text.
-- A few bytes that stand for millions of lines don't take memory for each line: a text's table of lines has at most four entries for each byte.
-
-**No call in the table above can crash or hang,** whatever bytes were loaded. That leaves out running out of memory, and two things in `Steps.of`. It checks on every call that the text has at most 2^29 words, and panics if it has more. It also needs room on the stack for a recursion that's at most 30 calls deep.
-
-**Even so, a release is refused if your code says `must not panic` and splits a row of tiles.** The same goes for other calls, such as making or loading steps, or splitting products. That line counts the package's own guards and calls of `panic`, and doesn't use the claims that rule them out. Instead, write `claim never panics` in your function that calls the package. Your release proves that, of your code and the package's together. You can also write `must only panic explicitly`, which covers only your own code.
+**A release is refused if your code says `must not panic` and splits a row of tiles.** The same goes for other calls, such as making or loading steps, or splitting products. That line counts the package's own guards and calls of `panic`, and doesn't use the claims that rule them out. Instead, write `claim never panics` in your function that calls the package. Your release proves that, of your code and the package's together. You can also write `must only panic explicitly`, which covers only your own code.
 
 ```stet
 must only panic explicitly
@@ -238,11 +248,3 @@ fn main() {
   Console.print("{widths([Tile([]), Tile([])], 100)}")  // [42, 50]
 }
 ```
-
-These are also only tested:
-- Which fault a `Damaged` names and at which byte, the words of each message, and the languages' names.
-- That the format is the same as in earlier versions, and that numbers are saved as short as they can be.
-- That loading takes memory only in proportion to the bytes.
-- That a program can be released whichever calls it uses. test/one_call.sh releases one for each call.
-
-The tests also compare the package with a second plain version of filling lines (plain.tests), and with trying every split of small rows. They compare tiles with a plain version too (sample_tiles.tests), their shares with dealing a unit at a time, and grids with trying every placing of the dividers. Speed is neither proved nor tested, and is measured by the programs in bench/.
