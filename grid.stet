@@ -36,8 +36,6 @@ pub fn moves_to_grid(spans: [Span], step: u32) -> List<Int> {
   // What a divider's move costs depends on the dividers after it, so this works back from the end.
   var choices = List.filled(spans.size + 1, Choices {})
   for i in reverse 1..spans.size {
-    invariant choices.size == spans.size + 1 and choices[spans.size] == Choices {}
-    invariant choices[i].off_grid_if_stays <= spans.size - i
     invariant every k in i..spans.size { spans[k].has_choices(step, choices[k], choices[k + 1]) }
 
     choices[i] = spans[i].choices(step, choices[i + 1])

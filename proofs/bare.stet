@@ -120,9 +120,6 @@ pub proof fn same_widths(
 
   extras = range_list(0, tiles.size).map(i => shares[i].width - tiles[i].need(row_height))
   prove extras.sum() == spare
-  prove every i in 0..tiles.size { 0 <= products[i].need(row_height) < Int.max_value() } by {
-    product.need_range(products[i], row_height)
-  }
 
   // Only a tile that's alone in its row can be as wide as an Int.
   prove every i in 0..tiles.size {

@@ -65,10 +65,6 @@ proof fn same_up_to(
   if count > 0 {
     same_up_to(gridless, best, nearest, gutter, step, count - 1)
     position = left_edge(gridless, gutter, count)
-    move = best[..count].sum() + count * gutter - position
     prove nearest[..count].sum() + count * gutter - position == nearest_move(position, step)
-    prove dividers_off_grid(best, gutter, step) >= 0
-    prove rank(position, move, step) <= 1
-    prove best[..count].sum() == nearest[..count].sum()
   }
 }

@@ -60,11 +60,10 @@ proof fn best_moves_give_best_shares(
     tiles[i].holds_all(shares[i].width, gridless.height)
       and shares[i].tallest.size <= gridless.height
   } by {
-    prove tiles[i].need(gridless.height) <= shares[i].width <= tiles[i].frame.maximum()
     fits_from_need(tiles[i], shares[i].width, gridless.height)
-    prove tiles[i].is_tallest(shares[i].tallest, shares[i].width)
   }
 
+  // Each divider has moved by just its own move.
   prove every i in 0..tiles.size {
     left_edge(shares, gutter, i) == left_edge(gridless.shares, gutter, i) + moves[i]
   } by {

@@ -116,6 +116,9 @@ pub proof fn extra_is_within_spare(tiles: [Tile], shares: [TileShare], height: I
   claim shares[at].width - tiles[at].need(height)
     <= shares.sum(share => share.width) - row_need(tiles, height)
 
+  // The shares before it have at least what they need.
   boxes_cover_need(tiles[..at], shares[..at].map(share => share.width), height)
+
+  // So do those after it.
   boxes_cover_need(tiles[at + 1..], shares[at + 1..].map(share => share.width), height)
 }
